@@ -1,0 +1,30 @@
+// Helpers for the tests that run the real server on a simulated network, disk and clock.
+import json
+import server/scenarios { Reply, TestClient, as_user }
+import ./main
+
+const admin_settings: [Str] = [
+  "COMPANY_A_ADMINS=ann:token-of-ann-0123456789,al:token-of-al-0123456789",
+  "COMPANY_B_ADMINS=bo:token-of-bo-0123456789",
+]
+
+pub fn with_server(scene: fn()) { scenarios.run(main.main, settings: admin_settings, scene) }
+
+pub fn with_key(name: Str, key: Str) -> TestClient {
+  as_user(name).with_header("authorization", "Bearer {key}")
+}
+
+pub fn admin(name: Str) -> TestClient { with_key(name, "token-of-{name}-0123456789") }
+
+// Ann runs company a, and Bo runs company b.
+pub fn ann() -> TestClient { admin("ann") }
+pub fn bo() -> TestClient { admin("bo") }
+
+// Enrolls a machine with an id such as "a.db", and returns its agent.
+pub fn enroll(id: Str) -> TestClient {
+  owner = if id.starts_with("a.") { ann() } else { bo() }
+  with_key(id, owner.post("/machines", json.object().put("label", id[2..]).finish()).text_at("key"))
+}
+
+// The status and the error's code, as in "409 label_taken".
+pub fn refusal(reply: Reply) -> Text { "{reply.status()} {reply.text_at("error")}" }
