@@ -52,3 +52,14 @@ pub Admin is verbs.Caller<Text> {
     Admin { caller: by, company }
   }
 }
+
+pub check Agent { pub readonly caller: SignedIn<Text> }
+
+pub Agent is verbs.Caller<Text> {
+  checks = ["agent"]
+
+  fn admit(take by: SignedIn<Text>, _given: (), edit _tx: verbs.NoDatabase) -> Agent {
+    if company_of_admin(by.id) is not none { fail error.forbidden("This is for agents.") }
+    Agent { caller: by }
+  }
+}

@@ -1,5 +1,5 @@
 import server/scenarios { anonymous, count_writes_containing, kill, start }
-import ./scene { ann, bo, enroll, refusal, with_key, with_server }
+import ./scene { ann, bo, enroll, refusal, report, with_key, with_server }
 
 with scenarios
 
@@ -28,5 +28,43 @@ test "only an administrator enrolls a machine" {
     expect anonymous().post("/machines", `{"label":"web"}`).status() == 401
     expect with_key("eve", "a-guess").post("/machines", `{"label":"web"}`).status() == 401
     expect enroll("a.db").post("/machines", `{"label":"web"}`).status() == 403
+  })
+}
+
+test "machines are listed in pages, with whether they've reported" {
+  with_server(() => {
+    _ = enroll("b.db")
+    _ = report(enroll("a.web"), "web", "")
+    first = bo().get("/machines?limit=1")
+    expect first.text_at("machines.0.id") == "a.web"
+    expect first.json_at("machines.0.has_reported") == "true"
+    second = bo().get("/machines?limit=1&from={first.text_at("next")}")
+    expect second.text_at("machines.0.id") == "b.db"
+    expect second.json_at("machines.0.has_reported") == "false"
+  })
+}
+
+test "a new key ends the old one, and only the machine's company can issue it" {
+  with_server(() => {
+    db = enroll("a.db")
+    expect bo().post("/machines/a.db/key", "").status() == 403
+    renewed = with_key("a.db", ann().post("/machines/a.db/key", "").text_at("key"))
+    expect report(db, "db", "").status() == 401
+    expect report(renewed, "db", "").status() == 204
+  })
+}
+
+test "a retired machine leaves nothing for the next one with its label" {
+  with_server(() => {
+    db = enroll("a.db").with_header("idempotency-key", "first")
+    _ = report(db, "db", "")
+    expect bo().delete("/machines/a.db").status() == 403
+    expect ann().delete("/machines/a.db").status() == 204
+    expect ann().get("/machines/a.db").status() == 404
+
+    successor = enroll("a.db").with_header("idempotency-key", "first")
+    expect ann().get("/machines/a.db").json_at("names") == "[]"
+    expect report(db, "db", "").status() == 401
+    expect report(successor, "sql", "").status() == 204
   })
 }

@@ -9,10 +9,12 @@ import server/http
 import server/saved_state
 import ./access
 import ./machines
+import ./reports
 import ./state { database }
 
 fn add_routes(edit router: http.Router<Text>) {
   machines.add_routes(edit router)
+  reports.add_routes(edit router)
   router.health("/healthz", () => true)
 }
 

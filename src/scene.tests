@@ -28,3 +28,24 @@ pub fn enroll(id: Str) -> TestClient {
 
 // The status and the error's code, as in "409 label_taken".
 pub fn refusal(reply: Reply) -> Text { "{reply.status()} {reply.text_at("error")}" }
+
+data Call is json.Json { to: Text, company: Text?, port: Int, bridgeable: Bool }
+
+// Reads a connection such as "db", "b/db" or "db:22". One that can't be bridged ends in "!".
+fn call_of(word: Str) -> Call {
+  (host, port) = word.trim_suffix("!").cut(':')
+  (first, second) = host.cut('/')
+  Call {
+    to: second else first,
+    company: if second is none { none } else { first },
+    port: (port else "443").to_int() else panic("a port is a number"),
+    bridgeable: not word.ends_with("!"),
+  }
+}
+
+// Sends a report, whose names and connections are separated by spaces.
+pub fn report(agent: TestClient, names: Str, calls: Str) -> Reply {
+  body =
+    json.object().put("names", names.words().list()).put("connections", calls.words().map(call_of))
+  agent.put("/agent/report", body.finish())
+}

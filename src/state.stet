@@ -3,7 +3,7 @@ import error
 import server/saved_state { Tx }
 import server/store
 import ./access
-import ./names { Company }
+import ./names { Company, Host, HostKey }
 
 pub data Machine {
   company: Company,
@@ -19,8 +19,34 @@ MachineIndexes is store.Indexes<Text, Machine> {
   }
 }
 
+pub type Port = Int where 1 <= it <= 65_535
+
+// A connection reaches every machine that claims the name it's to.
+pub data Connection { to: Host, port: Port, bridgeable: Bool }
+
+pub data Report { company: Company, hosts: List<Host>, connections: List<Connection> }
+
+pub data ReportIndexes {
+  claims: store.Index<HostKey>,
+  ties: store.Index<HostKey>,  // what it calls by a connection that can't be bridged
+  entries: store.Index<Text>,  // adds up each company's names and connections
+}
+
+ReportIndexes is store.Indexes<Text, Report> {
+  fn add_keys(edit self, _id: Text, report: Report) {
+    for host in report.hosts { @claims.add(host.key()) }
+    for connection in report.connections {
+      if not connection.bridgeable { @ties.add(connection.to.key()) }
+    }
+
+    @entries.add_amount(report.company.name, report.hosts.size + report.connections.size)
+  }
+}
+
+// Machines and their reports are both kept under the machine's id.
 pub type State {
   pub machines: store.Table<Text, Machine, store.InMemory, MachineIndexes> = store.Table(),
+  pub reports: store.Table<Text, Report, store.InMemory, ReportIndexes> = store.Table(),
 }
 
 pub State is store.Tables
@@ -29,7 +55,7 @@ pub const database = saved_state.Database<State>.new()
 
 pub State is saved_state.Stored {
   fn rules(before: State, after: State, edit tx: Tx) {
-    State { machines } = after
+    State { machines, reports } = after
     by = access.company_of_admin(tx.user_id)
 
     only_own_machines = machines.all_changes(before.machines, (_, was, now) => {
@@ -38,6 +64,12 @@ pub State is saved_state.Stored {
     })
 
     tx.guard_rule("only its company enrolls, rekeys or retires a machine", only_own_machines)
+
+    only_own_reports = reports.all_changes(before.reports, (id, was, _) => {
+      id == tx.user_id or (was is not none and was?.company == by)
+    })
+
+    tx.guard_rule("only its agent or its company changes a report", only_own_reports)
   }
 
   // An agent's key may be replaced while one of its requests is waiting to save.
