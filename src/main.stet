@@ -8,6 +8,7 @@ import server/config
 import server/http
 import server/saved_state
 import ./access
+import ./groups
 import ./machines
 import ./reports
 import ./state { database }
@@ -15,6 +16,12 @@ import ./state { database }
 fn add_routes(edit router: http.Router<Text>) {
   machines.add_routes(edit router)
   reports.add_routes(edit router)
+
+  // These go through every report.
+  router.with(http.Options { cpu: 10s, memory: 1 << 30 }, heavy => {
+    groups.add_routes(edit heavy)
+  })
+
   router.health("/healthz", () => true)
 }
 
