@@ -8,6 +8,7 @@ import server/config
 import server/http
 import server/saved_state
 import ./access
+import ./clashes
 import ./groups
 import ./machines
 import ./reports
@@ -20,6 +21,7 @@ fn add_routes(edit router: http.Router<Text>) {
   // These go through every report.
   router.with(http.Options { cpu: 10s, memory: 1 << 30 }, heavy => {
     groups.add_routes(edit heavy)
+    clashes.add_routes(edit heavy)
   })
 
   router.health("/healthz", () => true)

@@ -1,5 +1,6 @@
 // The two companies, and what their machines are called.
 import json { Json }
+import server/store
 
 pub type Company = a | b
 pub Company is Json
@@ -18,6 +19,8 @@ const name_characters = ascii_set_where(c => c is 'a'..='z' | '0'..='9' | '-' | 
 
 // A name on a network. It's kept in one spelling, so that "DB." and "db" are seen to clash.
 pub type Name { pub readonly spelling: Text }
+
+pub Name is store.Row
 
 pub Name is Shown {
   fn text(self) -> Text { @spelling }

@@ -3,7 +3,7 @@ import error
 import server/saved_state { Tx }
 import server/store
 import ./access
-import ./names { Company, Host, HostKey }
+import ./names { Company, Host, HostKey, Name }
 
 pub data Machine {
   company: Company,
@@ -43,19 +43,34 @@ ReportIndexes is store.Indexes<Text, Report> {
   }
 }
 
+pub data RenameIndexes { to: store.Index<Text> }
+
+RenameIndexes is store.Indexes<HostKey, Name> {
+  fn add_keys(edit self, _host: HostKey, name: Name) { @to.add(name.spelling) }
+}
+
 // Machines and their reports are both kept under the machine's id.
 pub type State {
   pub machines: store.Table<Text, Machine, store.InMemory, MachineIndexes> = store.Table(),
   pub reports: store.Table<Text, Report, store.InMemory, ReportIndexes> = store.Table(),
+  pub renames: store.Table<HostKey, Name, store.InMemory, RenameIndexes> = store.Table(),
 }
 
 pub State is store.Tables
 
 pub const database = saved_state.Database<State>.new()
 
+pub fn State.claimants(self, host: HostKey) -> List<Text> {
+  @reports.all_with_key(it => it.claims, host).keys()
+}
+
+pub fn State.is_claimed(self, host: HostKey) -> Bool {
+  @reports.count_by(it => it.claims, host) > 0
+}
+
 pub State is saved_state.Stored {
   fn rules(before: State, after: State, edit tx: Tx) {
-    State { machines, reports } = after
+    State { machines, reports, renames } = after
     by = access.company_of_admin(tx.user_id)
 
     only_own_machines = machines.all_changes(before.machines, (_, was, now) => {
@@ -70,6 +85,10 @@ pub State is saved_state.Stored {
     })
 
     tx.guard_rule("only its agent or its company changes a report", only_own_reports)
+
+    only_own_names =
+      renames.all_changes(before.renames, ((company, _), _, _) => by?.name == company)
+    tx.guard_rule("a company renames only its own names", only_own_names)
   }
 
   // An agent's key may be replaced while one of its requests is waiting to save.

@@ -1,0 +1,91 @@
+// Finds names that would be claimed twice on the combined network. A company settles such a clash
+// by renaming its own side, so neither can take a name from the other.
+import error
+import json { Json }
+import server/http { Request, Response }
+import server/verbs { Verbs }
+import ./access { Admin }
+import ./names { Company, Host, HostKey, Name }
+import ./state { database, State }
+
+pub fn add_routes(edit router: http.Router<Text>) {
+  router.read("GET /clashes", list)
+  router.read("GET /renames", list_renames)
+  router.write("PUT /renames/:name", rename)
+  router.write("DELETE /renames/:name", undo_rename)
+}
+
+// How the host's name will be spelled on the combined network.
+pub fn combined_name(state: State, host: HostKey) -> Text {
+  if state.renames.get(host) is some(name) { name.spelling } else { host.1 }
+}
+
+// Whether a claimed host other than `host` will be called `name` on the combined network.
+fn has_rival(state: State, host: HostKey, name: Text) -> Bool {
+  var rivals = state.renames.all_with_key(it => it.to, name).keys()
+  rivals.push(("a", name))
+  rivals.push(("b", name))
+  rivals.any(
+    rival => rival != host and state.is_claimed(rival) and combined_name(state, rival) == name
+  )
+}
+
+pub fn has_clash(state: State, host: HostKey) -> Bool {
+  state.is_claimed(host) and has_rival(state, host, combined_name(state, host))
+}
+
+// `name` is the one on the company's old network, which differs from the clash's after a rename.
+data Claim is Json { company: Company, name: Name, machines: List<Text> }
+data Clash is Json { name: Text, claims: List<Claim> }
+data Clashes is Json { clashes: List<Clash> }
+
+fn list(_: Admin, request: Request) -> Clashes {
+  database.read(request, state => {
+    var hosts = Set<Host>()
+    for row in state.reports.all() { hosts.extend(row.value().hosts) }
+
+    var by_name = Map<Text, List<Claim>>()
+    for host in hosts {
+      if not has_clash(state, host.key()) { continue }
+      side = Claim { company: host.company, name: host.name, machines: state.claimants(host.key()) }
+      by_name.get_or_insert(combined_name(state, host.key()), []).push(side)
+    }
+
+    Clashes { clashes: by_name.keys().sorted().map(name => Clash { name, claims: by_name[name] }) }
+  })
+}
+
+pub data Rename is Json { company: Text, name: Text, to: Name }
+data Renames is Json { renames: List<Rename> }
+
+fn list_renames(_: Admin, request: Request) -> Renames {
+  database.read(request, state => {
+    rows = state.renames.all().to_list()
+    Renames { renames: rows.map((((company, name), to)) => Rename { company, name, to }) }
+  })
+}
+
+data NewName is Json { to: Name }
+
+fn rename(admin: Admin, request: Request, name: Name, new: NewName) -> Response {
+  host = Host { company: admin.company, name }.key()
+  database.write(request, admin.caller, (state, _) => {
+    if not state.is_claimed(host) { fail error.not_found() }
+    if new.to == name {
+      fail error.bad_request("The new name has to differ from the old one.")
+    }
+
+    if has_rival(state, host, new.to.spelling) { fail error.conflict(code: "name_taken") }
+    state.renames.put(host, new.to)
+    http.empty(204)
+  })
+}
+
+fn undo_rename(admin: Admin, request: Request, name: Name) -> Response {
+  host = Host { company: admin.company, name }.key()
+  database.write(request, admin.caller, (state, _) => {
+    if not state.renames.has(host) { fail error.not_found() }
+    state.renames.remove(host)
+    http.empty(204)
+  })
+}
