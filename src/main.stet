@@ -8,11 +8,13 @@ import server/config
 import server/http
 import server/saved_state
 import ./access
+import ./calendar
 import ./clashes
 import ./groups
 import ./machines
 import ./reports
 import ./state { database }
+import ./waves
 
 fn add_routes(edit router: http.Router<Text>) {
   machines.add_routes(edit router)
@@ -22,6 +24,7 @@ fn add_routes(edit router: http.Router<Text>) {
   router.with(http.Options { cpu: 10s, memory: 1 << 30 }, heavy => {
     groups.add_routes(edit heavy)
     clashes.add_routes(edit heavy)
+    waves.add_routes(edit heavy)
   })
 
   router.health("/healthz", () => true)
@@ -32,11 +35,12 @@ fn main() {
   host = settings.host("HOST") else "127.0.0.1"
   port = settings.port("PORT") else 8080
   admins = access.admin_tokens()
-  http_config = http.Config { max_body: 65_536, logged_params: ["id"] }
+  weekends = calendar.from_settings()
+  http_config = http.Config { max_body: 65_536, logged_params: ["id", "name", "date"] }
 
   // Check the settings first, since opening the data may upgrade it, and that can't be undone.
   http_config.validate(host)
-  with saved_state.Store = database.open() {
+  with settings.Given = settings.give(weekends), saved_state.Store = database.open() {
     cores.each(config.core_count(port), _ => {
       http.serve(
         host,

@@ -49,3 +49,17 @@ pub fn report(agent: TestClient, names: Str, calls: Str) -> Reply {
     json.object().put("names", names.words().list()).put("connections", calls.words().map(call_of))
   agent.put("/agent/report", body.finish())
 }
+
+// A scene starts on the Monday before this day, just after 09:00.
+pub const saturday: Str = "2027-03-06"
+
+pub fn offer(date: Str, capacity: Int) {
+  expect ann().put("/waves/{date}", json.object().put("capacity", capacity).finish()).status()
+    == 200
+}
+
+// Approves the wave as it now is.
+pub fn approve(by: TestClient, date: Str) -> Reply {
+  revision = by.get("/waves/{date}").text_at("revision")
+  by.put("/waves/{date}/approval", json.object().put("revision", revision).finish())
+}

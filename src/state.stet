@@ -1,8 +1,11 @@
 // The stored data, and the rules that every change to it has to follow.
 import error
+import json { Json }
+import time { Date }
 import server/saved_state { Tx }
 import server/store
 import ./access
+import ./calendar { Weekend }
 import ./names { Company, Host, HostKey, Name }
 
 pub data Machine {
@@ -49,11 +52,31 @@ RenameIndexes is store.Indexes<HostKey, Name> {
   fn add_keys(edit self, _host: HostKey, name: Name) { @to.add(name.spelling) }
 }
 
+pub type Capacity = Int where 1 <= it <= 10_000
+
+pub data Approval is Json { by: Text, at: Moment }
+
+pub data Wave {
+  weekend: Weekend,
+  capacity: Capacity,  // in machines
+  revision: Text,      // An approval quotes this, so that nobody approves a list they haven't seen.
+  approval_a: Approval? = none,
+  approval_b: Approval? = none,
+}
+
+pub fn Wave.set_approval(edit self, company: Company, approval: Approval?) {
+  match company {
+    :a => @approval_a = approval
+    :b => @approval_b = approval
+  }
+}
+
 // Machines and their reports are both kept under the machine's id.
 pub type State {
   pub machines: store.Table<Text, Machine, store.InMemory, MachineIndexes> = store.Table(),
   pub reports: store.Table<Text, Report, store.InMemory, ReportIndexes> = store.Table(),
   pub renames: store.Table<HostKey, Name, store.InMemory, RenameIndexes> = store.Table(),
+  pub waves: store.Table<Date, Wave> = store.Table(),  // by the weekend's first day
 }
 
 pub State is store.Tables
@@ -70,7 +93,7 @@ pub fn State.is_claimed(self, host: HostKey) -> Bool {
 
 pub State is saved_state.Stored {
   fn rules(before: State, after: State, edit tx: Tx) {
-    State { machines, reports, renames } = after
+    State { machines, reports, renames, waves } = after
     by = access.company_of_admin(tx.user_id)
 
     only_own_machines = machines.all_changes(before.machines, (_, was, now) => {
@@ -89,6 +112,13 @@ pub State is saved_state.Stored {
     only_own_names =
       renames.all_changes(before.renames, ((company, _), _, _) => by?.name == company)
     tx.guard_rule("a company renames only its own names", only_own_names)
+
+    only_own_approvals = waves.all_changes(before.waves, (_, was, now) => {
+      (now?.approval_a is none or now?.approval_a == was?.approval_a or by == :a)
+        and (now?.approval_b is none or now?.approval_b == was?.approval_b or by == :b)
+    })
+
+    tx.guard_rule("a company approves only for itself", only_own_approvals)
   }
 
   // An agent's key may be replaced while one of its requests is waiting to save.
