@@ -3,10 +3,12 @@ import codec
 import error
 import format
 import json { Json }
+import time { Date }
 import server/auth
 import server/http { Created, Reply, Request, Response }
 import server/verbs { Verbs }
 import ./access { Admin }
+import ./moves
 import ./names { Company, Label, Name }
 import ./reports { SentConnection }
 import ./state { database, Machine, State }
@@ -40,10 +42,15 @@ fn add(admin: Admin, request: Request, new: NewMachine) -> Response {
   response.with_token("key", key)
 }
 
-data Summary is Json { id: Text, company: Company, has_reported: Bool }
+data Summary is Json { id: Text, company: Company, has_reported: Bool, wave: Date? }
 
 fn summary(state: State, id: Str, machine: Machine) -> Summary {
-  Summary { id, company: machine.company, has_reported: state.reports.has(id) }
+  Summary {
+    id,
+    company: machine.company,
+    has_reported: state.reports.has(id),
+    wave: machine.move.map(move => state.move(move).wave),
+  }
 }
 
 type PageSize = Int where 1 <= it <= 1_000
@@ -103,9 +110,13 @@ fn replace_key(admin: Admin, request: Request, id: Str) -> Response {
 
 fn retire(admin: Admin, request: Request, id: Str) -> Response {
   database.write(request, admin.caller, (state, tx) => {
-    _ = own_machine(state, admin, id)
+    machine = own_machine(state, admin, id)
     state.machines.remove(id)
     state.reports.remove(id)
+    if machine.move is some(move) and state.member_count(move) == 0 {
+      moves.release(edit state, move)
+    }
+
     _ = tx.remove_idempotency_keys(id)  // A later machine may be given the same id.
     http.empty(204)
   })

@@ -12,6 +12,7 @@ import ./calendar
 import ./clashes
 import ./groups
 import ./machines
+import ./plan
 import ./reports
 import ./state { database }
 import ./waves
@@ -25,6 +26,7 @@ fn add_routes(edit router: http.Router<Text>) {
     groups.add_routes(edit heavy)
     clashes.add_routes(edit heavy)
     waves.add_routes(edit heavy)
+    plan.add_routes(edit heavy)
   })
 
   router.health("/healthz", () => true)

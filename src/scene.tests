@@ -52,6 +52,7 @@ pub fn report(agent: TestClient, names: Str, calls: Str) -> Reply {
 
 // A scene starts on the Monday before this day, just after 09:00.
 pub const saturday: Str = "2027-03-06"
+pub const next_saturday: Str = "2027-03-13"
 
 pub fn offer(date: Str, capacity: Int) {
   expect ann().put("/waves/{date}", json.object().put("capacity", capacity).finish()).status()
@@ -62,4 +63,22 @@ pub fn offer(date: Str, capacity: Int) {
 pub fn approve(by: TestClient, date: Str) -> Reply {
   revision = by.get("/waves/{date}").text_at("revision")
   by.put("/waves/{date}/approval", json.object().put("revision", revision).finish())
+}
+
+pub fn approve_both(date: Str) {
+  expect approve(ann(), date).status() == 200 and approve(bo(), date).status() == 200
+}
+
+pub fn plan() -> Reply {
+  planned = ann().post("/plan", "")
+  expect planned.status() == 200
+  planned
+}
+
+// The wave's groups, each as its machines' ids with spaces between them.
+pub fn booked(date: Str) -> List<Text> {
+  wave = ann().get("/waves/{date}")
+  List.filled_by(wave.int_at("moves.size"), at => {
+    (json.try_decode<List<Text>>(wave.json_at("moves.{at}.machines")) else panic("ids")).join(" ")
+  })
 }

@@ -11,14 +11,20 @@ import ./names { Company, Host, HostKey, Name }
 pub data Machine {
   company: Company,
   key_hash: Text,  // of its agent's key
+  move: Text? = none,
 }
 
-pub data MachineIndexes { key: store.Index<Text>, company: store.Index<Text> }
+pub data MachineIndexes {
+  key: store.Index<Text>,
+  company: store.Index<Text>,
+  move: store.Index<Text>,
+}
 
 MachineIndexes is store.Indexes<Text, Machine> {
   fn add_keys(edit self, _id: Text, machine: Machine) {
     @key.add_unique(machine.key_hash)
     @company.add(machine.company.name)
+    if machine.move is some(move) { @move.add(move) }
   }
 }
 
@@ -28,6 +34,9 @@ pub type Port = Int where 1 <= it <= 65_535
 pub data Connection { to: Host, port: Port, bridgeable: Bool }
 
 pub data Report { company: Company, hosts: List<Host>, connections: List<Connection> }
+
+// The names that the machine claims or calls. Some may come twice.
+pub fn Report.named_hosts(self) -> List<Host> { @hosts + @connections.map(it => it.to) }
 
 pub data ReportIndexes {
   claims: store.Index<HostKey>,
@@ -64,11 +73,22 @@ pub data Wave {
   approval_b: Approval? = none,
 }
 
+pub fn Wave.is_approved(self) -> Bool { @approval_a is not none and @approval_b is not none }
+
 pub fn Wave.set_approval(edit self, company: Company, approval: Approval?) {
   match company {
     :a => @approval_a = approval
     :b => @approval_b = approval
   }
+}
+
+// One group's place in one wave. Its members are the machines that refer to it.
+pub data Move { wave: Date }
+
+pub data MoveIndexes { wave: store.Index<Date> }
+
+MoveIndexes is store.Indexes<Text, Move> {
+  fn add_keys(edit self, _id: Text, move: Move) { @wave.add(move.wave) }
 }
 
 // Machines and their reports are both kept under the machine's id.
@@ -77,11 +97,30 @@ pub type State {
   pub reports: store.Table<Text, Report, store.InMemory, ReportIndexes> = store.Table(),
   pub renames: store.Table<HostKey, Name, store.InMemory, RenameIndexes> = store.Table(),
   pub waves: store.Table<Date, Wave> = store.Table(),  // by the weekend's first day
+  pub moves: store.Table<Text, Move, store.InMemory, MoveIndexes> = store.Table(),
 }
 
 pub State is store.Tables
 
 pub const database = saved_state.Database<State>.new()
+
+// These are for ids that were read from other rows.
+pub fn State.machine(self, id: Str) -> Machine { @machines.get(id) else panic("no such machine") }
+pub fn State.move(self, id: Str) -> Move { @moves.get(id) else panic("no such move") }
+pub fn State.wave_of(self, move: Move) -> Wave { @waves.get(move.wave) else panic("no such wave") }
+
+pub fn State.members(self, move: Str) -> List<Text> {
+  @machines.all_with_key(it => it.move, move).keys()
+}
+
+pub fn State.member_count(self, move: Str) -> Int { @machines.count_by(it => it.move, move) }
+
+pub fn State.moves_in(self, wave: Date) -> List<Text> {
+  @moves.all_with_key(it => it.wave, wave).keys()
+}
+
+// How many machines the wave has.
+pub fn State.load(self, wave: Date) -> Int { @moves_in(wave).sum(id => @member_count(id)) }
 
 pub fn State.claimants(self, host: HostKey) -> List<Text> {
   @reports.all_with_key(it => it.claims, host).keys()
@@ -93,7 +132,7 @@ pub fn State.is_claimed(self, host: HostKey) -> Bool {
 
 pub State is saved_state.Stored {
   fn rules(before: State, after: State, edit tx: Tx) {
-    State { machines, reports, renames, waves } = after
+    State { machines, reports, renames, waves, moves } = after
     by = access.company_of_admin(tx.user_id)
 
     only_own_machines = machines.all_changes(before.machines, (_, was, now) => {
@@ -119,6 +158,35 @@ pub State is saved_state.Stored {
     })
 
     tx.guard_rule("a company approves only for itself", only_own_approvals)
+
+    joins_unapproved = machines.all_new_values(
+      before.machines,
+      machine => machine.move,
+      booking => {
+        id = booking else return true
+        move = moves.get(id) else return false
+        wave = waves.get(move.wave) else return false
+        wave.approval_a is none
+          and wave.approval_b is none
+          and wave.revision != before.waves.get(move.wave)?.revision
+      },
+    )
+
+    tx.guard_rule("a wave that gains a machine has to be approved afresh", joins_unapproved)
+
+    keeps_its_wave = moves.all_changes(before.moves, (id, was, now) => {
+      move = now else return after.member_count(id) == 0
+      waves.has(move.wave) and (was is none or was?.wave == move.wave)
+    })
+
+    tx.guard_rule("a move stays in its wave for as long as it has members", keeps_its_wave)
+
+    // By the two rules above, a wave's row changes whenever the wave gains a machine.
+    has_room = waves.all_changes(before.waves, (date, _, now) => {
+      after.load(date) <= (now?.capacity else 0)
+    })
+
+    tx.guard_rule("a wave has room for its machines", has_room)
   }
 
   // An agent's key may be replaced while one of its requests is waiting to save.

@@ -1,5 +1,6 @@
 // The routes by which administrators offer weekends for waves, and approve those waves.
 import error
+import format
 import json { Json }
 import settings
 import time { Date }
@@ -7,6 +8,7 @@ import server/http { Request, Response }
 import server/verbs { Verbs }
 import ./access { Admin }
 import ./calendar { Calendar }
+import ./moves
 import ./state { database, Approval, Capacity, State, Wave }
 
 const max_waves = 1_000
@@ -27,16 +29,18 @@ data Summary is Json {
   starts: Moment,
   ends: Moment,
   capacity: Capacity,
+  machine_count: Int,
   revision: Text,
   approvals: Approvals,
 }
 
-fn summary(date: Date, wave: Wave) -> Summary {
+fn summary(state: State, date: Date, wave: Wave) -> Summary {
   Summary {
     date,
     starts: wave.weekend.starts,
     ends: wave.weekend.ends,
     capacity: wave.capacity,
+    machine_count: state.load(date),
     revision: wave.revision,
     approvals: Approvals { a: wave.approval_a, b: wave.approval_b },
   }
@@ -46,12 +50,22 @@ data Waves is Json { waves: List<Summary> }
 
 fn list(_: Admin, request: Request) -> Waves {
   database.read(request, state => {
-    Waves { waves: state.waves.all().map(row => summary(row.key(), row.value())) }
+    Waves { waves: state.waves.all().map(row => summary(state, row.key(), row.value())) }
   })
 }
 
-fn show(_: Admin, request: Request, date: Date) -> Summary {
-  database.read(request, state => summary(date, error.found(state.waves.get(date))))
+data MoveView is Json { id: Text, machines: List<Text> }
+data Details is Json { summary: format.Flat<Summary>, moves: List<MoveView> }
+
+fn show(_: Admin, request: Request, date: Date) -> Details {
+  database.read(request, state => {
+    wave = error.found(state.waves.get(date))
+    views = state.moves_in(date).map(id => MoveView { id, machines: state.members(id) })
+    Details {
+      summary: format.Flat(summary(state, date, wave)),
+      moves: views.sorted_by(view => view.machines),
+    }
+  })
 }
 
 data Offer is Json { capacity: Capacity }
@@ -70,15 +84,17 @@ fn offer(admin: Admin, request: Request, date: Date, offered: Offer) -> Response
     }
 
     if wave.weekend.is_closed(tx.now) { fail error.conflict(code: "wave_closed") }
+    if state.load(date) > offered.capacity { fail error.conflict(code: "wave_too_full") }
     wave.capacity = offered.capacity
     state.waves.put(date, wave)
-    http.json_of(200, summary(date, wave))
+    http.json_of(200, summary(state, date, wave))
   })
 }
 
 fn remove(admin: Admin, request: Request, date: Date) -> Response {
   database.write(request, admin.caller, (state, _) => {
     if not state.waves.has(date) { fail error.not_found() }
+    for id in state.moves_in(date) { moves.release(edit state, id) }
     state.waves.remove(date)
     http.empty(204)
   })
@@ -93,7 +109,7 @@ fn approve(admin: Admin, request: Request, date: Date, seen: Seen) -> Response {
     if wave.revision != seen.revision { fail error.conflict(code: "wave_changed") }
     wave.set_approval(admin.company, Approval { by: tx.user_id, at: tx.now })
     state.waves.put(date, wave)
-    http.json_of(200, summary(date, wave))
+    http.json_of(200, summary(state, date, wave))
   })
 }
 
@@ -102,6 +118,6 @@ fn withdraw_approval(admin: Admin, request: Request, date: Date) -> Response {
     var wave = error.found(state.waves.get(date))
     wave.set_approval(admin.company, none)
     state.waves.put(date, wave)
-    http.json_of(200, summary(date, wave))
+    http.json_of(200, summary(state, date, wave))
   })
 }
