@@ -42,7 +42,7 @@ fn add(admin: Admin, request: Request, new: NewMachine) -> Response {
   response.with_token("key", key)
 }
 
-data Summary is Json { id: Text, company: Company, has_reported: Bool, wave: Date? }
+data Summary is Json { id: Text, company: Company, has_reported: Bool, wave: Date?, problem: Text? }
 
 fn summary(state: State, id: Str, machine: Machine) -> Summary {
   Summary {
@@ -50,6 +50,7 @@ fn summary(state: State, id: Str, machine: Machine) -> Summary {
     company: machine.company,
     has_reported: state.reports.has(id),
     wave: machine.move.map(move => state.move(move).wave),
+    problem: machine.problem,
   }
 }
 

@@ -8,6 +8,7 @@ import server/config
 import server/http
 import server/saved_state
 import ./access
+import ./agents
 import ./calendar
 import ./clashes
 import ./groups
@@ -20,6 +21,7 @@ import ./waves
 fn add_routes(edit router: http.Router<Text>) {
   machines.add_routes(edit router)
   reports.add_routes(edit router)
+  agents.add_routes(edit router)
 
   // These go through every report.
   router.with(http.Options { cpu: 10s, memory: 1 << 30 }, heavy => {

@@ -21,7 +21,10 @@ pub fn book(edit state: State, edit tx: Tx, date: Date, members: [Text]) {
 // Leaves the members in no wave. The wave's approvals stand, since what's left of it was approved.
 pub fn release(edit state: State, id: Str) {
   for member in state.members(id) {
-    _ = state.machines.update(member, machine => { machine.move = none })
+    _ = state.machines.update(member, machine => {
+      machine.move = none
+      machine.progress = :idle
+    })
   }
 
   state.moves.remove(id)

@@ -82,3 +82,24 @@ pub fn booked(date: Str) -> List<Text> {
     (json.try_decode<List<Text>>(wave.json_at("moves.{at}.machines")) else panic("ids")).join(" ")
   })
 }
+
+// Plans every machine that's waiting into one wave, which both companies approve.
+pub fn approve_wave(date: Str) {
+  offer(date, 100)
+  _ = plan()
+  approve_both(date)
+}
+
+pub fn told(agent: TestClient) -> Text { agent.get("/agent/instruction").text_at("action") }
+
+pub fn send_result(agent: TestClient, instruction: Str, ok: Bool) -> Reply {
+  body = json.object().put("instruction", instruction).put("ok", ok).put("problem", "no route")
+  agent.post("/agent/result", body.finish())
+}
+
+// Expects that the agent is told to take this step, and has it say that it has.
+pub fn confirm(agent: TestClient, action: Str) {
+  instruction = agent.get("/agent/instruction")
+  expect instruction.text_at("action") == action
+  expect send_result(agent, instruction.text_at("id"), true).status() == 204
+}

@@ -8,10 +8,18 @@ import ./access
 import ./calendar { Weekend }
 import ./names { Company, Host, HostKey, Name }
 
+// The last step of its move that a machine's agent has confirmed. `ready` has the fingerprint of
+// the setup that it prepared.
+pub type Progress = idle | ready(Text)
+
+pub type Problem = Text where it.size <= 1_000
+
 pub data Machine {
   company: Company,
   key_hash: Text,  // of its agent's key
   move: Text? = none,
+  progress: Progress = :idle,
+  problem: Problem? = none,  // why it last failed, in its agent's words
 }
 
 pub data MachineIndexes {
@@ -141,6 +149,14 @@ pub State is saved_state.Stored {
     })
 
     tx.guard_rule("only its company enrolls, rekeys or retires a machine", only_own_machines)
+
+    only_own_progress = machines.all_changes(before.machines, (id, was, now) => {
+      machine = now else return true
+      machine.progress is :idle
+        or (machine.move == was?.move and (machine.progress == was?.progress or id == tx.user_id))
+    })
+
+    tx.guard_rule("only its agent confirms a machine's step, and for one move", only_own_progress)
 
     only_own_reports = reports.all_changes(before.reports, (id, was, _) => {
       id == tx.user_id or (was is not none and was?.company == by)

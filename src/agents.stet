@@ -1,0 +1,40 @@
+// The routes by which an agent gets its instruction, and says how that went.
+import error
+import json { Json }
+import server/http { Request, Response }
+import server/verbs { Verbs }
+import ./access { Agent }
+import ./instructions { Instruction }
+import ./state { database, Problem, State }
+
+pub fn add_routes(edit router: http.Router<Text>) {
+  router.read("GET /agent/instruction", instruct)
+  router.write("POST /agent/result", receive_result)
+}
+
+fn instruct(agent: Agent, request: Request) -> Instruction {
+  now = Clock.now()
+  database.read(request, state => {
+    if not state.machines.has(agent.caller.id) { fail error.new(401, code: "key_revoked") }
+    instructions.for_machine(state, agent.caller.id, now)
+  })
+}
+
+data Outcome is Json { instruction: Text, ok: Bool, problem: Problem = "failed" }
+
+fn receive_result(agent: Agent, request: Request, outcome: Outcome) -> Response {
+  database.write(request, agent.caller, (state, tx) => {
+    record(edit state, tx.user_id, outcome, tx.now)
+    http.empty(204)
+  })
+}
+
+fn record(edit state: State, id: Str, outcome: Outcome, now: Moment) {
+  current = instructions.for_machine(state, id, now)
+  if current.id != outcome.instruction { fail error.conflict(code: "stale_instruction") }
+
+  var machine = state.machine(id)
+  machine.progress = if outcome.ok { :ready(current.setup.value.fingerprint()) } else { :idle }
+  machine.problem = if outcome.ok { none } else { outcome.problem }
+  state.machines.put(id, machine)
+}

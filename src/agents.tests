@@ -1,0 +1,65 @@
+import server/scenarios { day, move_clock }
+import ./scene {
+  ann, approve, bo, confirm, enroll, offer, plan, refusal, report, send_result, saturday, told,
+  with_server,
+}
+
+with scenarios
+
+test "an agent is told to prepare only while both companies approve its wave" {
+  with_server(() => {
+    db = enroll("a.db")
+    expect told(db) == "wait"
+    _ = report(db, "db", "")
+    offer(saturday, 1)
+    _ = plan()
+    _ = approve(ann(), saturday)
+    expect told(db) == "wait"
+    _ = approve(bo(), saturday)
+    expect told(db) == "prepare"
+
+    id = db.get("/agent/instruction").text_at("id")
+    if each(true, false) {
+      _ = bo().delete("/waves/{saturday}/approval")
+    } else {
+      move_clock(day * 7)
+    }
+
+    expect told(db) == "wait"
+    expect refusal(send_result(db, id, true)) == "409 stale_instruction"
+  })
+}
+
+test "an agent can take back that it's ready, and its problem is shown" {
+  with_server(() => {
+    db = enroll("a.db")
+    _ = report(db, "db", "")
+    scene.approve_wave(saturday)
+    confirm(db, "prepare")
+    expect told(db) == "wait"
+
+    expect send_result(db, db.get("/agent/instruction").text_at("id"), false).status() == 204
+    expect told(db) == "prepare"
+    expect bo().get("/machines/a.db").text_at("problem") == "no route"
+  })
+}
+
+test "a rename makes the name's claimants and callers prepare again" {
+  with_server(() => {
+    (db, web, mail) = (enroll("b.db"), enroll("b.web"), enroll("b.mail"))
+    _ = report(db, "db", "")
+    _ = report(web, "web", "db")
+    _ = report(mail, "mail", "")
+    scene.approve_wave(saturday)
+    outdated = db.get("/agent/instruction").text_at("id")
+    for agent in [db, web, mail] { confirm(agent, "prepare") }
+
+    _ = bo().put("/renames/db", `{"to":"db-b"}`)
+    _ = report(mail, "mail", "web")  // This changes nothing that it has to set up.
+    expect [db, web, mail].map(told) == ["prepare", "prepare", "wait"]
+    expect refusal(send_result(db, outdated, true)) == "409 stale_instruction"
+    expect db.get("/agent/instruction").json_at("names") == `["db-b"]`
+    expect web.get("/agent/instruction").json_at("renames")
+      == `[{"company":"b","name":"db","to":"db-b"}]`
+  })
+}
