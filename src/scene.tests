@@ -1,5 +1,6 @@
 // Helpers for the tests that run the real server on a simulated network, disk and clock.
 import json
+import time
 import server/scenarios { Reply, TestClient, as_user }
 import ./main
 
@@ -102,4 +103,10 @@ pub fn confirm(agent: TestClient, action: Str) {
   instruction = agent.get("/agent/instruction")
   expect instruction.text_at("action") == action
   expect send_result(agent, instruction.text_at("id"), true).status() == 204
+}
+
+// Sets the server's clock to a time in RFC 3339.
+pub fn move_to(when: Str) {
+  target = time.parse(when) else panic("that's a time")
+  scenarios.move_clock(target - Moment.from_ms(scenarios.checkpoint().at))
 }

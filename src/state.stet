@@ -46,6 +46,11 @@ pub data Report { company: Company, hosts: List<Host>, connections: List<Connect
 // The names that the machine claims or calls. Some may come twice.
 pub fn Report.named_hosts(self) -> List<Host> { @hosts + @connections.map(it => it.to) }
 
+// The names that it calls by a connection that can't be bridged.
+pub fn Report.tied_hosts(self) -> List<Host> {
+  @connections.filter(it => not it.bridgeable).map(it => it.to)
+}
+
 pub data ReportIndexes {
   claims: store.Index<HostKey>,
   ties: store.Index<HostKey>,  // what it calls by a connection that can't be bridged
@@ -114,6 +119,7 @@ pub const database = saved_state.Database<State>.new()
 
 // These are for ids that were read from other rows.
 pub fn State.machine(self, id: Str) -> Machine { @machines.get(id) else panic("no such machine") }
+pub fn State.report(self, id: Str) -> Report { @reports.get(id) else panic("no such report") }
 pub fn State.move(self, id: Str) -> Move { @moves.get(id) else panic("no such move") }
 pub fn State.wave_of(self, move: Move) -> Wave { @waves.get(move.wave) else panic("no such wave") }
 

@@ -8,6 +8,7 @@ import server/http { Request, Response }
 import server/verbs { Verbs }
 import ./access { Admin }
 import ./calendar { Calendar }
+import ./gate { Holds }
 import ./moves
 import ./state { database, Approval, Capacity, State, Wave }
 
@@ -54,13 +55,15 @@ fn list(_: Admin, request: Request) -> Waves {
   })
 }
 
-data MoveView is Json { id: Text, machines: List<Text> }
+data MoveView is Json { id: Text, machines: List<Text>, holds: Holds }
 data Details is Json { summary: format.Flat<Summary>, moves: List<MoveView> }
 
 fn show(_: Admin, request: Request, date: Date) -> Details {
+  now = Clock.now()
   database.read(request, state => {
     wave = error.found(state.waves.get(date))
-    views = state.moves_in(date).map(id => MoveView { id, machines: state.members(id) })
+    views = state.moves_in(date)
+      .map(id => MoveView { id, machines: state.members(id), holds: gate.holds(state, id, now) })
     Details {
       summary: format.Flat(summary(state, date, wave)),
       moves: views.sorted_by(view => view.machines),

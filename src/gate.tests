@@ -1,0 +1,79 @@
+import server/scenarios { move_clock }
+import ./scene { ann, approve_wave, bo, confirm, enroll, report, saturday, with_server }
+
+with scenarios
+
+// One of the holds on the wave's first group.
+fn hold(name: Str) -> Text {
+  ann().get("/waves/{saturday}").json_at("moves.0.holds.{name}")
+}
+
+const db_of_a: Str = `[{"company":"a","name":"db"}]`
+
+test "a group is held for approval, and for each member that isn't ready" {
+  with_server(() => {
+    (app, db) = (enroll("a.app"), enroll("a.db"))
+    _ = report(app, "app", "db!")
+    _ = report(db, "db", "")
+    approve_wave(saturday)
+    expect hold("needs_approval") == "false" and hold("not_ready") == `["a.app","a.db"]`
+    confirm(app, "prepare")
+    expect hold("not_ready") == `["a.db"]` and hold("loose_ties") == "[]"
+
+    _ = report(app, "app www", "db!")
+    _ = bo().delete("/waves/{saturday}/approval")
+    expect hold("needs_approval") == "true" and hold("not_ready") == `["a.app","a.db"]`
+  })
+}
+
+test "a group is held before its weekend, and in the last two hours" {
+  with_server(() => {
+    _ = report(enroll("a.db"), "db", "")
+    approve_wave(saturday)
+    scene.move_to("2027-03-05T23:59:00Z")
+    expect hold("outside_weekend") == "true"
+    move_clock(1m)
+    expect hold("outside_weekend") == "false"
+    scene.move_to("2027-03-07T21:59:00Z")
+    expect hold("outside_weekend") == "false"
+    move_clock(1m)
+    expect hold("outside_weekend") == "true"
+  })
+}
+
+test "a group is held by a clash over a name that it claims or calls" {
+  with_server(() => {
+    first = enroll("a.app")
+    _ = report(enroll("b.db"), "db", "")
+    if each(true, false) {
+      _ = report(first, "db", "")
+    } else {
+      _ = report(first, "app", "db")
+      _ = report(enroll("a.db"), "db", "")
+    }
+
+    approve_wave(saturday)
+    expect hold("clashes") == db_of_a
+    _ = bo().put("/renames/db", `{"to":"db-b"}`)
+    expect hold("clashes") == "[]"
+  })
+}
+
+test "a group is held by a later tie to or from an outsider, or to an unknown machine" {
+  with_server(() => {
+    (first, second) = (enroll("a.1"), enroll("a.2"))
+    _ = report(first, "one", "")
+    _ = report(second, "two", "")
+    approve_wave(saturday)
+    (first_says, second_says) = each(
+      (("app", "db!"), ("db", "")),
+      (("db", ""), ("app", "db!")),
+      (("app", "db!"), ("two", "")),
+      (("db", "db!"), ("db", "")),
+    )
+
+    _ = report(first, first_says.0, first_says.1)
+    _ = report(second, second_says.0, second_says.1)
+    expect hold("loose_ties") == db_of_a
+  })
+}
