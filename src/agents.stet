@@ -5,6 +5,7 @@ import server/http { Request, Response }
 import server/verbs { Verbs }
 import ./access { Agent }
 import ./instructions { Instruction }
+import ./moves
 import ./state { database, Problem, State }
 
 pub fn add_routes(edit router: http.Router<Text>) {
@@ -34,7 +35,21 @@ fn record(edit state: State, id: Str, outcome: Outcome, now: Moment) {
   if current.id != outcome.instruction { fail error.conflict(code: "stale_instruction") }
 
   var machine = state.machine(id)
-  machine.progress = if outcome.ok { :ready(current.setup.value.fingerprint()) } else { :idle }
-  machine.problem = if outcome.ok { none } else { outcome.problem }
+  move_id = machine.move else panic("only a member of a move has an instruction to answer")
+  phase = state.move(move_id).phase
+  if outcome.ok {
+    machine.progress = match phase {
+      :booked => :ready(current.setup.value.fingerprint())
+      :switching => :switched
+      :verifying | :moved => :verified
+    }
+
+    if phase is :booked { machine.problem = none }
+  } else {
+    machine.progress = :idle
+    machine.problem = outcome.problem
+  }
+
   state.machines.put(id, machine)
+  moves.advance(edit state, move_id, now)
 }

@@ -75,6 +75,7 @@ fn rename(admin: Admin, request: Request, name: Name, new: NewName) -> Response 
       fail error.bad_request("The new name has to differ from the old one.")
     }
 
+    if state.is_name_fixed(host) { fail error.conflict(code: "names_fixed") }
     if has_rival(state, host, new.to.spelling) { fail error.conflict(code: "name_taken") }
     state.renames.put(host, new.to)
     http.empty(204)
@@ -85,6 +86,7 @@ fn undo_rename(admin: Admin, request: Request, name: Name) -> Response {
   host = Host { company: admin.company, name }.key()
   database.write(request, admin.caller, (state, _) => {
     if not state.renames.has(host) { fail error.not_found() }
+    if state.is_name_fixed(host) { fail error.conflict(code: "names_fixed") }
     state.renames.remove(host)
     http.empty(204)
   })

@@ -5,9 +5,9 @@ import json { Json }
 import sha256
 import time { Date }
 import ./clashes { Rename }
-import ./state { Report, State }
+import ./state { confirms, Report, State }
 
-pub type Action = wait | prepare
+pub type Action = wait | prepare | switch | verify | done
 
 pub data Instruction is Json {
   action: Action,
@@ -46,9 +46,19 @@ pub fn for_machine(state: State, machine_id: Str, now: Moment) -> Instruction {
   instruction.wave = move.wave
 
   wave = state.wave_of(move)
-  if not wave.is_approved() or wave.weekend.is_closed(now) { return instruction }
-  fingerprint = setup.fingerprint()
-  instruction.id = "{move_id}.prepare.{fingerprint}"
-  if machine.progress != :ready(fingerprint) { instruction.action = :prepare }
+  match move.phase {
+    :booked => if wave.is_approved() and not wave.weekend.is_closed(now) {
+      fingerprint = setup.fingerprint()
+      instruction.id = "{move_id}.prepare.{fingerprint}"
+      if machine.progress != :ready(fingerprint) { instruction.action = :prepare }
+    }
+    :switching | :verifying => if now < wave.weekend.ends {
+      action: Action = if move.phase is :switching { :switch } else { :verify }
+      instruction.id = "{move_id}.{action.name}"
+      if not confirms(machine.progress, move.phase) { instruction.action = action }
+    }
+    :moved => instruction.action = :done
+  }
+
   instruction
 }

@@ -112,10 +112,18 @@ fn replace_key(admin: Admin, request: Request, id: Str) -> Response {
 fn retire(admin: Admin, request: Request, id: Str) -> Response {
   database.write(request, admin.caller, (state, tx) => {
     machine = own_machine(state, admin, id)
+    if machine.move is some(move) and state.move(move).phase is not (:booked | :moved) {
+      fail error.conflict(code: "under_way")
+    }
+
     state.machines.remove(id)
     state.reports.remove(id)
-    if machine.move is some(move) and state.member_count(move) == 0 {
-      moves.release(edit state, move)
+    if machine.move is some(move) {
+      if state.member_count(move) == 0 {
+        moves.release(edit state, move)
+      } else {
+        moves.advance(edit state, move, tx.now)
+      }
     }
 
     _ = tx.remove_idempotency_keys(id)  // A later machine may be given the same id.

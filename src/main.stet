@@ -13,6 +13,7 @@ import ./calendar
 import ./clashes
 import ./groups
 import ./machines
+import ./moves
 import ./plan
 import ./reports
 import ./state { database }
@@ -29,6 +30,7 @@ fn add_routes(edit router: http.Router<Text>) {
     clashes.add_routes(edit heavy)
     waves.add_routes(edit heavy)
     plan.add_routes(edit heavy)
+    moves.add_routes(edit heavy)
   })
 
   router.health("/healthz", () => true)

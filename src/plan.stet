@@ -13,7 +13,7 @@ import ./state { database, Report, State }
 
 pub fn add_routes(edit router: http.Router<Text>) { router.write("POST /plan", replan) }
 
-type Reason = no_room
+type Reason = no_room | tied_to_moved_machine
 data LeftOut is Json { machines: List<Text>, reason: Reason }
 data Outcome is Json { changed_waves: List<Date>, left_out: List<LeftOut> }
 
@@ -44,9 +44,16 @@ fn fill_waves(edit state: State, edit tx: Tx) -> Outcome {
     for group in chosen { wanted[free[group].machines] = dates[at] }
   }
 
-  left_out = free
+  var left_out = free
     .filter(group => not wanted.has(group.machines))
     .map(group => LeftOut { machines: group.machines, reason: :no_room })
+
+  for group in found {
+    stragglers = group.machines.filter(id => not is_kept(state, kept, id))
+    if 0 < stragglers.size < group.machines.size {
+      left_out.push(LeftOut { machines: stragglers, reason: :tied_to_moved_machine })
+    }
+  }
 
   Outcome { changed_waves: rebook(edit state, edit tx, kept, wanted), left_out }
 }
@@ -66,8 +73,8 @@ fn current_groups(state: State) -> List<Group> {
   found
 }
 
-// What both companies have approved stays as it is, unless its weekend was missed or a later report
-// has tied one of its machines to an outsider.
+// A move that has started stays as it is. So does one that both companies have approved, unless its
+// weekend was missed or a later report has tied one of its machines to an outsider.
 fn moves_to_keep(state: State, found: [Group], now: Moment) -> Set<Text> {
   var torn = Set<Text>()
   for group in found {
@@ -78,7 +85,8 @@ fn moves_to_keep(state: State, found: [Group], now: Moment) -> Set<Text> {
   var kept = Set<Text>()
   for (id, move) in state.moves.all().to_list() {
     wave = state.wave_of(move)
-    if wave.is_approved() and not wave.weekend.is_closed(now) and not torn.has(id) { kept.add(id) }
+    is_agreed = wave.is_approved() and not wave.weekend.is_closed(now) and not torn.has(id)
+    if move.has_started() or is_agreed { kept.add(id) }
   }
 
   kept

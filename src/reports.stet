@@ -50,6 +50,10 @@ fn SentReport.for_machine_of(self, company: Company) -> Report {
 
 fn save(edit state: State, id: Str, report: Report) {
   if state.reports.get(id) == report { return }
+  if state.has_left(id) and state.report(id).hosts != report.hosts {
+    fail error.conflict(code: "names_fixed")
+  }
+
   state.reports.put(id, report)
   if state.reports.sum_by(it => it.entries, report.company.name) > max_entries_per_company {
     fail error.conflict(code: "too_many_entries")

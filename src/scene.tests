@@ -110,3 +110,9 @@ pub fn move_to(when: Str) {
   target = time.parse(when) else panic("that's a time")
   scenarios.move_clock(target - Moment.from_ms(scenarios.checkpoint().at))
 }
+
+// Goes to the start of the weekend, and gives the server a moment to notice.
+pub fn open_weekend(date: Str) {
+  move_to("{date}T00:00:00Z")
+  scenarios.wait(5s)
+}

@@ -10,7 +10,7 @@ import ./names { Company, Host, HostKey, Name }
 
 // The last step of its move that a machine's agent has confirmed. `ready` has the fingerprint of
 // the setup that it prepared.
-pub type Progress = idle | ready(Text)
+pub type Progress = idle | ready(Text) | switched | verified
 
 pub type Problem = Text where it.size <= 1_000
 
@@ -95,13 +95,36 @@ pub fn Wave.set_approval(edit self, company: Company, approval: Approval?) {
   }
 }
 
-// One group's place in one wave. Its members are the machines that refer to it.
-pub data Move { wave: Date }
+pub type Phase = booked | switching | verifying | moved
+pub Phase is Json
 
-pub data MoveIndexes { wave: store.Index<Date> }
+table may_follow(was: Phase, now: Phase) -> Bool {
+  :booked    | :switching => true
+  :switching | :verifying => true
+  :verifying | :moved     => true
+  _          | _          => false
+}
+
+// Whether a member has done what this phase asks of it.
+pub table confirms(progress: Progress, phase: Phase) -> Bool {
+  :ready(_) | :booked              => true
+  :switched | :switching           => true
+  :verified | :verifying or :moved => true
+  _         | _                    => false
+}
+
+// One group's place in one wave. Its members are the machines that refer to it.
+pub data Move { wave: Date, phase: Phase = :booked, check_at: Moment? = none }
+
+pub fn Move.has_started(self) -> Bool { @phase != :booked }
+
+pub data MoveIndexes { wave: store.Index<Date>, check: store.Due }
 
 MoveIndexes is store.Indexes<Text, Move> {
-  fn add_keys(edit self, _id: Text, move: Move) { @wave.add(move.wave) }
+  fn add_keys(edit self, _id: Text, move: Move) {
+    @wave.add(move.wave)
+    @check.add(move.check_at)
+  }
 }
 
 // Machines and their reports are both kept under the machine's id.
@@ -131,6 +154,20 @@ pub fn State.member_count(self, move: Str) -> Int { @machines.count_by(it => it.
 
 pub fn State.moves_in(self, wave: Date) -> List<Text> {
   @moves.all_with_key(it => it.wave, wave).keys()
+}
+
+pub fn State.is_step_confirmed(self, move: Str, phase: Phase) -> Bool {
+  @machines.all_with_key(it => it.move, move).all(row => confirms(row.value().progress, phase))
+}
+
+// Whether the machine has been told to leave its old network.
+pub fn State.has_left(self, machine: Str) -> Bool {
+  @machine(machine).move is some(id) and @move(id).has_started()
+}
+
+// A name can't change once a machine has taken it to the combined network, or it could clash there.
+pub fn State.is_name_fixed(self, host: HostKey) -> Bool {
+  @claimants(host).any(id => @has_left(id))
 }
 
 // How many machines the wave has.
@@ -209,6 +246,23 @@ pub State is saved_state.Stored {
     })
 
     tx.guard_rule("a wave has room for its machines", has_room)
+
+    in_order = moves.all_changes(before.moves, (id, was, now) => match (was?.phase, now?.phase) {
+      (some(from), some(to)) =>
+        from == to or (may_follow(from, to) and after.is_step_confirmed(id, from))
+      (none, phase) => phase == :booked
+      (some(_), none) => true
+    })
+
+    tx.guard_rule("a group takes each step only once all its members took the last", in_order)
+
+    names_stay = reports.all_changes(before.reports, (id, was, now) => {
+      now is none or was?.hosts == now?.hosts or not after.has_left(id)
+    })
+
+    renames_stay =
+      renames.all_changes(before.renames, (host, _, _) => not after.is_name_fixed(host))
+    tx.guard_rule("a machine that has left keeps its names", names_stay and renames_stay)
   }
 
   // An agent's key may be replaced while one of its requests is waiting to save.

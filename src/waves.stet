@@ -10,7 +10,7 @@ import ./access { Admin }
 import ./calendar { Calendar }
 import ./gate { Holds }
 import ./moves
-import ./state { database, Approval, Capacity, State, Wave }
+import ./state { database, Approval, Capacity, Phase, State, Wave }
 
 const max_waves = 1_000
 
@@ -55,15 +55,25 @@ fn list(_: Admin, request: Request) -> Waves {
   })
 }
 
-data MoveView is Json { id: Text, machines: List<Text>, holds: Holds }
+data MoveView is Json { id: Text, machines: List<Text>, phase: Phase, holds: Holds? }
+
+fn move_view(state: State, id: Str, now: Moment) -> MoveView {
+  move = state.move(id)
+  MoveView {
+    id,
+    machines: state.members(id),
+    phase: move.phase,
+    holds: if move.has_started() { none } else { gate.holds(state, id, now) },
+  }
+}
+
 data Details is Json { summary: format.Flat<Summary>, moves: List<MoveView> }
 
 fn show(_: Admin, request: Request, date: Date) -> Details {
   now = Clock.now()
   database.read(request, state => {
     wave = error.found(state.waves.get(date))
-    views = state.moves_in(date)
-      .map(id => MoveView { id, machines: state.members(id), holds: gate.holds(state, id, now) })
+    views = state.moves_in(date).map(id => move_view(state, id, now))
     Details {
       summary: format.Flat(summary(state, date, wave)),
       moves: views.sorted_by(view => view.machines),
@@ -97,7 +107,11 @@ fn offer(admin: Admin, request: Request, date: Date, offered: Offer) -> Response
 fn remove(admin: Admin, request: Request, date: Date) -> Response {
   database.write(request, admin.caller, (state, _) => {
     if not state.waves.has(date) { fail error.not_found() }
-    for id in state.moves_in(date) { moves.release(edit state, id) }
+    for id in state.moves_in(date) {
+      if state.move(id).has_started() { fail error.conflict(code: "wave_started") }
+      moves.release(edit state, id)
+    }
+
     state.waves.remove(date)
     http.empty(204)
   })
