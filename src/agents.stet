@@ -2,6 +2,7 @@
 import error
 import json { Json }
 import server/http { Request, Response }
+import server/saved_state { Tx }
 import server/verbs { Verbs }
 import ./access { Agent }
 import ./instructions { Instruction }
@@ -25,13 +26,14 @@ data Outcome is Json { instruction: Text, ok: Bool, problem: Problem = "failed" 
 
 fn receive_result(agent: Agent, request: Request, outcome: Outcome) -> Response {
   database.write(request, agent.caller, (state, tx) => {
-    record(edit state, tx.user_id, outcome, tx.now)
+    record(edit state, edit tx, outcome)
     http.empty(204)
   })
 }
 
-fn record(edit state: State, id: Str, outcome: Outcome, now: Moment) {
-  current = instructions.for_machine(state, id, now)
+fn record(edit state: State, edit tx: Tx, outcome: Outcome) {
+  id = tx.user_id
+  current = instructions.for_machine(state, id, tx.now)
   if current.id != outcome.instruction { fail error.conflict(code: "stale_instruction") }
 
   var machine = state.machine(id)
@@ -42,6 +44,7 @@ fn record(edit state: State, id: Str, outcome: Outcome, now: Moment) {
       :booked => :ready(current.setup.value.fingerprint())
       :switching => :switched
       :verifying | :moved => :verified
+      :going_back => :went_back
     }
 
     if phase is :booked { machine.problem = none }
@@ -51,5 +54,9 @@ fn record(edit state: State, id: Str, outcome: Outcome, now: Moment) {
   }
 
   state.machines.put(id, machine)
-  moves.advance(edit state, move_id, now)
+  if outcome.ok {
+    moves.advance(edit state, move_id, tx.now)
+  } else if phase is :switching | :verifying {
+    moves.send_back(edit state, edit tx, move_id)
+  }
 }

@@ -7,7 +7,7 @@ import time { Date }
 import ./clashes { Rename }
 import ./state { confirms, Report, State }
 
-pub type Action = wait | prepare | switch | verify | done
+pub type Action = wait | prepare | switch | verify | go_back | done
 
 pub data Instruction is Json {
   action: Action,
@@ -58,6 +58,10 @@ pub fn for_machine(state: State, machine_id: Str, now: Moment) -> Instruction {
       if not confirms(machine.progress, move.phase) { instruction.action = action }
     }
     :moved => instruction.action = :done
+    :going_back => {
+      instruction.id = "{move_id}.go_back"
+      if machine.progress != :went_back { instruction.action = :go_back }
+    }
   }
 
   instruction

@@ -1,12 +1,17 @@
 // The life of a move, which is one group's place in one wave.
+import error
 import time { Date }
-import server/http
+import server/http { Request, Response }
 import server/jobs
 import server/saved_state { Tx }
+import server/verbs { Verbs }
+import ./access { Admin }
 import ./gate
-import ./state { database, Move, State }
+import ./names { Host }
+import ./state { confirms, database, Move, State }
 
 pub fn add_routes(edit router: http.Router<Text>) {
+  router.write("POST /moves/:id/go-back", order_back)
   router.background(
     () => jobs.when_due(database, state => state.moves.times(it => it.check), check)
   )
@@ -47,27 +52,91 @@ pub fn advance(edit state: State, id: Str, now: Moment) {
   match move.phase {
     :booked => move.check_at = now
     :switching => move.phase = :verifying
-    :verifying => move.phase = :moved
+    :verifying => {
+      move.phase = :moved
+      move.check_at = none
+    }
     :moved => return
+    :going_back => return release(edit state, id)
   }
 
   state.moves.put(id, move)
 }
 
-// Runs at a move's `check_at`. It's the only way for a group to start switching.
+// Runs at a move's `check_at`.
 fn check(edit state: State, edit tx: Tx, id: Str) {
+  match state.move(id).phase {
+    :booked => try_to_start(edit state, edit tx, id)
+    :switching | :verifying => time_out(edit state, edit tx, id)
+    :moved | :going_back => panic("a move has no check in this phase")
+  }
+}
+
+// This is the only way for a group to start switching.
+fn try_to_start(edit state: State, edit tx: Tx, id: Str) {
   var move = state.move(id)
   weekend = state.wave_of(move).weekend
-  move.check_at = none
-  if move.phase is :booked {
-    if gate.holds(state, id, tx.now).is_clear() {
-      move.phase = :switching
-      tx.log_after_commit("move {id} is switching")
-    } else if state.is_step_confirmed(id, :booked) and not weekend.is_closed(tx.now) {
-      // A hold can be lifted by any machine's report, so it's simplest to look again.
-      move.check_at = max(weekend.starts, tx.now + 1m)
-    }
+  if gate.holds(state, id, tx.now).is_clear() {
+    move.phase = :switching
+    move.check_at = weekend.ends
+    tx.log_after_commit("move {id} is switching")
+  } else if state.is_step_confirmed(id, :booked) and not weekend.is_closed(tx.now) {
+    // A hold can be lifted by any machine's report, so it's simplest to look again.
+    move.check_at = max(weekend.starts, tx.now + 1m)
+  } else {
+    move.check_at = none
   }
 
   state.moves.put(id, move)
+}
+
+// A group isn't left half moved when the working week begins.
+fn time_out(edit state: State, edit tx: Tx, id: Str) {
+  phase = state.move(id).phase
+  for member in state.members(id) {
+    if confirms(state.machine(member).progress, phase) { continue }
+    _ = state.machines.update(member, machine => {
+      machine.problem = "It was still {phase.name} when the weekend ended."
+    })
+  }
+
+  send_back(edit state, edit tx, id)
+}
+
+// Tells a group to go back. Any other that has left, and that a later report has tied to it, goes
+// back with it.
+pub fn send_back(edit state: State, edit tx: Tx, first: Str) {
+  var pending: List<Text> = [first], seen = Set<Host>()
+  while pending.pop() is some(id) {
+    move = state.move(id)
+    if move.phase is :booked | :going_back { continue }
+    state.moves.put(id, Move { ..move, phase: :going_back, check_at: none })
+    tx.log_after_commit("move {id} is going back")
+
+    for member in state.members(id) {
+      report = state.report(member)
+      for host in report.hosts + report.tied_hosts() {
+        if seen.add(host) { pending.append(moves_tied_by(state, host)) }
+      }
+    }
+  }
+}
+
+fn moves_tied_by(state: State, host: Host) -> List<Text> {
+  callers = state.tied_callers(host.key())
+  if callers.is_empty() or not state.is_claimed(host.key()) { return [] }
+  (callers + state.claimants(host.key())).filter_map(id => state.machine(id).move)
+}
+
+fn order_back(admin: Admin, request: Request, id: Str) -> Response {
+  database.write(request, admin.caller, (state, tx) => {
+    move = error.found(state.moves.get(id))
+    if not state.members(id).any(member => state.machine(member).company == admin.company) {
+      fail error.forbidden("That group has none of your company's machines.")
+    }
+
+    if not move.has_started() { fail error.conflict(code: "not_started") }
+    send_back(edit state, edit tx, id)
+    http.empty(204)
+  })
 }

@@ -104,3 +104,70 @@ test "members that confirm at the same time move their group on" {
     expect phase() == "verifying"
   })
 }
+
+test "if one member fails, all go back, and the group can then be planned again" {
+  with_server(() => {
+    (app, db) = switching_pair()
+    confirm(app, "switch")
+    if each(true, false) { confirm(db, "switch") }
+    outdated = app.get("/agent/instruction").text_at("id")
+    scene.fail_step(db)
+    expect refusal(scene.send_result(app, outdated, true)) == "409 stale_instruction"
+
+    scene.fail_step(app)
+    confirm(app, "go_back")
+    expect told(app) == "wait" and phase() == "going_back"
+    confirm(db, "go_back")
+    expect booked(saturday).is_empty()
+    expect ann().get("/machines/a.db").text_at("problem") == "no route"
+
+    _ = ann().delete("/waves/{saturday}/approval")
+    approve_wave(saturday)
+    expect [app, db].map(told) == ["prepare", "prepare"]
+  })
+}
+
+test "a group that isn't verified when the weekend ends goes back, and one that is stays" {
+  with_server(() => {
+    (app, db) = switching_pair()
+    for agent in [app, db] { confirm(agent, "switch") }
+    confirm(app, "verify")
+    is_in_time = each(true, false)
+    scene.move_to("2027-03-07T23:59:00Z")
+    wait(5s)
+    if is_in_time { confirm(db, "verify") }
+    wait(1m)
+    expect [app, db].all(agent => told(agent) == if is_in_time { "done" } else { "go_back" })
+    expect ann().get("/machines/a.db").contains("still verifying") == not is_in_time
+  })
+}
+
+test "an administrator can send back a group that has left, if it has one of their machines" {
+  with_server(() => {
+    (app, db) = approved_pair()
+    expect refusal(scene.recall(ann(), saturday, 0)) == "409 not_started"
+    for agent in [app, db] { confirm(agent, "prepare") }
+    open_weekend(saturday)
+    scene.finish_switch([app, db])
+    expect scene.recall(bo(), saturday, 0).status() == 403
+    expect scene.recall(ann(), saturday, 0).status() == 204
+    expect [app, db].map(told) == ["go_back", "go_back"]
+  })
+}
+
+test "groups that were tied together after they moved go back together" {
+  with_server(() => {
+    words = ["app", "db", "mail", "san"]
+    agents = words.map(word => enroll("a.{word}"))
+    for at, agent in agents { _ = report(agent, words[at], "") }
+    approve_wave(saturday)
+    for agent in agents { confirm(agent, "prepare") }
+    open_weekend(saturday)
+    scene.finish_switch(agents)
+
+    _ = report(agents[0], "app", "db! mail")
+    _ = report(agents[1], "db", "san!")
+    _ = scene.recall(ann(), saturday, each(0, 1, 3))
+    expect agents.map(told) == ["go_back", "go_back", "done", "go_back"]
+  })
+}

@@ -116,3 +116,20 @@ pub fn open_weekend(date: Str) {
   move_to("{date}T00:00:00Z")
   scenarios.wait(5s)
 }
+
+// Has the agent say that its step failed.
+pub fn fail_step(agent: TestClient) {
+  expect send_result(agent, agent.get("/agent/instruction").text_at("id"), false).status() == 204
+}
+
+// Takes a group that's switching to the combined network.
+pub fn finish_switch(agents: [TestClient]) {
+  for action in ["switch", "verify"] {
+    for agent in agents { confirm(agent, action) }
+  }
+}
+
+// Sends back the wave's group at this position.
+pub fn recall(by: TestClient, date: Str, at: Int) -> Reply {
+  by.post("/moves/{by.get("/waves/{date}").text_at("moves.{at}.id")}/go-back", "")
+}

@@ -10,7 +10,7 @@ import ./names { Company, Host, HostKey, Name }
 
 // The last step of its move that a machine's agent has confirmed. `ready` has the fingerprint of
 // the setup that it prepared.
-pub type Progress = idle | ready(Text) | switched | verified
+pub type Progress = idle | ready(Text) | switched | verified | went_back
 
 pub type Problem = Text where it.size <= 1_000
 
@@ -19,7 +19,7 @@ pub data Machine {
   key_hash: Text,  // of its agent's key
   move: Text? = none,
   progress: Progress = :idle,
-  problem: Problem? = none,  // why it last failed, in its agent's words
+  problem: Problem? = none,  // why it last failed
 }
 
 pub data MachineIndexes {
@@ -95,22 +95,24 @@ pub fn Wave.set_approval(edit self, company: Company, approval: Approval?) {
   }
 }
 
-pub type Phase = booked | switching | verifying | moved
+pub type Phase = booked | switching | verifying | moved | going_back
 pub Phase is Json
 
 table may_follow(was: Phase, now: Phase) -> Bool {
-  :booked    | :switching => true
-  :switching | :verifying => true
-  :verifying | :moved     => true
-  _          | _          => false
+  :booked                            | :switching  => true
+  :switching                         | :verifying  => true
+  :verifying                         | :moved      => true
+  :switching or :verifying or :moved | :going_back => true
+  _                                  | _           => false
 }
 
 // Whether a member has done what this phase asks of it.
 pub table confirms(progress: Progress, phase: Phase) -> Bool {
-  :ready(_) | :booked              => true
-  :switched | :switching           => true
-  :verified | :verifying or :moved => true
-  _         | _                    => false
+  :ready(_)  | :booked              => true
+  :switched  | :switching           => true
+  :verified  | :verifying or :moved => true
+  :went_back | :going_back          => true
+  _          | _                    => false
 }
 
 // One group's place in one wave. Its members are the machines that refer to it.
@@ -175,6 +177,11 @@ pub fn State.load(self, wave: Date) -> Int { @moves_in(wave).sum(id => @member_c
 
 pub fn State.claimants(self, host: HostKey) -> List<Text> {
   @reports.all_with_key(it => it.claims, host).keys()
+}
+
+// The machines that call this name by a connection that can't be bridged.
+pub fn State.tied_callers(self, host: HostKey) -> List<Text> {
+  @reports.all_with_key(it => it.ties, host).keys()
 }
 
 pub fn State.is_claimed(self, host: HostKey) -> Bool {
@@ -248,13 +255,25 @@ pub State is saved_state.Stored {
     tx.guard_rule("a wave has room for its machines", has_room)
 
     in_order = moves.all_changes(before.moves, (id, was, now) => match (was?.phase, now?.phase) {
-      (some(from), some(to)) =>
-        from == to or (may_follow(from, to) and after.is_step_confirmed(id, from))
+      (some(from), some(to)) => from == to
+        or (may_follow(from, to) and (to is :going_back or after.is_step_confirmed(id, from)))
       (none, phase) => phase == :booked
       (some(_), none) => true
     })
 
     tx.guard_rule("a group takes each step only once all its members took the last", in_order)
+
+    // The last member to go back is released in the change that its agent makes.
+    comes_back = machines.all_changes(before.machines, (id, was, now) => {
+      move = was?.move else return true
+      now is none or now?.move == move or match before.move(move).phase {
+        :booked => true
+        :going_back => was?.progress == :went_back or id == tx.user_id
+        :switching | :verifying | :moved => false
+      }
+    })
+
+    tx.guard_rule("a machine that has left is in its move until it has gone back", comes_back)
 
     names_stay = reports.all_changes(before.reports, (id, was, now) => {
       now is none or was?.hosts == now?.hosts or not after.has_left(id)
