@@ -9,6 +9,7 @@ import server/http
 import server/saved_state
 import ./access
 import ./agents
+import ./bridges
 import ./calendar
 import ./clashes
 import ./groups
@@ -31,6 +32,7 @@ fn add_routes(edit router: http.Router<Text>) {
     waves.add_routes(edit heavy)
     plan.add_routes(edit heavy)
     moves.add_routes(edit heavy)
+    bridges.add_routes(edit heavy)
   })
 
   router.health("/healthz", () => true)

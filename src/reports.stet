@@ -3,7 +3,9 @@ import error
 import json { Json }
 import server/http { Request, Response }
 import server/verbs { Verbs }
-import ./access { Agent }
+import ./access { Admin, Agent }
+import ./bridges
+import ./machines
 import ./names { Company, Host, Name }
 import ./state { database, Connection, Port, Report, State }
 
@@ -14,11 +16,20 @@ const max_entries_per_company = 250_000  // names and connections together
 pub fn add_routes(edit router: http.Router<Text>) {
   router.with(http.Options { max_body: 2 << 20, cpu: 2s }, large => {
     large.write("PUT /agent/report", receive)
+    large.write("POST /machines/:id/forget", forget)
   })
 }
 
 // `company` is the one whose network the name is on, and is the caller's own if it's left out.
 pub data SentConnection is Json { to: Name, company: Company?, port: Port, bridgeable: Bool }
+
+fn SentConnection.called_from(self, company: Company) -> Connection {
+  Connection {
+    to: Host { company: @company else company, name: @to },
+    port: @port,
+    bridgeable: @bridgeable,
+  }
+}
 
 type Names = List<Name> where 1 <= it.size <= max_names
 type SentConnections = List<SentConnection> where it.size <= max_connections
@@ -26,30 +37,29 @@ data SentReport is Json { names: Names, connections: SentConnections }
 
 fn receive(agent: Agent, request: Request, sent: SentReport) -> Response {
   database.write(request, agent.caller, (state, tx) => {
-    company = error.found(state.machines.get(tx.user_id)).company
-    save(edit state, tx.user_id, sent.for_machine_of(company))
+    report = next_report(state, tx.user_id, sent)
+    if state.reports.get(tx.user_id) != report { save(edit state, tx.user_id, report) }
     http.empty(204)
   })
 }
 
-// The order of a report, and any repeats in it, mean nothing.
-fn SentReport.for_machine_of(self, company: Company) -> Report {
-  var hosts = @names.map(name => Host { company, name })
-  var connections = @connections.map(sent => Connection {
-    to: Host { company: sent.company else company, name: sent.to },
-    port: sent.port,
-    bridgeable: sent.bridgeable,
-  })
-
+// A report replaces the one before, and its order and any repeats in it mean nothing. But an agent
+// may miss a connection that's idle, so one that depends on a bridge is carried over.
+fn next_report(state: State, id: Str, sent: SentReport) -> Report {
+  company = state.machine(id).company
+  var hosts = sent.names.map(name => Host { company, name })
   hosts.sort_by(host => host.key())
   hosts.dedup()
+
+  var connections = sent.connections.map(it => it.called_from(company))
+  if state.reports.has(id) { connections.append(bridges.bridged_connections(state, id)) }
   connections.sort_by(it => (it.to.key(), it.port, it.bridgeable))
   connections.dedup()
   Report { company, hosts, connections }
 }
 
 fn save(edit state: State, id: Str, report: Report) {
-  if state.reports.get(id) == report { return }
+  if report.connections.size > max_connections { fail error.conflict(code: "too_many_entries") }
   if state.has_left(id) and state.report(id).hosts != report.hosts {
     fail error.conflict(code: "names_fixed")
   }
@@ -58,4 +68,15 @@ fn save(edit state: State, id: Str, report: Report) {
   if state.reports.sum_by(it => it.entries, report.company.name) > max_entries_per_company {
     fail error.conflict(code: "too_many_entries")
   }
+}
+
+// Drops a connection that's no longer made, even if it depends on a bridge.
+fn forget(admin: Admin, request: Request, id: Str, sent: SentConnection) -> Response {
+  database.write(request, admin.caller, (state, _) => {
+    dead = sent.called_from(machines.own_machine(state, admin, id).company)
+    var report = error.found(state.reports.get(id))
+    _ = report.connections.remove(error.found(report.connections.find(dead)))
+    state.reports.put(id, report)
+    http.empty(204)
+  })
 }

@@ -1,0 +1,119 @@
+// The temporary bridges between moved and unmoved machines. They're worked out from the reports and
+// the moves whenever they're asked for, so there's no stored list to go out of date.
+import error
+import json { Json }
+import time { Date }
+import server/http { Request }
+import server/verbs { Verbs }
+import ./access { Admin }
+import ./clashes
+import ./names { Company, Host, Name }
+import ./state { database, Connection, Port, State }
+
+pub fn add_routes(edit router: http.Router<Text>) {
+  router.read("GET /bridges", list)
+  router.read("GET /waves/:date/bridges", forecast)
+}
+
+// A machine that's under way may be on either network, so it only shares a place with its own move.
+type Place = home | under_way(Text) | combined
+
+// A forecast supposes that every group moves as booked, unless its weekend has been missed.
+type Outlook = present | during(Date, Moment) | after(Date, Moment)
+
+fn place_of(state: State, outlook: Outlook, machine: Str) -> Place {
+  id = state.machine(machine).move else return :home
+  move = state.move(id)
+  present: Place = match move.phase {
+    :booked => :home
+    :switching | :verifying => :under_way(id)
+    :going_back => return :under_way(id)
+    :moved => return :combined
+  }
+
+  (:during(date, now) | :after(date, now)) = outlook else return present
+  is_missed = move.phase is :booked and state.wave_of(move).weekend.is_closed(now)
+  if is_missed or move.wave > date { return present }
+  if move.wave == date and outlook is :during(_, _) { :under_way(id) } else { :combined }
+}
+
+// Where all of a name's claimants are, or none if they're in different places. A name that nobody
+// claims is taken for a machine without an agent, which stays at home.
+fn common_place(state: State, outlook: Outlook, host: Host) -> Place? {
+  places = state.claimants(host.key()).map(id => place_of(state, outlook, id))
+  first = places.first() else return :home
+  if places.all(place => place == first) { first } else { none }
+}
+
+// A name may have thousands of claimants, so each name's place is only worked out once.
+type Finder { outlook: Outlook, known: Map<Host, Place?> = Map() }
+
+// The machine's connections that need a bridge.
+fn Finder.crossings(edit self, state: State, id: Str) -> List<Connection> {
+  place = place_of(state, @outlook, id)
+  var found = List<Connection>()
+  for connection in state.report(id).connections {
+    if not connection.bridgeable { continue }
+    if not @known.has(connection.to) {
+      @known[connection.to] = common_place(state, @outlook, connection.to)
+    }
+
+    if @known[connection.to] != some(place) { found.push(connection) }
+  }
+
+  found
+}
+
+// The machine's connections that depend on a bridge now.
+pub fn bridged_connections(state: State, id: Str) -> List<Connection> {
+  var finder = Finder { outlook: :present }
+  finder.crossings(state, id)
+}
+
+// Carries one port of one name between the networks. `callers` are the machines that depend on it.
+data Bridge is Json {
+  company: Company,
+  name: Name,
+  combined_name: Text,
+  port: Port,
+  callers: List<Text>,
+}
+
+fn needed(state: State, outlook: Outlook) -> List<Bridge> {
+  var finder = Finder { outlook }, callers = Map<(Host, Port), List<Text>>()
+  for id in state.reports.all().keys() {
+    for connection in finder.crossings(state, id) {
+      callers.get_or_insert((connection.to, connection.port), []).push(id)
+    }
+  }
+
+  var bridges = callers.map(((host, port), ids) => Bridge {
+    company: host.company,
+    name: host.name,
+    combined_name: clashes.combined_name(state, host.key()),
+    port,
+    callers: ids,
+  })
+
+  bridges.sort_by(bridge => (Int(bridge.company), bridge.name.spelling[..], bridge.port))
+  bridges
+}
+
+data Bridges is Json { bridges: List<Bridge> }
+
+fn list(_: Admin, request: Request) -> Bridges {
+  database.read(request, state => Bridges { bridges: needed(state, :present) })
+}
+
+data Forecast is Json { during: List<Bridge>, after: List<Bridge> }
+
+fn forecast(_: Admin, request: Request, date: Date) -> Forecast {
+  now = Clock.now()
+  database.read(request, state => {
+    if now >= error.found(state.waves.get(date)).weekend.ends {
+      fail error.conflict(code: "wave_closed")
+    }
+
+    Forecast { during: needed(state, :during(date, now)), after: needed(state, :after(date, now)) }
+  })
+}
