@@ -5,7 +5,7 @@ import json { Json }
 import sha256
 import time { Date }
 import ./clashes { Rename }
-import ./state { confirms, Report, State }
+import ./state { confirmed_phase, Report, State }
 
 pub type Action = wait | prepare | switch | verify | go_back | done
 
@@ -55,7 +55,7 @@ pub fn for_machine(state: State, machine_id: Str, now: Moment) -> Instruction {
     :switching | :verifying => if now < wave.weekend.ends {
       action: Action = if move.phase is :switching { :switch } else { :verify }
       instruction.id = "{move_id}.{action.name}"
-      if not confirms(machine.progress, move.phase) { instruction.action = action }
+      if confirmed_phase(machine.progress) != move.phase { instruction.action = action }
     }
     :moved => instruction.action = :done
     :going_back => {

@@ -8,7 +8,7 @@ import server/verbs { Verbs }
 import ./access { Admin }
 import ./gate
 import ./names { Host }
-import ./state { confirms, database, Move, State }
+import ./state { confirmed_phase, database, Move, State }
 
 pub fn add_routes(edit router: http.Router<Text>) {
   router.write("POST /moves/:id/go-back", order_back)
@@ -94,7 +94,7 @@ fn try_to_start(edit state: State, edit tx: Tx, id: Str) {
 fn time_out(edit state: State, edit tx: Tx, id: Str) {
   phase = state.move(id).phase
   for member in state.members(id) {
-    if confirms(state.machine(member).progress, phase) { continue }
+    if confirmed_phase(state.machine(member).progress) == phase { continue }
     _ = state.machines.update(member, machine => {
       machine.problem = "It was still {phase.name} when the weekend ended."
     })

@@ -26,13 +26,16 @@ pub data MachineIndexes {
   key: store.Index<Text>,
   company: store.Index<Text>,
   move: store.Index<Text>,
+  confirmed: store.Index<(Text, Text)>,  // by move and phase, to count a large group quickly
 }
 
 MachineIndexes is store.Indexes<Text, Machine> {
   fn add_keys(edit self, _id: Text, machine: Machine) {
     @key.add_unique(machine.key_hash)
     @company.add(machine.company.name)
-    if machine.move is some(move) { @move.add(move) }
+    move = machine.move else return
+    @move.add(move)
+    if confirmed_phase(machine.progress) is some(phase) { @confirmed.add((move, phase.name)) }
   }
 }
 
@@ -106,13 +109,13 @@ table may_follow(was: Phase, now: Phase) -> Bool {
   _                                  | _           => false
 }
 
-// Whether a member has done what this phase asks of it.
-pub table confirms(progress: Progress, phase: Phase) -> Bool {
-  :ready(_)  | :booked              => true
-  :switched  | :switching           => true
-  :verified  | :verifying or :moved => true
-  :went_back | :going_back          => true
-  _          | _                    => false
+// The phase whose work a member has done.
+pub table confirmed_phase(progress: Progress) -> Phase? {
+  :idle      => none
+  :ready(_)  => :booked
+  :switched  => :switching
+  :verified  => :verifying
+  :went_back => :going_back
 }
 
 // One group's place in one wave. Its members are the machines that refer to it.
@@ -159,7 +162,7 @@ pub fn State.moves_in(self, wave: Date) -> List<Text> {
 }
 
 pub fn State.is_step_confirmed(self, move: Str, phase: Phase) -> Bool {
-  @machines.all_with_key(it => it.move, move).all(row => confirms(row.value().progress, phase))
+  @machines.count_by(it => it.confirmed, (move, phase.name)) == @member_count(move)
 }
 
 // Whether the machine has been told to leave its old network.
