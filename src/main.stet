@@ -26,7 +26,7 @@ fn add_routes(edit router: http.Router<Text>) {
   agents.add_routes(edit router)
 
   // These go through every report.
-  router.with(http.Options { cpu: 10s, memory: 1 << 30 }, heavy => {
+  router.with(http.Options { cpu: 30s, memory: 2 << 30 }, heavy => {
     groups.add_routes(edit heavy)
     clashes.add_routes(edit heavy)
     waves.add_routes(edit heavy)

@@ -1,4 +1,5 @@
 // Fills the waves with the groups as they now are.
+import error
 import json { Json }
 import time { Date }
 import server/http { Request, Response }
@@ -17,45 +18,62 @@ type Reason = no_room | tied_to_moved_machine
 data LeftOut is Json { machines: List<Text>, reason: Reason }
 data Outcome is Json { changed_waves: List<Date>, left_out: List<LeftOut> }
 
+// Drafting goes through every report, which is too long to make other writers wait. A report that
+// arrives meanwhile is like one that arrives just afterward: the gate sees it.
 fn replan(admin: Admin, request: Request) -> Response {
+  now = Clock.now()
+  draft = database.read(request, state => draft_plan(state, now))
   database.write(request, admin.caller, (state, tx) => {
-    http.json_of(200, fill_waves(edit state, edit tx))
+    if not draft.still_fits(state, tx.now) { fail error.conflict(code: "try_again") }
+    changed_waves = rebook(edit state, edit tx, draft.frame.kept, copy draft.wanted)
+    http.json_of(200, Outcome { changed_waves, left_out: draft.left_out })
   })
+}
+
+// What a plan has to work around: the moves that stay, and the room in each wave that's open.
+data Frame { kept: Set<Text>, rooms: List<(Date, Size)> }
+
+data Draft {
+  torn: Set<Text>,
+  frame: Frame,
+  wanted: Map<List<Text>, Date>,  // the wave for each group that's placed
+  left_out: List<LeftOut>,
+}
+
+fn Draft.still_fits(self, state: State, now: Moment) -> Bool {
+  frame_of(state, @torn, now) == @frame
+    and @wanted.all((members, _) => members.all(id => state.reports.has(id)))
 }
 
 data Group { machines: List<Text>, links: List<Size> }
 
-fn fill_waves(edit state: State, edit tx: Tx) -> Outcome {
+fn draft_plan(state: State, now: Moment) -> Draft {
   found = current_groups(state)
-  kept = moves_to_keep(state, found, tx.now)
-  free = found.filter(group => not group.machines.any(id => is_kept(state, kept, id)))
+  torn = torn_moves(state, found)
+  frame = frame_of(state, torn, now)
 
-  var dates = List<Date>(), rooms = List<Size>()
-  for (date, wave) in state.waves.all().to_list() {
-    if wave.is_approved() or wave.weekend.is_closed(tx.now) { continue }
-    staying = state.moves_in(date).filter(id => kept.has(id)).sum(id => state.member_count(id))
-    dates.push(date)
-    rooms.push(wave.capacity - staying)
+  var free = List<Group>(), left_out = List<LeftOut>()
+  for group in take found {
+    loose = group.machines.filter(id => not is_kept(state, frame.kept, id))
+    if loose.size == group.machines.size {
+      free.push(group)
+    } else if not loose.is_empty() {
+      left_out.push(LeftOut { machines: loose, reason: :tied_to_moved_machine })
+    }
   }
 
   sizes = free.map(group => packing.Group { size: group.machines.size, links: group.links })
   var wanted = Map<List<Text>, Date>()
-  for at, chosen in packing.fill(sizes, rooms) {
-    for group in chosen { wanted[free[group].machines] = dates[at] }
+  for at, chosen in packing.fill(sizes, frame.rooms.map(((_, room)) => room)) {
+    for group in chosen { wanted[free[group].machines] = frame.rooms[at].0 }
   }
 
-  var left_out = free
-    .filter(group => not wanted.has(group.machines))
-    .map(group => LeftOut { machines: group.machines, reason: :no_room })
-
-  for group in found {
-    stragglers = group.machines.filter(id => not is_kept(state, kept, id))
-    if 0 < stragglers.size < group.machines.size {
-      left_out.push(LeftOut { machines: stragglers, reason: :tied_to_moved_machine })
-    }
+  for group in free {
+    if wanted.has(group.machines) { continue }
+    left_out.push(LeftOut { machines: group.machines, reason: :no_room })
   }
 
-  Outcome { changed_waves: rebook(edit state, edit tx, kept, wanted), left_out }
+  Draft { torn, frame, wanted, left_out }
 }
 
 fn current_groups(state: State) -> List<Group> {
@@ -73,23 +91,35 @@ fn current_groups(state: State) -> List<Group> {
   found
 }
 
-// A move that has started stays as it is. So does one that both companies have approved, unless its
-// weekend was missed or a later report has tied one of its machines to an outsider.
-fn moves_to_keep(state: State, found: [Group], now: Moment) -> Set<Text> {
+// The moves that a later report has tied to an outsider.
+fn torn_moves(state: State, found: [Group]) -> Set<Text> {
   var torn = Set<Text>()
   for group in found {
     bookings = group.machines.map(id => state.machine(id).move)
     if bookings.any(id => id != bookings[0]) { torn.extend(bookings.filter_map(id => id)) }
   }
 
-  var kept = Set<Text>()
-  for (id, move) in state.moves.all().to_list() {
-    wave = state.wave_of(move)
-    is_agreed = wave.is_approved() and not wave.weekend.is_closed(now) and not torn.has(id)
-    if move.has_started() or is_agreed { kept.add(id) }
+  torn
+}
+
+// A move that has started stays as it is. So does one that both companies have approved, unless
+// it's torn or its weekend was missed.
+fn frame_of(state: State, torn: Set<Text>, now: Moment) -> Frame {
+  var frame = Frame { kept: Set(), rooms: [] }
+  for (date, wave) in state.waves.all().to_list() {
+    is_closed = wave.weekend.is_closed(now)
+    kept = state.moves_in(date).filter(id => {
+      state.move(id).has_started() or (wave.is_approved() and not is_closed and not torn.has(id))
+    })
+
+    if not wave.is_approved() and not is_closed {
+      frame.rooms.push((date, wave.capacity - kept.sum(id => state.member_count(id))))
+    }
+
+    frame.kept.extend(kept)
   }
 
-  kept
+  frame
 }
 
 fn is_kept(state: State, kept: Set<Text>, machine: Str) -> Bool {

@@ -1,4 +1,7 @@
+import tasks
 import server/scenarios { day, move_clock }
+import ./calendar
+import ./state { Machine, Wave }
 import ./scene {
   ann, approve, bo, booked, enroll, next_saturday, offer, plan, refusal, report, saturday,
   with_server,
@@ -80,5 +83,49 @@ test "a retired machine leaves its wave" {
     expect booked(saturday) == ["a.db"]
     _ = ann().delete("/machines/a.db")
     expect booked(saturday).is_empty()
+  })
+}
+
+test "a draft doesn't fit once its waves or its machines have changed" {
+  now = Moment.epoch()
+  date = time.date(now)
+  weekend = calendar.Weekend { starts: now, ends: now + 48h }
+  var state = State {}
+  state.waves.insert(date, Wave { weekend, capacity: 2, revision: "r" })
+  state.machines.insert("a.db", Machine { company: :a, key_hash: "k" })
+  state.reports.insert("a.db", Report { company: :a, hosts: [], connections: [] })
+  draft = draft_plan(state, now)
+  expect draft.still_fits(state, now) and not draft.still_fits(state, now + 46h)
+
+  match each(0..3) {
+    0 => state.reports.remove("a.db")
+    1 => state.waves.remove(date)
+    else => _ = state.waves.update(date, wave => { wave.capacity = 1 })
+  }
+
+  expect not draft.still_fits(state, now)
+}
+
+test "if a plan races the second approval, nothing joins an approved wave" {
+  with_server(() => {
+    add_pair()
+    offer(saturday, 9)
+    _ = plan()
+    seen = json.object().put("revision", approve(ann(), saturday).text_at("revision")).finish()
+    _ = report(enroll("b.web"), "web", "")
+    (planned, approved) = simulate(
+      only: [],
+      () => tasks.all(
+        () => ann().post("/plan", ""),
+        () => bo().put("/waves/{saturday}/approval", seen),
+      ),
+    )
+
+    if approved.status() == 200 {
+      expect planned.status() == 200 or refusal(planned) == "409 try_again"
+      expect booked(saturday) == ["a.app a.db"]
+    } else {
+      expect refusal(approved) == "409 wave_changed" and booked(saturday) == ["a.app a.db", "b.web"]
+    }
   })
 }
