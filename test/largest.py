@@ -1,0 +1,157 @@
+#!/usr/bin/env python3
+"""Takes the largest estate that the limits allow through every route of the built program.
+
+    largest.py [tied|loose] [long]
+
+In "tied" the 10,000 machines are one group, and in "loose" each is its own. "long" pads every name
+to 253 bytes.
+"""
+import datetime, http.client, json, os, subprocess, sys, threading, time
+from concurrent.futures import ThreadPoolExecutor
+
+TIED = "loose" not in sys.argv
+PADDING = 253 if "long" in sys.argv else 0
+PER_COMPANY, ENTRIES_EACH = 5_000, 50
+TOKENS = {"a": "token-of-ann-0123456789", "b": "token-of-bo-0123456789"}
+TODAY = datetime.datetime.now(datetime.timezone.utc).date()
+WAVE = f"/waves/{TODAY}"
+local = threading.local()
+
+
+def call(key, method, path, body=None, status=(200, 201, 204)):
+    if not hasattr(local, "link") or time.monotonic() - local.used > 5:
+        local.link = http.client.HTTPConnection("127.0.0.1", int(os.environ["PORT"]), timeout=60)
+    headers = {"authorization": f"Bearer {key}", "content-type": "application/json"}
+    local.used = time.monotonic()
+    local.link.request(method, path, None if body is None else json.dumps(body).encode(), headers)
+    reply = local.link.getresponse()
+    text = reply.read()
+    assert reply.status in status, (method, path, reply.status, text[:300])
+    return json.loads(text) if text else None
+
+
+def timed(title, work):
+    began = time.monotonic()
+    result = work()
+    print(f"{time.monotonic() - began:6.2f} s  {title}", flush=True)
+    return result
+
+
+def admin(method, path, body=None, company="a"):
+    return timed(f"{method} {path}", lambda: call(TOKENS[company], method, path, body))
+
+
+def for_all(title, work, items):
+    with ThreadPoolExecutor(16) as pool:
+        return timed(title, lambda: list(pool.map(work, items)))
+
+
+def start():
+    settings = {
+        "COMPANY_A_ADMINS": f"ann:{TOKENS['a']}",
+        "COMPANY_B_ADMINS": f"bo:{TOKENS['b']}",
+        "WEEKEND_STARTS": "monday tuesday wednesday thursday friday saturday sunday".split()[TODAY.weekday()],
+    }
+    log = open("server.log", "a")
+    server = subprocess.Popen([os.environ["PROGRAM"]], env=os.environ | settings, stdout=log, stderr=log)
+    for _ in range(600):
+        try:
+            link = http.client.HTTPConnection("127.0.0.1", int(os.environ["PORT"]))
+            link.request("GET", "/healthz")
+            if link.getresponse().status == 200:
+                return server
+        except OSError:
+            pass
+        time.sleep(0.1)
+    server.kill()
+    sys.exit("the server didn't start")
+
+
+def name(company, number):
+    return f"{company}-{number % PER_COMPANY}".ljust(PADDING, "x")
+
+
+def report(company, number):
+    other = "b" if company == "a" else "a"
+    connections = [
+        {"to": name(company, number + 1 + 97 * step), "port": 443 + number % 50, "bridgeable": not TIED or step % 2 == 1}
+        for step in range(ENTRIES_EACH - 3)
+    ]
+    connections.append({"to": name(other, number), "company": other, "port": 22, "bridgeable": not TIED})
+    return {"names": [name(company, number), "shared"], "connections": connections}
+
+
+def confirm(key, action):
+    deadline = time.monotonic() + 90
+    while (instruction := call(key, "GET", "/agent/instruction"))["action"] != action:
+        assert instruction["action"] == "wait" and time.monotonic() < deadline, instruction
+        time.sleep(0.2)
+    call(key, "POST", "/agent/result", {"instruction": instruction["id"], "ok": True})
+
+
+def enroll(machine):
+    return call(TOKENS[machine[0]], "POST", "/machines", {"label": f"m{machine[1]}"})["key"]
+
+
+def try_limits(keys):
+    refused = call(TOKENS["a"], "POST", "/machines", {"label": "extra"}, [409])
+    assert refused["error"] == "too_many_machines"
+    longest = [f"{n}-".ljust(253, "x") for n in range(5_000)]
+    largest = {
+        "names": longest[:100],
+        "connections": [{"to": to, "company": "b", "port": 65535, "bridgeable": False} for to in longest],
+    }
+    timed("the largest report", lambda: call(keys[0], "PUT", "/agent/report", largest))
+    assert len(admin("GET", "/machines/a.m0")["connections"]) == 5_000
+
+    machines = [(company, number) for company in "ab" for number in range(PER_COMPANY)]
+    call(keys[0], "PUT", "/agent/report", report(*machines[0]))
+    for_all("reports", lambda at: call(keys[at], "PUT", "/agent/report", report(*machines[at])), range(len(keys)))
+    one_more = report("a", 0)
+    one_more["names"].append("extra")
+    assert call(keys[0], "PUT", "/agent/report", one_more, [409])["error"] == "too_many_entries"
+
+
+def migrate(keys):
+    assert len(admin("GET", "/machines?limit=1000")["machines"]) == 1_000
+    assert len(admin("GET", "/groups")["groups"]) == (1 if TIED else len(keys))
+    assert [clash["name"] for clash in admin("GET", "/clashes")["clashes"]] == ["shared"]
+    admin("PUT", "/renames/shared", {"to": "shared-b"}, "b")
+
+    for week in range(1, 1_000):
+        call(TOKENS["a"], "PUT", f"/waves/{TODAY + datetime.timedelta(weeks=week)}", {"capacity": 10})
+    assert len(admin("POST", "/plan")["left_out"]) == (1 if TIED else 10)
+    admin("PUT", WAVE, {"capacity": len(keys)})
+    assert admin("POST", "/plan")["left_out"] == []
+    assert len(admin("GET", "/waves")["waves"]) == 1_000
+    wave = admin("GET", WAVE)
+    assert wave["machine_count"] == len(keys)
+    forecast = admin("GET", f"{WAVE}/bridges")
+    assert (forecast["during"] == []) == TIED and forecast["after"] == []
+
+    for company in "ab":
+        admin("PUT", f"{WAVE}/approval", {"revision": wave["revision"]}, company)
+    for action in ["prepare", "switch"]:
+        for_all(action, lambda key: confirm(key, action), keys)
+    assert admin("GET", "/bridges")["bridges"] == forecast["during"]
+    for_all("verify", lambda key: confirm(key, "verify"), keys)
+    assert admin("GET", "/bridges")["bridges"] == []
+
+    move = wave["moves"][0]
+    admin("POST", f"/moves/{move['id']}/go-back")
+    for_all("go back", lambda key: confirm(key, "go_back"), keys[: len(move["machines"])])
+
+
+server = start()
+try:
+    keys = for_all("enrolling", enroll, [(company, number) for company in "ab" for number in range(PER_COMPANY)])
+    try_limits(keys)
+    migrate(keys)
+    server.kill()
+    server.wait()
+    server = timed("a restart", start)
+    del local.link
+    assert admin("GET", WAVE)["machine_count"] == (0 if TIED else len(keys) - 1)
+finally:
+    server.kill()
+    server.wait()
