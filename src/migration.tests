@@ -177,7 +177,7 @@ fn World.act(edit self, action: Action) {
     :rename_db(side) => @set_rename(side, true)
     :undo_rename(side) => @set_rename(side, false)
     :obey(who) => @answer(who, true)
-    :all_obey => for who in Who.all { @answer(who, true) }
+    :all_obey => for who in Who.all { @act(:obey(who)) }
     :fail_step(who) => @answer(who, false)
     :recall(who) => if @of(who).place != "home" { @recall(who) }
     :next_wave => {
