@@ -1,0 +1,125 @@
+// What holds across the routes: who may call them, and what survives a failure.
+import json
+import server/access_test { Customer }
+import server/request_search
+import server/scenarios { anonymous, kill, power_loss, start, wait }
+import ./scene {
+  ann, approve_wave, bo, confirm, enroll, open_weekend, report, saturday, told, with_server,
+}
+
+with scenarios
+
+const admin_routes: [Str] = [
+  "POST /machines",
+  "GET /machines",
+  "GET /machines/a.db",
+  "DELETE /machines/a.db",
+  "POST /machines/a.db/key",
+  "POST /machines/a.db/forget",
+  "GET /groups",
+  "GET /clashes",
+  "GET /renames",
+  "PUT /renames/db",
+  "DELETE /renames/db",
+  "GET /waves",
+  "GET /waves/2027-03-06",
+  "PUT /waves/2027-03-06",
+  "DELETE /waves/2027-03-06",
+  "PUT /waves/2027-03-06/approval",
+  "DELETE /waves/2027-03-06/approval",
+  "GET /waves/2027-03-06/bridges",
+  "POST /plan",
+  "POST /moves/1/go-back",
+  "GET /bridges",
+]
+
+const agent_routes: [Str] = ["PUT /agent/report", "GET /agent/instruction", "POST /agent/result"]
+
+test "each route is for administrators or for agents, and none is for strangers" {
+  with_server(() => {
+    db = enroll("a.db")
+    for route in admin_routes + agent_routes {
+      (method, rest) = route.cut(' ')
+      path = rest else panic("a route has a path")
+      outsider = if agent_routes.has(route) { ann() } else { copy db }
+      expect anonymous().call(method, path, "").status() == 401
+      expect outsider.call(method, path, "").status() == 403
+    }
+  })
+}
+
+test "one token can't approve for both companies" {
+  shared = [
+    "COMPANY_A_ADMINS=ann:token-of-both-0123456789", "COMPANY_B_ADMINS=bo:token-of-both-0123456789",
+  ]
+  scenarios.run(main, autostart: false, settings: shared, () => {
+    expect scenarios.start_command("").wait_for_exit(5s) == 2
+  })
+}
+
+test "whatever fails as the last member gets ready, the group switches together" {
+  with_server(() => {
+    (app, db) = (enroll("a.app"), enroll("a.db"))
+    _ = report(app, "app", "db!")
+    _ = report(db, "db", "")
+    approve_wave(saturday)
+    open_weekend(saturday)
+    confirm(app, "prepare")
+    id = db.get("/agent/instruction").text_at("id")
+
+    answered = simulate(() => {
+      reply = scene.send_result(db, id, true)
+      wait(1s)
+      reply
+    })
+
+    // An agent does what it's told, however often that is.
+    if told(db) == "prepare" {
+      expect answered.end is not :status(204)
+      confirm(db, "prepare")
+    }
+
+    wait(2m)
+    expect [app, db].map(told) == ["switch", "switch"]
+    power_loss()
+    start([])
+    expect [app, db].map(told) == ["switch", "switch"]
+  })
+}
+
+test "whatever fails as a member gives up, the group goes back together" {
+  with_server(() => {
+    (app, db) = (enroll("a.app"), enroll("a.db"))
+    _ = report(app, "app", "db!")
+    _ = report(db, "db", "")
+    approve_wave(saturday)
+    for agent in [app, db] { confirm(agent, "prepare") }
+    open_weekend(saturday)
+    id = db.get("/agent/instruction").text_at("id")
+
+    answered = simulate(() => scene.send_result(db, id, false))
+    expect told(app) == told(db)
+    if answered.end is :status(204) { expect told(app) == "go_back" }
+  })
+}
+
+// Leaves a clash, a group that's switching and one that's preparing, for the search to start from.
+fn set_up_merger(name: Str) -> Customer {
+  label = name.lower_ascii()
+  (app, db, other) = (enroll("a.{label}-app"), enroll("a.{label}-db"), enroll("b.{label}-db"))
+  _ = report(app, "{label}-app", "{label}-db")
+  _ = report(db, "{label}-db", "")
+  _ = report(other, "{label}-db", "a/{label}-app!")
+  _ = bo().put("/renames/{label}-db", json.object().put("to", "{label}-sql").finish())
+  _ = ann().delete("/waves/{saturday}/approval")
+  approve_wave(saturday)
+  confirm(db, "prepare")
+  open_weekend(saturday)
+  confirm(db, "switch")
+  confirm(app, "prepare")
+  Customer { people: [ann(), bo(), app, db, other] }
+}
+
+test "no sequence of requests breaks a rule or gets a 500" (seed: request_search.Seed) {
+  request_search.run(with_server, seed, set_up_merger)
+}

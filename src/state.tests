@@ -1,0 +1,108 @@
+// Each test breaks a rule in `State.rules` on purpose, so that it's noticed if the rule is
+// weakened.
+
+const ann: Str = "admin:a:ann"
+const bo: Str = "admin:b:bo"
+const date = Date { year: 2027, month: 3, day: 6 }
+
+fn name(text: Str) -> Name { Name.read(text) else panic("that's a name") }
+fn approval() -> Approval { Approval { by: "someone", at: Moment.epoch() } }
+
+// a.db is alone in move "m", in an approved wave with room for two. a.web is in no move.
+fn estate(phase: Phase) -> State {
+  var state = State {}
+  weekend = Weekend { starts: date.start_of_day(), ends: date.start_of_day() + 48h }
+  state.waves.put(date, Wave {
+    weekend,
+    capacity: 2,
+    revision: "1",
+    approval_a: approval(),
+    approval_b: approval(),
+  })
+
+  state.moves.put("m", Move { wave: date, phase })
+  state.machines.put("a.db", Machine { company: :a, key_hash: "1", move: "m" })
+  state.machines.put("a.web", Machine { company: :a, key_hash: "2" })
+  state.reports.put("a.db", Report {
+    company: :a,
+    hosts: [Host { company: :a, name: name("db") }],
+    connections: [],
+  })
+
+  state
+}
+
+fn allows(phase: Phase, user: Str, change: fn(edit State)) -> Bool {
+  before = estate(phase)
+  var after = copy before, tx = saved_state.fake_tx(user, date.start_of_day())
+  change(edit after)
+  saved_state.run_rules(before, after, edit tx)
+  tx.broken_rule is none
+}
+
+fn State.edit_db(edit self, change: fn(edit Machine)) { _ = @machines.update("a.db", change) }
+fn State.edit_wave(edit self, change: fn(edit Wave)) { _ = @waves.update(date, change) }
+fn State.set_phase(edit self, phase: Phase) { @moves.put("m", Move { wave: date, phase }) }
+
+test "nobody speaks for someone else" {
+  user = each(ann, bo, "a.db", "a.web", "")
+  expect allows(:booked, user, state => state.edit_db(db => db.key_hash = "3")) == (user == ann)
+  expect allows(:booked, user, state => state.machines.remove("a.web")) == (user == ann)
+  expect allows(:booked, user, state => state.renames.put(("a", "db"), name("x"))) == (user == ann)
+  expect allows(:booked, user, state => state.edit_db(db => db.progress = :ready("x")))
+    == (user == "a.db")
+  expect allows(:booked, user, state => state.reports.remove("a.db"))
+    == (user == ann or user == "a.db")
+
+  forged = Approval { ..approval(), by: user }
+  expect allows(:booked, user, state => state.edit_wave(wave => wave.approval_a = forged))
+    == (user == ann)
+  expect allows(:booked, user, state => state.edit_wave(wave => wave.approval_b = forged))
+    == (user == bo)
+}
+
+test "a machine joins a wave only if there's room, and it has to be approved afresh" {
+  (is_cleared, is_revised, has_room) = (each(true, false), each(true, false), each(true, false))
+  is_allowed = allows(:booked, ann, state => {
+    _ = state.machines.update("a.web", web => { web.move = "m" })
+    state.edit_wave(wave => {
+      wave.approval_a = none
+      if is_cleared { wave.approval_b = none }
+      if is_revised { wave.revision = "2" }
+      if not has_room { wave.capacity = 1 }
+    })
+  })
+
+  expect is_allowed == (is_cleared and is_revised and has_room)
+}
+
+test "a move or a wave isn't removed from under its machines" {
+  expect not allows(:booked, ann, state => state.moves.remove("m"))
+  expect not allows(:booked, ann, state => state.waves.remove(date))
+}
+
+test "a group takes a step only once its members took the last, but can always go back" {
+  expect not allows(
+    :booked,
+    "",
+    state => state.set_phase(each(Phase.switching, :moved, :going_back)),
+  )
+  expect not allows(:switching, "", state => state.set_phase(:verifying))
+  expect allows(:switching, "", state => state.set_phase(:going_back))
+  next = each(Phase.verifying, :moved, :booked)
+  is_allowed = allows(:switching, "a.db", state => {
+    state.edit_db(db => db.progress = :switched)
+    state.set_phase(next)
+  })
+
+  expect is_allowed == (next == :verifying)
+}
+
+test "a machine that has left keeps its move and its names" {
+  phase = each(Phase.all)
+  is_home = phase == :booked
+  expect allows(phase, ann, state => state.edit_db(db => db.move = none)) == is_home
+  expect allows(phase, ann, state => state.renames.put(("a", "db"), name("x"))) == is_home
+  nameless = Report { company: :a, hosts: [], connections: [] }
+  expect allows(phase, "a.db", state => state.reports.put("a.db", nameless)) == is_home
+}
