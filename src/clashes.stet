@@ -7,6 +7,7 @@ import server/verbs { Verbs }
 import ./access { Admin }
 import ./names { Company, Host, HostKey, Name }
 import ./state { database, State }
+import ./terms
 
 pub fn add_routes(edit router: http.Router<Text>) {
   router.read("GET /clashes", list)
@@ -17,11 +18,17 @@ pub fn add_routes(edit router: http.Router<Text>) {
 
 // How the host's name will be spelled on the combined network.
 pub fn combined_name(state: State, host: HostKey) -> Text {
+  claim result == terms.final_name(state, host)
+
   if state.renames.get(host) is some(name) { name.spelling } else { host.1 }
 }
 
 // Whether a claimed host other than `host` will be called `name` on the combined network.
 fn has_rival(state: State, host: HostKey, name: Text) -> Bool {
+  claim result == any other: Text, rival: HostKey {
+    rival != host and terms.claims(state, other, rival) and terms.final_name(state, rival) == name
+  }
+
   var rivals = state.renames.all_with_key(it => it.to, name).keys()
   rivals.push(("a", name))
   rivals.push(("b", name))
@@ -31,6 +38,8 @@ fn has_rival(state: State, host: HostKey, name: Text) -> Bool {
 }
 
 pub fn has_clash(state: State, host: HostKey) -> Bool {
+  claim result == terms.is_clashing(state, host)
+
   state.is_claimed(host) and has_rival(state, host, combined_name(state, host))
 }
 

@@ -6,7 +6,9 @@ import server/saved_state { Tx }
 import server/store
 import ./access
 import ./calendar { Weekend }
+import ./gate
 import ./names { Company, Host, HostKey, Name }
+import ./terms
 
 // The last step of its move that a machine's agent has confirmed. `ready` has the fingerprint of
 // the setup that it prepared.
@@ -62,6 +64,16 @@ pub data ReportIndexes {
 
 ReportIndexes is store.Indexes<Text, Report> {
   fn add_keys(edit self, _id: Text, report: Report) {
+    claim every key: HostKey {
+      @claims.has(key) == ((old @claims).has(key) or any it in report.hosts { it.key() == key })
+    }
+
+    claim every key: HostKey {
+      @ties.has(key)
+        == ((old @ties).has(key)
+          or any it in report.connections { not it.bridgeable and it.to.key() == key })
+    }
+
     for host in report.hosts { @claims.add(host.key()) }
     for connection in report.connections {
       if not connection.bridgeable { @ties.add(connection.to.key()) }
@@ -152,6 +164,8 @@ pub fn State.move(self, id: Str) -> Move { @moves.get(id) else panic("no such mo
 pub fn State.wave_of(self, move: Move) -> Wave { @waves.get(move.wave) else panic("no such wave") }
 
 pub fn State.members(self, move: Str) -> List<Text> {
+  claim every id: Text { result.has(id) == terms.is_member(self, id, move) }
+
   @machines.all_with_key(it => it.move, move).keys()
 }
 
@@ -179,15 +193,21 @@ pub fn State.is_name_fixed(self, host: HostKey) -> Bool {
 pub fn State.load(self, wave: Date) -> Int { @moves_in(wave).sum(id => @member_count(id)) }
 
 pub fn State.claimants(self, host: HostKey) -> List<Text> {
+  claim every id: Text { result.has(id) == terms.claims(self, id, host) }
+
   @reports.all_with_key(it => it.claims, host).keys()
 }
 
 // The machines that call this name by a connection that can't be bridged.
 pub fn State.tied_callers(self, host: HostKey) -> List<Text> {
+  claim every id: Text { result.has(id) == terms.is_tied_to(self, id, host) }
+
   @reports.all_with_key(it => it.ties, host).keys()
 }
 
 pub fn State.is_claimed(self, host: HostKey) -> Bool {
+  claim result == any id: Text { terms.claims(self, id, host) }
+
   @reports.count_by(it => it.claims, host) > 0
 }
 
@@ -265,6 +285,15 @@ pub State is saved_state.Stored {
     })
 
     tx.guard_rule("a group takes each step only once all its members took the last", in_order)
+
+    passed_gate = moves.all_changes(before.moves, (id, was, now) => {
+      was?.phase != :booked
+        or now is none
+        or now?.phase == :booked
+        or gate.holds(after, id, tx.now).is_clear()
+    })
+
+    tx.guard_rule("a group starts only when nothing holds it", passed_gate)
 
     // The last member to go back is released in the change that its agent makes.
     comes_back = machines.all_changes(before.machines, (id, was, now) => {

@@ -1,6 +1,8 @@
 // Each test breaks a rule in `State.rules` on purpose, so that it's noticed if the rule is
 // weakened.
 
+import ./instructions
+
 const ann: Str = "admin:a:ann"
 const bo: Str = "admin:b:bo"
 const date = Date { year: 2027, month: 3, day: 6 }
@@ -105,4 +107,22 @@ test "a machine that has left keeps its move and its names" {
   expect allows(phase, ann, state => state.renames.put(("a", "db"), name("x"))) == is_home
   nameless = Report { company: :a, hosts: [], connections: [] }
   expect allows(phase, "a.db", state => state.reports.put("a.db", nameless)) == is_home
+}
+
+test "a group that's ready starts only if the gate lets it" {
+  fingerprint = instructions.setup_of(estate(:booked), estate(:booked).report("a.db")).fingerprint()
+  is_tied = each(true, false)
+  is_allowed = allows(:booked, "a.db", state => {
+    state.edit_db(db => db.progress = :ready(fingerprint))
+    state.set_phase(:switching)
+    if is_tied {
+      unknown = Host { company: :b, name: name("db") }
+      state.reports.put("a.db", Report {
+        ..state.report("a.db"),
+        connections: [Connection { to: unknown, port: 1, bridgeable: false }],
+      })
+    }
+  })
+
+  expect is_allowed == not is_tied
 }
