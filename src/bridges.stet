@@ -9,6 +9,7 @@ import ./access { Admin }
 import ./clashes
 import ./names { Company, Host, Name }
 import ./state { database, Connection, Port, State }
+import ./terms
 
 pub fn add_routes(edit router: http.Router<Text>) {
   router.read("GET /bridges", list)
@@ -21,7 +22,25 @@ type Place = home | under_way(Text) | combined
 // A forecast supposes that every group moves as booked, unless its weekend has been missed.
 type Outlook = present | during(Date, Moment) | after(Date, Moment)
 
+spec fn is_at(state: State, machine: Str, place: Place) -> Bool {
+  phase = terms.phase_of(state, machine) else :booked
+  match place {
+    :home => phase == :booked
+    :under_way(move) =>
+      phase != :booked and phase != :moved and terms.is_member(state, machine, move)
+    :combined => phase == :moved
+  }
+}
+
+spec fn are_all_at(state: State, host: Host, place: Place) -> Bool {
+  every id: Text {
+    if terms.claims(state, id, host.key()) { is_at(state, id, place) }
+  }
+}
+
 fn place_of(state: State, outlook: Outlook, machine: Str) -> Place {
+  claim if outlook is :present { is_at(state, machine, result) }
+
   id = state.machine(machine).move else return :home
   move = state.move(id)
   present: Place = match move.phase {
@@ -40,6 +59,8 @@ fn place_of(state: State, outlook: Outlook, machine: Str) -> Place {
 // Where all of a name's claimants are, or none if they're in different places. A name that nobody
 // claims is taken for a machine without an agent, which stays at home.
 fn common_place(state: State, outlook: Outlook, host: Host) -> Place? {
+  claim if outlook is :present and result is some(place) { are_all_at(state, host, place) }
+
   places = state.claimants(host.key()).map(id => place_of(state, outlook, id))
   first = places.first() else return :home
   if places.all(place => place == first) { first } else { none }
@@ -48,11 +69,30 @@ fn common_place(state: State, outlook: Outlook, host: Host) -> Place? {
 // A name may have thousands of claimants, so each name's place is only worked out once.
 type Finder { outlook: Outlook, known: Map<Host, Place?> = Map() }
 
+spec fn Finder.is_right(self, state: State) -> Bool {
+  @outlook is :present and every host, known in @known {
+    if known is some(place) { are_all_at(state, host, place) }
+  }
+}
+
 // The machine's connections that need a bridge.
 fn Finder.crossings(edit self, state: State, id: Str) -> List<Connection> {
+  claim if (old self).is_right(state) {
+    @is_right(state) and every it: Connection {
+      if terms.depends_on_bridge(state, id, it) { result.has(it) }
+    }
+  }
+
   place = place_of(state, @outlook, id)
   var found = List<Connection>()
-  for connection in state.report(id).connections {
+  connections = state.report(id).connections
+  for at, connection in connections {
+    invariant if (old self).is_right(state) {
+      @is_right(state) and every it in connections[..at] {
+        found.has(it) or not it.bridgeable or are_all_at(state, it.to, place)
+      }
+    }
+
     if not connection.bridgeable { continue }
     if not @known.has(connection.to) {
       @known[connection.to] = common_place(state, @outlook, connection.to)
@@ -66,6 +106,10 @@ fn Finder.crossings(edit self, state: State, id: Str) -> List<Connection> {
 
 // The machine's connections that depend on a bridge now.
 pub fn bridged_connections(state: State, id: Str) -> List<Connection> {
+  claim every it: Connection {
+    if terms.depends_on_bridge(state, id, it) { result.has(it) }
+  }
+
   var finder = Finder { outlook: :present }
   finder.crossings(state, id)
 }
@@ -79,14 +123,62 @@ data Bridge is Json {
   callers: List<Text>,
 }
 
-fn needed(state: State, outlook: Outlook) -> List<Bridge> {
-  var finder = Finder { outlook }, callers = Map<(Host, Port), List<Text>>()
-  for id in state.reports.all().keys() {
-    for connection in finder.crossings(state, id) {
-      callers.get_or_insert((connection.to, connection.port), []).push(id)
+// The machines that depend on each bridge.
+fn dependents(state: State, outlook: Outlook) -> Map<(Host, Port), List<Text>> {
+  claim if outlook is :present {
+    every id: Text, it: Connection {
+      if terms.depends_on_bridge(state, id, it) { lists(result, id, it) }
     }
   }
 
+  var finder = Finder { outlook }, callers = Map<(Host, Port), List<Text>>()
+  ids = state.reports.all().keys()
+  for at, id in ids {
+    invariant if outlook is :present {
+      finder.is_right(state) and every done in ids[..at] {
+        every it: Connection {
+          if terms.depends_on_bridge(state, done, it) { lists(callers, done, it) }
+        }
+      }
+    }
+
+    add_caller(edit callers, id, finder.crossings(state, id))
+  }
+
+  callers
+}
+
+spec fn lists(callers: Map<(Host, Port), List<Text>>, id: Text, connection: Connection) -> Bool {
+  callers.get((connection.to, connection.port)) is some(ids) and ids.has(id)
+}
+
+fn add_caller(edit callers: Map<(Host, Port), List<Text>>, id: Text, connections: [Connection]) {
+  claim every it in connections { lists(callers, id, it) }
+  claim every other: Text, it: Connection {
+    if lists(old callers, other, it) { lists(callers, other, it) }
+  }
+
+  for connection in connections {
+    callers.get_or_insert((connection.to, connection.port), []).push(id)
+  }
+}
+
+fn needed(state: State, outlook: Outlook) -> List<Bridge> {
+  // No connection is left without its bridge while its ends are apart.
+  claim if outlook is :present {
+    every id: Text, it: Connection {
+      if terms.depends_on_bridge(state, id, it) {
+        any bridge in result {
+          bridge.company == it.to.company
+            and bridge.name == it.to.name
+            and bridge.port == it.port
+            and bridge.callers.has(id)
+        }
+      }
+    }
+  }
+
+  callers = dependents(state, outlook)
   var bridges = callers.map(((host, port), ids) => Bridge {
     company: host.company,
     name: host.name,

@@ -8,10 +8,15 @@ pub data Group { size: Size, links: List<Size> }
 // Returns the groups for each wave, as positions in `groups`. `rooms` is how many machines each
 // wave can take. A group is left out only if no wave has room left for it.
 pub fn fill(groups: [Group], rooms: [Size]) -> List<List<Size>> {
+  claim result.size == rooms.size
+  claim every at, wave in result { load(groups, wave) <= rooms[at] }
+
   var packer = Packer.new(groups), waves = List<List<Size>>()
   for room in rooms { waves.push(packer.fill_wave(groups, room)) }
   waves
 }
+
+spec fn load(groups: [Group], wave: [Size]) -> Int { wave.sum(at => groups.get(at)?.size else 0) }
 
 type Packer {
   largest_first: List<Size>,
@@ -42,6 +47,8 @@ fn is_closer(first: Lead, second: Lead) -> Bool {
 }
 
 fn Packer.fill_wave(edit self, groups: [Group], room: Size) -> List<Size> {
+  claim load(groups, result) <= room
+
   var chosen = List<Size>(), left = room, leads = Heap<Lead>(), seen = Set<Size>()
   for largest in copy @largest_first {
     while @fits(groups, largest, left) {

@@ -8,6 +8,7 @@ import ./bridges
 import ./machines
 import ./names { Company, Host, Name }
 import ./state { database, Connection, Port, Report, State }
+import ./terms
 
 const max_names = 100
 const max_connections = 5_000
@@ -46,6 +47,10 @@ fn receive(agent: Agent, request: Request, sent: SentReport) -> Response {
 // A report replaces the one before, and its order and any repeats in it mean nothing. But an agent
 // may miss a connection that's idle, so one that depends on a bridge is carried over.
 fn next_report(state: State, id: Str, sent: SentReport) -> Report {
+  claim every it: Connection {
+    if terms.depends_on_bridge(state, id, it) { result.connections.has(it) }
+  }
+
   company = state.machine(id).company
   var hosts = sent.names.map(name => Host { company, name })
   hosts.sort_by(host => host.key())
