@@ -55,7 +55,7 @@ fn record(edit state: State, edit tx: Tx, outcome: Outcome) {
 
   state.machines.put(id, machine)
   if outcome.ok {
-    moves.advance(edit state, move_id, tx.now)
+    moves.advance(edit state, edit tx, move_id)
   } else if phase is :switching | :verifying {
     moves.send_back(edit state, edit tx, move_id)
   }

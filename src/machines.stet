@@ -122,7 +122,7 @@ fn retire(admin: Admin, request: Request, id: Str) -> Response {
       if state.member_count(move) == 0 {
         moves.release(edit state, move)
       } else {
-        moves.advance(edit state, move, tx.now)
+        moves.advance(edit state, edit tx, move)
       }
     }
 

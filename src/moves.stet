@@ -8,7 +8,7 @@ import server/verbs { Verbs }
 import ./access { Admin }
 import ./gate
 import ./names { Host }
-import ./state { confirmed_phase, database, Move, State }
+import ./state { confirmed_phase, database, Move, Problem, State }
 
 pub fn add_routes(edit router: http.Router<Text>) {
   router.write("POST /moves/:id/go-back", order_back)
@@ -46,13 +46,18 @@ pub fn release(edit state: State, id: Str) {
 
 // Call this when a member has confirmed a step or has left. It moves the group on if that was all
 // that it was waiting for.
-pub fn advance(edit state: State, id: Str, now: Moment) {
+pub fn advance(edit state: State, edit tx: Tx, id: Str) {
   var move = state.move(id)
   if not state.is_step_confirmed(id, move.phase) { return }
   match move.phase {
-    :booked => move.check_at = now
+    :booked => move.check_at = tx.now
     :switching => move.phase = :verifying
     :verifying => {
+      if leaves_someone_behind(state, id) {
+        blame(edit state, state.members(id), "Its group was tied to a machine that hadn't moved.")
+        return send_back(edit state, edit tx, id)
+      }
+
       move.phase = :moved
       move.check_at = none
     }
@@ -93,13 +98,9 @@ fn try_to_start(edit state: State, edit tx: Tx, id: Str) {
 // A group isn't left half moved when the working week begins.
 fn time_out(edit state: State, edit tx: Tx, id: Str) {
   phase = state.move(id).phase
-  for member in state.members(id) {
-    if confirmed_phase(state.machine(member).progress) == phase { continue }
-    _ = state.machines.update(member, machine => {
-      machine.problem = "It was still {phase.name} when the weekend ended."
-    })
-  }
-
+  late =
+    state.members(id).filter(member => confirmed_phase(state.machine(member).progress) != phase)
+  blame(edit state, late, "It was still {phase.name} when the weekend ended.")
   send_back(edit state, edit tx, id)
 }
 
@@ -112,20 +113,39 @@ pub fn send_back(edit state: State, edit tx: Tx, first: Str) {
     if move.phase is :booked | :going_back { continue }
     state.moves.put(id, Move { ..move, phase: :going_back, check_at: none })
     tx.log_after_commit("move {id} is going back")
-
-    for member in state.members(id) {
-      report = state.report(member)
-      for host in report.hosts + report.tied_hosts() {
-        if seen.add(host) { pending.append(moves_tied_by(state, host)) }
-      }
+    for outsider in tied_outsiders(state, id, edit seen) {
+      if state.machine(outsider).move is some(other) { pending.push(other) }
     }
   }
 }
 
-fn moves_tied_by(state: State, host: Host) -> List<Text> {
-  callers = state.tied_callers(host.key())
-  if callers.is_empty() or not state.is_claimed(host.key()) { return [] }
-  (callers + state.claimants(host.key())).filter_map(id => state.machine(id).move)
+// A tie may be reported while the group is under way, after the gate has let it through.
+fn leaves_someone_behind(state: State, id: Str) -> Bool {
+  var seen = Set<Host>()
+  tied_outsiders(state, id, edit seen).any(outsider => not state.has_left(outsider))
+}
+
+// The machines outside a move that share a tie with it, by any name that isn't `seen` yet.
+fn tied_outsiders(state: State, id: Str, edit seen: Set<Host>) -> List<Text> {
+  members = Set.of(state.members(id))
+  var outsiders = List<Text>()
+  for member in members {
+    report = state.report(member)
+    for host in report.hosts + report.tied_hosts() {
+      if not seen.add(host) { continue }
+      callers = state.tied_callers(host.key())
+      if callers.is_empty() or not state.is_claimed(host.key()) { continue }
+      outsiders.append((callers + state.claimants(host.key())).filter(it => not members.has(it)))
+    }
+  }
+
+  outsiders
+}
+
+fn blame(edit state: State, machines: [Text], problem: Problem) {
+  for id in machines {
+    _ = state.machines.update(id, machine => { machine.problem = problem })
+  }
 }
 
 fn order_back(admin: Admin, request: Request, id: Str) -> Response {

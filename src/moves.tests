@@ -171,3 +171,20 @@ test "groups that were tied together after they moved go back together" {
     expect agents.map(told) == ["go_back", "go_back", "done", "go_back"]
   })
 }
+
+test "a group that's tied to an unmoved machine while it's under way goes back" {
+  with_server(() => {
+    (app, db) = switching_pair()
+    backup = enroll("a.backup")
+    if each(true, false) {
+      _ = report(backup, "backup", "db!")
+    } else {
+      _ = report(backup, "backup", "")
+      _ = report(db, "db", "backup!")
+    }
+
+    scene.finish_switch([app, db])
+    expect [app, db].map(told) == ["go_back", "go_back"]
+    expect ann().get("/machines/a.app").text_at("problem").contains("hadn't moved")
+  })
+}
