@@ -23,14 +23,14 @@ import ./waves
 fn add_routes(edit router: http.Router<Text>) {
   machines.add_routes(edit router)
   reports.add_routes(edit router)
-  agents.add_routes(edit router)
 
-  // These go through every report.
+  // These may go through every report. Even an agent's result can, if its group is large.
   router.with(http.Options { cpu: 30s, memory: 2 << 30 }, heavy => {
     groups.add_routes(edit heavy)
     clashes.add_routes(edit heavy)
     waves.add_routes(edit heavy)
     plan.add_routes(edit heavy)
+    agents.add_routes(edit heavy)
     moves.add_routes(edit heavy)
     bridges.add_routes(edit heavy)
   })
