@@ -80,6 +80,6 @@ Each company may have 5,000 machines, with 250,000 names and connections among t
 - The present list of bridges has every reported, bridgeable connection whose ends are apart, meaning that they're not both at home, both moved and verified, or in one move. An agent's next report keeps such a connection.
 - The packing never gives a wave more machines than the room that it's told of.
 
-**Checked on every change** (`State.rules` in src/state.stet), which saves nothing if it fails: a group starts only through the gate, and takes each step only after all its members took the last; a wave has room for its machines, and loses its approvals when it gains one; a machine that has left keeps its names; and nobody approves, renames, reports or confirms for someone else.
+**Checked on every change** (`State.rules` in src/state.stet), which saves nothing if it fails: a group starts only through the gate, and takes each step only after all its members took the last; a wave has room for its machines, and loses its approvals when it gains one; a machine that has left keeps its names; only its own agent confirms a machine's steps; and neither company touches the other's keys, reports or renames, or approves for it.
 
-**Only tested:** finding the groups; that a group which may start does start; what agents are told, including their setup and its fingerprint; going back; a weekend's dates; the forecasts; bridges to names that nobody claims; that no needless bridge is listed; and sign-in. The tests include generated migrations against a model, crashes, disk faults and races. test/largest.py and slow/shapes.sh run 10,000 machines through the built program.
+**Only tested:** finding the groups; that a group which may start does start; what agents are told, including their setup and its fingerprint; going back; a weekend's dates; the forecasts; ties and bridges to names that nobody claims; that no needless bridge is listed; and sign-in. The tests include generated migrations against a model, crashes, disk faults and races. test/largest.py and slow/shapes.sh run 10,000 machines through the built program.
