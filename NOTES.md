@@ -3,7 +3,7 @@
 ## Open questions
 
 - **Who knows that a connection can't be bridged?** The spec doesn't say. Here the agent says so, for each connection that it reports.
-- **What if such a connection is first reported after one of its ends has moved?** A group that's still under way goes back. If it has been verified, the service holds the end that hasn't moved, and shows why. An administrator then sends the moved end back so that both travel together, or the agent stops reporting the connection. Letting the late machine follow by itself would be less work, but would break rule 1.
+- **What if such a connection is first reported after one of its ends has moved?** A group that's still under way goes back, and takes the other end with it if that has left too. That's so even if the other end is in the same wave, or moved weeks ago, when letting the group finish would be less work. If the end that moved has been verified, the service holds the end that hasn't moved, and shows why. An administrator then sends the moved end back so that both travel together, or the agent stops reporting the connection. Letting the late machine follow by itself would be less work, but would break rule 1.
 - **Does a clash hold up only the machines that claim the name?** Here it also holds up those that call it, since they could reach the wrong company's machine.
 - **What do the administrators approve?** Here it's one wave at a time, as its list of machines stood when they read it.
 
@@ -37,7 +37,7 @@ Waves:
 Moves:
 - The groups in a wave start independently, each within a minute of its last hold being lifted. None starts in the weekend's last two hours.
 - An agent takes back that it's ready by answering `ok: false`. It has to prepare again if its names, or the renames of those that it calls, change.
-- A group goes back if a member fails to switch or verify, or if it isn't verified when the weekend ends. Any group that has left and is tied to it goes back too.
+- A group goes back if a member fails to switch or verify, if it isn't verified when the weekend ends, or if a tie leads out of it when its last member verifies, even to a name that nobody claims. Any group that has left and is tied to it goes back too.
 - An administrator may send a group back on any day, if it has one of their company's machines.
 - A group that has gone back is in no wave until the next plan, and needs approving again.
 

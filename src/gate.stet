@@ -1,5 +1,5 @@
-// Decides whether a group may start switching. It goes by the reports as they are now, and trusts
-// nothing that was worked out when the waves were planned.
+// Decides whether a group may start switching, and whether it may finish. It goes by the reports as
+// they are now, and trusts nothing that was worked out when the waves were planned.
 import json { Json }
 import ./clashes
 import ./instructions
@@ -66,15 +66,20 @@ pub fn holds(state: State, move_id: Str, now: Moment) -> Holds {
   wave = state.wave_of(state.move(move_id))
   members = state.members(move_id)
   reports = members.map(id => state.report(id))
-  insiders = Set.of(members)
-  loose_ties = outward_ties(state, insiders, reports) + inward_ties(state, insiders, reports)
   Holds {
     needs_approval: not wave.is_approved(),
     outside_weekend: now < wave.weekend.starts or wave.weekend.is_closed(now),
     not_ready: members.filter(id => not is_ready(state, id)),
     clashes: clashing_hosts(state, reports),
-    loose_ties: Set.of(loose_ties).keys(),
+    loose_ties: loose_ties(state, Set.of(members), reports),
   }
+}
+
+// A tie may be reported while the group is under way, after it was let through. So its ties are
+// looked at again before it's declared done.
+pub fn may_finish(state: State, move_id: Str) -> Bool {
+  members = state.members(move_id)
+  loose_ties(state, Set.of(members), members.map(id => state.report(id))).is_empty()
 }
 
 fn is_ready(state: State, id: Str) -> Bool {
@@ -101,6 +106,10 @@ fn clashing_hosts(state: State, reports: [Report]) -> List<Host> {
   }
 
   named.keys().filter(host => clashes.has_clash(state, host.key()))
+}
+
+fn loose_ties(state: State, members: Set<Text>, reports: [Report]) -> List<Host> {
+  Set.of(outward_ties(state, members, reports) + inward_ties(state, members, reports)).keys()
 }
 
 // The names by which a member is tied to a machine outside the group. A name that nobody claims

@@ -53,8 +53,9 @@ pub fn advance(edit state: State, edit tx: Tx, id: Str) {
     :booked => move.check_at = tx.now
     :switching => move.phase = :verifying
     :verifying => {
-      if leaves_someone_behind(state, id) {
-        blame(edit state, state.members(id), "Its group was tied to a machine that hadn't moved.")
+      if not gate.may_finish(state, id) {
+        problem = "Its group was tied to a machine that hadn't moved with it."
+        blame(edit state, state.members(id), problem)
         return send_back(edit state, edit tx, id)
       }
 
@@ -117,12 +118,6 @@ pub fn send_back(edit state: State, edit tx: Tx, first: Str) {
       if state.machine(outsider).move is some(other) { pending.push(other) }
     }
   }
-}
-
-// A tie may be reported while the group is under way, after the gate has let it through.
-fn leaves_someone_behind(state: State, id: Str) -> Bool {
-  var seen = Set<Host>()
-  tied_outsiders(state, id, edit seen).any(outsider => not state.has_left(outsider))
 }
 
 // The machines outside a move that share a tie with it, by any name that isn't `seen` yet.

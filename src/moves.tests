@@ -1,5 +1,6 @@
 import tasks
 import server/scenarios { TestClient, kill, start, wait }
+import ./state { Phase }
 import ./scene {
   ann, approve_wave, bo, booked, confirm, enroll, next_saturday, offer, open_weekend, plan, refusal,
   report, saturday, told, with_server,
@@ -186,5 +187,66 @@ test "a group that's tied to an unmoved machine while it's under way goes back" 
     scene.finish_switch([app, db])
     expect [app, db].map(told) == ["go_back", "go_back"]
     expect ann().get("/machines/a.app").text_at("problem").contains("hadn't moved")
+  })
+}
+
+// Machines with no connections, so that each is a group, in a wave that has just begun.
+fn switching_apart(words: [Str]) -> List<TestClient> {
+  agents = words.map(word => enroll("a.{word}"))
+  for at, agent in agents { _ = report(agent, words[at], "") }
+  approve_wave(saturday)
+  for agent in agents { confirm(agent, "prepare") }
+  open_weekend(saturday)
+  agents
+}
+
+test "a group under way goes back if it's tied to another, however far that one has got" {
+  with_server(() => {
+    [app, db] = switching_apart(["app", "db"]) else panic("two agents")
+    confirm(app, "switch")
+    other_phase = each(Phase.switching, :verifying, :moved, :going_back)
+    if other_phase != :switching { confirm(db, "switch") }
+    if other_phase == :moved { confirm(db, "verify") }
+    if other_phase == :going_back { scene.fail_step(db) }
+
+    _ = if each(true, false) { report(app, "app", "db!") } else { report(db, "db", "app!") }
+    confirm(app, "verify")
+    expect [app, db].map(told) == ["go_back", "go_back"]
+  })
+}
+
+test "a group under way goes back if it's tied to a name that nobody claims" {
+  with_server(() => {
+    [app] = switching_apart(["app"]) else panic("one agent")
+    confirm(app, "switch")
+    _ = report(app, "app", "san!")
+    confirm(app, "verify")
+    expect told(app) == "go_back"
+    expect ann().get("/machines/a.app").text_at("problem").contains("hadn't moved")
+  })
+}
+
+test "a group doesn't finish in a later wave than a machine that it's tied to" {
+  with_server(() => {
+    [db] = switching_apart(["db"]) else panic("one agent")
+    scene.finish_switch([db])
+    app = enroll("a.app")
+    _ = report(app, "app", "")
+    approve_wave(next_saturday)
+    confirm(app, "prepare")
+    open_weekend(next_saturday)
+    _ = report(app, "app", "db!")
+    scene.finish_switch([app])
+    expect [app, db].map(told) == ["go_back", "go_back"]
+  })
+}
+
+test "a late tie within a group, or one that's dropped again, doesn't send it back" {
+  with_server(() => {
+    (app, db) = switching_pair()
+    _ = report(db, "db", "app! san!")
+    _ = report(db, "db", "app! san")
+    scene.finish_switch([app, db])
+    expect [app, db].map(told) == ["done", "done"]
   })
 }

@@ -295,6 +295,12 @@ pub State is saved_state.Stored {
 
     tx.guard_rule("a group starts only when nothing holds it", passed_gate)
 
+    finished_whole = moves.all_changes(before.moves, (id, was, now) => {
+      now?.phase != :moved or was?.phase == :moved or gate.may_finish(after, id)
+    })
+
+    tx.guard_rule("a group is done only if no tie leaves it", finished_whole)
+
     // The last member to go back is released in the change that its agent makes.
     comes_back = machines.all_changes(before.machines, (id, was, now) => {
       move = was?.move else return true

@@ -46,6 +46,11 @@ fn State.edit_db(edit self, change: fn(edit Machine)) { _ = @machines.update("a.
 fn State.edit_wave(edit self, change: fn(edit Wave)) { _ = @waves.update(date, change) }
 fn State.set_phase(edit self, phase: Phase) { @moves.put("m", Move { wave: date, phase }) }
 
+fn State.tie_db_to_stranger(edit self) {
+  tie = Connection { to: Host { company: :b, name: name("db") }, port: 1, bridgeable: false }
+  _ = @reports.update("a.db", report => report.connections.push(tie))
+}
+
 test "nobody speaks for someone else" {
   user = each(ann, bo, "a.db", "a.web", "")
   expect allows(:booked, user, state => state.edit_db(db => db.key_hash = "3")) == (user == ann)
@@ -115,13 +120,18 @@ test "a group that's ready starts only if the gate lets it" {
   is_allowed = allows(:booked, "a.db", state => {
     state.edit_db(db => db.progress = :ready(fingerprint))
     state.set_phase(:switching)
-    if is_tied {
-      unknown = Host { company: :b, name: name("db") }
-      state.reports.put("a.db", Report {
-        ..state.report("a.db"),
-        connections: [Connection { to: unknown, port: 1, bridgeable: false }],
-      })
-    }
+    if is_tied { state.tie_db_to_stranger() }
+  })
+
+  expect is_allowed == not is_tied
+}
+
+test "a group that's verified is done only if no tie leaves it" {
+  is_tied = each(true, false)
+  is_allowed = allows(:verifying, "a.db", state => {
+    state.edit_db(db => db.progress = :verified)
+    state.set_phase(:moved)
+    if is_tied { state.tie_db_to_stranger() }
   })
 
   expect is_allowed == not is_tied
