@@ -5,7 +5,7 @@ import ./clashes
 import ./instructions
 import ./names { Host, HostKey }
 import ./state { Report, State }
-import ./terms { calls, claims, is_member, is_tied_to }
+import ./terms { claims, is_member, is_tied_to }
 
 // What keeps a group from switching.
 pub data Holds is Json {
@@ -24,48 +24,33 @@ pub fn Holds.is_clear(self) -> Bool {
     and @loose_ties.is_empty()
 }
 
+// All that rules 1 to 4 of NOTES.md ask of a group before it starts.
+pub spec fn may_start(state: State, move_id: Str, now: Moment) -> Bool {
+  terms.is_whole(state, move_id)
+    and (every id: Text {
+      if is_member(state, id, move_id) { is_ready(state, id) }
+    })
+    and terms.is_settled(state, move_id)
+    and terms.is_approved(state, move_id)
+    and terms.is_time_to_start(state, move_id, now)
+}
+
 pub fn holds(state: State, move_id: Str, now: Moment) -> Holds {
-  // Nobody leaves behind, or is left behind by, a machine that they can't be bridged to.
-  claim if result.is_clear() {
-    every caller: Text, callee: Text, host: HostKey {
-      if is_tied_to(state, caller, host) and claims(state, callee, host) {
-        is_member(state, caller, move_id) == is_member(state, callee, move_id)
-      }
-    }
-  }
+  // The gate opens for every group that may start, and for no other.
+  claim result.is_clear() == may_start(state, move_id, now)
 
-  // Every member is ready, for the setup that it would be given now.
-  claim if result.is_clear() {
-    every id: Text {
-      if is_member(state, id, move_id) {
-        state.machines.row(id)?.progress is some(:ready(fingerprint))
-          and fingerprint == instructions.setup_of(state, state.report(id)).fingerprint()
-      }
-    }
-  }
-
-  // No member claims or calls a name that clashes.
-  claim if result.is_clear() {
-    every id: Text, host: HostKey {
-      if is_member(state, id, move_id) and (claims(state, id, host) or calls(state, id, host)) {
-        not terms.is_clashing(state, host)
-      }
-    }
-  }
-
-  // Both companies have approved, and at least two hours of the weekend are left.
-  claim if result.is_clear() {
-    state.moves.row(move_id) is some(move)
-      and state.waves.row(move.wave) is some(booked)
-      and booked.approval_a is not none
-      and booked.approval_b is not none
-      and booked.weekend.starts <= now
-      and now + 2h < booked.weekend.ends
+  // Each kind of hold is shown just when it applies.
+  claim result.loose_ties.is_empty() == terms.is_whole(state, move_id)
+  claim result.clashes.is_empty() == terms.is_settled(state, move_id)
+  claim result.needs_approval == not terms.is_approved(state, move_id)
+  claim result.outside_weekend == not terms.is_time_to_start(state, move_id, now)
+  claim every id: Text {
+    result.not_ready.has(id) == (is_member(state, id, move_id) and not is_ready(state, id))
   }
 
   wave = state.wave_of(state.move(move_id))
   members = state.members(move_id)
-  reports = members.map(id => state.report(id))
+  reports = reports_of(state, move_id)
   Holds {
     needs_approval: not wave.is_approved(),
     outside_weekend: now < wave.weekend.starts or wave.weekend.is_closed(now),
@@ -78,21 +63,44 @@ pub fn holds(state: State, move_id: Str, now: Moment) -> Holds {
 // A tie may be reported while the group is under way, after it was let through. So its ties are
 // looked at again before it's declared done.
 pub fn may_finish(state: State, move_id: Str) -> Bool {
-  members = state.members(move_id)
-  loose_ties(state, Set.of(members), members.map(id => state.report(id))).is_empty()
+  claim result == terms.is_whole(state, move_id)
+
+  loose_ties(state, Set.of(state.members(move_id)), reports_of(state, move_id)).is_empty()
 }
 
 fn is_ready(state: State, id: Str) -> Bool {
+  // The machine is ready for the setup that it would be given now.
+  claim result
+    == (state.machines.row(id)?.progress is some(:ready(fingerprint))
+      and fingerprint == instructions.setup_of(state, state.report(id)).fingerprint())
+
   :ready(fingerprint) = state.machine(id).progress else return false
   fingerprint == instructions.setup_of(state, state.report(id)).fingerprint()
 }
 
-fn clashing_hosts(state: State, reports: [Report]) -> List<Host> {
-  claim if result.is_empty() {
-    every report in reports {
-      (every host in report.hosts { not terms.is_clashing(state, host.key()) })
-        and every it in report.connections { not terms.is_clashing(state, it.to.key()) }
+// `reports` has the report of each member, and no others.
+spec fn are_reports_of(state: State, move: Str, reports: [Report]) -> Bool {
+  (every id: Text {
+    if is_member(state, id, move) {
+      state.reports.row(id) is some(report) and reports.has(report)
     }
+  })
+    and every report in reports {
+      any id: Text {
+        is_member(state, id, move) and state.reports.row(id) == report
+      }
+    }
+}
+
+fn reports_of(state: State, move_id: Str) -> List<Report> {
+  claim are_reports_of(state, move_id, result)
+
+  state.members(move_id).map(id => state.report(id))
+}
+
+fn clashing_hosts(state: State, reports: [Report]) -> List<Host> {
+  claim every move: Text {
+    if are_reports_of(state, move, reports) { result.is_empty() == terms.is_settled(state, move) }
   }
 
   var named = Set<Host>()
@@ -102,33 +110,75 @@ fn clashing_hosts(state: State, reports: [Report]) -> List<Host> {
         and every it in done.connections { named.has(it.to) }
     }
 
+    invariant every host in named {
+      any done in reports {
+        done.hosts.has(host) or any it in done.connections { it.to == host }
+      }
+    }
+
     named.extend(report.named_hosts())
+  }
+
+  prove every move: Text, id: Text, key: HostKey {
+    if are_reports_of(state, move, reports)
+        and is_member(state, id, move)
+        and (claims(state, id, key) or terms.calls(state, id, key)) {
+      any host in named { host.key() == key }
+    }
   }
 
   named.keys().filter(host => clashes.has_clash(state, host.key()))
 }
 
+// Each name that the reports are tied to is claimed, and only by members.
+spec fn keeps_callees(state: State, members: Set<Text>, reports: [Report]) -> Bool {
+  every report in reports {
+    every it in report.connections {
+      it.bridgeable
+        or (terms.is_claimed(state, it.to.key()) and every id: Text {
+          if claims(state, id, it.to.key()) { members.has(id) }
+        })
+    }
+  }
+}
+
+// Only members are tied to the names that the reports claim.
+spec fn keeps_callers(state: State, members: Set<Text>, reports: [Report]) -> Bool {
+  every report in reports {
+    every host in report.hosts {
+      every id: Text {
+        if is_tied_to(state, id, host.key()) { members.has(id) }
+      }
+    }
+  }
+}
+
 fn loose_ties(state: State, members: Set<Text>, reports: [Report]) -> List<Host> {
+  claim every move: Text {
+    if are_reports_of(state, move, reports)
+        and every id: Text { members.has(id) == is_member(state, id, move) } {
+      result.is_empty() == terms.is_whole(state, move)
+    }
+  }
+
   Set.of(outward_ties(state, members, reports) + inward_ties(state, members, reports)).keys()
 }
 
 // The names by which a member is tied to a machine outside the group. A name that nobody claims
 // counts too, since its machine can't be coming along.
 fn outward_ties(state: State, members: Set<Text>, reports: [Report]) -> List<Host> {
-  claim if result.is_empty() {
-    every report in reports {
-      every it in report.connections {
-        it.bridgeable or every id: Text {
-          if claims(state, id, it.to.key()) { members.has(id) }
-        }
-      }
-    }
-  }
+  claim result.is_empty() == keeps_callees(state, members, reports)
 
   var tied = Set<Host>()
   for at, report in reports {
     invariant every done in reports[..at] {
       every it in done.connections { it.bridgeable or tied.has(it.to) }
+    }
+
+    invariant every host in tied {
+      any done in reports {
+        any it in done.connections { not it.bridgeable and it.to == host }
+      }
     }
 
     tied.extend(report.tied_hosts())
@@ -141,20 +191,16 @@ fn outward_ties(state: State, members: Set<Text>, reports: [Report]) -> List<Hos
 
 // The members' names to which a machine outside the group is tied.
 fn inward_ties(state: State, members: Set<Text>, reports: [Report]) -> List<Host> {
-  claim if result.is_empty() {
-    every report in reports {
-      every host in report.hosts {
-        every id: Text {
-          if is_tied_to(state, id, host.key()) { members.has(id) }
-        }
-      }
-    }
-  }
+  claim result.is_empty() == keeps_callers(state, members, reports)
 
   var claimed = Set<Host>()
   for at, report in reports {
     invariant every done in reports[..at] {
       every host in done.hosts { claimed.has(host) }
+    }
+
+    invariant every host in claimed {
+      any done in reports { done.hosts.has(host) }
     }
 
     claimed.extend(report.hosts)
@@ -165,7 +211,7 @@ fn inward_ties(state: State, members: Set<Text>, reports: [Report]) -> List<Host
 
 // A name may have thousands of machines, so this and the next stop at the first outsider.
 fn has_other_claimant(state: State, members: Set<Text>, host: HostKey) -> Bool {
-  claim result or every id: Text {
+  claim result == not every id: Text {
     if claims(state, id, host) { members.has(id) }
   }
 
@@ -173,7 +219,7 @@ fn has_other_claimant(state: State, members: Set<Text>, host: HostKey) -> Bool {
 }
 
 fn has_other_tied_caller(state: State, members: Set<Text>, host: HostKey) -> Bool {
-  claim result or every id: Text {
+  claim result == not every id: Text {
     if is_tied_to(state, id, host) { members.has(id) }
   }
 

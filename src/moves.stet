@@ -9,6 +9,7 @@ import ./access { Admin }
 import ./gate
 import ./names { Host }
 import ./state { confirmed_phase, database, Move, Problem, State }
+import ./terms
 
 pub fn add_routes(edit router: http.Router<Text>) {
   router.write("POST /moves/:id/go-back", order_back)
@@ -47,6 +48,12 @@ pub fn release(edit state: State, id: Str) {
 // Call this when a member has confirmed a step or has left. It moves the group on if that was all
 // that it was waiting for.
 pub fn advance(edit state: State, edit tx: Tx, id: Str) {
+  // A group whose members are all ready is put to the gate at once.
+  claim if (old state).moves.row(id)?.phase == :booked
+      and terms.have_all_confirmed(old state, id, :booked) {
+    state.moves.row(id)?.check_at == tx.now
+  }
+
   var move = state.move(id)
   if not state.is_step_confirmed(id, move.phase) { return }
   match move.phase {
@@ -80,6 +87,19 @@ fn check(edit state: State, edit tx: Tx, id: Str) {
 
 // This is the only way for a group to start switching.
 fn try_to_start(edit state: State, edit tx: Tx, id: Str) {
+  // A group starts if it may, and not otherwise.
+  spec may_start = gate.may_start(old state, id, (old tx).now)
+  claim if may_start { state.moves.row(id)?.phase == :switching }
+  claim may_start or state.moves.row(id)?.phase == (old state).moves.row(id)?.phase
+
+  // One that's ready but held is looked at again within a minute, or when its weekend begins.
+  claim if not may_start and terms.have_all_confirmed(old state, id, :booked) {
+    state.moves.row(id) is some(move)
+      and state.waves.row(move.wave)?.weekend is some(weekend)
+      and (tx.now + 2h >= weekend.ends
+        or (move.check_at is some(next) and (next <= tx.now + 1m or next == weekend.starts)))
+  }
+
   var move = state.move(id)
   weekend = state.wave_of(move).weekend
   if gate.holds(state, id, tx.now).is_clear() {

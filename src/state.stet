@@ -176,7 +176,22 @@ pub fn State.moves_in(self, wave: Date) -> List<Text> {
 }
 
 pub fn State.is_step_confirmed(self, move: Str, phase: Phase) -> Bool {
-  @machines.count_by(it => it.confirmed, (move, phase.name)) == @member_count(move)
+  claim result == terms.have_all_confirmed(self, move, phase)
+
+  confirmed_count = @machines.count_by(it => it.confirmed, (move, phase.name))
+  member_count = @member_count(move)
+  if member_count >= 1 << 50 {
+    panic("a move is too small to reach the limit of `count_by`")
+  }
+
+  // Those that have confirmed are among the members, so if there are as many, they're the same.
+  spec confirmed = @machines.rows_with(it => it.confirmed, (move, phase.name)).keys()
+  spec members = @machines.rows_with(it => it.move, move).keys()
+  prove every id: Text { members.has(id) == terms.is_member(self, id, move) }
+  proof pigeonhole(confirmed, id => id, members)
+  prove if terms.have_all_confirmed(self, move, phase) { members.size <= confirmed.size }
+
+  confirmed_count == member_count
 }
 
 // Whether the machine has been told to leave its old network.
@@ -206,7 +221,7 @@ pub fn State.tied_callers(self, host: HostKey) -> List<Text> {
 }
 
 pub fn State.is_claimed(self, host: HostKey) -> Bool {
-  claim result == any id: Text { terms.claims(self, id, host) }
+  claim result == terms.is_claimed(self, host)
 
   @reports.count_by(it => it.claims, host) > 0
 }

@@ -6,6 +6,21 @@ pub spec fn is_member(state: State, machine: Str, move: Str) -> Bool {
   state.machines.row(machine) is some(row) and row.move == move
 }
 
+// Every member has said that it has done this phase's work.
+pub spec fn have_all_confirmed(state: State, move: Str, phase: Phase) -> Bool {
+  every id: Text {
+    if state.machines.row(id) is some(row) and row.move == move {
+      match phase {
+        :booked => row.progress is :ready(_)
+        :switching => row.progress is :switched
+        :verifying => row.progress is :verified
+        :going_back => row.progress is :went_back
+        :moved => false
+      }
+    }
+  }
+}
+
 pub spec fn claims(state: State, machine: Str, host: HostKey) -> Bool {
   state.reports.row(machine) is some(report) and any it in report.hosts { it.key() == host }
 }
@@ -21,17 +36,61 @@ pub spec fn is_tied_to(state: State, machine: Str, host: HostKey) -> Bool {
     and any it in report.connections { not it.bridgeable and it.to.key() == host }
 }
 
+pub spec fn is_claimed(state: State, host: HostKey) -> Bool {
+  any machine: Text { claims(state, machine, host) }
+}
+
+// Every tie that has one end in the move has all of its ends there. A name that nobody claims is a
+// machine that stays behind, so no member is tied to one.
+pub spec fn is_whole(state: State, move: Str) -> Bool {
+  (every caller: Text, callee: Text, host: HostKey {
+    if is_tied_to(state, caller, host) and claims(state, callee, host) {
+      is_member(state, caller, move) == is_member(state, callee, move)
+    }
+  })
+    and every caller: Text, host: HostKey {
+      if is_member(state, caller, move) and is_tied_to(state, caller, host) {
+        is_claimed(state, host)
+      }
+    }
+}
+
 pub spec fn final_name(state: State, host: HostKey) -> Text {
   if state.renames.row(host) is some(name) { name.spelling } else { host.1 }
 }
 
 // The name is claimed, and so is another that would be the same on the combined network.
 pub spec fn is_clashing(state: State, host: HostKey) -> Bool {
-  (any one: Text { claims(state, one, host) }) and any other: Text, rival: HostKey {
+  is_claimed(state, host) and any other: Text, rival: HostKey {
     rival != host
       and claims(state, other, rival)
       and final_name(state, rival) == final_name(state, host)
   }
+}
+
+// No member claims or calls a name that clashes.
+pub spec fn is_settled(state: State, move: Str) -> Bool {
+  every id: Text, host: HostKey {
+    if is_member(state, id, move) and (claims(state, id, host) or calls(state, id, host)) {
+      not is_clashing(state, host)
+    }
+  }
+}
+
+// Both companies have approved the move's wave.
+pub spec fn is_approved(state: State, move: Str) -> Bool {
+  state.moves.row(move) is some(row)
+    and state.waves.row(row.wave) is some(wave)
+    and wave.approval_a is not none
+    and wave.approval_b is not none
+}
+
+// It's the weekend of the move's wave, and over two hours of it are left.
+pub spec fn is_time_to_start(state: State, move: Str, now: Moment) -> Bool {
+  state.moves.row(move) is some(row)
+    and state.waves.row(row.wave) is some(wave)
+    and wave.weekend.starts <= now
+    and now + 2h < wave.weekend.ends
 }
 
 pub spec fn phase_of(state: State, machine: Str) -> Phase? {
