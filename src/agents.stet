@@ -8,6 +8,7 @@ import ./access { Agent }
 import ./instructions { Instruction }
 import ./moves
 import ./state { database, Problem, State }
+import ./terms
 
 pub fn add_routes(edit router: http.Router<Text>) {
   router.read("GET /agent/instruction", instruct)
@@ -32,6 +33,23 @@ fn receive_result(agent: Agent, request: Request, outcome: Outcome) -> Response 
 }
 
 fn record(edit state: State, edit tx: Tx, outcome: Outcome) {
+  spec agent = (old tx).user_id
+
+  // An answer counts just when it quotes the agent's present instruction.
+  claim succeeds
+    == (instructions.for_machine(old state, agent, (old tx).now).id == outcome.instruction)
+
+  // A machine is ready only if its agent said so, and then for the setup that it was given.
+  claim if succeeds and terms.phase_of(old state, agent) == :booked {
+    if outcome.ok {
+      state.machines.row(agent)?.progress == :ready(
+        instructions.for_machine(old state, agent, (old tx).now).setup.value.fingerprint()
+      )
+    } else {
+      state.machines.row(agent)?.progress == :idle
+    }
+  }
+
   id = tx.user_id
   current = instructions.for_machine(state, id, tx.now)
   if current.id != outcome.instruction { fail error.conflict(code: "stale_instruction") }

@@ -5,7 +5,9 @@ import json { Json }
 import sha256
 import time { Date }
 import ./clashes { Rename }
+import ./names { Host }
 import ./state { confirmed_phase, Report, State }
+import ./terms
 
 pub type Action = wait | prepare | switch | verify | go_back | done
 
@@ -20,7 +22,24 @@ pub data Instruction is Json {
 // rename of a name that it claims or calls.
 pub data Setup is Json { names: List<Text>, renames: List<Rename> }
 
+spec fn Setup.tells_of(self, state: State, host: Host) -> Bool {
+  if state.renames.row(host.key()) is some(to) {
+    any it in @renames { (it.company, it.name) == host.key() and it.to == to }
+  } else {
+    true
+  }
+}
+
 pub fn setup_of(state: State, report: Report) -> Setup {
+  // The machine is given the names that were checked for clashes.
+  claim result.names.size == report.hosts.size
+  claim every at, host in report.hosts { result.names[at] == terms.final_name(state, host.key()) }
+
+  // It hears of every rename of a name that it claims or calls, and of none that wasn't made.
+  claim every host in report.hosts { result.tells_of(state, host) }
+  claim every it in report.connections { result.tells_of(state, it.to) }
+  claim every it in result.renames { state.renames.row((it.company, it.name)) == it.to }
+
   renames = Set.of(report.named_hosts()).keys().filter_map(host => {
     Rename {
       company: host.company.name,
@@ -37,6 +56,38 @@ pub fn setup_of(state: State, report: Report) -> Setup {
 pub fn Setup.fingerprint(self) -> Text { codec.hex(sha256.sha256(json.encode(self))[..16]) }
 
 pub fn for_machine(state: State, machine_id: Str, now: Moment) -> Instruction {
+  spec booking = state.machines.row(machine_id)?.move
+  spec progress = state.machines.row(machine_id)?.progress
+  spec phase = terms.phase_of(state, machine_id)
+
+  // An agent is told to prepare only in a wave that both companies have approved. While that wave
+  // is open, it's told to until it's ready.
+  spec is_invited = booking is some(id)
+    and phase == :booked
+    and terms.is_approved(state, id)
+    and terms.weekend_of(state, id) is some(weekend)
+    and now + 2h < weekend.ends
+  claim (result.action is :prepare)
+    == (is_invited and progress != :ready(result.setup.value.fingerprint()))
+
+  // It's told to take a later step just when its group has reached that step, and it hasn't taken
+  // it. `State.rules` says how a group gets there. Nobody switches once the weekend is over.
+  spec is_in_time =
+    booking is some(id) and terms.weekend_of(state, id) is some(weekend) and now < weekend.ends
+  claim (result.action is :switch) == (phase == :switching and is_in_time and progress != :switched)
+  claim (result.action is :verify) == (phase == :verifying and is_in_time and progress != :verified)
+  claim (result.action is :go_back) == (phase == :going_back and progress != :went_back)
+  claim (result.action is :done) == (phase == :moved)
+
+  // It can answer for just those steps, and its setup is the one that the gate asks about.
+  claim (result.id is not none)
+    == (is_invited
+      or phase == :going_back
+      or (is_in_time and (phase == :switching or phase == :verifying)))
+  claim if state.reports.row(machine_id) is some(report) {
+    result.setup.value == setup_of(state, report)
+  }
+
   machine = state.machine(machine_id)
   report = state.reports.get(machine_id)
   setup = report.map(it => setup_of(state, it)) else Setup { names: [], renames: [] }

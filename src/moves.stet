@@ -95,7 +95,7 @@ fn try_to_start(edit state: State, edit tx: Tx, id: Str) {
   // One that's ready but held is looked at again within a minute, or when its weekend begins.
   claim if not may_start and terms.have_all_confirmed(old state, id, :booked) {
     state.moves.row(id) is some(move)
-      and state.waves.row(move.wave)?.weekend is some(weekend)
+      and terms.weekend_of(state, id) is some(weekend)
       and (tx.now + 2h >= weekend.ends
         or (move.check_at is some(next) and (next <= tx.now + 1m or next == weekend.starts)))
   }

@@ -1,4 +1,5 @@
 // The words that the claims are stated in. They read the stored rows directly, and use no index.
+import ./calendar { Weekend }
 import ./names { HostKey }
 import ./state { Connection, Phase, State }
 
@@ -85,12 +86,13 @@ pub spec fn is_approved(state: State, move: Str) -> Bool {
     and wave.approval_b is not none
 }
 
+pub spec fn weekend_of(state: State, move: Str) -> Weekend? {
+  state.waves.row((try state.moves.row(move)).wave)?.weekend
+}
+
 // It's the weekend of the move's wave, and over two hours of it are left.
 pub spec fn is_time_to_start(state: State, move: Str, now: Moment) -> Bool {
-  state.moves.row(move) is some(row)
-    and state.waves.row(row.wave) is some(wave)
-    and wave.weekend.starts <= now
-    and now + 2h < wave.weekend.ends
+  weekend_of(state, move) is some(weekend) and weekend.starts <= now and now + 2h < weekend.ends
 }
 
 pub spec fn phase_of(state: State, machine: Str) -> Phase? {
