@@ -50,6 +50,13 @@ fn record(edit state: State, edit tx: Tx, outcome: Outcome) {
     }
   }
 
+  // A member that fails to switch or verify takes its group back.
+  claim if succeeds
+      and not outcome.ok
+      and terms.phase_of(old state, agent) is some(:switching | :verifying) {
+    terms.phase_of(state, agent) == :going_back
+  }
+
   id = tx.user_id
   current = instructions.for_machine(state, id, tx.now)
   if current.id != outcome.instruction { fail error.conflict(code: "stale_instruction") }

@@ -7,9 +7,9 @@ import server/saved_state { Tx }
 import server/verbs { Verbs }
 import ./access { Admin }
 import ./gate
-import ./names { Host }
+import ./recall
 import ./state { confirmed_phase, database, Move, Problem, State }
-import ./terms
+import ./terms { is_member, is_out }
 
 pub fn add_routes(edit router: http.Router<Text>) {
   router.write("POST /moves/:id/go-back", order_back)
@@ -128,33 +128,35 @@ fn time_out(edit state: State, edit tx: Tx, id: Str) {
 // Tells a group to go back. Any other that has left, and that a later report has tied to it, goes
 // back with it.
 pub fn send_back(edit state: State, edit tx: Tx, first: Str) {
-  var pending: List<Text> = [first], seen = Set<Host>()
-  while pending.pop() is some(id) {
-    move = state.move(id)
-    if move.phase is :booked | :going_back { continue }
-    state.moves.put(id, Move { ..move, phase: :going_back, check_at: none })
+  claim if is_out(old state, first) { state.moves.row(first)?.phase == :going_back }
+
+  // No machine stays on the combined network while one that it's tied to is sent back.
+  claim every id: Text, member: Text, other: Text, others_move: Text {
+    if is_out(old state, id)
+        and not is_out(state, id)
+        and is_member(state, member, id)
+        and terms.are_tied(state, member, other)
+        and is_member(state, other, others_move) {
+      not is_out(state, others_move)
+    }
+  }
+
+  // All that changes is that some groups which had left are going back.
+  claim every id: Text {
+    state.moves.row(id) == (old state).moves.row(id)
+      or (is_out(old state, id) and state.moves.row(id)?.phase == :going_back)
+  }
+
+  recalled = recall.entangled(state, first).keys()
+  for at, id in recalled {
+    invariant every done in recalled[..at] { state.moves.row(done)?.phase == :going_back }
+    invariant every it: Text {
+      recalled[..at].has(it) or state.moves.row(it) == (old state).moves.row(it)
+    }
+
+    state.moves.put(id, Move { ..state.move(id), phase: :going_back, check_at: none })
     tx.log_after_commit("move {id} is going back")
-    for outsider in tied_outsiders(state, id, edit seen) {
-      if state.machine(outsider).move is some(other) { pending.push(other) }
-    }
   }
-}
-
-// The machines outside a move that share a tie with it, by any name that isn't `seen` yet.
-fn tied_outsiders(state: State, id: Str, edit seen: Set<Host>) -> List<Text> {
-  members = Set.of(state.members(id))
-  var outsiders = List<Text>()
-  for member in members {
-    report = state.report(member)
-    for host in report.hosts + report.tied_hosts() {
-      if not seen.add(host) { continue }
-      callers = state.tied_callers(host.key())
-      if callers.is_empty() or not state.is_claimed(host.key()) { continue }
-      outsiders.append((callers + state.claimants(host.key())).filter(it => not members.has(it)))
-    }
-  }
-
-  outsiders
 }
 
 fn blame(edit state: State, machines: [Text], problem: Problem) {

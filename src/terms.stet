@@ -37,6 +37,13 @@ pub spec fn is_tied_to(state: State, machine: Str, host: HostKey) -> Bool {
     and any it in report.connections { not it.bridgeable and it.to.key() == host }
 }
 
+pub spec fn are_tied(state: State, one: Str, other: Str) -> Bool {
+  any host: HostKey {
+    (is_tied_to(state, one, host) and claims(state, other, host))
+      or (is_tied_to(state, other, host) and claims(state, one, host))
+  }
+}
+
 pub spec fn is_claimed(state: State, host: HostKey) -> Bool {
   any machine: Text { claims(state, machine, host) }
 }
@@ -93,6 +100,11 @@ pub spec fn weekend_of(state: State, move: Str) -> Weekend? {
 // It's the weekend of the move's wave, and over two hours of it are left.
 pub spec fn is_time_to_start(state: State, move: Str, now: Moment) -> Bool {
   weekend_of(state, move) is some(weekend) and weekend.starts <= now and now + 2h < weekend.ends
+}
+
+// The group has left its old network, and hasn't been sent back.
+pub spec fn is_out(state: State, id: Str) -> Bool {
+  state.moves.row(id)?.phase is some(:switching | :verifying | :moved)
 }
 
 pub spec fn phase_of(state: State, machine: Str) -> Phase? {
