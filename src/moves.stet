@@ -20,6 +20,20 @@ pub fn add_routes(edit router: http.Router<Text>) {
 
 // Nobody has approved the wave with these machines in it, so it needs approving afresh.
 pub fn book(edit state: State, edit tx: Tx, date: Date, members: [Text]) {
+  // It puts nobody in a move that has started or been approved, and it starts none.
+  claim every it: Text {
+    state.machines.row(it)?.move == (old state).machines.row(it)?.move
+      or terms.is_undecided(state, it)
+  }
+
+  claim every it: Text {
+    if terms.is_undecided(old state, it) { terms.is_undecided(state, it) }
+  }
+
+  claim every it: Text {
+    state.moves.row(it) == (old state).moves.row(it) or state.moves.row(it)?.phase == :booked
+  }
+
   (id, revision) = (tx.new_id(), tx.new_id())
   state.moves.insert(id, Move { wave: date })
   for member in members {
@@ -33,9 +47,33 @@ pub fn book(edit state: State, edit tx: Tx, date: Date, members: [Text]) {
   })
 }
 
+// No machine has joined a move, and no move has been added or changed.
+pub spec fn has_only_released(before: State, after: State) -> Bool {
+  every id: Text {
+    (after.machines.row(id)?.move is none
+        or after.machines.row(id)?.move == before.machines.row(id)?.move)
+      and (after.moves.row(id) is none or after.moves.row(id) == before.moves.row(id))
+  }
+}
+
 // Leaves the members in no wave. The wave's approvals stand, since what's left of it was approved.
 pub fn release(edit state: State, id: Str) {
-  for member in state.members(id) {
+  claim every it: Text {
+    state.machines.row(it)?.move
+      == if is_member(old state, it, id) { none } else { (old state).machines.row(it)?.move }
+  }
+
+  claim every it: Text {
+    state.moves.row(it) == if it == id { none } else { (old state).moves.row(it) }
+  }
+
+  members = state.members(id)
+  for at, member in members {
+    invariant every it: Text {
+      state.machines.row(it)?.move
+        == if members[..at].has(it) { none } else { (old state).machines.row(it)?.move }
+    }
+
     _ = state.machines.update(member, machine => {
       machine.move = none
       machine.progress = :idle

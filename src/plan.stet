@@ -11,6 +11,7 @@ import ./moves
 import ./names { Host }
 import ./packing
 import ./state { database, Report, State }
+import ./terms
 
 pub fn add_routes(edit router: http.Router<Text>) { router.write("POST /plan", replan) }
 
@@ -126,6 +127,13 @@ fn is_kept(state: State, kept: Set<Text>, machine: Str) -> Bool {
   state.machine(machine).move is some(id) and kept.has(id)
 }
 
+// Each machine whose move has changed still awaits both approvals.
+spec fn has_only_drafted(before: State, after: State) -> Bool {
+  every id: Text {
+    after.machines.row(id)?.move == before.machines.row(id)?.move or terms.is_undecided(after, id)
+  }
+}
+
 // Replaces the moves that aren't kept with the wanted ones, and returns the waves that changed. A
 // move that comes out the same is left alone, so that planning again doesn't undo an approval.
 fn rebook(
@@ -134,6 +142,14 @@ fn rebook(
   kept: Set<Text>,
   take wanted: Map<List<Text>, Date>,
 ) -> List<Date> {
+  // A plan never starts a group, or moves one on.
+  claim every id: Text {
+    state.moves.row(id) == (old state).moves.row(id)
+      or state.moves.row(id)?.phase is none | some(:booked)
+  }
+
+  claim has_only_drafted(old state, state)
+
   var changed = Set<Date>()
   for (id, move) in state.moves.all().to_list() {
     if kept.has(id) { continue }

@@ -121,6 +121,15 @@ table may_follow(was: Phase, now: Phase) -> Bool {
   _                                  | _           => false
 }
 
+// Whether the change takes a group off its old network, or has its members told to switch.
+table is_start(was: Phase?, now: Phase?) -> Bool {
+  _               | none or :booked => false
+  none or :booked | _               => true
+  :switching      | :switching      => false
+  _               | :switching      => true
+  _               | _               => false
+}
+
 // The phase whose work a member has done.
 pub table confirmed_phase(progress: Progress) -> Phase? {
   :idle      => none
@@ -263,20 +272,37 @@ pub State is saved_state.Stored {
 
     tx.guard_rule("a company approves only for itself", only_own_approvals)
 
+    // So whoever is in a group that has started went through the gate with it, and whoever is in an
+    // approved wave was there when it was approved.
     joins_unapproved = machines.all_new_values(
       before.machines,
       machine => machine.move,
       booking => {
         id = booking else return true
         move = moves.get(id) else return false
-        wave = waves.get(move.wave) else return false
-        wave.approval_a is none
-          and wave.approval_b is none
+        wave = waves.get(move.wave)
+        not move.has_started() and wave?.approval_a is none and wave?.approval_b is none
+      },
+    )
+
+    joins_in_time = tx.keeps_rule(
+      "a machine joins only a group that's unapproved and hasn't started",
+      joins_unapproved,
+    )
+    proved require joins_in_time
+
+    is_revised = machines.all_new_values(
+      before.machines,
+      machine => machine.move,
+      booking => {
+        id = booking else return true
+        move = moves.get(id) else return false
+        waves.get(move.wave) is some(wave)
           and wave.revision != before.waves.get(move.wave)?.revision
       },
     )
 
-    tx.guard_rule("a wave that gains a machine has to be approved afresh", joins_unapproved)
+    tx.guard_rule("a wave that gains a machine gets a new revision", is_revised)
 
     keeps_its_wave = moves.all_changes(before.moves, (id, was, now) => {
       move = now else return after.member_count(id) == 0
@@ -285,7 +311,7 @@ pub State is saved_state.Stored {
 
     tx.guard_rule("a move stays in its wave for as long as it has members", keeps_its_wave)
 
-    // By the two rules above, a wave's row changes whenever the wave gains a machine.
+    // By the last two rules, a wave's row changes whenever the wave gains a machine.
     has_room = waves.all_changes(before.waves, (date, _, now) => {
       after.load(date) <= (now?.capacity else 0)
     })
@@ -302,19 +328,18 @@ pub State is saved_state.Stored {
     tx.guard_rule("a group takes each step only once all its members took the last", in_order)
 
     passed_gate = moves.all_changes(before.moves, (id, was, now) => {
-      was?.phase != :booked
-        or now is none
-        or now?.phase == :booked
-        or gate.holds(after, id, tx.now).is_clear()
+      not is_start(was?.phase, now?.phase) or gate.holds(after, id, tx.now).is_clear()
     })
 
-    tx.guard_rule("a group starts only when nothing holds it", passed_gate)
+    starts_by_gate = tx.keeps_rule("a group starts only when nothing holds it", passed_gate)
+    proved require starts_by_gate
 
     finished_whole = moves.all_changes(before.moves, (id, was, now) => {
       now?.phase != :moved or was?.phase == :moved or gate.may_finish(after, id)
     })
 
-    tx.guard_rule("a group is done only if no tie leaves it", finished_whole)
+    ends_whole = tx.keeps_rule("a group is done only if no tie leaves it", finished_whole)
+    proved require ends_whole
 
     // The last member to go back is released in the change that its agent makes.
     comes_back = machines.all_changes(before.machines, (id, was, now) => {
@@ -334,7 +359,9 @@ pub State is saved_state.Stored {
 
     renames_stay =
       renames.all_changes(before.renames, (host, _, _) => not after.is_name_fixed(host))
-    tx.guard_rule("a machine that has left keeps its names", names_stay and renames_stay)
+    keeps_names =
+      tx.keeps_rule("a machine that has left keeps its names", names_stay and renames_stay)
+    proved require keeps_names
   }
 
   // An agent's key may be replaced while one of its requests is waiting to save.

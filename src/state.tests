@@ -68,9 +68,10 @@ test "nobody speaks for someone else" {
     == (user == bo)
 }
 
-test "a machine joins a wave only if there's room, and it has to be approved afresh" {
+test "a machine joins only a group that hasn't started, in a wave with room and no approvals" {
   (is_cleared, is_revised, has_room) = (each(true, false), each(true, false), each(true, false))
-  is_allowed = allows(:booked, ann, state => {
+  phase = each(Phase.all)
+  is_allowed = allows(phase, ann, state => {
     _ = state.machines.update("a.web", web => { web.move = "m" })
     state.edit_wave(wave => {
       wave.approval_a = none
@@ -80,7 +81,7 @@ test "a machine joins a wave only if there's room, and it has to be approved afr
     })
   })
 
-  expect is_allowed == (is_cleared and is_revised and has_room)
+  expect is_allowed == (is_cleared and is_revised and has_room and phase == :booked)
 }
 
 test "a move or a wave isn't removed from under its machines" {

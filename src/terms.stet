@@ -93,6 +93,15 @@ pub spec fn is_approved(state: State, move: Str) -> Bool {
     and wave.approval_b is not none
 }
 
+// The machine is in no move, or in one that hasn't started and that neither company has approved.
+pub spec fn is_undecided(state: State, machine: Str) -> Bool {
+  id = state.machines.row(machine)?.move else return true
+  state.moves.row(id) is some(move)
+    and move.phase == :booked
+    and state.waves.row(move.wave)?.approval_a is none
+    and state.waves.row(move.wave)?.approval_b is none
+}
+
 pub spec fn weekend_of(state: State, move: Str) -> Weekend? {
   state.waves.row((try state.moves.row(move)).wave)?.weekend
 }

@@ -107,7 +107,10 @@ fn offer(admin: Admin, request: Request, date: Date, offered: Offer) -> Response
 fn remove(admin: Admin, request: Request, date: Date) -> Response {
   database.write(request, admin.caller, (state, _) => {
     if not state.waves.has(date) { fail error.not_found() }
+    spec before = state
     for id in state.moves_in(date) {
+      invariant moves.has_only_released(before, state)
+
       if state.move(id).has_started() { fail error.conflict(code: "wave_started") }
       moves.release(edit state, id)
     }
