@@ -33,7 +33,7 @@ spec fn is_at(state: State, machine: Str, place: Place) -> Bool {
 }
 
 spec fn are_all_at(state: State, host: Host, place: Place) -> Bool {
-  every id: Text {
+  (terms.is_claimed(state, host.key()) or place is :home) and every id: Text {
     if terms.claims(state, id, host.key()) { is_at(state, id, place) }
   }
 }
@@ -59,7 +59,9 @@ fn place_of(state: State, outlook: Outlook, machine: Str) -> Place {
 // Where all of a name's claimants are, or none if they're in different places. A name that nobody
 // claims is taken for a machine without an agent, which stays at home.
 fn common_place(state: State, outlook: Outlook, host: Host) -> Place? {
-  claim if outlook is :present and result is some(place) { are_all_at(state, host, place) }
+  claim if outlook is :present {
+    every place: Place { (result == some(place)) == are_all_at(state, host, place) }
+  }
 
   places = state.claimants(host.key()).map(id => place_of(state, outlook, id))
   first = places.first() else return :home
@@ -71,16 +73,15 @@ type Finder { outlook: Outlook, known: Map<Host, Place?> = Map() }
 
 spec fn Finder.is_right(self, state: State) -> Bool {
   @outlook is :present and every host, known in @known {
-    if known is some(place) { are_all_at(state, host, place) }
+    every place: Place { (known == some(place)) == are_all_at(state, host, place) }
   }
 }
 
 // The machine's connections that need a bridge.
 fn Finder.crossings(edit self, state: State, id: Str) -> List<Connection> {
   claim if (old self).is_right(state) {
-    @is_right(state) and every it: Connection {
-      if terms.depends_on_bridge(state, id, it) { result.has(it) }
-    }
+    @is_right(state)
+      and every it: Connection { result.has(it) == terms.depends_on_bridge(state, id, it) }
   }
 
   place = place_of(state, @outlook, id)
@@ -88,8 +89,9 @@ fn Finder.crossings(edit self, state: State, id: Str) -> List<Connection> {
   connections = state.report(id).connections
   for at, connection in connections {
     invariant if (old self).is_right(state) {
-      @is_right(state) and every it in connections[..at] {
-        found.has(it) or not it.bridgeable or are_all_at(state, it.to, place)
+      @is_right(state) and every it: Connection {
+        found.has(it)
+          == (connections[..at].has(it) and it.bridgeable and not are_all_at(state, it.to, place))
       }
     }
 
@@ -106,9 +108,7 @@ fn Finder.crossings(edit self, state: State, id: Str) -> List<Connection> {
 
 // The machine's connections that depend on a bridge now.
 pub fn bridged_connections(state: State, id: Str) -> List<Connection> {
-  claim every it: Connection {
-    if terms.depends_on_bridge(state, id, it) { result.has(it) }
-  }
+  claim every it: Connection { result.has(it) == terms.depends_on_bridge(state, id, it) }
 
   var finder = Finder { outlook: :present }
   finder.crossings(state, id)
@@ -131,6 +131,8 @@ fn dependents(state: State, outlook: Outlook) -> Map<(Host, Port), List<Text>> {
     }
   }
 
+  claim if outlook is :present { are_all_needed(state, result) }
+
   var finder = Finder { outlook }, callers = Map<(Host, Port), List<Text>>()
   ids = state.reports.all().keys()
   for at, id in ids {
@@ -148,6 +150,14 @@ fn dependents(state: State, outlook: Outlook) -> Map<(Host, Port), List<Text>> {
   callers
 }
 
+spec fn are_all_needed(state: State, callers: Map<(Host, Port), List<Text>>) -> Bool {
+  every end, ids in callers {
+    not ids.is_empty() and every id in ids {
+      terms.depends_on_bridge(state, id, Connection { to: end.0, port: end.1, bridgeable: true })
+    }
+  }
+}
+
 spec fn lists(callers: Map<(Host, Port), List<Text>>, id: Text, connection: Connection) -> Bool {
   callers.get((connection.to, connection.port)) is some(ids) and ids.has(id)
 }
@@ -156,6 +166,13 @@ fn add_caller(edit callers: Map<(Host, Port), List<Text>>, id: Text, connections
   claim every it in connections { lists(callers, id, it) }
   claim every other: Text, it: Connection {
     if lists(old callers, other, it) { lists(callers, other, it) }
+  }
+
+  claim every state: State {
+    if are_all_needed(state, old callers)
+        and every it in connections { terms.depends_on_bridge(state, id, it) } {
+      are_all_needed(state, callers)
+    }
   }
 
   for connection in connections {
@@ -174,6 +191,19 @@ fn needed(state: State, outlook: Outlook) -> List<Bridge> {
             and bridge.port == it.port
             and bridge.callers.has(id)
         }
+      }
+    }
+  }
+
+  // And no bridge outlasts the last connection that depends on it.
+  claim if outlook is :present {
+    every bridge in result {
+      not bridge.callers.is_empty() and every id in bridge.callers {
+        terms.depends_on_bridge(state, id, Connection {
+          to: Host { company: bridge.company, name: bridge.name },
+          port: bridge.port,
+          bridgeable: true,
+        })
       }
     }
   }

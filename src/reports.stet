@@ -64,6 +64,11 @@ fn next_report(state: State, id: Str, sent: SentReport) -> Report {
 }
 
 fn save(edit state: State, id: Str, report: Report) {
+  // However the report was made, it leaves no connection without its bridge.
+  proved require every it: Connection {
+    if terms.depends_on_bridge(state, id, it) { report.connections.has(it) }
+  }
+
   if report.connections.size > max_connections { fail error.conflict(code: "too_many_entries") }
   if state.has_left(id) and state.report(id).hosts != report.hosts {
     fail error.conflict(code: "names_fixed")

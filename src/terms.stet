@@ -130,12 +130,17 @@ pub spec fn are_together(state: State, one: Str, other: Str) -> Bool {
     or state.machines.row(one)?.move == state.machines.row(other)?.move
 }
 
-// The connection can be bridged, and a machine that it reaches is apart from its caller.
+// The connection can be bridged, and a machine that it reaches is apart from its caller. A name
+// that nobody claims is a machine that stays on its old network.
 pub spec fn depends_on_bridge(state: State, caller: Str, connection: Connection) -> Bool {
   state.reports.row(caller) is some(report)
     and report.connections.has(connection)
     and connection.bridgeable
-    and any callee: Text {
-      claims(state, callee, connection.to.key()) and not are_together(state, caller, callee)
+    and if is_claimed(state, connection.to.key()) {
+      any callee: Text {
+        claims(state, callee, connection.to.key()) and not are_together(state, caller, callee)
+      }
+    } else {
+      (phase_of(state, caller) else :booked) != :booked
     }
 }
