@@ -249,11 +249,14 @@ pub State is saved_state.Stored {
 
     only_own_progress = machines.all_changes(before.machines, (id, was, now) => {
       machine = now else return true
-      machine.progress is :idle
-        or (machine.move == was?.move and (machine.progress == was?.progress or id == tx.user_id))
+      if was is some(earlier) and earlier.move == machine.move {
+        machine.progress == earlier.progress or id == tx.user_id
+      } else {
+        machine.progress is :idle
+      }
     })
 
-    tx.guard_rule("only its agent confirms a machine's step, and for one move", only_own_progress)
+    tx.guard_rule("only its agent answers for a machine, and for one move", only_own_progress)
 
     only_own_reports = reports.all_changes(before.reports, (id, was, _) => {
       id == tx.user_id or (was is not none and was?.company == by)
@@ -261,16 +264,34 @@ pub State is saved_state.Stored {
 
     tx.guard_rule("only its agent or its company changes a report", only_own_reports)
 
+    only_own_claims = reports.all_changes(before.reports, (id, _, now) => {
+      report = now else return true
+      machines.get(id)?.company == report.company
+        and report.hosts.all(host => host.company == report.company)
+    })
+
+    tx.guard_rule("a machine claims names only on its company's network", only_own_claims)
+
     only_own_names =
       renames.all_changes(before.renames, ((company, _), _, _) => by?.name == company)
     tx.guard_rule("a company renames only its own names", only_own_names)
 
     only_own_approvals = waves.all_changes(before.waves, (_, was, now) => {
-      (now?.approval_a is none or now?.approval_a == was?.approval_a or by == :a)
-        and (now?.approval_b is none or now?.approval_b == was?.approval_b or by == :b)
+      // An approval lapses when the wave is revised or removed.
+      is_revised = now?.revision != was?.revision
+      by is not none
+        and (by == :a
+          or now?.approval_a == was?.approval_a
+          or (is_revised and now?.approval_a is none))
+        and (by == :b
+          or now?.approval_b == was?.approval_b
+          or (is_revised and now?.approval_b is none))
     })
 
-    tx.guard_rule("a company approves only for itself", only_own_approvals)
+    tx.guard_rule(
+      "only administrators change a wave, and each approves for one company",
+      only_own_approvals,
+    )
 
     // So whoever is in a group that has started went through the gate with it, and whoever is in an
     // approved wave was there when it was approved.
@@ -291,7 +312,7 @@ pub State is saved_state.Stored {
     )
     proved require joins_in_time
 
-    is_revised = machines.all_new_values(
+    joins_revised = machines.all_new_values(
       before.machines,
       machine => machine.move,
       booking => {
@@ -302,7 +323,7 @@ pub State is saved_state.Stored {
       },
     )
 
-    tx.guard_rule("a wave that gains a machine gets a new revision", is_revised)
+    tx.guard_rule("a wave that gains a machine gets a new revision", joins_revised)
 
     keeps_its_wave = moves.all_changes(before.moves, (id, was, now) => {
       move = now else return after.member_count(id) == 0

@@ -35,7 +35,10 @@ fn estate(phase: Phase) -> State {
 }
 
 fn allows(phase: Phase, user: Str, change: fn(edit State)) -> Bool {
-  before = estate(phase)
+  allows_from(estate(phase), user, change)
+}
+
+fn allows_from(before: State, user: Str, change: fn(edit State)) -> Bool {
   var after = copy before, tx = saved_state.fake_tx(user, date.start_of_day())
   change(edit after)
   saved_state.run_rules(before, after, edit tx)
@@ -66,6 +69,30 @@ test "nobody speaks for someone else" {
     == (user == ann)
   expect allows(:booked, user, state => state.edit_wave(wave => wave.approval_b = forged))
     == (user == bo)
+}
+
+test "nobody takes back what someone else said" {
+  user = each(ann, bo, "a.db", "a.web", "")
+  expect allows(:booked, user, state => state.edit_wave(wave => wave.approval_a = none))
+    == (user == ann)
+  expect allows(:booked, user, state => state.edit_wave(wave => wave.approval_b = none))
+    == (user == bo)
+
+  var ready = estate(:booked)
+  ready.edit_db(db => db.progress = :ready("x"))
+  expect allows_from(ready, user, state => state.edit_db(db => db.progress = :idle))
+    == (user == "a.db")
+}
+
+test "an agent can't change a wave, or claim a name of the other company's" {
+  user = each(ann, bo, "a.db", "")
+  expect allows(:booked, user, state => state.edit_wave(wave => wave.capacity = 3))
+    == (user == ann or user == bo)
+
+  (company, network) = (each(Company.all), each(Company.all))
+  report = Report { company, hosts: [Host { company: network, name: name("x") }], connections: [] }
+  expect allows(:booked, "a.db", state => state.reports.put("a.db", report))
+    == (company == :a and network == :a)
 }
 
 test "a machine joins only a group that hasn't started, in a wave with room and no approvals" {
