@@ -37,7 +37,7 @@ Waves:
 Moves:
 - The groups in a wave start independently, each within a minute of its last hold being lifted. None starts in the weekend's last two hours.
 - An agent takes back that it's ready by answering `ok: false`. It has to prepare again if its names, or the renames of those that it calls, change.
-- A group goes back if a member fails to switch or verify, if it isn't verified when the weekend ends, or if a tie leads out of it when its last member verifies, even to a name that nobody claims. Any group that has left and is tied to it goes back too.
+- A group goes back if a member fails to switch or verify, if it isn't verified when the weekend ends, or if a tie leads out of it when its last member verifies, even to a name that nobody claims. Any group that has left and is tied to it goes back too. All the machines that claim a tied name, or are tied to it, count as tied to each other.
 - An administrator may send a group back on any day, if it has one of their company's machines.
 - A group that has gone back is in no wave until the next plan, and needs approving again.
 

@@ -1,5 +1,6 @@
 // Plays generated migrations, and watches them as the agents and the network's engineers would.
-// The model is written from the rules in NOTES.md, and calls none of the server's code.
+// The model is written from the rules in NOTES.md, and calls none of the server's code. It takes
+// the server's word for which groups a plan books, and works out what each agent must then be told.
 import json { Json }
 import time
 import server/scenarios { TestClient, kill, start, wait }
@@ -18,6 +19,7 @@ data Facts { claims_db: Bool, calls: Calls }
 
 type Action =
   | report(Who, Facts)
+  | add_tie(Who, Target)
   | plan
   | approve(Side)
   | withdraw(Side)
@@ -32,13 +34,29 @@ type Action =
 
 type Actions = List<Action> where it.size <= 14
 
-// `place` is "home", "combined" or the id of the move that the machine is under way in.
-// `prepared` is the setup that it last said it was ready for.
+table Stage  | action: Str {
+  home       | "prepare"
+  switching  | "switch"
+  verifying  | "verify"
+  combined   | "done"
+  going_back | "go_back"
+}
+
+// `prepared` is the setup that it last said it was ready for, and `has_confirmed` is for any later
+// stage. `last_told` is what it was really told at the last look.
 data Seen {
   claims_db: Bool = false,
   calls: List<Call> = [],
-  place: Text = "home",
+  move: Text? = none,
+  stage: Stage = :home,
   prepared: Text? = none,
+  has_confirmed: Bool = false,
+  last_told: Text = "wait",
+}
+
+// A machine that's under way may be on either network, and is only sure to be with its own move.
+fn Seen.place(self) -> Text {
+  if @stage is :home | :combined { @stage.name } else { @move else panic("it's in a move") }
 }
 
 type World {
@@ -83,9 +101,30 @@ fn World.is_tied(self, from: Who, to: Who) -> Bool {
   @of(from).calls.any(call => call.is_tie and @reached(call.to).has(to))
 }
 
+fn World.tied_with(self, who: Who) -> List<Who> {
+  Who.all.filter(other => @is_tied(who, other) or @is_tied(other, who))
+}
+
+fn World.group_of(self, who: Who) -> List<Who> {
+  Who.all.filter(other => @of(who).move is not none and @of(other).move == @of(who).move)
+}
+
+fn World.is_whole(self, group: [Who]) -> Bool {
+  group.all(who => {
+    @tied_with(who).all(other => group.has(other))
+      and @of(who).calls.all(call => not call.is_tie or not @reached(call.to).is_empty())
+  })
+}
+
+fn World.meets_clash(self, who: Who) -> Bool {
+  (@of(who).claims_db or @of(who).calls.any(call => call.to is :db(_)))
+    and @renamed.is_empty()
+    and Side.all.all(side => not @reached(:db(side)).is_empty())
+}
+
 fn World.needs_bridge(self, from: Who, call: Call) -> Bool {
-  places = @reached(call.to).map(who => @of(who).place)
-  here = @of(from).place
+  places = @reached(call.to).map(who => @of(who).place())
+  here = @of(from).place()
   not call.is_tie and if places.is_empty() { here != "home" } else { places.any(it => it != here) }
 }
 
@@ -103,28 +142,84 @@ fn World.report(edit self, who: Who, facts: Facts) {
   names = if facts.claims_db { "{who.name} db" } else { "{who.name}" }
   status = scene.report(@agents[Int(who)], names, calls.join(" ")).status()
   was = @of(who)
-  is_refused = was.place != "home" and was.claims_db != facts.claims_db
+  is_refused = was.stage != :home and was.claims_db != facts.claims_db
   expect status == if is_refused { 409 } else { 204 }
   if is_refused { return }
   bridged = was.calls.filter(call => @needs_bridge(who, call))
   @seen[Int(who)] = Seen { ..was, claims_db: facts.claims_db, calls: facts.calls + bridged }
 }
 
+fn World.set_stage(edit self, group: [Who], stage: Stage) {
+  for who in group {
+    @seen[Int(who)] = Seen { ..@of(who), stage, has_confirmed: false }
+  }
+}
+
+fn World.set_move(edit self, who: Who, move: Text?) {
+  if move != @of(who).move { @seen[Int(who)] = Seen { ..@of(who), move, prepared: none } }
+}
+
+fn World.send_back(edit self, who: Who) {
+  if @of(who).stage is :home | :going_back { return }
+  group = @group_of(who)
+  @set_stage(group, :going_back)
+  for tie in Who.all.flat_map(caller => @of(caller).calls.filter(call => call.is_tie)) {
+    if @reached(tie.to).is_empty() { continue }
+    ends = @reached(tie.to) + Who.all.filter(caller => @of(caller).calls.has(tie))
+    if ends.any(end => group.has(end)) {
+      for end in ends { @send_back(end) }
+    }
+  }
+}
+
 fn World.answer(edit self, who: Who, ok: Bool) {
   told = @told(who)
   if told.id == "" or (ok and told.action == "wait") { return }
   expect scene.send_result(@agents[Int(who)], told.id, ok).status() == 204
-  @seen[Int(who)].prepared = if ok and told.action == "prepare" { told.setup() } else { none }
+  stage = @of(who).stage
+  if stage is :home {
+    @seen[Int(who)].prepared = if ok { told.setup() } else { none }
+    return
+  }
+
+  @seen[Int(who)].has_confirmed = ok
+  if not ok { return @send_back(who) }
+  group = @group_of(who)
+  if not group.all(member => @of(member).has_confirmed) { return }
+  match stage {
+    :switching => @set_stage(group, :verifying)
+    :verifying => if @is_whole(group) { @set_stage(group, :combined) } else { @send_back(who) }
+    :going_back => {
+      @set_stage(group, :home)
+      for member in group { @set_move(member, none) }
+    }
+    :home | :combined => panic("there's no step to confirm")
+  }
+}
+
+data Booked is Json { id: Text, machines: List<Text> }
+
+fn World.bookings(self) -> List<Booked> {
+  json.try_decode<List<Booked>>(ann().get("/waves/{@date()}").json_at("moves")) else panic("moves")
 }
 
 fn World.plan(edit self) {
-  booked_before = scene.booked(@date())
+  booked_before = @bookings()
   _ = scene.plan()
-  booked = scene.booked(@date())
-  expect booked.sum(group => group.words().count()) <= 4
+  booked = @bookings()
+  expect booked.sum(group => group.machines.size) <= 4
   if booked.any(group => not booked_before.has(group)) {
     expect @approvals.size < 2
     @approvals = Set()
+  }
+
+  at_home = Who.all.filter(who => @of(who).stage is :home)
+  for who in at_home {
+    @set_move(who, booked.first_where(group => group.machines.has(who.id()))?.id)
+  }
+
+  for who in at_home {
+    expect @tied_with(who).all(other => @of(other).move == @of(who).move) or @of(who).move is none
   }
 }
 
@@ -149,25 +244,27 @@ fn World.set_rename(edit self, side: Side, is_renamed: Bool) {
   }
 
   if reply.status() != 204 { return }
-  expect @reached(:db(side)).all(who => @of(who).place == "home")
+  expect @reached(:db(side)).all(who => @of(who).stage is :home)
   if is_renamed { @renamed.add(side) } else { _ = @renamed.swap_remove(side) }
 }
 
-fn World.recall(self, who: Who) {
-  date = ann().get("/machines/{who.id()}").text_at("wave")
-  at = scene.booked(date).find_where(group => group.words().has(who.id())) else panic("it's booked")
-  expect scene.recall(who.side().admin(), date, at).status() == 204
-  for other in Who.all {
-    if @of(other).place != "home"
-        and (other == who or @is_tied(who, other) or @is_tied(other, who)) {
-      expect @told(other).id.ends_with("go_back")
-    }
-  }
+fn World.recall(edit self, who: Who) {
+  move = @of(who).move else return
+  status = who.side().admin().post("/moves/{move}/go-back", "").status()
+  expect status == if @of(who).stage is :home { 409 } else { 204 }
+  @send_back(who)
 }
 
 fn World.act(edit self, action: Action) {
   match action {
     :report(who, facts) => @report(who, facts)
+    :add_tie(who, to) => {
+      kept = @of(who).calls.first_items(1)
+      @report(who, Facts {
+        claims_db: @of(who).claims_db,
+        calls: kept + [Call { to, is_tie: true }],
+      })
+    }
     :plan => @plan()
     :approve(side) => @approve(side)
     :withdraw(side) => {
@@ -179,8 +276,12 @@ fn World.act(edit self, action: Action) {
     :obey(who) => @answer(who, true)
     :all_obey => for who in Who.all { @act(:obey(who)) }
     :fail_step(who) => @answer(who, false)
-    :recall(who) => if @of(who).place != "home" { @recall(who) }
+    :recall(who) => @recall(who)
     :next_wave => {
+      for who in Who.all {
+        if @of(who).stage is :switching | :verifying { @send_back(who) }
+      }
+
       @week += 1
       scene.move_to("{@date()}T00:00:00Z")
       @open_wave()
@@ -198,44 +299,51 @@ fn World.act(edit self, action: Action) {
 }
 
 fn World.observe(edit self) {
-  var leavers = List<Who>()
+  told = Who.all.map(who => @told(who))
+  ready = Who.all.filter(who => @of(who).prepared == told[Int(who)].setup())
   for who in Who.all {
-    told = @told(who)
-    (move, step) = told.id.cut('.')
-    is_home = (step else "prepare").starts_with("prepare")
-    place: Text = if told.action == "done" { "combined" } else if is_home { "home" } else { move }
-    if told.action == "prepare" { expect @approvals.size == 2 }
-    if @of(who).place == "home" and place != "home" {
-      expect told.action == "switch" and @approvals.size == 2
-      expect @of(who).prepared == told.setup()
-      leavers.push(who)
-    }
-
-    @seen[Int(who)].place = place
+    group = @group_of(who)
+    may_start = @approvals.size == 2
+      and @is_whole(group)
+      and group.all(member => ready.has(member) and not @meets_clash(member))
+    if @of(who).stage is :home and may_start { @set_stage(group, :switching) }
   }
 
-  for who in leavers { @check_leaver(who) }
-  @check_names()
+  for who in Who.all {
+    me = @of(who)
+    must_wait = if me.stage is :home {
+      me.move is none or @approvals.size < 2 or ready.has(who)
+    } else {
+      me.has_confirmed
+    }
+
+    expect (who, told[Int(who)].action[..])
+      == (who, if must_wait { "wait" } else { me.stage.action })
+  }
+
+  @check_ties(told)
+  for who in Who.all { @seen[Int(who)].last_told = told[Int(who)].action }
+  @check_names(told)
   @check_bridges()
 }
 
-fn World.check_leaver(self, who: Who) {
-  for other in Who.all {
-    if @is_tied(who, other) or @is_tied(other, who) { expect @of(other).place == @of(who).place }
-  }
-
-  me = @of(who)
-  expect me.calls.all(call => not call.is_tie or not @reached(call.to).is_empty())
-  if me.claims_db or me.calls.any(call => call.to is :db(_)) {
-    expect not @renamed.is_empty() or Side.all.any(side => @reached(:db(side)).is_empty())
+// Whatever the model expects, a machine never sets out or finishes without one that it's tied to.
+fn World.check_ties(self, told: [Told]) {
+  for who in Who.all {
+    action = told[Int(who)].action
+    if action == @of(who).last_told or (action != "switch" and action != "done") { continue }
+    expect @of(who).calls.all(call => not call.is_tie or not @reached(call.to).is_empty())
+    for other in @tied_with(who) {
+      expect told[Int(other)].action == action and @of(other).last_told != action
+    }
   }
 }
 
 // The two companies never use one name on the combined network.
-fn World.check_names(self) {
-  gone = Who.all.filter(who => @of(who).place != "home")
-  of_a = gone.filter(who => who.side() is :a).flat_map(who => @told(who).names)
-  of_b = gone.filter(who => who.side() is :b).flat_map(who => @told(who).names)
+fn World.check_names(self, told: [Told]) {
+  gone = Who.all.filter(who => @of(who).stage != :home)
+  of_a = gone.filter(who => who.side() is :a).flat_map(who => told[Int(who)].names)
+  of_b = gone.filter(who => who.side() is :b).flat_map(who => told[Int(who)].names)
   expect not of_a.any(name => of_b.has(name))
 }
 
@@ -255,22 +363,43 @@ fn World.check_bridges(self) {
 }
 
 // It begins with the first wave's agents ready, since few random runs would get that far.
-test "no run of actions breaks a rule that the agents could see" (
+fn play(estate: [Facts; 5], early: Action, actions: [Action]) -> List<Stage> {
+  var world = World {
+    agents: Who.all.map(who => enroll(who.id())),
+    seen: Who.all.map(_ => Seen {}),
+  }
+
+  for who in Who.all { world.report(who, estate[Int(who)]) }
+  world.open_wave()
+  for action in [early, :all_obey] { world.act(action) }
+  for action in actions { world.act(action) }
+  for _ in 0..2 { world.act(:all_obey) }
+  world.seen.map(it => it.stage)
+}
+
+test "in any run of actions, each agent is told just what the rules say" (
   estate: [Facts; 5],
   early: Action,
   actions: Actions,
 ) {
   set_time_limit(5m)
-  with_server(() => {
-    var world = World {
-      agents: Who.all.map(who => enroll(who.id())),
-      seen: Who.all.map(_ => Seen {}),
-    }
+  with_server(() => { _ = play(estate, early, actions) })
+}
 
-    for who in Who.all { world.report(who, estate[Int(who)]) }
-    world.open_wave()
-    for action in [early, :all_obey] { world.act(action) }
-    for action in actions { world.act(action) }
-    for _ in 0..2 { world.act(:all_obey) }
+// Nothing is connected, so the first four machines are switching when the actions begin.
+fn ends_of(actions: [Action]) -> List<Stage> {
+  play([Facts { claims_db: false, calls: [] }; 5], :plan, actions)
+}
+
+test "the model expects a quiet wave to finish" {
+  with_server(() => {
+    expect ends_of([]) == [:combined, :combined, :combined, :combined, :home]
+  })
+}
+
+test "the model sends back a group that's tied to one that's going back" {
+  with_server(() => {
+    ends = ends_of([:all_obey, :fail_step(:a2), :add_tie(:a1, :machine(:a2))])
+    expect ends == [:home, :home, :combined, :combined, :home]
   })
 }

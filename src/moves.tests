@@ -250,3 +250,16 @@ test "a late tie within a group, or one that's dropped again, doesn't send it ba
     expect [app, db].map(told) == ["done", "done"]
   })
 }
+
+test "groups that share a tied name go back together, even if its caller is at home" {
+  with_server(() => {
+    (first, second) = (enroll("a.db1"), enroll("a.db2"))
+    for agent in [first, second] { _ = report(agent, "db", "") }
+    approve_wave(saturday)
+    for agent in [first, second] { confirm(agent, "prepare") }
+    open_weekend(saturday)
+    _ = report(enroll("b.app"), "app", "a/db!")
+    scene.fail_step(first)
+    expect told(second) == "go_back"
+  })
+}
