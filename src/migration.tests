@@ -11,16 +11,24 @@ with scenarios
 type Who = a1 | a2 | a3 | b1 | b2
 type Side = a | b
 
-// Each machine has a name of its own, and may also claim "db".
-type Target = machine(Who) | db(Side)
+// Each machine has a name of its own, and may also claim "db". Nobody claims "san".
+type Target = machine(Who) | db(Side) | san
 data Call { to: Target, is_tie: Bool }
 type Calls = List<Call> where it.size <= 2
 data Facts { claims_db: Bool, calls: Calls }
 
+type Slot = Int where 0 <= it <= 1
+type Room = Int where 1 <= it <= 5
+
+// A retired machine is enrolled again if it has something to report.
 type Action =
   | report(Who, Facts)
   | add_tie(Who, Target)
+  | forget(Who, Slot)
+  | retire(Who)
   | plan
+  | offer(Room)
+  | remove_wave
   | approve(Side)
   | withdraw(Side)
   | rename_db(Side)
@@ -45,9 +53,11 @@ table Stage  | action: Str {
 // `prepared` is the setup that it last said it was ready for, and `has_confirmed` is for any later
 // stage. `last_told` is what it was really told at the last look.
 data Seen {
+  is_enrolled: Bool = true,
   claims_db: Bool = false,
   calls: List<Call> = [],
   move: Text? = none,
+  week: Int = 0,  // of its move
   stage: Stage = :home,
   prepared: Text? = none,
   has_confirmed: Bool = false,
@@ -63,6 +73,7 @@ type World {
   agents: List<TestClient>,
   seen: List<Seen>,
   week: Int = 0,
+  capacity: Room? = none,  // of this week's wave, if there is one
   approvals: Set<Side> = Set(),
   renamed: Set<Side> = Set(),
 }
@@ -81,6 +92,7 @@ fn Target.path(self) -> Text {
   match self {
     :machine(who) => "{who.side().name}/{who.name}"
     :db(side) => "{side.name}/db"
+    :san => "a/san"
   }
 }
 
@@ -92,8 +104,9 @@ fn World.of(self, who: Who) -> Seen { @seen[Int(who)] }
 
 fn World.reached(self, target: Target) -> List<Who> {
   match target {
-    :machine(who) => [who]
+    :machine(who) => if @of(who).is_enrolled { [who] } else { [] }
     :db(side) => Who.all.filter(who => who.side() == side and @of(who).claims_db)
+    :san => []
   }
 }
 
@@ -128,16 +141,26 @@ fn World.needs_bridge(self, from: Who, call: Call) -> Bool {
   not call.is_tie and if places.is_empty() { here != "home" } else { places.any(it => it != here) }
 }
 
-data Told is Json { action: Text, id: Text = "", names: List<Text>, renames: json.RawJson }
+data Told is Json { action: Text, id: Text = "", names: List<Text>, renames: List<json.RawJson> }
 
 fn World.told(self, who: Who) -> Told {
-  json.try_decode<Told>(@agents[Int(who)].get("/agent/instruction").body)
-    else panic("an instruction")
+  reply = @agents[Int(who)].get("/agent/instruction")
+  if not @of(who).is_enrolled {
+    expect reply.status() == 401
+    return Told { action: "wait", names: [], renames: [] }
+  }
+
+  json.try_decode<Told>(reply.body) else panic("an instruction")
 }
 
 fn Told.setup(self) -> Text { "{@names} {json.encode(@renames)}" }
 
 fn World.report(edit self, who: Who, facts: Facts) {
+  if not @of(who).is_enrolled {
+    @agents[Int(who)] = enroll(who.id())
+    @seen[Int(who)] = Seen {}
+  }
+
   calls = facts.calls.map(call => call.to.path() + if call.is_tie { "!" } else { "" })
   names = if facts.claims_db { "{who.name} db" } else { "{who.name}" }
   status = scene.report(@agents[Int(who)], names, calls.join(" ")).status()
@@ -149,6 +172,26 @@ fn World.report(edit self, who: Who, facts: Facts) {
   @seen[Int(who)] = Seen { ..was, claims_db: facts.claims_db, calls: facts.calls + bridged }
 }
 
+fn World.forget(edit self, who: Who, slot: Slot) {
+  call = @of(who).calls.get(slot) else Call { to: :san, is_tie: false }
+  (company, name) = call.to.path().cut('/')
+  body = json.object()
+    .put("to", name else panic("a path has a name"))
+    .put("company", company)
+    .put("port", 443)
+    .put("bridgeable", not call.is_tie)
+  status = who.side().admin().post("/machines/{who.id()}/forget", body.finish()).status()
+  expect status == if @of(who).calls.has(call) { 204 } else { 404 }
+  @seen[Int(who)].calls.retain(it => it != call)
+}
+
+fn World.retire(edit self, who: Who) {
+  status = who.side().admin().delete("/machines/{who.id()}").status()
+  is_under_way = @of(who).stage is not (:home | :combined)
+  expect status == if not @of(who).is_enrolled { 404 } else if is_under_way { 409 } else { 204 }
+  if not is_under_way { @seen[Int(who)] = Seen { is_enrolled: false } }
+}
+
 fn World.set_stage(edit self, group: [Who], stage: Stage) {
   for who in group {
     @seen[Int(who)] = Seen { ..@of(who), stage, has_confirmed: false }
@@ -156,7 +199,9 @@ fn World.set_stage(edit self, group: [Who], stage: Stage) {
 }
 
 fn World.set_move(edit self, who: Who, move: Text?) {
-  if move != @of(who).move { @seen[Int(who)] = Seen { ..@of(who), move, prepared: none } }
+  if move != @of(who).move {
+    @seen[Int(who)] = Seen { ..@of(who), move, week: @week, prepared: none }
+  }
 }
 
 fn World.send_back(edit self, who: Who) {
@@ -200,37 +245,83 @@ fn World.answer(edit self, who: Who, ok: Bool) {
 data Booked is Json { id: Text, machines: List<Text> }
 
 fn World.bookings(self) -> List<Booked> {
-  json.try_decode<List<Booked>>(ann().get("/waves/{@date()}").json_at("moves")) else panic("moves")
+  wave = ann().get("/waves/{@date()}")
+  if @capacity is none {
+    expect wave.status() == 404
+    return []
+  }
+
+  expect wave.int_at("capacity") == @capacity
+  json.try_decode<List<Booked>>(wave.json_at("moves")) else panic("moves")
+}
+
+// The machines in this week's wave.
+fn World.travelers(self) -> List<Who> {
+  Who.all.filter(who => @of(who).move is not none and @of(who).week == @week)
+}
+
+// The machines that a chain of ties joins to this one.
+fn World.chain_of(self, who: Who) -> List<Who> {
+  var chain: List<Who> = [who]
+  for _ in Who.all {
+    for other in chain.flat_map(it => @tied_with(it)) { chain.push_unique(other) }
+  }
+
+  chain
 }
 
 fn World.plan(edit self) {
   booked_before = @bookings()
+  was_approved = @approvals.size == 2
   _ = scene.plan()
   booked = @bookings()
-  expect booked.sum(group => group.machines.size) <= 4
   if booked.any(group => not booked_before.has(group)) {
-    expect @approvals.size < 2
+    expect not was_approved
     @approvals = Set()
   }
 
-  at_home = Who.all.filter(who => @of(who).stage is :home)
+  at_home = Who.all.filter(who => @of(who).is_enrolled and @of(who).stage is :home)
   for who in at_home {
     @set_move(who, booked.first_where(group => group.machines.has(who.id()))?.id)
   }
 
+  // No group is split, and none is left out of an open wave that has room for it.
+  room = (@capacity else 0) - @travelers().size
   for who in at_home {
-    expect @tied_with(who).all(other => @of(other).move == @of(who).move) or @of(who).move is none
+    chain = @chain_of(who)
+    if @of(who).move is not none {
+      expect chain.all(other => @of(other).move == @of(who).move)
+    } else if not was_approved and chain.all(other => at_home.has(other)) {
+      expect chain.size > room
+    }
   }
 }
 
+fn World.offer(edit self, capacity: Room) {
+  reply = bo().put("/waves/{@date()}", json.object().put("capacity", capacity).finish())
+  has_room = @travelers().size <= capacity
+  expect reply.status() == if has_room { 200 } else { 409 }
+  if has_room { @capacity = capacity }
+}
+
+fn World.remove_wave(edit self) {
+  has_started = @travelers().any(who => @of(who).stage != :home)
+  status = ann().delete("/waves/{@date()}").status()
+  expect status == if @capacity is none { 404 } else if has_started { 409 } else { 204 }
+  if has_started { return }
+  for who in @travelers() { @set_move(who, none) }
+  (@capacity, @approvals) = (none, Set())
+}
+
 fn World.approve(edit self, side: Side) {
+  if @capacity is none { return }
   expect scene.approve(side.admin(), @date()).status() == 200
   @approvals.add(side)
 }
 
 fn World.open_wave(edit self) {
   @approvals = Set()
-  scene.offer(@date(), 4)
+  @offer(4)
   @plan()
   for side in Side.all { @approve(side) }
   scene.open_weekend(@date())
@@ -243,8 +334,11 @@ fn World.set_rename(edit self, side: Side, is_renamed: Bool) {
     side.admin().delete("/renames/db")
   }
 
-  if reply.status() != 204 { return }
-  expect @reached(:db(side)).all(who => @of(who).stage is :home)
+  claimants = @reached(:db(side))
+  exists = if is_renamed { not claimants.is_empty() } else { @renamed.has(side) }
+  is_fixed = claimants.any(who => @of(who).stage != :home)
+  expect reply.status() == if not exists { 404 } else if is_fixed { 409 } else { 204 }
+  if not exists or is_fixed { return }
   if is_renamed { @renamed.add(side) } else { _ = @renamed.swap_remove(side) }
 }
 
@@ -265,7 +359,11 @@ fn World.act(edit self, action: Action) {
         calls: kept + [Call { to, is_tie: true }],
       })
     }
+    :forget(who, slot) => @forget(who, slot)
+    :retire(who) => @retire(who)
     :plan => @plan()
+    :offer(capacity) => @offer(capacity)
+    :remove_wave => @remove_wave()
     :approve(side) => @approve(side)
     :withdraw(side) => {
       _ = side.admin().delete("/waves/{@date()}/approval")
@@ -325,6 +423,7 @@ fn World.observe(edit self) {
   for who in Who.all { @seen[Int(who)].last_told = told[Int(who)].action }
   @check_names(told)
   @check_bridges()
+  @check_wave()
 }
 
 // Whatever the model expects, a machine never sets out or finishes without one that it's tied to.
@@ -345,6 +444,11 @@ fn World.check_names(self, told: [Told]) {
   of_a = gone.filter(who => who.side() is :a).flat_map(who => told[Int(who)].names)
   of_b = gone.filter(who => who.side() is :b).flat_map(who => told[Int(who)].names)
   expect not of_a.any(name => of_b.has(name))
+}
+
+fn World.check_wave(self) {
+  listed = @bookings().flat_map(group => group.machines)
+  expect listed.sorted() == @travelers().map(who => who.id()) and listed.size <= (@capacity else 0)
 }
 
 data Listed is Json { company: Text, name: Text, callers: List<Text> }
@@ -387,8 +491,14 @@ test "in any run of actions, each agent is told just what the rules say" (
 }
 
 // Nothing is connected, so the first four machines are switching when the actions begin.
-fn ends_of(actions: [Action]) -> List<Stage> {
-  play([Facts { claims_db: false, calls: [] }; 5], :plan, actions)
+fn ends_of(actions: [Action], early: Action = :plan) -> List<Stage> {
+  play([Facts { claims_db: false, calls: [] }; 5], early, actions)
+}
+
+// A generated list is often short, and a generated estate is often held at the gate.
+test "the same holds in a long run, whose first groups are under way" (actions: [Action; 16]) {
+  set_time_limit(5m)
+  with_server(() => { _ = ends_of(actions) })
 }
 
 test "the model expects a quiet wave to finish" {
@@ -401,5 +511,30 @@ test "the model sends back a group that's tied to one that's going back" {
   with_server(() => {
     ends = ends_of([:all_obey, :fail_step(:a2), :add_tie(:a1, :machine(:a2))])
     expect ends == [:home, :home, :combined, :combined, :home]
+  })
+}
+
+test "the model sends back a group that's tied to a retired machine, unless the tie is forgotten" {
+  with_server(() => {
+    var actions: List<Action> = [:add_tie(:a1, :machine(:b2)), :retire(:b2)]
+    is_forgotten = each(true, false)
+    if is_forgotten { actions.push(:forget(:a1, 0)) }
+    expect ends_of(actions)[0] == if is_forgotten { :combined } else { :going_back }
+  })
+}
+
+test "the model follows a wave that's removed, offered again and enlarged" {
+  with_server(() => {
+    actions: List<Action> = [
+      :offer(2),
+      :plan,
+      :offer(1),
+      :offer(5),
+      :plan,
+      :approve(:a),
+      :approve(:b),
+      :all_obey,
+    ]
+    expect ends_of(actions, early: :remove_wave).all(stage => stage is :combined)
   })
 }
