@@ -86,10 +86,15 @@ pub fn release(edit state: State, id: Str) {
 // Call this when a member has confirmed a step or has left. It moves the group on if that was all
 // that it was waiting for.
 pub fn advance(edit state: State, edit tx: Tx, id: Str) {
-  // A group whose members are all ready is put to the gate at once.
-  claim if (old state).moves.row(id)?.phase == :booked
-      and terms.have_all_confirmed(old state, id, :booked) {
-    state.moves.row(id)?.check_at == tx.now
+  spec was = (old state).moves.row(id)?.phase
+  spec is_confirmed = was is some(phase) and terms.have_all_confirmed(old state, id, phase)
+
+  // A group waits for its last member, and no longer. If they're all ready, it's put to the gate.
+  claim is_confirmed or state.moves.row(id) == (old state).moves.row(id)
+  claim if is_confirmed and was == :booked { state.moves.row(id)?.check_at == tx.now }
+  claim if is_confirmed and was == :switching { state.moves.row(id)?.phase == :verifying }
+  claim if is_confirmed and was == :verifying {
+    state.moves.row(id)?.phase == if terms.is_whole(old state, id) { :moved } else { :going_back }
   }
 
   var move = state.move(id)
@@ -179,7 +184,7 @@ pub fn send_back(edit state: State, edit tx: Tx, first: Str) {
     }
   }
 
-  // All that changes is that some groups which had left are going back.
+  // No move changes, except that some which had left are going back.
   claim every id: Text {
     state.moves.row(id) == (old state).moves.row(id)
       or (is_out(old state, id) and state.moves.row(id)?.phase == :going_back)

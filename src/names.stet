@@ -44,3 +44,8 @@ pub data Host is Json { company: Company, name: Name }
 pub type HostKey = (Text, Text)
 
 pub fn Host.key(self) -> HostKey { (@company.name, @name.spelling) }
+
+// The claims compare hosts by their keys, so a key mustn't confuse two companies or two names.
+pub proof fn keys_tell_hosts_apart(one: Host, other: Host) {
+  claim (one.key() == other.key()) == (one == other)
+}

@@ -205,11 +205,15 @@ pub fn State.is_step_confirmed(self, move: Str, phase: Phase) -> Bool {
 
 // Whether the machine has been told to leave its old network.
 pub fn State.has_left(self, machine: Str) -> Bool {
+  claim result == terms.has_left(self, machine)
+
   @machine(machine).move is some(id) and @move(id).has_started()
 }
 
 // A name can't change once a machine has taken it to the combined network, or it could clash there.
 pub fn State.is_name_fixed(self, host: HostKey) -> Bool {
+  claim result == any id: Text { terms.claims(self, id, host) and terms.has_left(self, id) }
+
   @claimants(host).any(id => @has_left(id))
 }
 

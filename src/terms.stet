@@ -121,6 +121,10 @@ pub spec fn phase_of(state: State, machine: Str) -> Phase? {
   (try state.moves.row(try row.move)).phase
 }
 
+pub spec fn has_left(state: State, machine: Str) -> Bool {
+  (phase_of(state, machine) else :booked) != :booked
+}
+
 // Both are at home, both have moved and been verified, or they're traveling in one group.
 pub spec fn are_together(state: State, one: Str, other: Str) -> Bool {
   first = phase_of(state, one) else :booked
@@ -141,6 +145,6 @@ pub spec fn depends_on_bridge(state: State, caller: Str, connection: Connection)
         claims(state, callee, connection.to.key()) and not are_together(state, caller, callee)
       }
     } else {
-      (phase_of(state, caller) else :booked) != :booked
+      has_left(state, caller)
     }
 }
