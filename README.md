@@ -75,11 +75,26 @@ Each company may have 5,000 machines, with 250,000 names and connections among t
 
 ## What's proved, and what isn't
 
-**Proved** for any stored data, taking the store's word for its tables and indexes:
-- The gate (src/gate.stet) lets a group start only if every reported tie that has one end in the group has its other ends there too; every member is recorded as ready for the setup that it would be given now; no name that a member claims or calls clashes; both companies' approvals are recorded; and it's the wave's weekend, with over two hours left.
-- The present list of bridges has every reported, bridgeable connection whose ends are apart, meaning that they're not both at home, both moved and verified, or in one move. An agent's next report keeps such a connection.
-- The packing never gives a wave more machines than the room that it's told of.
+The numbers are those of the rules in NOTES.md. The proofs hold for any stored data, take the store's word for its tables and indexes, and say nothing of a call that panics, which saves nothing. They go by what the agents have reported, so none covers a tie that's first reported after a group is done.
 
-**Checked on every change** (`State.rules` in src/state.stet), which saves nothing if it fails: a group starts only through the gate, and takes each step only after all its members took the last; a wave has room for its machines, and loses its approvals when it gains one; a machine that has left keeps its names; only its own agent confirms a machine's steps; and neither company touches the other's keys, reports or renames, or approves for it.
+**Proved for every route and job** (`keeps_rule` in src/state.stet), and checked on every change too:
+- A group starts only if every tie that has one end in it has all of its ends there, and none is to a name that nobody claims (1); every member is recorded as ready, with the fingerprint of the setup that it would be given now (2); no name that a member claims or calls clashes (3); and both companies' approvals are recorded, and it's the wave's weekend, with over two hours left (4).
+- A group is declared done only if the same is still true of its ties (1).
+- No machine joins a group that has started, or a wave that still has an approval (1 to 4).
+- A machine that has left keeps its names, and they can't be renamed (3).
 
-**Only tested:** finding the groups; that a group which may start does start; what agents are told, including their setup and its fingerprint; going back; a weekend's dates; the forecasts; ties and bridges to names that nobody claims; that no needless bridge is listed; and sign-in. The tests include generated migrations against a model, crashes, disk faults and races. test/largest.py and slow/shapes.sh run 10,000 machines through the built program.
+**Proved of the function that decides it:**
+- *Instructions* (src/instructions.stet). An agent is told to prepare only in an open wave with both approvals, and always then until it's ready. It's told to switch, verify or go back just when its group is at that step and it hasn't confirmed it, though never to switch or verify after the weekend. It's told `done` just when its group is. So, by the rules above, `switch` goes only to a machine that passed the gate with its group. Its setup has its names on the combined network, and every rename of a name that it claims or calls. That the route sends this instruction, for the right machine and time, is only tested.
+- *Answers* (src/agents.stet). An answer counts just when it quotes the present instruction. One to `prepare` makes the machine ready only if it says `ok`, and a failure to switch or verify sends the group back.
+- *Starting* (src/gate.stet, src/moves.stet). When a group is looked at, it starts if it meets all of the conditions above. If it's ready but held, the next look is set for within a minute or for the start of its weekend, unless it's too late. That the looks are then made is only tested.
+- *Moving on* (src/moves.stet). Once all its members have confirmed, a ready group's look is set for now, one that has switched verifies, and one that has verified is done, or goes back if a tie leads out of it. That each answer and retirement leads to this step is only tested.
+- *Going back* (src/moves.stet, src/recall.stet). Sending a group back also sends back every group that has left and is tied to it, and so on down the chain (1). That it sends back no others, and that the weekend's end and an administrator's order lead to it, is only tested.
+- *Bridges* (src/bridges.stet, src/reports.stet). The present list has every reported, bridgeable connection whose ends are apart, and no others (5). Ends are apart unless they're both at home, both moved and verified, or in one move, and a name that nobody claims is at home. An agent's next report keeps such a connection. An administrator can still end one, as NOTES.md says.
+- *Packing* (src/packing.stet). It never gives a wave more machines than the room that it's told of (6). Working out that room isn't proved.
+
+**Checked on every change, but not proved** (`guard_rule` in src/state.stet). A change that fails one of these saves nothing:
+- A group takes each step only after all its members took the last, and a machine that has left stays in its move until it has gone back or is retired.
+- A wave has room for its machines (6), keeps its moves, and gets a new revision when it gains a machine.
+- Only its own agent confirms a machine's steps or takes them back, and it claims names only on its company's network. Only administrators change a wave. Neither company touches the other's keys, reports or renames, or gives its approval, or withdraws it except by revising or removing the wave (7).
+
+**Only tested:** finding the groups; which wave a plan chooses; that different setups have different fingerprints; reading names into one spelling; a weekend's dates; the forecasts; the lists of clashes and groups; and sign-in. Generated migrations (src/migration.tests) report, forget, retire, rename, plan, approve, resize and remove waves, fail and crash, and after each action a model says exactly what each agent must be told and which bridges must be listed. Other tests have disk faults and races. test/largest.py and slow/shapes.sh run 10,000 machines through the built program.
