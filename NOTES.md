@@ -3,7 +3,7 @@
 ## Open questions
 
 - **Who knows that a connection can't be bridged?** The spec doesn't say. Here the agent says so, for each connection that it reports.
-- **What if such a connection is first reported after one of its ends has moved?** A group that's still under way goes back, and takes the other end with it if that has left too. That's so even if the other end is in the same wave, or moved weeks ago, when letting the group finish would be less work. If the end that moved has been verified, the service holds the end that hasn't moved, and shows why. An administrator then sends the moved end back so that both travel together, or the agent stops reporting the connection. Letting the late machine follow by itself would be less work, but would break rule 1.
+- **What if such a connection is first reported after one of its ends has moved?** A group that's still under way goes back, and takes the other end with it if that has left too, even in the same wave or weeks ago. If one end has been verified and the other is at home, the service holds the one at home, and shows why. An administrator then sends the moved end back so that both travel together, or the agent stops reporting the connection. Letting the late machine finish or follow by itself would be less work, but could break rule 1.
 - **Does a clash hold up only the machines that claim the name?** Here it also holds up those that call it, since they could reach the wrong company's machine.
 - **What do the administrators approve?** Here it's one wave at a time, as its list of machines stood when they read it.
 
