@@ -58,6 +58,20 @@ test "a group waits for its last member to be ready, or to be retired" {
   })
 }
 
+test "a member can take back that it's ready while an approval is withdrawn" {
+  with_server(() => {
+    (app, db) = approved_pair()
+    id = db.get("/agent/instruction").text_at("id")
+    for agent in [app, db] { confirm(agent, "prepare") }
+    _ = bo().delete("/waves/{saturday}/approval")
+    taken_back = scene.send_result(db, id, false)
+
+    scene.approve_both(saturday)
+    open_weekend(saturday)
+    expect [app, db].map(told) == ["wait", "prepare"] and taken_back.status() == 204
+  })
+}
+
 test "a ready group switches within a minute of its clash being settled" {
   with_server(() => {
     (app, db) = approved_pair()
