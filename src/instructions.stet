@@ -79,6 +79,10 @@ pub fn for_machine(state: State, machine_id: Str, now: Moment) -> Instruction {
   claim (result.action is :go_back) == (phase == :going_back and progress != :went_back)
   claim (result.action is :done) == (phase == :moved)
 
+  // For as long as its word could start its group, it has an instruction by which to take it back.
+  spec is_ready = phase == :booked and progress == :ready(result.setup.value.fingerprint())
+  claim if is_ready { result.id is not none }
+
   // It can answer for just those steps, and its setup is the one that the gate asks about.
   claim (result.id is not none)
     == (is_invited
