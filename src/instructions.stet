@@ -86,6 +86,7 @@ pub fn for_machine(state: State, machine_id: Str, now: Moment) -> Instruction {
   // It can answer for just those steps, and its setup is the one that the gate asks about.
   claim (result.id is not none)
     == (is_invited
+      or is_ready
       or phase == :going_back
       or (is_in_time and (phase == :switching or phase == :verifying)))
   claim if state.reports.row(machine_id) is some(report) {
@@ -102,10 +103,14 @@ pub fn for_machine(state: State, machine_id: Str, now: Moment) -> Instruction {
 
   wave = state.wave_of(move)
   match move.phase {
-    :booked => if wave.is_approved() and not wave.weekend.is_closed(now) {
+    :booked => {
       fingerprint = setup.fingerprint()
+      if machine.progress != :ready(fingerprint) {
+        if not wave.is_approved() or wave.weekend.is_closed(now) { return instruction }
+        instruction.action = :prepare
+      }
+
       instruction.id = "{move_id}.prepare.{fingerprint}"
-      if machine.progress != :ready(fingerprint) { instruction.action = :prepare }
     }
     :switching | :verifying => if now < wave.weekend.ends {
       action: Action = if move.phase is :switching { :switch } else { :verify }
