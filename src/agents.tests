@@ -63,3 +63,42 @@ test "a rename makes the name's claimants and callers prepare again" {
       == `[{"company":"b","name":"db","to":"db-b"}]`
   })
 }
+
+test "an agent prepares again even if its setup is changed back" {
+  with_server(() => {
+    (db, web) = (enroll("b.db"), enroll("b.web"))
+    _ = report(db, "db", "")
+    _ = report(web, "web", "db")
+    scene.approve_wave(saturday)
+    for agent in [db, web] { confirm(agent, "prepare") }
+
+    _ = bo().put("/renames/db", `{"to":"db-b"}`)
+    begun = db.get("/agent/instruction").text_at("id")
+    _ = bo().delete("/renames/db")
+    expect refusal(send_result(db, begun, each(true, false))) == "409 stale_instruction"
+
+    scene.open_weekend(saturday)
+    expect [db, web].map(told) == ["prepare", "prepare"]
+  })
+}
+
+test "an agent prepares again even if its own report restores its setup" {
+  with_server(() => {
+    web = enroll("b.web")
+    _ = report(enroll("b.db"), "db", "")
+    _ = report(web, "web", "db")
+    _ = bo().put("/renames/db", `{"to":"db-b"}`)
+    scene.approve_wave(saturday)
+    confirm(web, "prepare")
+    expect bo().put("/renames/db", `{"to":"db-b"}`).status() == 204 and told(web) == "wait"
+
+    changed = if each(true, false) {
+      report(web, "www", "db")
+    } else {
+      bo().post("/machines/b.web/forget", `{"to":"db","port":443,"bridgeable":true}`)
+    }
+
+    expect changed.status() == 204 and report(web, "web", "db").status() == 204
+    expect told(web) == "prepare"
+  })
+}
