@@ -50,8 +50,8 @@ table Stage  | action: Str {
   going_back | "go_back"
 }
 
-// `prepared` is the setup that it last said it was ready for, and `has_confirmed` is for any later
-// stage. `last_told` is what it was really told at the last look.
+// `prepared` is the setup that it said it was ready for, until it's given another. `has_confirmed`
+// is for any later stage. `last_told` is what it was really told at the last look.
 data Seen {
   is_enrolled: Bool = true,
   claims_db: Bool = false,
@@ -400,6 +400,7 @@ fn World.observe(edit self) {
   told = Who.all.map(who => @told(who))
   ready = Who.all.filter(who => @of(who).prepared == told[Int(who)].setup())
   for who in Who.all {
+    if not ready.has(who) { @seen[Int(who)].prepared = none }
     group = @group_of(who)
     may_start = @approvals.size == 2
       and @is_whole(group)

@@ -7,6 +7,7 @@ import server/store
 import ./access
 import ./calendar { Weekend }
 import ./gate
+import ./instructions
 import ./names { Company, Host, HostKey, Name }
 import ./terms
 
@@ -59,6 +60,7 @@ pub fn Report.tied_hosts(self) -> List<Host> {
 pub data ReportIndexes {
   claims: store.Index<HostKey>,
   ties: store.Index<HostKey>,  // what it calls by a connection that can't be bridged
+  calls: store.Index<HostKey>,
   entries: store.Index<Text>,  // adds up each company's names and connections
 }
 
@@ -74,8 +76,14 @@ ReportIndexes is store.Indexes<Text, Report> {
           or any it in report.connections { not it.bridgeable and it.to.key() == key })
     }
 
+    claim every key: HostKey {
+      @calls.has(key)
+        == ((old @calls).has(key) or any it in report.connections { it.to.key() == key })
+    }
+
     for host in report.hosts { @claims.add(host.key()) }
     for connection in report.connections {
+      @calls.add(connection.to.key())
       if not connection.bridgeable { @ties.add(connection.to.key()) }
     }
 
@@ -226,6 +234,13 @@ pub fn State.claimants(self, host: HostKey) -> List<Text> {
   @reports.all_with_key(it => it.claims, host).keys()
 }
 
+// The machines that claim or call this name. Some may come twice.
+pub fn State.users(self, host: HostKey) -> List<Text> {
+  claim every id: Text { result.has(id) == terms.is_user(self, id, host) }
+
+  @claimants(host) + @reports.all_with_key(it => it.calls, host).keys()
+}
+
 // The machines that call this name by a connection that can't be bridged.
 pub fn State.tied_callers(self, host: HostKey) -> List<Text> {
   claim every id: Text { result.has(id) == terms.is_tied_to(self, id, host) }
@@ -239,6 +254,23 @@ pub fn State.is_claimed(self, host: HostKey) -> Bool {
   @reports.count_by(it => it.claims, host) > 0
 }
 
+// The machines to which a change gives a different setup.
+fn new_setups(before: State, after: State) -> Set<Text> {
+  var found = Set<Text>()
+  _ = after.renames.all_changes(before.renames, (host, _, _) => {
+    found.extend(after.users(host))
+    true
+  })
+
+  _ = after.reports.all_changes(before.reports, (id, was, now) => {
+    earlier = was.map(report => instructions.setup_of(before, report))
+    if earlier != now.map(report => instructions.setup_of(after, report)) { found.add(id) }
+    true
+  })
+
+  found
+}
+
 pub State is saved_state.Stored {
   fn rules(before: State, after: State, edit tx: Tx) {
     State { machines, reports, renames, waves, moves } = after
@@ -250,6 +282,10 @@ pub State is saved_state.Stored {
     })
 
     tx.guard_rule("only its company enrolls, rekeys or retires a machine", only_own_machines)
+
+    outdated = new_setups(before, after)
+    prepares_again = outdated.all(id => machines.get(id)?.progress is not some(:ready(_)))
+    tx.guard_rule("a machine whose setup changes is no longer ready", prepares_again)
 
     only_own_progress = machines.all_changes(before.machines, (id, was, now) => {
       machine = now else return true

@@ -1,8 +1,6 @@
 // Each test breaks a rule in `State.rules` on purpose, so that it's noticed if the rule is
 // weakened.
 
-import ./instructions
-
 const ann: Str = "admin:a:ann"
 const bo: Str = "admin:b:bo"
 const date = Date { year: 2027, month: 3, day: 6 }

@@ -31,6 +31,10 @@ pub spec fn calls(state: State, machine: Str, host: HostKey) -> Bool {
     and any it in report.connections { it.to.key() == host }
 }
 
+pub spec fn is_user(state: State, machine: Str, host: HostKey) -> Bool {
+  claims(state, machine, host) or calls(state, machine, host)
+}
+
 // The machine calls the name by a connection that can't be bridged.
 pub spec fn is_tied_to(state: State, machine: Str, host: HostKey) -> Bool {
   state.reports.row(machine) is some(report)
