@@ -86,7 +86,7 @@ fn rename(admin: Admin, request: Request, name: Name, new: NewName) -> Response 
 
     if state.is_name_fixed(host) { fail error.conflict(code: "names_fixed") }
     if has_rival(state, host, new.to.spelling) { fail error.conflict(code: "name_taken") }
-    state.renames.put(host, new.to)
+    set_rename(edit state, host, new.to)
     http.empty(204)
   })
 }
@@ -96,7 +96,13 @@ fn undo_rename(admin: Admin, request: Request, name: Name) -> Response {
   database.write(request, admin.caller, (state, _) => {
     if not state.renames.has(host) { fail error.not_found() }
     if state.is_name_fixed(host) { fail error.conflict(code: "names_fixed") }
-    state.renames.remove(host)
+    set_rename(edit state, host, none)
     http.empty(204)
   })
+}
+
+fn set_rename(edit state: State, host: HostKey, to: Name?) {
+  if state.renames.get(host) == to { return }
+  if to is some(name) { state.renames.put(host, name) } else { state.renames.remove(host) }
+  state.void_readiness(state.users(host))
 }

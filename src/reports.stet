@@ -5,6 +5,7 @@ import server/http { Request, Response }
 import server/verbs { Verbs }
 import ./access { Admin, Agent }
 import ./bridges
+import ./instructions
 import ./machines
 import ./names { Company, Host, Name }
 import ./state { database, Connection, Port, Report, State }
@@ -74,7 +75,7 @@ fn save(edit state: State, id: Str, report: Report) {
     fail error.conflict(code: "names_fixed")
   }
 
-  state.reports.put(id, report)
+  set_report(edit state, id, report)
   if state.reports.sum_by(it => it.entries, report.company.name) > max_entries_per_company {
     fail error.conflict(code: "too_many_entries")
   }
@@ -86,7 +87,13 @@ fn forget(admin: Admin, request: Request, id: Str, sent: SentConnection) -> Resp
     dead = sent.called_from(machines.own_machine(state, admin, id).company)
     var report = error.found(state.reports.get(id))
     _ = report.connections.remove(error.found(report.connections.find(dead)))
-    state.reports.put(id, report)
+    set_report(edit state, id, report)
     http.empty(204)
   })
+}
+
+fn set_report(edit state: State, id: Str, report: Report) {
+  earlier = state.reports.get(id).map(it => instructions.setup_of(state, it))
+  if earlier != instructions.setup_of(state, report) { state.void_readiness([id]) }
+  state.reports.put(id, report)
 }

@@ -211,6 +211,17 @@ pub fn State.is_step_confirmed(self, move: Str, phase: Phase) -> Bool {
   confirmed_count == member_count
 }
 
+// Call this for the machines whose setup changes. They may begin on the new one, so they aren't
+// ready even if the old one comes back.
+pub fn State.void_readiness(edit self, ids: [Text]) {
+  claim every it: Text { @machines.row(it)?.move == (old @machines).row(it)?.move }
+
+  for id in ids {
+    machine = @machine(id)
+    if machine.progress is :ready(_) { @machines.put(id, Machine { ..machine, progress: :idle }) }
+  }
+}
+
 // Whether the machine has been told to leave its old network.
 pub fn State.has_left(self, machine: Str) -> Bool {
   claim result == terms.has_left(self, machine)
@@ -290,7 +301,9 @@ pub State is saved_state.Stored {
     only_own_progress = machines.all_changes(before.machines, (id, was, now) => {
       machine = now else return true
       if was is some(earlier) and earlier.move == machine.move {
-        machine.progress == earlier.progress or id == tx.user_id
+        has_lapsed =
+          outdated.has(id) and earlier.progress is :ready(_) and machine.progress is :idle
+        machine.progress == earlier.progress or id == tx.user_id or has_lapsed
       } else {
         machine.progress is :idle
       }

@@ -82,6 +82,18 @@ test "nobody takes back what someone else said" {
     == (user == "a.db")
 }
 
+test "a machine's readiness lapses with its setup, and not with another's" {
+  var ready = estate(:booked)
+  ready.edit_db(db => db.progress = :ready("x"))
+  (renamed, is_cleared) = (each("db", "web"), each(true, false))
+  is_allowed = allows_from(ready, ann, state => {
+    state.renames.put(("a", renamed), name("x"))
+    if is_cleared { state.edit_db(db => db.progress = :idle) }
+  })
+
+  expect is_allowed == (is_cleared == (renamed == "db"))
+}
+
 test "an agent can't change a wave, or claim a name of the other company's" {
   user = each(ann, bo, "a.db", "")
   expect allows(:booked, user, state => state.edit_wave(wave => wave.capacity = 3))
