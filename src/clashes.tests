@@ -1,5 +1,5 @@
 import server/scenarios
-import ./scene { ann, bo, enroll, refusal, report, with_server }
+import ./scene { ann, bo, confirm, enroll, refusal, report, saturday, with_server }
 
 with scenarios
 
@@ -58,5 +58,32 @@ test "a new name clashes with a later claim by either company" {
     _ = bo().put("/renames/db", `{"to":"sql"}`)
     _ = report(enroll(each("a.late", "b.late")), "sql", "")
     expect clashing_names() == ["sql"]
+  })
+}
+
+test "a rename can't take the name of a machine without an agent" {
+  with_server(() => {
+    _ = report(enroll(each("a.app", "b.app")), "app", "ldap")
+    _ = report(enroll("b.dir"), "dir", "")
+    renamed = bo().put("/renames/dir", `{"to":"ldap"}`)
+    expect renamed.status() == 409 and renamed.text_at("error") == "name_taken"
+  })
+}
+
+test "a settled clash isn't reopened once a machine has left that claims or calls either name" {
+  with_server(() => {
+    (db, app, web) = (enroll("a.db"), enroll("a.app"), enroll("b.web"))
+    _ = report(db, "db", "")
+    _ = report(app, "app", "db")
+    _ = report(web, "web", "db")
+    _ = report(enroll("b.db"), "db", "")
+    _ = bo().put("/renames/db", `{"to":"db-b"}`)
+    scene.approve_wave(saturday)
+    confirm([db, app, web][each(0..3)], "prepare")
+    scene.open_weekend(saturday)
+
+    undone = bo().delete("/renames/db")
+    expect web.get("/agent/instruction").contains("db-b") and refusal(undone) == "409 name_taken"
+    expect bo().put("/renames/db", `{"to":"sql"}`).status() == 204
   })
 }
