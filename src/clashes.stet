@@ -23,24 +23,40 @@ pub fn combined_name(state: State, host: HostKey) -> Text {
   if state.renames.get(host) is some(name) { name.spelling } else { host.1 }
 }
 
-// Whether a claimed host other than `host` will be called `name` on the combined network.
-fn has_rival(state: State, host: HostKey, name: Text) -> Bool {
-  claim result == any other: Text, rival: HostKey {
-    rival != host and terms.claims(state, other, rival) and terms.final_name(state, rival) == name
+// The hosts other than `host` that will be called `name` on the combined network, and that some
+// machine claims or calls.
+fn rivals(state: State, host: HostKey, name: Text) -> List<HostKey> {
+  claim every it: HostKey {
+    result.has(it)
+      == (it != host and terms.is_used(state, it) and terms.final_name(state, it) == name)
   }
 
-  var rivals = state.renames.all_with_key(it => it.to, name).keys()
-  rivals.push(("a", name))
-  rivals.push(("b", name))
-  rivals.any(
-    rival => rival != host and state.is_claimed(rival) and combined_name(state, rival) == name
-  )
+  var found = state.renames.all_with_key(it => it.to, name).keys()
+  found.push(("a", name))
+  found.push(("b", name))
+  prove every it: HostKey {
+    if terms.is_used(state, it) { it.0 == "a" or it.0 == "b" }
+  }
+
+  prove every it: HostKey {
+    if terms.is_used(state, it) and terms.final_name(state, it) == name { found.has(it) }
+  }
+
+  found.filter(it => it != host and state.is_used(it) and combined_name(state, it) == name)
 }
 
 pub fn has_clash(state: State, host: HostKey) -> Bool {
   claim result == terms.is_clashing(state, host)
 
-  state.is_claimed(host) and has_rival(state, host, combined_name(state, host))
+  state.is_claimed(host)
+    and rivals(state, host, combined_name(state, host)).any(it => state.is_claimed(it))
+}
+
+pub fn is_ambiguous(state: State, host: HostKey) -> Bool {
+  claim result == terms.is_ambiguous(state, host)
+
+  state.is_used(host) and rivals(state, host, combined_name(state, host))
+    .any(rival => { state.has_user_left(host) or state.has_user_left(rival) })
 }
 
 // `name` is the one on the company's old network, which differs from the clash's after a rename.
@@ -85,7 +101,10 @@ fn rename(admin: Admin, request: Request, name: Name, new: NewName) -> Response 
     }
 
     if state.is_name_fixed(host) { fail error.conflict(code: "names_fixed") }
-    if has_rival(state, host, new.to.spelling) { fail error.conflict(code: "name_taken") }
+    if rivals(state, host, new.to.spelling).any(it => state.is_claimed(it)) {
+      fail error.conflict(code: "name_taken")
+    }
+
     set_rename(edit state, host, new.to)
     http.empty(204)
   })

@@ -6,6 +6,7 @@ import server/saved_state { Tx }
 import server/store
 import ./access
 import ./calendar { Weekend }
+import ./clashes
 import ./gate
 import ./instructions
 import ./names { Company, Host, HostKey, Name }
@@ -236,6 +237,12 @@ pub fn State.is_name_fixed(self, host: HostKey) -> Bool {
   @claimants(host).any(id => @has_left(id))
 }
 
+pub fn State.has_user_left(self, host: HostKey) -> Bool {
+  claim result == any id: Text { terms.is_user(self, id, host) and terms.has_left(self, id) }
+
+  @users(host).any(id => @has_left(id))
+}
+
 // How many machines the wave has.
 pub fn State.load(self, wave: Date) -> Int { @moves_in(wave).sum(id => @member_count(id)) }
 
@@ -263,6 +270,12 @@ pub fn State.is_claimed(self, host: HostKey) -> Bool {
   claim result == terms.is_claimed(self, host)
 
   @reports.count_by(it => it.claims, host) > 0
+}
+
+pub fn State.is_used(self, host: HostKey) -> Bool {
+  claim result == terms.is_used(self, host)
+
+  @is_claimed(host) or @reports.count_by(it => it.calls, host) > 0
 }
 
 // The machines to which a change gives a different setup.
@@ -436,6 +449,13 @@ pub State is saved_state.Stored {
     keeps_names =
       tx.keeps_rule("a machine that has left keeps its names", names_stay and renames_stay)
     proved require keeps_names
+
+    // The gate can't hold a machine that has left, so no rename may put its names in doubt.
+    names_differ =
+      renames.all_changes(before.renames, (host, _, _) => not clashes.is_ambiguous(after, host))
+    stays_settled =
+      tx.keeps_rule("renames keep the combined network's names distinct", names_differ)
+    proved require stays_settled
   }
 
   // An agent's key may be replaced while one of its requests is waiting to save.

@@ -52,6 +52,10 @@ pub spec fn is_claimed(state: State, host: HostKey) -> Bool {
   any machine: Text { claims(state, machine, host) }
 }
 
+pub spec fn is_used(state: State, host: HostKey) -> Bool {
+  any machine: Text { is_user(state, machine, host) }
+}
+
 // Every tie that has one end in the move has all of its ends there. A name that nobody claims is a
 // machine that stays behind, so no member is tied to one.
 pub spec fn is_whole(state: State, move: Str) -> Bool {
@@ -77,6 +81,17 @@ pub spec fn is_clashing(state: State, host: HostKey) -> Bool {
     rival != host
       and claims(state, other, rival)
       and final_name(state, rival) == final_name(state, host)
+  }
+}
+
+// Two machines mean different hosts by this one's final name, and one of them has already left.
+pub spec fn is_ambiguous(state: State, host: HostKey) -> Bool {
+  any one: Text, other: Text, rival: HostKey {
+    rival != host
+      and is_user(state, one, host)
+      and is_user(state, other, rival)
+      and final_name(state, rival) == final_name(state, host)
+      and (has_left(state, one) or has_left(state, other))
   }
 }
 
