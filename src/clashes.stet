@@ -101,7 +101,7 @@ fn rename(admin: Admin, request: Request, name: Name, new: NewName) -> Response 
     }
 
     if state.is_name_fixed(host) { fail error.conflict(code: "names_fixed") }
-    if rivals(state, host, new.to.spelling).any(it => state.is_claimed(it)) {
+    if not rivals(state, host, new.to.spelling).is_empty() {
       fail error.conflict(code: "name_taken")
     }
 
@@ -124,4 +124,5 @@ fn set_rename(edit state: State, host: HostKey, to: Name?) {
   if state.renames.get(host) == to { return }
   if to is some(name) { state.renames.put(host, name) } else { state.renames.remove(host) }
   state.void_readiness(state.users(host))
+  if is_ambiguous(state, host) { fail error.conflict(code: "name_taken") }
 }

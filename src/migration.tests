@@ -327,6 +327,17 @@ fn World.open_wave(edit self) {
   scene.open_weekend(@date())
 }
 
+// One rename is all that tells the two companies' "db" apart, for a machine that has left.
+fn World.is_rename_relied_on(self) -> Bool {
+  users = Side.all.map(side => {
+    @reached(:db(side)) + Who.all.filter(who => @of(who).calls.any(call => call.to == :db(side)))
+  })
+
+  @renamed.size == 1
+    and users.all(side => not side.is_empty())
+    and users.any(side => side.any(who => @of(who).stage != :home))
+}
+
 fn World.set_rename(edit self, side: Side, is_renamed: Bool) {
   reply = if is_renamed {
     side.admin().put("/renames/db", json.object().put("to", "db-{side.name}").finish())
@@ -337,8 +348,9 @@ fn World.set_rename(edit self, side: Side, is_renamed: Bool) {
   claimants = @reached(:db(side))
   exists = if is_renamed { not claimants.is_empty() } else { @renamed.has(side) }
   is_fixed = claimants.any(who => @of(who).stage != :home)
-  expect reply.status() == if not exists { 404 } else if is_fixed { 409 } else { 204 }
-  if not exists or is_fixed { return }
+  is_refused = is_fixed or (not is_renamed and @is_rename_relied_on())
+  expect reply.status() == if not exists { 404 } else if is_refused { 409 } else { 204 }
+  if not exists or is_refused { return }
   if is_renamed { @renamed.add(side) } else { _ = @renamed.swap_remove(side) }
 }
 

@@ -152,6 +152,15 @@ test "a machine that has left keeps its move and its names" {
   expect allows(phase, "a.db", state => state.reports.put("a.db", nameless)) == is_home
 }
 
+test "no rename takes a name that a machine has left with" {
+  phase = each(Phase.all)
+  var before = estate(phase)
+  web = Host { company: :a, name: name("web") }
+  before.reports.put("a.web", Report { company: :a, hosts: [web], connections: [] })
+  expect allows_from(before, ann, state => state.renames.put(web.key(), name("db")))
+    == (phase == :booked)
+}
+
 test "a group that's ready starts only if the gate lets it" {
   fingerprint = instructions.setup_of(estate(:booked), estate(:booked).report("a.db")).fingerprint()
   is_tied = each(true, false)
