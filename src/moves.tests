@@ -214,6 +214,19 @@ fn switching_apart(words: [Str]) -> List<TestClient> {
   agents
 }
 
+test "a machine isn't told to switch once it's known to be tied to one that stays at home" {
+  with_server(() => {
+    [app] = switching_apart(["app"]) else panic("one agent")
+    _ = report(enroll("a.db"), "db", "")
+    _ = report(app, "app", "db!")
+    expect told(app) == "go_back"
+
+    // A connection that the switch has cut may well be missing from the next report.
+    _ = report(app, "app", "")
+    expect told(app) == "go_back"
+  })
+}
+
 test "a group under way goes back if it's tied to another, however far that one has got" {
   with_server(() => {
     [app, db] = switching_apart(["app", "db"]) else panic("two agents")
