@@ -439,10 +439,11 @@ fn World.observe(edit self) {
   @check_wave()
 }
 
-// Whatever the model expects, a machine never sets out or finishes without one that it's tied to.
+// Whatever the model expects, a machine never takes a step without one that it's tied to.
 fn World.check_ties(self, told: [Told]) {
   for who in Who.all {
     action = told[Int(who)].action
+    if action == "switch" or action == "verify" { expect @is_whole(@group_of(who)) }
     if action == @of(who).last_told or (action != "switch" and action != "done") { continue }
     expect @of(who).calls.all(call => not call.is_tie or not @reached(call.to).is_empty())
     for other in @tied_with(who) {

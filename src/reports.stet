@@ -70,6 +70,15 @@ fn save(edit state: State, id: Str, report: Report) {
     if terms.depends_on_bridge(state, id, it) { report.connections.has(it) }
   }
 
+  // No group carries on leaving once a tie is known to lead out of it.
+  claim if succeeds {
+    every move: Text {
+      if terms.is_whole(old state, move) and terms.is_leaving(state, move) {
+        terms.is_whole(state, move)
+      }
+    }
+  }
+
   if report.connections.size > max_connections { fail error.conflict(code: "too_many_entries") }
   if state.has_left(id) and state.report(id).hosts != report.hosts {
     fail error.conflict(code: "names_fixed")

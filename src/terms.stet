@@ -135,6 +135,11 @@ pub spec fn is_out(state: State, id: Str) -> Bool {
   state.moves.row(id)?.phase is some(:switching | :verifying | :moved)
 }
 
+// Its members are being told to switch or verify.
+pub spec fn is_leaving(state: State, id: Str) -> Bool {
+  state.moves.row(id)?.phase is some(:switching | :verifying)
+}
+
 pub spec fn phase_of(state: State, machine: Str) -> Phase? {
   row = try state.machines.row(machine)
   (try state.moves.row(try row.move)).phase
