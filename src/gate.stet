@@ -1,5 +1,5 @@
-// Decides whether a group may start switching, and whether it may finish. It goes by the reports as
-// they are now, and trusts nothing that was worked out when the waves were planned.
+// Decides whether a group may start switching, carry on and finish. It goes by the reports as they
+// are now, and trusts nothing that was worked out when the waves were planned.
 import json { Json }
 import ./clashes
 import ./instructions
@@ -60,8 +60,93 @@ pub fn holds(state: State, move_id: Str, now: Moment) -> Holds {
   }
 }
 
-// A tie may be reported while the group is under way, after it was let through. So its ties are
-// looked at again before it's declared done.
+// The groups that are leaving, and that one of this machine's ties leads out of.
+pub fn torn_by(state: State, id: Str) -> List<Text> {
+  claim every move: Text {
+    result.has(move) == (terms.is_leaving(state, move) and tears(state, id, move))
+  }
+
+  claim every move in result { not terms.is_whole(state, move) }
+
+  // A machine may be tied to thousands, and most reports come when there's no need to look.
+  if not state.is_any_leaving() { return [] }
+  all_torn_by(state, id).keys().filter(move => state.is_leaving(move))
+}
+
+// One of the machine's ties has an end in this move, and an end outside it.
+pub spec fn tears(state: State, id: Str, move: Str) -> Bool {
+  (any other: Text {
+    terms.are_tied(state, id, other) and is_member(state, id, move) != is_member(state, other, move)
+  })
+    or (is_member(state, id, move) and any host: HostKey {
+      is_tied_to(state, id, host) and not terms.is_claimed(state, host)
+    })
+}
+
+fn all_torn_by(state: State, id: Str) -> Set<Text> {
+  claim every move: Text { result.has(move) == tears(state, id, move) }
+
+  own = state.machine(id).move
+  var torn = Set<Text>()
+  others = tied_machines(state, id).keys()
+  for at, other in others {
+    invariant every move: Text {
+      torn.has(move)
+        == any it in others[..at] { is_member(state, id, move) != is_member(state, it, move) }
+    }
+
+    theirs = state.machine(other).move
+    if theirs == own { continue }
+    if theirs is some(move) { torn.add(move) }
+    if own is some(move) { torn.add(move) }
+  }
+
+  if own is some(move) and is_tied_to_unclaimed(state, id) { torn.add(move) }
+  torn
+}
+
+fn is_tied_to_unclaimed(state: State, id: Str) -> Bool {
+  claim result == any host: HostKey {
+    is_tied_to(state, id, host) and not terms.is_claimed(state, host)
+  }
+
+  state.report(id).connections.any(it => not it.bridgeable and not state.is_claimed(it.to.key()))
+}
+
+fn tied_machines(state: State, id: Str) -> Set<Text> {
+  claim every other: Text { result.has(other) == terms.are_tied(state, id, other) }
+
+  report = state.report(id)
+  called = Set.of(report.tied_hosts().map(host => host.key()))
+  claimed = report.hosts.map(host => host.key())
+  prove every host: HostKey { called.has(host) == is_tied_to(state, id, host) }
+  prove every host: HostKey { claimed.has(host) == claims(state, id, host) }
+
+  var found = Set<Text>()
+  for host in called {
+    invariant every other: Text {
+      found.has(other) == any it: HostKey {
+        called.has(it) and not _rest.has(it) and claims(state, other, it)
+      }
+    }
+
+    found.extend(state.claimants(host))
+  }
+
+  spec callees = found
+  for at, host in claimed {
+    invariant every other: Text {
+      found.has(other)
+        == (callees.has(other) or any it in claimed[..at] { is_tied_to(state, other, it) })
+    }
+
+    found.extend(state.tied_callers(host))
+  }
+
+  found
+}
+
+// A group's ties are all looked at once more before it's declared done.
 pub fn may_finish(state: State, move_id: Str) -> Bool {
   claim result == terms.is_whole(state, move_id)
 

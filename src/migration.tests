@@ -170,6 +170,11 @@ fn World.report(edit self, who: Who, facts: Facts) {
   if is_refused { return }
   bridged = was.calls.filter(call => @needs_bridge(who, call))
   @seen[Int(who)] = Seen { ..was, claims_db: facts.claims_db, calls: facts.calls + bridged }
+  for other in Who.all {
+    if @of(other).stage is :switching | :verifying and not @is_whole(@group_of(other)) {
+      @send_back(other)
+    }
+  }
 }
 
 fn World.forget(edit self, who: Who, slot: Slot) {
@@ -528,12 +533,13 @@ test "the model sends back a group that's tied to one that's going back" {
   })
 }
 
-test "the model sends back a group that's tied to a retired machine, unless the tie is forgotten" {
+test "the model holds a group that's tied to a retired machine, unless the tie is forgotten" {
   with_server(() => {
-    var actions: List<Action> = [:add_tie(:a1, :machine(:b2)), :retire(:b2)]
+    var actions: List<Action> = [:retire(:b2)]
     is_forgotten = each(true, false)
     if is_forgotten { actions.push(:forget(:a1, 0)) }
-    expect ends_of(actions)[0] == if is_forgotten { :combined } else { :going_back }
+    ends = ends_of(actions, early: :add_tie(:a1, :machine(:b2)))
+    expect ends[0] == if is_forgotten { :combined } else { :home }
   })
 }
 

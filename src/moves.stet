@@ -103,12 +103,7 @@ pub fn advance(edit state: State, edit tx: Tx, id: Str) {
     :booked => move.check_at = tx.now
     :switching => move.phase = :verifying
     :verifying => {
-      if not gate.may_finish(state, id) {
-        problem = "Its group was tied to a machine that hadn't moved with it."
-        blame(edit state, state.members(id), problem)
-        return send_back(edit state, edit tx, id)
-      }
-
+      if not gate.may_finish(state, id) { return send_back_torn(edit state, edit tx, [id]) }
       move.phase = :moved
       move.check_at = none
     }
@@ -168,6 +163,29 @@ fn time_out(edit state: State, edit tx: Tx, id: Str) {
   send_back(edit state, edit tx, id)
 }
 
+// Sends back groups that a tie leads out of, and says why.
+pub fn send_back_torn(edit state: State, edit tx: Tx, torn: [Text]) {
+  claim every id in torn { not is_out(state, id) }
+  claim has_only_sent_back(old state, state)
+  claim every it: Text {
+    state.machines.row(it)?.move == (old state).machines.row(it)?.move
+  }
+
+  problem = "Its group was tied to a machine that hadn't moved with it."
+  for id in torn {
+    blame(edit state, state.members(id), problem)
+    send_back(edit state, edit tx, id)
+  }
+}
+
+// No move has changed, except that some which had left are going back.
+pub spec fn has_only_sent_back(before: State, after: State) -> Bool {
+  every id: Text {
+    after.moves.row(id) == before.moves.row(id)
+      or (is_out(before, id) and after.moves.row(id)?.phase == :going_back)
+  }
+}
+
 // Tells a group to go back. Any other that has left, and that a later report has tied to it, goes
 // back with it.
 pub fn send_back(edit state: State, edit tx: Tx, first: Str) {
@@ -184,11 +202,7 @@ pub fn send_back(edit state: State, edit tx: Tx, first: Str) {
     }
   }
 
-  // No move changes, except that some which had left are going back.
-  claim every id: Text {
-    state.moves.row(id) == (old state).moves.row(id)
-      or (is_out(old state, id) and state.moves.row(id)?.phase == :going_back)
-  }
+  claim has_only_sent_back(old state, state)
 
   recalled = recall.entangled(state, first).keys()
   for at, id in recalled {

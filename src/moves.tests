@@ -198,7 +198,6 @@ test "a group that's tied to an unmoved machine while it's under way goes back" 
       _ = report(db, "db", "backup!")
     }
 
-    scene.finish_switch([app, db])
     expect [app, db].map(told) == ["go_back", "go_back"]
     expect ann().get("/machines/a.app").text_at("problem").contains("hadn't moved")
   })
@@ -237,7 +236,6 @@ test "a group under way goes back if it's tied to another, however far that one 
     if other_phase == :going_back { scene.fail_step(db) }
 
     _ = if each(true, false) { report(app, "app", "db!") } else { report(db, "db", "app!") }
-    confirm(app, "verify")
     expect [app, db].map(told) == ["go_back", "go_back"]
   })
 }
@@ -247,9 +245,19 @@ test "a group under way goes back if it's tied to a name that nobody claims" {
     [app] = switching_apart(["app"]) else panic("one agent")
     confirm(app, "switch")
     _ = report(app, "app", "san!")
-    confirm(app, "verify")
     expect told(app) == "go_back"
     expect ann().get("/machines/a.app").text_at("problem").contains("hadn't moved")
+  })
+}
+
+test "a group under way goes back if an outsider claims a name that it's tied to" {
+  with_server(() => {
+    (app, db) = switching_pair()
+    replica = enroll("a.replica")
+    _ = report(replica, "app", "")
+    expect told(app) == "switch"
+    _ = report(replica, "db", "")
+    expect [app, db].map(told) == ["go_back", "go_back"]
   })
 }
 
@@ -263,15 +271,13 @@ test "a group doesn't finish in a later wave than a machine that it's tied to" {
     confirm(app, "prepare")
     open_weekend(next_saturday)
     _ = report(app, "app", "db!")
-    scene.finish_switch([app])
     expect [app, db].map(told) == ["go_back", "go_back"]
   })
 }
 
-test "a late tie within a group, or one that's dropped again, doesn't send it back" {
+test "a late tie within a group, or a late connection that can be bridged, doesn't send it back" {
   with_server(() => {
     (app, db) = switching_pair()
-    _ = report(db, "db", "app! san!")
     _ = report(db, "db", "app! san")
     scene.finish_switch([app, db])
     expect [app, db].map(told) == ["done", "done"]
@@ -285,8 +291,10 @@ test "groups that share a tied name go back together, even if its caller is at h
     approve_wave(saturday)
     for agent in [first, second] { confirm(agent, "prepare") }
     open_weekend(saturday)
+    scene.finish_switch([first, second])
     _ = report(enroll("b.app"), "app", "a/db!")
-    scene.fail_step(first)
+    expect told(second) == "done"
+    _ = scene.recall(ann(), saturday, 0)
     expect told(second) == "go_back"
   })
 }

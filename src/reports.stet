@@ -2,11 +2,14 @@
 import error
 import json { Json }
 import server/http { Request, Response }
+import server/saved_state { Tx }
 import server/verbs { Verbs }
 import ./access { Admin, Agent }
 import ./bridges
+import ./gate
 import ./instructions
 import ./machines
+import ./moves
 import ./names { Company, Host, Name }
 import ./state { database, Connection, Port, Report, State }
 import ./terms
@@ -40,7 +43,7 @@ data SentReport is Json { names: Names, connections: SentConnections }
 fn receive(agent: Agent, request: Request, sent: SentReport) -> Response {
   database.write(request, agent.caller, (state, tx) => {
     report = next_report(state, tx.user_id, sent)
-    if state.reports.get(tx.user_id) != report { save(edit state, tx.user_id, report) }
+    if state.reports.get(tx.user_id) != report { save(edit state, edit tx, tx.user_id, report) }
     http.empty(204)
   })
 }
@@ -64,7 +67,7 @@ fn next_report(state: State, id: Str, sent: SentReport) -> Report {
   Report { company, hosts, connections }
 }
 
-fn save(edit state: State, id: Str, report: Report) {
+fn save(edit state: State, edit tx: Tx, id: Str, report: Report) {
   // However the report was made, it leaves no connection without its bridge.
   proved require every it: Connection {
     if terms.depends_on_bridge(state, id, it) { report.connections.has(it) }
@@ -88,6 +91,8 @@ fn save(edit state: State, id: Str, report: Report) {
   if state.reports.sum_by(it => it.entries, report.company.name) > max_entries_per_company {
     fail error.conflict(code: "too_many_entries")
   }
+
+  moves.send_back_torn(edit state, edit tx, gate.torn_by(state, id))
 }
 
 // Drops a connection that's no longer made, even if it depends on a bridge.

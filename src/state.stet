@@ -153,11 +153,12 @@ pub data Move { wave: Date, phase: Phase = :booked, check_at: Moment? = none }
 
 pub fn Move.has_started(self) -> Bool { @phase != :booked }
 
-pub data MoveIndexes { wave: store.Index<Date>, check: store.Due }
+pub data MoveIndexes { wave: store.Index<Date>, phase: store.Index<Text>, check: store.Due }
 
 MoveIndexes is store.Indexes<Text, Move> {
   fn add_keys(edit self, _id: Text, move: Move) {
     @wave.add(move.wave)
+    @phase.add(move.phase.name)
     @check.add(move.check_at)
   }
 }
@@ -191,6 +192,19 @@ pub fn State.member_count(self, move: Str) -> Int { @machines.count_by(it => it.
 
 pub fn State.moves_in(self, wave: Date) -> List<Text> {
   @moves.all_with_key(it => it.wave, wave).keys()
+}
+
+pub fn State.is_leaving(self, move: Str) -> Bool {
+  claim result == terms.is_leaving(self, move)
+
+  @moves.get(move)?.phase is some(:switching | :verifying)
+}
+
+pub fn State.is_any_leaving(self) -> Bool {
+  claim result == any id: Text { terms.is_leaving(self, id) }
+
+  @moves.count_by(it => it.phase, Phase.switching.name) > 0
+    or @moves.count_by(it => it.phase, Phase.verifying.name) > 0
 }
 
 pub fn State.is_step_confirmed(self, move: Str, phase: Phase) -> Bool {
