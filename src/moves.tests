@@ -1,6 +1,6 @@
 import tasks
 import server/scenarios { TestClient, kill, start, wait }
-import ./state { Phase }
+import ./state { Machine, Phase }
 import ./scene {
   ann, approve_wave, bo, booked, confirm, enroll, next_saturday, offer, open_weekend, plan, refusal,
   report, saturday, told, with_server,
@@ -84,6 +84,21 @@ test "a ready group switches within a minute of its clash being settled" {
     wait(61s)
     expect told(db) == "switch"
   })
+}
+
+test "another answer doesn't put a held group to the gate before its next look" {
+  now = Moment.epoch()
+  var state = State {}, tx = saved_state.fake_tx("a.db", now)
+  state.moves.put("m", Move { wave: time.date(now), check_at: now + 1m })
+  state.machines.put("a.db", Machine {
+    company: :a,
+    key_hash: "k",
+    move: "m",
+    progress: :ready("x"),
+  })
+
+  advance(edit state, edit tx, "m")
+  expect state.move("m").check_at == now + 1m
 }
 
 test "once a group has started, its names, members and wave are fixed" {
