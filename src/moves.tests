@@ -80,6 +80,7 @@ test "a ready group switches within a minute of its clash being settled" {
     open_weekend(saturday)
     wait(5m)
     expect told(db) == "wait"
+    expect scene.send_result(db, db.get("/agent/instruction").text_at("id"), true).status() == 204
     _ = bo().put("/renames/db", `{"to":"db-b"}`)
     wait(61s)
     expect told(db) == "switch"

@@ -428,6 +428,13 @@ pub State is saved_state.Stored {
 
     tx.guard_rule("a group takes each step only once all its members took the last", in_order)
 
+    // The gate reads all of a group's reports, and other writers wait for it.
+    waits_its_turn = moves.all_changes(before.moves, (_, was, now) => {
+      (now?.check_at else return true) >= (was?.check_at else return true)
+    })
+
+    tx.guard_rule("a group's next look is never brought forward", waits_its_turn)
+
     passed_gate = moves.all_changes(before.moves, (id, was, now) => {
       not is_start(was?.phase, now?.phase) or gate.holds(after, id, tx.now).is_clear()
     })
