@@ -89,9 +89,13 @@ pub fn advance(edit state: State, edit tx: Tx, id: Str) {
   spec was = (old state).moves.row(id)?.phase
   spec is_confirmed = was is some(phase) and terms.have_all_confirmed(old state, id, phase)
 
-  // A group waits for its last member, and no longer. If they're all ready, it's put to the gate.
+  // A group waits for its last member, and no longer. If they're all ready, it's put to the gate,
+  // at once unless it already has a look to come.
   claim is_confirmed or state.moves.row(id) == (old state).moves.row(id)
-  claim if is_confirmed and was == :booked { state.moves.row(id)?.check_at == tx.now }
+  claim if is_confirmed and was == :booked {
+    state.moves.row(id)?.check_at == ((old state).moves.row(id)?.check_at else tx.now)
+  }
+
   claim if is_confirmed and was == :switching { state.moves.row(id)?.phase == :verifying }
   claim if is_confirmed and was == :verifying {
     state.moves.row(id)?.phase == if terms.is_whole(old state, id) { :moved } else { :going_back }
@@ -100,7 +104,7 @@ pub fn advance(edit state: State, edit tx: Tx, id: Str) {
   var move = state.move(id)
   if not state.is_step_confirmed(id, move.phase) { return }
   match move.phase {
-    :booked => move.check_at = tx.now
+    :booked => move.check_at = move.check_at else tx.now
     :switching => move.phase = :verifying
     :verifying => {
       if not gate.may_finish(state, id) { return send_back_torn(edit state, edit tx, [id]) }
@@ -131,20 +135,24 @@ fn try_to_start(edit state: State, edit tx: Tx, id: Str) {
   claim may_start or state.moves.row(id)?.phase == (old state).moves.row(id)?.phase
 
   // One that's ready but held is looked at again within a minute, or when its weekend begins.
-  claim if not may_start and terms.have_all_confirmed(old state, id, :booked) {
+  claim if not may_start {
     state.moves.row(id) is some(move)
       and terms.weekend_of(state, id) is some(weekend)
-      and (tx.now + 2h >= weekend.ends
-        or (move.check_at is some(next) and (next <= tx.now + 1m or next == weekend.starts)))
+      and if move.check_at is some(next) {
+        next <= tx.now + 1m or next == weekend.starts
+      } else {
+        tx.now + 2h >= weekend.ends or not terms.have_all_confirmed(old state, id, :booked)
+      }
   }
 
   var move = state.move(id)
   weekend = state.wave_of(move).weekend
-  if gate.holds(state, id, tx.now).is_clear() {
+  is_waiting = state.is_step_confirmed(id, :booked) and not weekend.is_closed(tx.now)
+  if is_waiting and gate.holds(state, id, tx.now).is_clear() {
     move.phase = :switching
     move.check_at = weekend.ends
     tx.log_after_commit("move {id} is switching")
-  } else if state.is_step_confirmed(id, :booked) and not weekend.is_closed(tx.now) {
+  } else if is_waiting {
     // A hold can be lifted by any machine's report, so it's simplest to look again.
     move.check_at = max(weekend.starts, tx.now + 1m)
   } else {

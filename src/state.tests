@@ -161,6 +161,14 @@ test "no rename takes a name that a machine has left with" {
     == (phase == :booked)
 }
 
+test "a group's next look may be put off, but not brought forward" {
+  var before = estate(:booked)
+  before.moves.put("m", Move { wave: date, check_at: date.start_of_day() })
+  delay = each(-1m, 1m)
+  moved = Move { wave: date, check_at: date.start_of_day() + delay }
+  expect allows_from(before, "a.db", state => state.moves.put("m", moved)) == (delay == 1m)
+}
+
 test "a group that's ready starts only if the gate lets it" {
   fingerprint = instructions.setup_of(estate(:booked), estate(:booked).report("a.db")).fingerprint()
   is_tied = each(true, false)
