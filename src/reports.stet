@@ -55,6 +55,16 @@ fn next_report(state: State, id: Str, sent: SentReport) -> Report {
     if terms.depends_on_bridge(state, id, it) { result.connections.has(it) }
   }
 
+  // Every other proof goes by the stored reports, so nothing that was sent may be lost here.
+  claim every name in sent.names { result.hosts.has(Host { company: result.company, name }) }
+  claim every it in sent.connections {
+    result.connections.has(Connection {
+      to: Host { company: it.company else result.company, name: it.to },
+      port: it.port,
+      bridgeable: it.bridgeable,
+    })
+  }
+
   company = state.machine(id).company
   var hosts = sent.names.map(name => Host { company, name })
   hosts.sort_by(host => host.key())
@@ -72,6 +82,8 @@ fn save(edit state: State, edit tx: Tx, id: Str, report: Report) {
   proved require every it: Connection {
     if terms.depends_on_bridge(state, id, it) { report.connections.has(it) }
   }
+
+  claim if succeeds { state.reports.row(id) == report }
 
   // No group carries on leaving once a tie is known to lead out of it.
   claim if succeeds {
