@@ -2,8 +2,14 @@
 
 ## Open questions
 
-- **Who knows that a connection can't be bridged?** The spec doesn't say. Here the agent says so, for each connection that it reports.
-- **What if such a connection is first reported after one of its ends has moved?** A group that's still under way goes back, and takes the other end with it if that has left too, even in the same wave or weeks ago. If one end has been verified and the other is at home, the service holds the one at home, and shows why. An administrator then sends the moved end back so that both travel together, or the agent stops reporting the connection. Letting the late machine finish or follow by itself would be less work, but could break rule 1.
+- **Can a name clash if nobody claims it?** Say that company a's machines call an appliance `ldap`, which has no agent, and company b has an `ldap` too. Here that's no clash, so both go ahead, and a's machines may then reach b's. Counting called names would stop that, but would also hold every machine that calls a public host which both companies use. Until it's decided, compare the `unknown_hosts` in `GET /groups` with the other company's names.
+- **Who knows that a connection can't be bridged?** The spec doesn't say. Here the agent says so, for each connection that it reports, and is believed. So one false tie can hold or send back the other company's group, even one that's done. The alternative is for that company to confirm the tie.
+- **Does a tie end when a report leaves it out?** Here it does, so if an agent misses an idle one, its ends can move apart. It could instead stay until an administrator forgets it, as a bridged connection does.
+- **Should a machine whose report is missing hold up a wave?** Here one that hasn't reported holds nothing up, and a report that's refused, as for `names_fixed` or `too_many_entries`, counts for nothing. So their ties and names go unseen.
+- **Is a retired machine always switched off?** Here it's taken to be, even if it has moved, so its names are freed and machines at home lose their bridges to it. Retiring could instead be refused while others call it.
+- **Do agents keep polling after `done`?** Here they must. A name that a machine calls can be renamed after it has left, and the other company's machine can then switch under the old name, without waiting for that caller. Refusing such a rename would mean sending the caller back to settle a late clash.
+- **Does a group need bridges within itself?** Here it gets none, even if one member takes hours to switch, or is stuck going back.
+- **What if such a connection is first reported after one of its ends has moved?** A group that's still under way goes back at once, and takes the other end with it if that has left too, even in the same wave or weeks ago. If one end has been verified and the other is at home, the service holds the one at home, and shows why. An administrator then sends the moved end back so that both travel together, or the agent stops reporting the connection. Letting the late machine finish or follow by itself would be less work, but could break rule 1.
 - **Does a clash hold up only the machines that claim the name?** Here it also holds up those that call it, since they could reach the wrong company's machine.
 - **What do the administrators approve?** Here it's one wave at a time, as its list of machines stood when they read it.
 
@@ -21,10 +27,11 @@
 
 Machines and names:
 - Both companies' administrators see everything, and either may offer, remove and plan waves. Only its own company changes a machine.
-- A machine that hasn't reported is in no group, and holds nothing up.
+- A machine that hasn't reported is in no group.
 - Names are compared without case or a final dot. One company's machines may share a name, and a connection to it reaches them all.
 - A name that nobody claims is taken for a machine that stays on its old network. A connection to it needs a bridge once the caller leaves, and a tie to it holds the caller's group.
-- A rename can't take a name that's in use. If its new name is claimed later, by either company, that's a clash.
+- A rename can't take a name that any machine claims or calls. If its new name is claimed later, by either company, that's a clash.
+- A rename can't be undone if two hosts would then share a name, and a machine that claims or calls either has left.
 - Once a machine has been told to switch, its names can't be changed or renamed unless it goes back. A name that it calls still can be, so an agent should keep applying `renames` after `done`.
 - A machine can't be retired while it's under way. If its agent is dead, replace its key and answer for it.
 
@@ -36,8 +43,8 @@ Waves:
 
 Moves:
 - The groups in a wave start independently, each within a minute of its last hold being lifted. None starts in the weekend's last two hours.
-- An agent takes back that it's ready by answering `ok: false`. It has to prepare again if its names, or the renames of those that it calls, change.
-- A group goes back if a member fails to switch or verify, if it isn't verified when the weekend ends, or if a tie leads out of it when its last member verifies, even to a name that nobody claims. Any group that has left and is tied to it goes back too. All the machines that claim a tied name, or are tied to it, count as tied to each other.
+- An agent takes back that it's ready by answering `ok: false`, even while an approval is withdrawn. It has to prepare again if its names, or the renames of those that it calls, change, even if they then change back.
+- A group goes back if a member fails to switch or verify, if it isn't verified when the weekend ends, or as soon as a tie leads out of it while it's switching or verifying, even to a name that nobody claims. Any group that has left and is tied to it goes back too. All the machines that claim a tied name, or are tied to it, count as tied to each other.
 - An administrator may send a group back on any day, if it has one of their company's machines.
 - A group that has gone back is in no wave until the next plan, and needs approving again.
 

@@ -47,7 +47,7 @@ It speaks plain HTTP, so put it behind a TLS proxy that both old networks and th
 
 ## Routes
 
-Every caller sends a bearer token. A refusal is `{"error": code, "message": text}`. A write may carry an `idempotency-key` header, and is then safe to repeat.
+Every caller sends a bearer token. A refusal is `{"error": code, "message": text}`. A write may carry an `idempotency-key` header, and is then safe to repeat for a day. An agent's key is never shown again, so a repeat of a write that issued one gets 409 `already_done`.
 
 | For an agent | |
 |-|-|
@@ -82,19 +82,23 @@ The numbers are those of the rules in NOTES.md. The proofs hold for any stored d
 - A group is declared done only if the same is still true of its ties (1).
 - No machine joins a group that has started, or a wave that still has an approval (1 to 4).
 - A machine that has left keeps its names, and they can't be renamed (3).
+- No rename, and no undoing of one, gives two hosts that are in use the same name once a machine that claims or calls either has left (3). The change tests its own result for this, so it's checked on every call. A report can still bring that about, as NOTES.md says.
 
 **Proved of the function that decides it:**
-- *Instructions* (src/instructions.stet). An agent is told to prepare only in an open wave with both approvals, and always then until it's ready. It's told to switch, verify or go back just when its group is at that step and it hasn't confirmed it, though never to switch or verify after the weekend. It's told `done` just when its group is. So, by the rules above, `switch` goes only to a machine that passed the gate with its group. Its setup has its names on the combined network, and every rename of a name that it claims or calls. That the route sends this instruction, for the right machine and time, is only tested.
+- *Reports* (src/reports.stet). An accepted report is stored with every name and connection that was sent. If it makes a tie lead out of a group that's switching or verifying, and that had none, the group goes back (1). That nothing but a report can make such a tie is only tested.
+- *Instructions* (src/instructions.stet). An agent is told to prepare only in an open wave with both approvals, and always then until it's ready. From then until its group starts, it has an instruction by which to take that back (2). It's told to switch, verify or go back just when its group is at that step and it hasn't confirmed it, though never to switch or verify after the weekend. It's told `done` just when its group is. So, by the rules above, `switch` goes only to a machine that passed the gate with its group. Its setup has its names on the combined network, and every rename of a name that it claims or calls. That the route sends this instruction, for the right machine and time, is only tested.
 - *Answers* (src/agents.stet). An answer counts just when it quotes the present instruction. One to `prepare` makes the machine ready only if it says `ok`, and a failure to switch or verify sends the group back.
 - *Starting* (src/gate.stet, src/moves.stet). When a group is looked at, it starts if it meets all of the conditions above. If it's ready but held, the next look is set for within a minute or for the start of its weekend, unless it's too late. That the looks are then made is only tested.
-- *Moving on* (src/moves.stet). Once all its members have confirmed, a ready group's look is set for now, one that has switched verifies, and one that has verified is done, or goes back if a tie leads out of it. That each answer and retirement leads to this step is only tested.
+- *Moving on* (src/moves.stet). Once all its members have confirmed, a ready group's look is set for now unless it already has one, one that has switched verifies, and one that has verified is done, or goes back if a tie leads out of it. That each answer and retirement leads to this step is only tested.
 - *Going back* (src/moves.stet, src/recall.stet). Sending a group back also sends back every group that has left and is tied to it, and so on down the chain (1). That it sends back no others, and that the weekend's end and an administrator's order lead to it, is only tested.
 - *Bridges* (src/bridges.stet, src/reports.stet). The present list has every reported, bridgeable connection whose ends are apart, and no others (5). Ends are apart unless they're both at home, both moved and verified, or in one move, and a name that nobody claims is at home. An agent's next report keeps such a connection. An administrator can still end one, as NOTES.md says.
 - *Packing* (src/packing.stet). It never gives a wave more machines than the room that it's told of (6). Working out that room isn't proved.
 
 **Checked on every change, but not proved** (`guard_rule` in src/state.stet). A change that fails one of these saves nothing:
 - A group takes each step only after all its members took the last, and a machine that has left stays in its move until it has gone back or is retired.
+- A machine whose setup is changed by a rename or a report is no longer ready (2).
+- A group's next look is never brought forward.
 - A wave has room for its machines (6), keeps its moves, and gets a new revision when it gains a machine.
-- Only its own agent confirms a machine's steps or takes them back, and it claims names only on its company's network. Only administrators change a wave. Neither company touches the other's keys, reports or renames, or gives its approval, or withdraws it except by revising or removing the wave (7).
+- Only its own agent confirms a machine's steps or takes them back, except that a new setup ends its readiness. It claims names only on its company's network. Only administrators change a wave. Neither company touches the other's keys, reports or renames, or gives its approval, or withdraws it except by revising or removing the wave (7).
 
 **Only tested:** finding the groups; which wave a plan chooses; that different setups have different fingerprints; reading names into one spelling; a weekend's dates; the forecasts; the lists of clashes and groups; and sign-in. Generated migrations (src/migration.tests) report, forget, retire, rename, plan, approve, resize and remove waves, fail and crash, and after each action a model says exactly what each agent must be told and which bridges must be listed. Other tests have disk faults and races. test/largest.py and slow/shapes.sh run 10,000 machines through the built program.
