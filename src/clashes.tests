@@ -1,5 +1,5 @@
-import server/scenarios
-import ./scene { ann, bo, confirm, enroll, refusal, report, saturday, with_server }
+import server/scenarios { wait }
+import ./scene { ann, bo, confirm, enroll, refusal, report, saturday, told, with_server }
 
 with scenarios
 
@@ -85,5 +85,85 @@ test "a settled clash isn't reopened once a machine has left that claims or call
     undone = bo().delete("/renames/db")
     expect web.get("/agent/instruction").contains("db-b") and refusal(undone) == "409 name_taken"
     expect bo().put("/renames/db", `{"to":"sql"}`).status() == 204
+  })
+}
+
+// a.app calls an appliance that has no agent, and company b has a server of that name.
+test "a name that's only called clashes with a claimed one, and holds both sides" {
+  with_server(() => {
+    (app, ldap) = (enroll("a.app"), enroll("b.ldap"))
+    _ = report(app, "app", "ldap:636")
+    _ = report(ldap, "ldap", "")
+    scene.approve_wave(saturday)
+    for agent in [app, ldap] { confirm(agent, "prepare") }
+    scene.open_weekend(saturday)
+    expect clashing_names() == ["ldap"] and [app, ldap].map(told) == ["wait", "wait"]
+    expect ann().get("/clashes").json_at("clashes.0.claims")
+      == `[{"company":"a","name":"ldap","machines":[]},`
+        + `{"company":"b","name":"ldap","machines":["b.ldap"]}]`
+
+    expect bo().put("/renames/ldap", `{"to":"ldap-b"}`).status() == 204
+    expect clashing_names().is_empty()
+    wait(1m)
+    expect [app, ldap].map(told) == ["switch", "prepare"]
+    expect ann().get("/bridges").json_at("bridges")
+      == `[{"company":"a","name":"ldap","combined_name":"ldap","port":636,"callers":["a.app"]}]`
+  })
+}
+
+test "a company can rename a name that's only called, for its callers and its bridges" {
+  with_server(() => {
+    (app, ldap) = (enroll("a.app"), enroll("b.ldap"))
+    _ = report(app, "app", "")
+    _ = report(ldap, "ldap", "")
+    scene.approve_wave(saturday)
+    confirm(ldap, "prepare")
+    scene.open_weekend(saturday)
+    scene.finish_switch([ldap])
+
+    _ = report(app, "app", "ldap:636")
+    confirm(app, "prepare")
+    wait(2m)
+    expect told(app) == "wait"
+    expect refusal(bo().put("/renames/ldap", `{"to":"ldap-b"}`)) == "409 names_fixed"
+    expect refusal(ann().put("/renames/ldap", `{"to":"app"}`)) == "409 name_taken"
+    expect ann().put("/renames/ldap", `{"to":"ldap-a"}`).status() == 204
+    expect app.get("/agent/instruction").json_at("renames")
+      == `[{"company":"a","name":"ldap","to":"ldap-a"}]`
+
+    confirm(app, "prepare")
+    wait(1m)
+    expect told(app) == "switch"
+    expect ann().get("/bridges").json_at("bridges")
+      == `[{"company":"a","name":"ldap","combined_name":"ldap-a","port":636,"callers":["a.app"]}]`
+    expect refusal(ann().delete("/renames/ldap")) == "409 name_taken"
+  })
+}
+
+test "two names that are only called don't clash, and one that isn't in use can't be renamed" {
+  with_server(() => {
+    (shop, mail) = (enroll("a.shop"), enroll("b.mail"))
+    _ = report(shop, "shop", "time.example.com")
+    _ = report(mail, "mail", "time.example.com")
+    expect clashing_names().is_empty()
+    scene.approve_wave(saturday)
+    for agent in [shop, mail] { confirm(agent, "prepare") }
+    scene.open_weekend(saturday)
+    scene.finish_switch([shop, mail])
+    expect [shop, mail].map(told) == ["done", "done"]
+    expect ann().put("/renames/printer", `{"to":"printer-a"}`).status() == 404
+  })
+}
+
+test "a new name clashes with a later call of it on either company's network" {
+  with_server(() => {
+    _ = report(enroll("b.db"), "db", "")
+    _ = bo().put("/renames/db", `{"to":"sql"}`)
+    (caller, owner) = (each("a.late", "b.late"), each("a", "b"))
+    _ = report(enroll(caller), "late", "{owner}/sql")
+    expect clashing_names() == ["sql"]
+    expect (if owner == "a" { ann() } else { bo() }).put("/renames/sql", `{"to":"x"}`).status()
+      == 204
+    expect clashing_names().is_empty()
   })
 }
