@@ -129,10 +129,19 @@ fn World.is_whole(self, group: [Who]) -> Bool {
   })
 }
 
+// The machines that claim or call this company's "db".
+fn World.db_users(self, side: Side) -> List<Who> {
+  @reached(:db(side)) + Who.all.filter(who => @of(who).calls.any(call => call.to == :db(side)))
+}
+
+fn World.has_clash(self) -> Bool {
+  @renamed.is_empty()
+    and Side.all.all(side => not @db_users(side).is_empty())
+    and Side.all.any(side => not @reached(:db(side)).is_empty())
+}
+
 fn World.meets_clash(self, who: Who) -> Bool {
-  (@of(who).claims_db or @of(who).calls.any(call => call.to is :db(_)))
-    and @renamed.is_empty()
-    and Side.all.all(side => not @reached(:db(side)).is_empty())
+  @has_clash() and Side.all.any(side => @db_users(side).has(who))
 }
 
 fn World.needs_bridge(self, from: Who, call: Call) -> Bool {
@@ -141,7 +150,14 @@ fn World.needs_bridge(self, from: Who, call: Call) -> Bool {
   not call.is_tie and if places.is_empty() { here != "home" } else { places.any(it => it != here) }
 }
 
-data Told is Json { action: Text, id: Text = "", names: List<Text>, renames: List<json.RawJson> }
+data Renamed is Json { company: Text, name: Text, to: Text }
+data Told is Json { action: Text, id: Text = "", names: List<Text>, renames: List<Renamed> }
+
+// The name by which the machine will call the target on the combined network.
+fn Told.name_for(self, target: Target) -> Text {
+  path = target.path()
+  @renames.first_where(it => "{it.company}/{it.name}" == path)?.to else path[2..]
+}
 
 fn World.told(self, who: Who) -> Told {
   reply = @agents[Int(who)].get("/agent/instruction")
@@ -334,10 +350,7 @@ fn World.open_wave(edit self) {
 
 // One rename is all that tells the two companies' "db" apart, for a machine that has left.
 fn World.is_rename_relied_on(self) -> Bool {
-  users = Side.all.map(side => {
-    @reached(:db(side)) + Who.all.filter(who => @of(who).calls.any(call => call.to == :db(side)))
-  })
-
+  users = Side.all.map(side => @db_users(side))
   @renamed.size == 1
     and users.all(side => not side.is_empty())
     and users.any(side => side.any(who => @of(who).stage != :home))
@@ -350,9 +363,8 @@ fn World.set_rename(edit self, side: Side, is_renamed: Bool) {
     side.admin().delete("/renames/db")
   }
 
-  claimants = @reached(:db(side))
-  exists = if is_renamed { not claimants.is_empty() } else { @renamed.has(side) }
-  is_fixed = claimants.any(who => @of(who).stage != :home)
+  exists = if is_renamed { not @db_users(side).is_empty() } else { @renamed.has(side) }
+  is_fixed = @reached(:db(side)).any(who => @of(who).stage != :home)
   is_refused = is_fixed or (not is_renamed and @is_rename_relied_on())
   expect reply.status() == if not exists { 404 } else if is_refused { 409 } else { 204 }
   if not exists or is_refused { return }
@@ -438,8 +450,10 @@ fn World.observe(edit self) {
   }
 
   @check_ties(told)
+  @check_calls(told)
   for who in Who.all { @seen[Int(who)].last_told = told[Int(who)].action }
   @check_names(told)
+  @check_clashes()
   @check_bridges()
   @check_wave()
 }
@@ -457,12 +471,40 @@ fn World.check_ties(self, told: [Told]) {
   }
 }
 
+// Whatever the model expects, no machine sets off to call a stranger, or to be called in another's
+// place.
+fn World.check_calls(self, told: [Told]) {
+  starting =
+    Who.all.filter(who => told[Int(who)].action == "switch" and @of(who).last_told != "switch")
+  for caller in Who.all {
+    for call in @of(caller).calls {
+      name = told[Int(caller)].name_for(call.to)
+      for callee in Who.all.filter(who => told[Int(who)].names.has(name)) {
+        if starting.has(caller) or starting.has(callee) { expect @reached(call.to).has(callee) }
+      }
+    }
+  }
+}
+
 // The two companies never use one name on the combined network.
 fn World.check_names(self, told: [Told]) {
   gone = Who.all.filter(who => @of(who).stage != :home)
   of_a = gone.filter(who => who.side() is :a).flat_map(who => told[Int(who)].names)
   of_b = gone.filter(who => who.side() is :b).flat_map(who => told[Int(who)].names)
   expect not of_a.any(name => of_b.has(name))
+}
+
+data ClashSide is Json { company: Side, machines: List<Text> }
+data Clash is Json { claims: List<ClashSide> }
+
+fn World.check_clashes(self) {
+  listed =
+    json.try_decode<List<Clash>>(ann().get("/clashes").json_at("clashes")) else panic("a list")
+  claims = Side.all.map(side => {
+    ClashSide { company: side, machines: @reached(:db(side)).map(who => who.id()) }
+  })
+
+  expect listed == if @has_clash() { [Clash { claims }] } else { [] }
 }
 
 fn World.check_wave(self) {
@@ -556,5 +598,18 @@ test "the model follows a wave that's removed, offered again and enlarged" {
       :all_obey,
     ]
     expect ends_of(actions, early: :remove_wave).all(stage => stage is :combined)
+  })
+}
+
+// Most generated estates have "db" claimed on both sides.
+test "the model holds a machine whose name clashes, however each company uses that name" {
+  with_server(() => {
+    var estate = [Facts { claims_db: false, calls: [] }; 5]
+    for who in [Who.a1, :b1] {
+      call = Call { to: if each(true, false) { :db(who.side()) } else { :san }, is_tie: false }
+      estate[Int(who)] = Facts { claims_db: each(true, false), calls: [call] }
+    }
+
+    _ = play(estate, :plan, [:rename_db(:a), :all_obey, :undo_rename(:a)])
   })
 }

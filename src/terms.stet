@@ -75,12 +75,14 @@ pub spec fn final_name(state: State, host: HostKey) -> Text {
   if state.renames.row(host) is some(name) { name.spelling } else { host.1 }
 }
 
-// The name is claimed, and so is another that would be the same on the combined network.
+// The name is in use, and so is another that would be the same on the combined network. At least
+// one of the two is claimed.
 pub spec fn is_clashing(state: State, host: HostKey) -> Bool {
-  is_claimed(state, host) and any other: Text, rival: HostKey {
+  is_used(state, host) and any other: Text, rival: HostKey {
     rival != host
-      and claims(state, other, rival)
+      and is_user(state, other, rival)
       and final_name(state, rival) == final_name(state, host)
+      and (is_claimed(state, host) or is_claimed(state, rival))
   }
 }
 
