@@ -2,7 +2,6 @@
 
 ## Open questions
 
-- **Can a name clash if nobody claims it?** Say that company a's machines call an appliance `ldap`, which has no agent, and company b has an `ldap` too. Here that's no clash, so both go ahead, and a's machines may then reach b's. Counting called names would stop that, but would also hold every machine that calls a public host which both companies use. Until it's decided, compare the `unknown_hosts` in `GET /groups` with the other company's names.
 - **Who knows that a connection can't be bridged?** The spec doesn't say. Here the agent says so, for each connection that it reports, and is believed. So one false tie can hold or send back the other company's group, even one that's done. The alternative is for that company to confirm the tie.
 - **Does a tie end when a report leaves it out?** Here it does, so if an agent misses an idle one, its ends can move apart. It could instead stay until an administrator forgets it, as a bridged connection does.
 - **Should a machine whose report is missing hold up a wave?** Here one that hasn't reported holds nothing up, and a report that's refused, as for `names_fixed` or `too_many_entries`, counts for nothing. So their ties and names go unseen.
@@ -17,7 +16,7 @@
 
 1. Machines joined by a connection that can't be bridged always move in the same wave.
 2. No group switches until every member has reported ready.
-3. No group switches until its name clashes are settled.
+3. No group starts switching while a name that it claims or calls clashes.
 4. No group is told to prepare, or starts switching, unless both companies have approved its wave, and none starts outside that wave's weekend.
 5. A bridge stays listed until its last dependent connection has moved.
 6. A wave never takes more machines than it has room for.
@@ -30,7 +29,9 @@ Machines and names:
 - A machine that hasn't reported is in no group.
 - Names are compared without case or a final dot. One company's machines may share a name, and a connection to it reaches them all.
 - A name that nobody claims is taken for a machine that stays on its old network. A connection to it needs a bridge once the caller leaves, and a tie to it holds the caller's group.
-- A rename can't take a name that any machine claims or calls. If its new name is claimed later, by either company, that's a clash.
+- A company's name is in use if any machine claims or calls it. Two names in use clash if they'd be the same on the combined network and at least one is claimed. Two that are only called, such as a public host, don't.
+- A company may rename any name of its own that's in use, even one that's only called. That name's callers and bridges get the new name.
+- A rename can't take a name that's in use. If its new name comes into use later, on either company's network, the two can clash.
 - A rename can't be undone if two hosts would then share a name, and a machine that claims or calls either has left.
 - Once a machine has been told to switch, its names can't be changed or renamed unless it goes back. A name that it calls still can be, so an agent should keep applying `renames` after `done`.
 - A machine can't be retired while it's under way. If its agent is dead, replace its key and answer for it.

@@ -62,8 +62,8 @@ Every caller sends a bearer token. A refusal is `{"error": code, "message": text
 | `POST /machines/:id/key`, `DELETE /machines/:id` | Replaces its key, or retires it |
 | `POST /machines/:id/forget` | Drops one connection, written as in a report, even if it's bridged |
 | `GET /groups` | The groups, and the names that they call but nobody claims |
-| `GET /clashes`, `GET /renames` | The clashes that aren't settled, and the renames |
-| `PUT /renames/:name`, `DELETE /renames/:name` | Gives one of your company's names a new one, `{to}`, or undoes that |
+| `GET /clashes`, `GET /renames` | The clashes that aren't settled, and the renames. A side that's only called has no `machines` |
+| `PUT /renames/:name`, `DELETE /renames/:name` | Gives a name of your company's that's claimed or called a new one, `{to}`, or undoes that |
 | `PUT /waves/:date`, `DELETE /waves/:date` | Offers the weekend that begins that day for `{capacity}` machines, or removes it |
 | `POST /plan` | Fills the waves, and says which groups were left out and why. On 409 `try_again`, send it again |
 | `GET /waves`, `GET /waves/:date` | The waves, and one wave's moves, each with its phase and what holds it |

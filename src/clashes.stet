@@ -1,5 +1,5 @@
-// Finds names that would be claimed twice on the combined network. A company settles such a clash
-// by renaming its own side, so neither can take a name from the other.
+// Finds names that would mean two hosts on the combined network. A company settles such a clash by
+// renaming its own side, so neither can take a name from the other.
 import error
 import json { Json }
 import server/http { Request, Response }
@@ -45,11 +45,12 @@ fn rivals(state: State, host: HostKey, name: Text) -> List<HostKey> {
   found.filter(it => it != host and state.is_used(it) and combined_name(state, it) == name)
 }
 
+// Two names that are only called don't clash, since both may be one public host.
 pub fn has_clash(state: State, host: HostKey) -> Bool {
   claim result == terms.is_clashing(state, host)
 
-  state.is_claimed(host)
-    and rivals(state, host, combined_name(state, host)).any(it => state.is_claimed(it))
+  rivals(state, host, combined_name(state, host))
+    .any(rival => state.is_claimed(host) or (state.is_claimed(rival) and state.is_used(host)))
 }
 
 pub fn is_ambiguous(state: State, host: HostKey) -> Bool {
@@ -60,7 +61,8 @@ pub fn is_ambiguous(state: State, host: HostKey) -> Bool {
 }
 
 // `name` is the one on the company's old network, which differs from the clash's after a rename.
-data Claim is Json { company: Company, name: Name, machines: List<Text> }
+// `machines` claim it, so there are none if it's only called.
+data Claim is Json { company: Text, name: Text, machines: List<Text> }
 data Clash is Json { name: Text, claims: List<Claim> }
 data Clashes is Json { clashes: List<Clash> }
 
@@ -69,11 +71,14 @@ fn list(_: Admin, request: Request) -> Clashes {
     var hosts = Set<Host>()
     for row in state.reports.all() { hosts.extend(row.value().hosts) }
 
+    // Every clash has a side that's claimed, and those that are only called are among its rivals.
+    claimed = hosts.map(host => host.key()).filter(host => has_clash(state, host))
+    sides = Set.of(claimed + claimed.flat_map(it => rivals(state, it, combined_name(state, it))))
+
     var by_name = Map<Text, List<Claim>>()
-    for host in hosts {
-      if not has_clash(state, host.key()) { continue }
-      side = Claim { company: host.company, name: host.name, machines: state.claimants(host.key()) }
-      by_name.get_or_insert(combined_name(state, host.key()), []).push(side)
+    for host in sides.keys().sorted_by(((company, _)) => company) {
+      side = Claim { company: host.0, name: host.1, machines: state.claimants(host) }
+      by_name.get_or_insert(combined_name(state, host), []).push(side)
     }
 
     Clashes { clashes: by_name.keys().sorted().map(name => Clash { name, claims: by_name[name] }) }
@@ -95,7 +100,7 @@ data NewName is Json { to: Name }
 fn rename(admin: Admin, request: Request, name: Name, new: NewName) -> Response {
   host = Host { company: admin.company, name }.key()
   database.write(request, admin.caller, (state, _) => {
-    if not state.is_claimed(host) { fail error.not_found() }
+    if not state.is_used(host) { fail error.not_found() }
     if new.to == name {
       fail error.bad_request("The new name has to differ from the old one.")
     }

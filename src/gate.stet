@@ -212,6 +212,14 @@ fn clashing_hosts(state: State, reports: [Report]) -> List<Host> {
     }
   }
 
+  prove every move: Text, host: Host {
+    if are_reports_of(state, move, reports) and named.has(host) {
+      any id: Text {
+        is_member(state, id, move) and terms.is_user(state, id, host.key())
+      }
+    }
+  }
+
   named.keys().filter(host => clashes.has_clash(state, host.key()))
 }
 
