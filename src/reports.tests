@@ -1,5 +1,5 @@
-import server/scenarios
-import ./scene { ann, bo, enroll, refusal, report, with_server }
+import server/scenarios { kill, start }
+import ./scene { ann, bo, enroll, refusal, report, saturday, with_server }
 
 with scenarios
 
@@ -41,5 +41,85 @@ test "a report needs a name, and has to say whether each connection can be bridg
     }
 
     expect refusal(report(ann(), "web", "")) == "403 forbidden"
+  })
+}
+
+fn group_count() -> Int { ann().get("/groups").int_at("groups.size") }
+
+// The connections that are shown for a.app, written as `report` takes them.
+fn calls_of_app() -> Text {
+  shown = ann().get("/machines/a.app").json_at("connections")
+  calls = json.try_decode<List<SentConnection>>(shown) else panic("connections")
+  calls.map(it => "{it.to}:{it.port}" + if it.bridgeable { "" } else { "!" }).join(" ")
+}
+
+test "a tie that a report leaves out stays until it's forgotten, and returns if it's reported" {
+  with_server(() => {
+    app = enroll("a.app")
+    _ = report(app, "app", "db:5432!")
+    _ = report(enroll("a.db"), "db", "")
+    _ = report(app, "app", "")
+    kill()
+    start([])
+    expect group_count() == 1 and calls_of_app() == "db:5432!"
+    scene.offer(saturday, 1)
+    expect scene.plan().json_at("left_out") == `[{"machines":["a.app","a.db"],"reason":"no_room"}]`
+
+    tie = `{"to":"db","port":5432,"bridgeable":false}`
+    expect ann().post("/machines/a.app/forget", tie).status() == 204
+    expect group_count() == 2
+    _ = report(app, "app", "db:5432!")
+    expect group_count() == 1
+  })
+}
+
+test "an agent ends a tie by reporting its company, name and port as bridgeable only" {
+  with_server(() => {
+    app = enroll("a.app")
+    _ = report(app, "app", "db:5432!")
+    _ = report(enroll("a.db"), "db", "")
+    _ = report(app, "app", "db:5433")
+    expect group_count() == 1 and calls_of_app() == "db:5432! db:5433"
+    _ = report(app, "app", each("b/db:5432", "sql:5432", "db:5432 db:5432!"))
+    expect group_count() == 1
+    _ = report(app, "app", each("db:5432", "a/DB.:5432"))
+    expect group_count() == 2 and calls_of_app() == "db:5432"
+  })
+}
+
+test "a bridged connection that's carried over doesn't end a tie on the same port" {
+  with_server(() => {
+    (app, db) = (enroll("a.app"), enroll("a.db"))
+    _ = report(app, "app", "db")
+    _ = report(db, "db", "")
+    scene.approve_wave(saturday)
+    scene.confirm(db, "prepare")
+    scene.open_weekend(saturday)
+    scene.finish_switch([db])
+    for calls in ["db!", ""] { _ = report(app, "app", calls) }
+    expect calls_of_app() == "db:443! db:443"
+  })
+}
+
+test "a tie outlasts the machine that it's to, but not its caller" {
+  with_server(() => {
+    app = enroll("a.app")
+    _ = report(app, "app", "db!")
+    _ = report(enroll("a.db"), "db", "")
+    _ = ann().delete("/machines/a.db")
+    _ = report(app, "app", "")
+    expect calls_of_app() == "db:443!"
+    _ = ann().delete("/machines/a.app")
+    _ = report(enroll("a.app"), "app", "")
+    expect calls_of_app() == ""
+  })
+}
+
+test "the ties that are kept count toward a report's limit" {
+  with_server(() => {
+    app = enroll("a.app")
+    _ = report(app, "app", List.filled_by(max_connections - 1, at => "db:{at + 1}!").join(" "))
+    expect refusal(report(app, "app", "mail web")) == "409 too_many_entries"
+    expect report(app, "app", "mail db:1!").status() == 204
   })
 }
