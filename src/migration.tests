@@ -184,8 +184,15 @@ fn World.report(edit self, who: Who, facts: Facts) {
   is_refused = was.stage != :home and was.claims_db != facts.claims_db
   expect status == if is_refused { 409 } else { 204 }
   if is_refused { return }
-  bridged = was.calls.filter(call => @needs_bridge(who, call))
-  @seen[Int(who)] = Seen { ..was, claims_db: facts.claims_db, calls: facts.calls + bridged }
+  kept = was.calls.filter(call => {
+    if call.is_tie {
+      not facts.calls.has(Call { to: call.to, is_tie: false })
+    } else {
+      @needs_bridge(who, call)
+    }
+  })
+
+  @seen[Int(who)] = Seen { ..was, claims_db: facts.claims_db, calls: facts.calls + kept }
   for other in Who.all {
     if @of(other).stage is :switching | :verifying and not @is_whole(@group_of(other)) {
       @send_back(other)

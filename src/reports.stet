@@ -40,6 +40,16 @@ type Names = List<Name> where 1 <= it.size <= max_names
 type SentConnections = List<SentConnection> where it.size <= max_connections
 data SentReport is Json { names: Names, connections: SentConnections }
 
+spec fn SentReport.lists(self, company: Company, connection: Connection) -> Bool {
+  any it in @connections {
+    connection == Connection {
+      to: Host { company: it.company else company, name: it.to },
+      port: it.port,
+      bridgeable: it.bridgeable,
+    }
+  }
+}
+
 fn receive(agent: Agent, request: Request, sent: SentReport) -> Response {
   database.write(request, agent.caller, (state, tx) => {
     report = next_report(state, tx.user_id, sent)
@@ -55,14 +65,20 @@ fn next_report(state: State, id: Str, sent: SentReport) -> Report {
     if terms.depends_on_bridge(state, id, it) { result.connections.has(it) }
   }
 
+  // It has the ties that were sent, and those from before that weren't sent as bridgeable.
+  claim every it: Connection {
+    if not it.bridgeable {
+      result.connections.has(it)
+        == (sent.lists(result.company, it)
+          or (terms.has_connection(state, id, it)
+            and not sent.lists(result.company, Connection { ..it, bridgeable: true })))
+    }
+  }
+
   // Every other proof goes by the stored reports, so nothing that was sent may be lost here.
   claim every name in sent.names { result.hosts.has(Host { company: result.company, name }) }
-  claim every it in sent.connections {
-    result.connections.has(Connection {
-      to: Host { company: it.company else result.company, name: it.to },
-      port: it.port,
-      bridgeable: it.bridgeable,
-    })
+  claim every it: Connection {
+    if sent.lists(result.company, it) { result.connections.has(it) }
   }
 
   company = state.machine(id).company

@@ -344,6 +344,13 @@ pub State is saved_state.Stored {
 
     tx.guard_rule("only its agent or its company changes a report", only_own_reports)
 
+    ties_stay = by is not none or reports.all_changes(before.reports, (_, was, now) => {
+      listed = Set.of((now?.connections else []).map(it => (it.to, it.port)))
+      (was?.connections else []).all(it => it.bridgeable or listed.has((it.to, it.port)))
+    })
+
+    tx.guard_rule("an agent doesn't end a tie by leaving it out", ties_stay)
+
     only_own_claims = reports.all_changes(before.reports, (id, _, now) => {
       report = now else return true
       machines.get(id)?.company == report.company

@@ -105,6 +105,19 @@ test "an agent can't change a wave, or claim a name of the other company's" {
     == (company == :a and network == :a)
 }
 
+test "an agent may say that a tie can be bridged, but only its company may drop it" {
+  var before = estate(:booked)
+  before.tie_db_to_stranger()
+  (user, port) = (each(ann, "a.db"), each(1, 2))
+  is_allowed = allows_from(before, user, state => {
+    _ = state.reports.update("a.db", report => {
+      report.connections[0] = Connection { ..report.connections[0], port, bridgeable: true }
+    })
+  })
+
+  expect is_allowed == (user == ann or port == 1)
+}
+
 test "a machine joins only a group that hasn't started, in a wave with room and no approvals" {
   (is_cleared, is_revised, has_room) = (each(true, false), each(true, false), each(true, false))
   phase = each(Phase.all)

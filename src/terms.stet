@@ -35,6 +35,10 @@ pub spec fn is_user(state: State, machine: Str, host: HostKey) -> Bool {
   claims(state, machine, host) or calls(state, machine, host)
 }
 
+pub spec fn has_connection(state: State, machine: Str, connection: Connection) -> Bool {
+  state.reports.row(machine) is some(report) and report.connections.has(connection)
+}
+
 // The machine calls the name by a connection that can't be bridged.
 pub spec fn is_tied_to(state: State, machine: Str, host: HostKey) -> Bool {
   state.reports.row(machine) is some(report)
@@ -163,8 +167,7 @@ pub spec fn are_together(state: State, one: Str, other: Str) -> Bool {
 // The connection can be bridged, and a machine that it reaches is apart from its caller. A name
 // that nobody claims is a machine that stays on its old network.
 pub spec fn depends_on_bridge(state: State, caller: Str, connection: Connection) -> Bool {
-  state.reports.row(caller) is some(report)
-    and report.connections.has(connection)
+  has_connection(state, caller, connection)
     and connection.bridgeable
     and if is_claimed(state, connection.to.key()) {
       any callee: Text {
