@@ -3,18 +3,17 @@
 ## Open questions
 
 - **Who knows that a connection can't be bridged?** The spec doesn't say. Here the agent says so, for each connection that it reports, and is believed. So one false tie can hold or send back the other company's group, even one that's done. The alternative is for that company to confirm the tie.
-- **Does a tie end when a report leaves it out?** Here it does, so if an agent misses an idle one, its ends can move apart. It could instead stay until an administrator forgets it, as a bridged connection does.
 - **Should a machine whose report is missing hold up a wave?** Here one that hasn't reported holds nothing up, and a report that's refused, as for `names_fixed` or `too_many_entries`, counts for nothing. So their ties and names go unseen.
 - **Is a retired machine always switched off?** Here it's taken to be, even if it has moved, so its names are freed and machines at home lose their bridges to it. Retiring could instead be refused while others call it.
 - **Do agents keep polling after `done`?** Here they must. A name that a machine calls can be renamed after it has left, and the other company's machine can then switch under the old name, without waiting for that caller. Refusing such a rename would mean sending the caller back to settle a late clash.
 - **Does a group need bridges within itself?** Here it gets none, even if one member takes hours to switch, or is stuck going back.
-- **What if such a connection is first reported after one of its ends has moved?** A group that's still under way goes back at once, and takes the other end with it if that has left too, even in the same wave or weeks ago. If one end has been verified and the other is at home, the service holds the one at home, and shows why. An administrator then sends the moved end back so that both travel together, or the agent stops reporting the connection. Letting the late machine finish or follow by itself would be less work, but could break rule 1.
+- **What if such a connection is first reported after one of its ends has moved?** A group that's still under way goes back at once, and takes the other end with it if that has left too, even in the same wave or weeks ago. If one end has been verified and the other is at home, the service holds the one at home, and shows why. An administrator then sends the moved end back so that both travel together, or forgets the connection. Letting the late machine finish or follow by itself would be less work, but could break rule 1.
 - **Does a clash hold up only the machines that claim the name?** Here it also holds up those that call it, since they could reach the wrong company's machine.
 - **What do the administrators approve?** Here it's one wave at a time, as its list of machines stood when they read it.
 
 ## Rules that must always hold
 
-1. Machines joined by a connection that can't be bridged always move in the same wave.
+1. Machines joined by a connection that can't be bridged always move in the same wave. Leaving such a tie out of a report never lets its ends move in different waves.
 2. No group switches until every member has reported ready.
 3. No group starts switching while a name that it claims or calls clashes.
 4. No group is told to prepare, or starts switching, unless both companies have approved its wave, and none starts outside that wave's weekend.
@@ -36,6 +35,10 @@ Machines and names:
 - Once a machine has been told to switch, its names can't be changed or renamed unless it goes back. A name that it calls still can be, so an agent should keep applying `renames` after `done`.
 - A machine can't be retired while it's under way. If its agent is dead, replace its key and answer for it.
 
+Ties:
+- A reported tie stays until an administrator forgets it, its caller is retired, or its caller reports that same company, name and port as bridgeable only. A forgotten tie returns if it's reported again.
+- A tie or a bridged connection that's kept shows in `GET /machines/:id`, and counts toward the limits.
+
 Waves:
 - A plan fills the earliest waves first, begins each with the largest group that fits, and prefers groups that are connected to those already there. It doesn't promise the fewest waves or bridges.
 - A plan adds nothing to a wave that both companies have approved. It takes a group out of one only if the weekend was missed or the group has since been tied to an outsider.
@@ -51,4 +54,4 @@ Moves:
 
 Bridges:
 - A bridge is one port of one name. It's listed from when one end of a connection starts to switch until both ends are verified, or both are back.
-- A report replaces the one before, except that it can't drop a connection that depends on a bridge. Only an administrator ends that early, by forgetting the connection or retiring a machine.
+- A report replaces the one before, except that it can't leave out a tie, or drop a connection that depends on a bridge. Only an administrator ends the latter early, by forgetting the connection or retiring a machine.

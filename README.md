@@ -51,7 +51,7 @@ Every caller sends a bearer token. A refusal is `{"error": code, "message": text
 
 | For an agent | |
 |-|-|
-| `PUT /agent/report` | `{names, connections: [{to, port, bridgeable, company?}]}`. `company` is `a` or `b`, for a name on the other company's network. Names are always those of the old networks, even after a switch |
+| `PUT /agent/report` | `{names, connections: [{to, port, bridgeable, company?}]}`. `company` is `a` or `b`, for a name on the other company's network. Names are always those of the old networks, even after a switch. A tie that's left out is kept, unless it's now sent as bridgeable |
 | `GET /agent/instruction` | Poll this. `action` is `wait`, `prepare`, `switch`, `verify`, `go_back` or `done`. `names` are the machine's names on the combined network, and `renames` covers those that it claims or calls |
 | `POST /agent/result` | `{instruction, ok, problem?}`, quoting the instruction's `id`. On 409 `stale_instruction`, poll again |
 
@@ -60,7 +60,7 @@ Every caller sends a bearer token. A refusal is `{"error": code, "message": text
 | `POST /machines` | Enrolls `{label}`, and returns its `id` and, just once, its agent's `key` |
 | `GET /machines`, `GET /machines/:id` | The list, in pages by `from` and `limit`, and one machine with its report and last problem |
 | `POST /machines/:id/key`, `DELETE /machines/:id` | Replaces its key, or retires it |
-| `POST /machines/:id/forget` | Drops one connection, written as in a report, even if it's bridged |
+| `POST /machines/:id/forget` | Drops one connection, written as in a report, even if it's a tie or is bridged |
 | `GET /groups` | The groups, and the names that they call but nobody claims |
 | `GET /clashes`, `GET /renames` | The clashes that aren't settled, and the renames. A side that's only called has no `machines` |
 | `PUT /renames/:name`, `DELETE /renames/:name` | Gives a name of your company's that's claimed or called a new one, `{to}`, or undoes that |
@@ -85,7 +85,7 @@ The numbers are those of the rules in NOTES.md. The proofs hold for any stored d
 - No rename, and no undoing of one, gives two hosts that are in use the same name once a machine that claims or calls either has left (3). The change tests its own result for this, so it's checked on every call. A report can still bring that about, as NOTES.md says.
 
 **Proved of the function that decides it:**
-- *Reports* (src/reports.stet). An accepted report is stored with every name and connection that was sent. If it makes a tie lead out of a group that's switching or verifying, and that had none, the group goes back (1). That nothing but a report can make such a tie is only tested.
+- *Reports* (src/reports.stet). An accepted report is stored with every name and connection that was sent. It keeps each earlier tie just when it doesn't send that one as bridgeable only (1). If it makes a tie lead out of a group that's switching or verifying, and that had none, the group goes back (1). That nothing but a report can make such a tie is only tested.
 - *Instructions* (src/instructions.stet). An agent is told to prepare only in an open wave with both approvals, and always then until it's ready. From then until its group starts, it has an instruction by which to take that back (2). It's told to switch, verify or go back just when its group is at that step and it hasn't confirmed it, though never to switch or verify after the weekend. It's told `done` just when its group is. So, by the rules above, `switch` goes only to a machine that passed the gate with its group. Its setup has its names on the combined network, and every rename of a name that it claims or calls. That the route sends this instruction, for the right machine and time, is only tested.
 - *Answers* (src/agents.stet). An answer counts just when it quotes the present instruction. One to `prepare` makes the machine ready only if it says `ok`, and a failure to switch or verify sends the group back.
 - *Starting* (src/gate.stet, src/moves.stet). When a group is looked at, it starts if it meets all of the conditions above. If it's ready but held, the next look is set for within a minute or for the start of its weekend, unless it's too late. That the looks are then made is only tested.
@@ -97,6 +97,7 @@ The numbers are those of the rules in NOTES.md. The proofs hold for any stored d
 **Checked on every change, but not proved** (`guard_rule` in src/state.stet). A change that fails one of these saves nothing:
 - A group takes each step only after all its members took the last, and a machine that has left stays in its move until it has gone back or is retired.
 - A machine whose setup is changed by a rename or a report is no longer ready (2).
+- Only an administrator drops a tie. An agent's change leaves a connection to the same name and port (1).
 - A group's next look is never brought forward.
 - A wave has room for its machines (6), keeps its moves, and gets a new revision when it gains a machine.
 - Only its own agent confirms a machine's steps or takes them back, except that a new setup ends its readiness. It claims names only on its company's network. Only administrators change a wave. Neither company touches the other's keys, reports or renames, or gives its approval, or withdraws it except by revising or removing the wave (7).

@@ -59,7 +59,7 @@ fn receive(agent: Agent, request: Request, sent: SentReport) -> Response {
 }
 
 // A report replaces the one before, and its order and any repeats in it mean nothing. But an agent
-// may miss a connection that's idle, so one that depends on a bridge is carried over.
+// may miss a connection that's idle, so ties and those that depend on a bridge are carried over.
 fn next_report(state: State, id: Str, sent: SentReport) -> Report {
   claim every it: Connection {
     if terms.depends_on_bridge(state, id, it) { result.connections.has(it) }
@@ -87,10 +87,22 @@ fn next_report(state: State, id: Str, sent: SentReport) -> Report {
   hosts.dedup()
 
   var connections = sent.connections.map(it => it.called_from(company))
-  if state.reports.has(id) { connections.append(bridges.bridged_connections(state, id)) }
+  prove every it: Connection { connections.has(it) == sent.lists(company, it) }
+  if state.reports.has(id) {
+    connections.append(lasting_ties(state.report(id), Set.of(connections)))
+    connections.append(bridges.bridged_connections(state, id))
+  }
+
   connections.sort_by(it => (it.to.key(), it.port, it.bridgeable))
   connections.dedup()
   Report { company, hosts, connections }
+}
+
+// The last report's ties, except those that are now sent as bridgeable.
+fn lasting_ties(last: Report, sent: Set<Connection>) -> List<Connection> {
+  last.connections.filter(
+    it => not it.bridgeable and not sent.has(Connection { ..it, bridgeable: true })
+  )
 }
 
 fn save(edit state: State, edit tx: Tx, id: Str, report: Report) {
@@ -123,7 +135,7 @@ fn save(edit state: State, edit tx: Tx, id: Str, report: Report) {
   moves.send_back_torn(edit state, edit tx, gate.torn_by(state, id))
 }
 
-// Drops a connection that's no longer made, even if it depends on a bridge.
+// Drops a connection that's no longer made, even if it's a tie or depends on a bridge.
 fn forget(admin: Admin, request: Request, id: Str, sent: SentConnection) -> Response {
   database.write(request, admin.caller, (state, _) => {
     dead = sent.called_from(machines.own_machine(state, admin, id).company)
