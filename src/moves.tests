@@ -242,7 +242,7 @@ test "a machine isn't told to switch once it's known to be tied to one that stay
   })
 }
 
-test "a group under way goes back if it's tied to another, however far that one has got" {
+test "a group under way may be tied to another of its wave, unless that one is going back" {
   with_server(() => {
     [app, db] = switching_apart(["app", "db"]) else panic("two agents")
     confirm(app, "switch")
@@ -251,8 +251,114 @@ test "a group under way goes back if it's tied to another, however far that one 
     if other_phase == :moved { confirm(db, "verify") }
     if other_phase == :going_back { scene.fail_step(db) }
 
+    before = [app, db].map(told)
     _ = if each(true, false) { report(app, "app", "db!") } else { report(db, "db", "app!") }
+    expect [app, db].map(told)
+      == if other_phase == :going_back { ["go_back", "go_back"] } else { before }
+  })
+}
+
+// Two groups of one wave. a.db is done, and a.app is verifying when it reports a tie to it.
+fn tied_late() -> (TestClient, TestClient) {
+  [app, db] = switching_apart(["app", "db"]) else panic("two agents")
+  scene.finish_switch([db])
+  confirm(app, "switch")
+  expect report(app, "app", "db!").status() == 204
+  (app, db)
+}
+
+test "groups of one wave that are tied late both finish, and then go back together" {
+  with_server(() => {
+    (app, db) = tied_late()
+    confirm(app, "verify")
+    expect [app, db].map(told) == ["done", "done"]
+    expect scene.recall(ann(), saturday, 1).status() == 204
     expect [app, db].map(told) == ["go_back", "go_back"]
+  })
+}
+
+test "a group doesn't wait for one that it's tied to late, but goes back if that one fails" {
+  with_server(() => {
+    [app, db] = switching_apart(["app", "db"]) else panic("two agents")
+    confirm(app, "switch")
+    _ = report(app, "app", "db!")
+    confirm(app, "verify")
+    expect [app, db].map(told) == ["done", "switch"]
+    scene.fail_step(db)
+    expect [app, db].map(told) == ["go_back", "go_back"]
+    expect ann().get("/machines/a.db").text_at("problem") == "no route"
+  })
+}
+
+test "groups that are tied late go back together if either is late at the weekend's end" {
+  with_server(() => {
+    [app, db] = switching_apart(["app", "db"]) else panic("two agents")
+    _ = report(app, "app", "db!")
+    if each(true, false) { scene.finish_switch([[app, db][each(0, 1)]]) }
+    scene.move_to("2027-03-08T00:00:00Z")
+    wait(5s)
+    expect [app, db].map(told) == ["go_back", "go_back"]
+  })
+}
+
+test "if one group verifies as another that it's tied to fails, both go back" {
+  with_server(() => {
+    [app, db] = switching_apart(["app", "db"]) else panic("two agents")
+    confirm(app, "switch")
+    id = app.get("/agent/instruction").text_at("id")
+    simulate(only: [], () => {
+      _ = tasks.all(
+        () => [report(app, "app", "db!"), scene.send_result(app, id, true)],
+        () => scene.fail_step(db),
+      )
+    })
+
+    expect [app, db].map(told) == ["go_back", "go_back"]
+  })
+}
+
+test "a late tie sends a group back unless every machine that it reaches has left in its wave" {
+  with_server(() => {
+    (app, first, second) = (enroll("a.app"), enroll("b.db1"), enroll("b.db2"))
+    _ = report(app, "app", "")
+    for agent in [first, second] { _ = report(agent, "db", "") }
+    approve_wave(saturday)
+    started = each(0..=2)
+    for agent in [app, first, second][..=started] { confirm(agent, "prepare") }
+    open_weekend(saturday)
+    confirm(app, "switch")
+    _ = report(app, "app", "b/db!")
+    expect [app, first, second].map(told) == match started {
+      0 => ["go_back", "prepare", "prepare"]
+      1 => ["go_back", "go_back", "prepare"]
+      else => ["verify", "switch", "switch"]
+    }
+  })
+}
+
+test "a group doesn't start while it's tied to another of its wave, even one that's done" {
+  with_server(() => {
+    (app, db) = (enroll("a.app"), enroll("a.db"))
+    _ = report(app, "app", "")
+    _ = report(db, "db", "")
+    approve_wave(saturday)
+    confirm(db, "prepare")
+    open_weekend(saturday)
+    scene.finish_switch([db])
+    _ = report(app, "app", "db!")
+    confirm(app, "prepare")
+    wait(2m)
+    expect [app, db].map(told) == ["wait", "done"]
+  })
+}
+
+test "a group under way goes back if the machine that it's tied to is retired" {
+  with_server(() => {
+    (app, _) = tied_late()
+    expect told(app) == "verify"
+    expect ann().delete("/machines/a.db").status() == 204
+    expect told(app) == "go_back"
+    expect ann().get("/machines/a.app").text_at("problem").contains("hadn't moved")
   })
 }
 
