@@ -66,7 +66,7 @@ pub fn torn_by(state: State, id: Str) -> List<Text> {
     result.has(move) == (terms.is_leaving(state, move) and tears(state, id, move))
   }
 
-  claim every move in result { not terms.is_whole(state, move) }
+  claim every move in result { not terms.is_accompanied(state, move) }
 
   // A machine may be tied to thousands, and most reports come when there's no need to look.
   if not state.is_any_leaving() { return [] }
@@ -148,7 +148,7 @@ fn tied_machines(state: State, id: Str) -> Set<Text> {
 
 // A group's ties are all looked at once more before it's declared done.
 pub fn may_finish(state: State, move_id: Str) -> Bool {
-  claim result == terms.is_whole(state, move_id)
+  claim result == terms.is_accompanied(state, move_id)
 
   loose_ties(state, Set.of(state.members(move_id)), reports_of(state, move_id)).is_empty()
 }

@@ -122,11 +122,24 @@ fn World.group_of(self, who: Who) -> List<Who> {
   Who.all.filter(other => @of(who).move is not none and @of(other).move == @of(who).move)
 }
 
-fn World.is_whole(self, group: [Who]) -> Bool {
+fn World.keeps_ties_among(self, group: [Who], allowed: [Who]) -> Bool {
   group.all(who => {
-    @tied_with(who).all(other => group.has(other))
+    @tied_with(who).all(other => allowed.has(other))
       and @of(who).calls.all(call => not call.is_tie or not @reached(call.to).is_empty())
   })
+}
+
+// Whether a group that has started may carry on: each machine at the other end of one of its ties
+// is switching, verifying or done in the same wave.
+fn World.is_accompanied(self, who: Who) -> Bool {
+  gone = Who.all.filter(other => @of(other).stage is :switching | :verifying | :combined)
+  @keeps_ties_among(@group_of(who), gone.filter(other => @of(other).week == @of(who).week))
+}
+
+fn World.send_back_torn(edit self) {
+  torn =
+    Who.all.filter(who => @of(who).stage is :switching | :verifying and not @is_accompanied(who))
+  for who in torn { @send_back(who) }
 }
 
 // The machines that claim or call this company's "db".
@@ -193,11 +206,7 @@ fn World.report(edit self, who: Who, facts: Facts) {
   })
 
   @seen[Int(who)] = Seen { ..was, claims_db: facts.claims_db, calls: facts.calls + kept }
-  for other in Who.all {
-    if @of(other).stage is :switching | :verifying and not @is_whole(@group_of(other)) {
-      @send_back(other)
-    }
-  }
+  @send_back_torn()
 }
 
 fn World.forget(edit self, who: Who, slot: Slot) {
@@ -218,6 +227,7 @@ fn World.retire(edit self, who: Who) {
   is_under_way = @of(who).stage is not (:home | :combined)
   expect status == if not @of(who).is_enrolled { 404 } else if is_under_way { 409 } else { 204 }
   if not is_under_way { @seen[Int(who)] = Seen { is_enrolled: false } }
+  @send_back_torn()
 }
 
 fn World.set_stage(edit self, group: [Who], stage: Stage) {
@@ -261,7 +271,7 @@ fn World.answer(edit self, who: Who, ok: Bool) {
   if not group.all(member => @of(member).has_confirmed) { return }
   match stage {
     :switching => @set_stage(group, :verifying)
-    :verifying => if @is_whole(group) { @set_stage(group, :combined) } else { @send_back(who) }
+    :verifying => @set_stage(group, :combined)
     :going_back => {
       @set_stage(group, :home)
       for member in group { @set_move(member, none) }
@@ -439,7 +449,7 @@ fn World.observe(edit self) {
     if not ready.has(who) { @seen[Int(who)].prepared = none }
     group = @group_of(who)
     may_start = @approvals.size == 2
-      and @is_whole(group)
+      and @keeps_ties_among(group, group)
       and group.all(member => ready.has(member) and not @meets_clash(member))
     if @of(who).stage is :home and may_start { @set_stage(group, :switching) }
   }
@@ -465,15 +475,20 @@ fn World.observe(edit self) {
   @check_wave()
 }
 
-// Whatever the model expects, a machine never takes a step without one that it's tied to.
+// Whatever the model expects, a machine never starts without one that it's tied to, or goes on
+// without one in its wave.
 fn World.check_ties(self, told: [Told]) {
   for who in Who.all {
     action = told[Int(who)].action
-    if action == "switch" or action == "verify" { expect @is_whole(@group_of(who)) }
+    if action == "switch" or action == "verify" { expect @is_accompanied(who) }
     if action == @of(who).last_told or (action != "switch" and action != "done") { continue }
     expect @of(who).calls.all(call => not call.is_tie or not @reached(call.to).is_empty())
-    for other in @tied_with(who) {
-      expect told[Int(other)].action == action and @of(other).last_told != action
+    if action == "done" {
+      expect @is_accompanied(who)
+    } else {
+      for other in @tied_with(who) {
+        expect told[Int(other)].action == action and @of(other).last_told != action
+      }
     }
   }
 }
@@ -579,6 +594,16 @@ test "the model sends back a group that's tied to one that's going back" {
   with_server(() => {
     ends = ends_of([:all_obey, :fail_step(:a2), :add_tie(:a1, :machine(:a2))])
     expect ends == [:home, :home, :combined, :combined, :home]
+  })
+}
+
+test "the model follows a late tie, however far its ends have got and whatever comes next" {
+  with_server(() => {
+    var actions = List<Action>()
+    for who in [Who.a1, :a2] { actions.grow_by(each(0..=2), :obey(who)) }
+    actions.push(:add_tie(:a1, :machine(:a2)))
+    actions.push(each(Action.all_obey, :fail_step(:a1), :recall(:a2), :retire(:a1), :retire(:a2)))
+    _ = ends_of(actions)
   })
 }
 

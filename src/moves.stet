@@ -98,7 +98,7 @@ pub fn advance(edit state: State, edit tx: Tx, id: Str) {
 
   claim if is_confirmed and was == :switching { state.moves.row(id)?.phase == :verifying }
   claim if is_confirmed and was == :verifying {
-    state.moves.row(id)?.phase == if terms.is_whole(old state, id) { :moved } else { :going_back }
+    state.moves.row(id)?.phase == if terms.is_accompanied(old state, id) { :moved } else { :going_back }
   }
 
   var move = state.move(id)

@@ -113,11 +113,11 @@ fn save(edit state: State, edit tx: Tx, id: Str, report: Report) {
 
   claim if succeeds { state.reports.row(id) == report }
 
-  // No group carries on leaving once a tie is known to lead out of it.
+  // No group carries on leaving once a tie is known to lead out of its wave.
   claim if succeeds {
     every move: Text {
-      if terms.is_whole(old state, move) and terms.is_leaving(state, move) {
-        terms.is_whole(state, move)
+      if terms.is_accompanied(old state, move) and terms.is_leaving(state, move) {
+        terms.is_accompanied(state, move)
       }
     }
   }

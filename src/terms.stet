@@ -75,6 +75,30 @@ pub spec fn is_whole(state: State, move: Str) -> Bool {
     }
 }
 
+// The machine is in this move, or is switching, verifying or done in the same wave.
+pub spec fn goes_with(state: State, machine: Str, move: Str) -> Bool {
+  state.machines.row(machine)?.move is some(own)
+    and (own == move
+      or (is_out(state, own) and state.moves.row(own)?.wave == state.moves.row(move)?.wave))
+}
+
+// Every machine that a member is tied to goes with the move, and no member is tied to a name that
+// nobody claims. A group that has started needs only this to carry on.
+pub spec fn is_accompanied(state: State, move: Str) -> Bool {
+  (every caller: Text, callee: Text, host: HostKey {
+    if is_tied_to(state, caller, host)
+        and claims(state, callee, host)
+        and (is_member(state, caller, move) or is_member(state, callee, move)) {
+      goes_with(state, caller, move) and goes_with(state, callee, move)
+    }
+  })
+    and every caller: Text, host: HostKey {
+      if is_member(state, caller, move) and is_tied_to(state, caller, host) {
+        is_claimed(state, host)
+      }
+    }
+}
+
 pub spec fn final_name(state: State, host: HostKey) -> Text {
   if state.renames.row(host) is some(name) { name.spelling } else { host.1 }
 }
