@@ -7,7 +7,7 @@
 - **Is a retired machine always switched off?** Here it's taken to be, even if it has moved, so its names are freed and machines at home lose their bridges to it. Retiring could instead be refused while others call it.
 - **Do agents keep polling after `done`?** Here they must. A name that a machine calls can be renamed after it has left, and the other company's machine can then switch under the old name, without waiting for that caller. Refusing such a rename would mean sending the caller back to settle a late clash.
 - **Does a group need bridges within itself?** Here it gets none, even if one member takes hours to switch, or is stuck going back.
-- **What if such a connection is first reported after one of its ends has moved?** A group that's still under way goes back at once, and takes the other end with it if that has left too, even in the same wave or weeks ago. If one end has been verified and the other is at home, the service holds the one at home, and shows why. An administrator then sends the moved end back so that both travel together, or forgets the connection. Letting the late machine finish or follow by itself would be less work, but could break rule 1.
+- **What if such a connection is first reported after one of its ends has moved?** A group that's still under way goes back at once unless the other end has left in the same wave, and takes that end with it if it left in another. If one end has been verified and the other is at home, the service holds the one at home, and shows why. An administrator then sends the moved end back so that both travel together, or forgets the connection. Letting the late machine finish or follow by itself would be less work, but could break rule 1.
 - **Does a clash hold up only the machines that claim the name?** Here it also holds up those that call it, since they could reach the wrong company's machine.
 - **What do the administrators approve?** Here it's one wave at a time, as its list of machines stood when they read it.
 
@@ -20,6 +20,7 @@
 5. A bridge stays listed until its last dependent connection has moved.
 6. A wave never takes more machines than it has room for.
 7. Nobody speaks for someone else: an agent only for its machine, and an administrator only for their company.
+8. When a group goes back, every group that has left and is tied to it goes back too.
 
 ## Other rules
 
@@ -48,7 +49,11 @@ Waves:
 Moves:
 - The groups in a wave start independently, each within a minute of its last hold being lifted. None starts in the weekend's last two hours.
 - An agent takes back that it's ready by answering `ok: false`, even while an approval is withdrawn. It has to prepare again if its names, or the renames of those that it calls, change, even if they then change back.
-- A group goes back if a member fails to switch or verify, if it isn't verified when the weekend ends, or as soon as a tie leads out of it while it's switching or verifying, even to a name that nobody claims. Any group that has left and is tied to it goes back too. All the machines that claim a tied name, or are tied to it, count as tied to each other.
+- A group starts only if all the ends of its ties are in it.
+- A group goes back if a member fails to switch or verify, or if it isn't verified when the weekend ends.
+- A group that's switching or verifying goes back as soon as a tie leads out of it, unless every machine at the tie's other end is switching, verifying or done in the same wave. Such groups don't wait for each other. For a caller, the other end is all the name's claimants, and for a claimant it's the caller.
+- It also goes back if it's tied to a name that nobody claims, even one whose machine was done and has just been retired.
+- For rule 8, all the machines that claim a tied name, or are tied to it, count as tied to each other.
 - An administrator may send a group back on any day, if it has one of their company's machines.
 - A group that has gone back is in no wave until the next plan, and needs approving again.
 

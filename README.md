@@ -79,18 +79,19 @@ The numbers are those of the rules in NOTES.md. The proofs hold for any stored d
 
 **Proved for every route and job** (`keeps_rule` in src/state.stet), and checked on every change too:
 - A group starts only if every tie that has one end in it has all of its ends there, and none is to a name that nobody claims (1); every member is recorded as ready, with the fingerprint of the setup that it would be given now (2); no name that a member claims or calls clashes (3); and both companies' approvals are recorded, and it's the wave's weekend, with over two hours left (4).
-- A group is declared done only if the same is still true of its ties (1).
+- A group is declared done only if every machine at the other end of one of its ties is switching, verifying or done in the same wave, and none of those ties is to a name that nobody claims (1).
 - No machine joins a group that has started, or a wave that still has an approval (1 to 4).
 - A machine that has left keeps its names, and they can't be renamed (3).
 - No rename, and no undoing of one, gives two hosts that are in use the same name once a machine that claims or calls either has left (3). The change tests its own result for this, so it's checked on every call. A report can still bring that about, as NOTES.md says.
 
 **Proved of the function that decides it:**
-- *Reports* (src/reports.stet). An accepted report is stored with every name and connection that was sent. It keeps each earlier tie just when it doesn't send that one as bridgeable only (1). If it makes a tie lead out of a group that's switching or verifying, and that had none, the group goes back (1). That nothing but a report can make such a tie is only tested.
+- *Reports* (src/reports.stet). An accepted report is stored with every name and connection that was sent. It keeps each earlier tie just when it doesn't send that one as bridgeable only (1).
+- *Late ties* (src/reports.stet, src/machines.stet, src/gate.stet). Call a tie *stray* if it joins a group to a name that nobody claims, or to a machine that isn't switching, verifying or done in its wave. If a report gives a stray tie to a group that's switching or verifying, and that had none, the group goes back (1). So does one that's tied to a name whose last claimant is retired. The groups that are picked for this all have a stray tie. That nothing else can give a group one is only tested.
 - *Instructions* (src/instructions.stet). An agent is told to prepare only in an open wave with both approvals, and always then until it's ready. From then until its group starts, it has an instruction by which to take that back (2). It's told to switch, verify or go back just when its group is at that step and it hasn't confirmed it, though never to switch or verify after the weekend. It's told `done` just when its group is. So, by the rules above, `switch` goes only to a machine that passed the gate with its group. Its setup has its names on the combined network, and every rename of a name that it claims or calls. That the route sends this instruction, for the right machine and time, is only tested.
 - *Answers* (src/agents.stet). An answer counts just when it quotes the present instruction. One to `prepare` makes the machine ready only if it says `ok`, and a failure to switch or verify sends the group back.
 - *Starting* (src/gate.stet, src/moves.stet). When a group is looked at, it starts if it meets all of the conditions above. If it's ready but held, the next look is set for within a minute or for the start of its weekend, unless it's too late. That the looks are then made is only tested.
-- *Moving on* (src/moves.stet). Once all its members have confirmed, a ready group's look is set for now unless it already has one, one that has switched verifies, and one that has verified is done, or goes back if a tie leads out of it. That each answer and retirement leads to this step is only tested.
-- *Going back* (src/moves.stet, src/recall.stet). Sending a group back also sends back every group that has left and is tied to it, and so on down the chain (1). That it sends back no others, and that the weekend's end and an administrator's order lead to it, is only tested.
+- *Moving on* (src/moves.stet). Once all its members have confirmed, a ready group's look is set for now unless it already has one, one that has switched verifies, and one that has verified is done, or goes back if it has a stray tie. That each answer and retirement leads to this step is only tested.
+- *Going back* (src/moves.stet, src/recall.stet). Sending a group back also sends back every group that has left and is tied to it, and so on down the chain (1, 8). That it sends back no others, and that the weekend's end and an administrator's order lead to it, is only tested.
 - *Bridges* (src/bridges.stet, src/reports.stet). The present list has every reported, bridgeable connection whose ends are apart, and no others (5). Ends are apart unless they're both at home, both moved and verified, or in one move, and a name that nobody claims is at home. An agent's next report keeps such a connection. An administrator can still end one, as NOTES.md says.
 - *Packing* (src/packing.stet). It never gives a wave more machines than the room that it's told of (6). Working out that room isn't proved.
 

@@ -6,12 +6,15 @@ import json { Json }
 import time { Date }
 import server/auth
 import server/http { Created, Reply, Request, Response }
+import server/saved_state { Tx }
 import server/verbs { Verbs }
 import ./access { Admin }
+import ./gate
 import ./moves
-import ./names { Company, Label, Name }
+import ./names { Company, HostKey, Label, Name }
 import ./reports { SentConnection }
 import ./state { database, Machine, State }
+import ./terms
 
 const max_machines_per_company = 5_000
 
@@ -116,17 +119,33 @@ fn retire(admin: Admin, request: Request, id: Str) -> Response {
       fail error.conflict(code: "under_way")
     }
 
-    state.machines.remove(id)
-    state.reports.remove(id)
-    if machine.move is some(move) {
-      if state.member_count(move) == 0 {
-        moves.release(edit state, move)
-      } else {
-        moves.advance(edit state, edit tx, move)
-      }
-    }
-
+    remove(edit state, edit tx, id)
     _ = tx.remove_idempotency_keys(id)  // A later machine may be given the same id.
     http.empty(204)
   })
+}
+
+fn remove(edit state: State, edit tx: Tx, id: Str) {
+  // No group carries on leaving while it's tied to a name that nobody claims any more.
+  claim every move: Text, member: Text, host: HostKey {
+    if terms.claims(old state, id, host)
+        and terms.is_tied_to(state, member, host)
+        and terms.is_member(state, member, move)
+        and terms.is_leaving(state, move) {
+      terms.is_claimed(state, host)
+    }
+  }
+
+  (booking, hosts) = (state.machine(id).move, state.reports.get(id)?.hosts else [])
+  state.machines.remove(id)
+  state.reports.remove(id)
+  if booking is some(move) {
+    if state.member_count(move) == 0 {
+      moves.release(edit state, move)
+    } else {
+      moves.advance(edit state, edit tx, move)
+    }
+  }
+
+  moves.send_back_torn(edit state, edit tx, gate.stranded_by(state, hosts))
 }

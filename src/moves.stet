@@ -98,7 +98,12 @@ pub fn advance(edit state: State, edit tx: Tx, id: Str) {
 
   claim if is_confirmed and was == :switching { state.moves.row(id)?.phase == :verifying }
   claim if is_confirmed and was == :verifying {
-    state.moves.row(id)?.phase == if terms.is_accompanied(old state, id) { :moved } else { :going_back }
+    state.moves.row(id)?.phase
+      == if terms.is_accompanied(old state, id) { :moved } else { :going_back }
+  }
+
+  claim if was != :moved and state.moves.row(id)?.phase == :moved {
+    terms.is_accompanied(state, id)
   }
 
   var move = state.move(id)
@@ -132,6 +137,7 @@ fn try_to_start(edit state: State, edit tx: Tx, id: Str) {
   // A group starts if it may, and not otherwise.
   spec may_start = gate.may_start(old state, id, (old tx).now)
   claim if may_start { state.moves.row(id)?.phase == :switching }
+  claim if may_start { gate.may_start(state, id, tx.now) }
   claim may_start or state.moves.row(id)?.phase == (old state).moves.row(id)?.phase
 
   // One that's ready but held is looked at again within a minute, or when its weekend begins.
@@ -171,9 +177,10 @@ fn time_out(edit state: State, edit tx: Tx, id: Str) {
   send_back(edit state, edit tx, id)
 }
 
-// Sends back groups that a tie leads out of, and says why.
+// Sends back groups that are tied to a machine that doesn't go with them, and says why.
 pub fn send_back_torn(edit state: State, edit tx: Tx, torn: [Text]) {
   claim every id in torn { not is_out(state, id) }
+  claim has_left_none_behind(old state, state)
   claim has_only_sent_back(old state, state)
   claim every it: Text {
     state.machines.row(it)?.move == (old state).machines.row(it)?.move
@@ -194,22 +201,24 @@ pub spec fn has_only_sent_back(before: State, after: State) -> Bool {
   }
 }
 
+// No machine stays on the combined network while one that it's tied to is sent back.
+pub spec fn has_left_none_behind(before: State, after: State) -> Bool {
+  every id: Text, member: Text, other: Text, others_move: Text {
+    if is_out(before, id)
+        and not is_out(after, id)
+        and is_member(after, member, id)
+        and terms.are_tied(after, member, other)
+        and is_member(after, other, others_move) {
+      not is_out(after, others_move)
+    }
+  }
+}
+
 // Tells a group to go back. Any other that has left, and that a later report has tied to it, goes
 // back with it.
 pub fn send_back(edit state: State, edit tx: Tx, first: Str) {
   claim if is_out(old state, first) { state.moves.row(first)?.phase == :going_back }
-
-  // No machine stays on the combined network while one that it's tied to is sent back.
-  claim every id: Text, member: Text, other: Text, others_move: Text {
-    if is_out(old state, id)
-        and not is_out(state, id)
-        and is_member(state, member, id)
-        and terms.are_tied(state, member, other)
-        and is_member(state, other, others_move) {
-      not is_out(state, others_move)
-    }
-  }
-
+  claim has_left_none_behind(old state, state)
   claim has_only_sent_back(old state, state)
 
   recalled = recall.entangled(state, first).keys()

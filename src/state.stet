@@ -244,6 +244,14 @@ pub fn State.has_left(self, machine: Str) -> Bool {
   @machine(machine).move is some(id) and @move(id).has_started()
 }
 
+// Whether the machine is switching, verifying or done in this wave.
+pub fn State.is_out_in(self, machine: Str, wave: Date) -> Bool {
+  claim result == terms.is_out_in(self, machine, wave)
+
+  move = @move(@machine(machine).move else return false)
+  move.phase is :switching | :verifying | :moved and move.wave == wave
+}
+
 // A name can't change once a machine has taken it to the combined network, or it could clash there.
 pub fn State.is_name_fixed(self, host: HostKey) -> Bool {
   claim result == any id: Text { terms.claims(self, id, host) and terms.has_left(self, id) }
@@ -449,12 +457,13 @@ pub State is saved_state.Stored {
     starts_by_gate = tx.keeps_rule("a group starts only when nothing holds it", passed_gate)
     proved require starts_by_gate
 
-    finished_whole = moves.all_changes(before.moves, (id, was, now) => {
+    finished_together = moves.all_changes(before.moves, (id, was, now) => {
       now?.phase != :moved or was?.phase == :moved or gate.may_finish(after, id)
     })
 
-    ends_whole = tx.keeps_rule("a group is done only if no tie leaves it", finished_whole)
-    proved require ends_whole
+    ends_together =
+      tx.keeps_rule("a group is done only if no tie leaves its wave", finished_together)
+    proved require ends_together
 
     // The last member to go back is released in the change that its agent makes.
     comes_back = machines.all_changes(before.machines, (id, was, now) => {

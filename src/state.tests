@@ -194,7 +194,7 @@ test "a group that's ready starts only if the gate lets it" {
   expect is_allowed == not is_tied
 }
 
-test "a group that's verified is done only if no tie leaves it" {
+test "a group that's verified is done only if no tie leaves its wave" {
   is_tied = each(true, false)
   is_allowed = allows(:verifying, "a.db", state => {
     state.edit_db(db => db.progress = :verified)

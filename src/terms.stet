@@ -1,4 +1,5 @@
 // The words that the claims are stated in. They read the stored rows directly, and use no index.
+import time { Date }
 import ./calendar { Weekend }
 import ./names { HostKey }
 import ./state { Connection, Phase, State }
@@ -75,11 +76,17 @@ pub spec fn is_whole(state: State, move: Str) -> Bool {
     }
 }
 
-// The machine is in this move, or is switching, verifying or done in the same wave.
+// The machine is switching, verifying or done in this wave.
+pub spec fn is_out_in(state: State, machine: Str, wave: Date) -> Bool {
+  state.machines.row(machine)?.move is some(id)
+    and is_out(state, id)
+    and state.moves.row(id)?.wave == wave
+}
+
+// The machine is in this move, or is out in the same wave.
 pub spec fn goes_with(state: State, machine: Str, move: Str) -> Bool {
-  state.machines.row(machine)?.move is some(own)
-    and (own == move
-      or (is_out(state, own) and state.moves.row(own)?.wave == state.moves.row(move)?.wave))
+  is_member(state, machine, move)
+    or (state.moves.row(move) is some(row) and is_out_in(state, machine, row.wave))
 }
 
 // Every machine that a member is tied to goes with the move, and no member is tied to a name that
