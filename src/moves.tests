@@ -10,6 +10,8 @@ with scenarios
 
 fn phase() -> Text { ann().get("/waves/{saturday}").text_at("moves.0.phase") }
 
+fn problem(id: Str) -> Text { ann().get("/machines/{id}").text_at("problem") }
+
 // Two machines that are tied together, in an approved wave.
 fn approved_pair() -> (TestClient, TestClient) {
   (app, db) = (enroll("a.app"), enroll("a.db"))
@@ -274,6 +276,9 @@ test "groups of one wave that are tied late both finish, and then go back togeth
     expect [app, db].map(told) == ["done", "done"]
     expect scene.recall(ann(), saturday, 1).status() == 204
     expect [app, db].map(told) == ["go_back", "go_back"]
+    expect problem("a.app")
+      == "It was sent back because its group is tied to that of a.db, which went back."
+    expect not ann().get("/machines/a.db").contains("problem")
   })
 }
 
@@ -286,7 +291,7 @@ test "a group doesn't wait for one that it's tied to late, but goes back if that
     expect [app, db].map(told) == ["done", "switch"]
     scene.fail_step(db)
     expect [app, db].map(told) == ["go_back", "go_back"]
-    expect ann().get("/machines/a.db").text_at("problem") == "no route"
+    expect problem("a.db") == "no route" and problem("a.app").contains("a.db")
   })
 }
 
@@ -385,15 +390,22 @@ test "a group under way goes back if an outsider claims a name that it's tied to
 
 test "a group doesn't finish in a later wave than a machine that it's tied to" {
   with_server(() => {
-    [db] = switching_apart(["db"]) else panic("one agent")
+    db = enroll("b.db")
+    _ = report(db, "db", "")
+    approve_wave(saturday)
+    confirm(db, "prepare")
+    open_weekend(saturday)
     scene.finish_switch([db])
+
     app = enroll("a.app")
     _ = report(app, "app", "")
     approve_wave(next_saturday)
     confirm(app, "prepare")
     open_weekend(next_saturday)
-    _ = report(app, "app", "db!")
+    if each(true, false) { confirm(app, "switch") }
+    _ = report(app, "app", "b/db!")
     expect [app, db].map(told) == ["go_back", "go_back"]
+    expect problem("a.app").contains("hadn't moved") and problem("b.db").contains("a.app")
   })
 }
 
@@ -418,5 +430,26 @@ test "groups that share a tied name go back together, even if its caller is at h
     expect told(second) == "done"
     _ = scene.recall(ann(), saturday, 0)
     expect told(second) == "go_back"
+  })
+}
+
+test "each machine down a chain of ties is told which machine set it off" {
+  with_server(() => {
+    words = ["app", "db", "mail", "san", "web"]
+    agents = words.map(word => enroll("a.{word}"))
+    for at, agent in agents {
+      _ = report(agent, words[at], ["db!", "", "san!", "", ""][at])
+    }
+
+    approve_wave(saturday)
+    for agent in agents { confirm(agent, "prepare") }
+    open_weekend(saturday)
+    scene.finish_switch(agents[2..])
+    _ = report(agents[2], "mail", "app!")
+    _ = report(agents[4], "web", "san!")
+
+    scene.fail_step(agents[1])
+    for agent in agents { confirm(agent, "go_back") }
+    expect ["a.mail", "a.san", "a.web"].all(id => problem(id).contains("a.db"))
   })
 }
