@@ -62,6 +62,7 @@ data Seen {
   prepared: Text? = none,
   has_confirmed: Bool = false,
   last_told: Text = "wait",
+  set_off_by: List<Who> = [],  // if it has followed other groups back since the last look
 }
 
 // A machine that's under way may be on either network, and is only sure to be with its own move.
@@ -129,6 +130,10 @@ fn World.keeps_ties_among(self, group: [Who], allowed: [Who]) -> Bool {
   })
 }
 
+fn World.leaving(self) -> List<Who> {
+  Who.all.filter(who => @of(who).stage is :switching | :verifying)
+}
+
 // Whether a group that has started may carry on: each machine at the other end of one of its ties
 // is switching, verifying or done in the same wave.
 fn World.is_accompanied(self, who: Who) -> Bool {
@@ -137,9 +142,7 @@ fn World.is_accompanied(self, who: Who) -> Bool {
 }
 
 fn World.send_back_torn(edit self) {
-  torn =
-    Who.all.filter(who => @of(who).stage is :switching | :verifying and not @is_accompanied(who))
-  for who in torn { @send_back(who) }
+  @send_back(@leaving().filter(who => not @is_accompanied(who)))
 }
 
 // The machines that claim or call this company's "db".
@@ -242,7 +245,17 @@ fn World.set_move(edit self, who: Who, move: Text?) {
   }
 }
 
-fn World.send_back(edit self, who: Who) {
+// Sends back these machines' groups, and any that have to follow them.
+fn World.send_back(edit self, firsts: [Who]) {
+  causes = firsts.flat_map(who => @group_of(who))
+  others = Who.all.filter(who => @of(who).stage != :going_back and not causes.has(who))
+  for who in firsts { @turn_back(who) }
+  for who in others {
+    if @of(who).stage is :going_back { @seen[Int(who)].set_off_by = causes }
+  }
+}
+
+fn World.turn_back(edit self, who: Who) {
   if @of(who).stage is :home | :going_back { return }
   group = @group_of(who)
   @set_stage(group, :going_back)
@@ -250,7 +263,7 @@ fn World.send_back(edit self, who: Who) {
     if @reached(tie.to).is_empty() { continue }
     ends = @reached(tie.to) + Who.all.filter(caller => @of(caller).calls.has(tie))
     if ends.any(end => group.has(end)) {
-      for end in ends { @send_back(end) }
+      for end in ends { @turn_back(end) }
     }
   }
 }
@@ -266,7 +279,7 @@ fn World.answer(edit self, who: Who, ok: Bool) {
   }
 
   @seen[Int(who)].has_confirmed = ok
-  if not ok { return @send_back(who) }
+  if not ok { return @send_back([who]) }
   group = @group_of(who)
   if not group.all(member => @of(member).has_confirmed) { return }
   match stage {
@@ -392,7 +405,7 @@ fn World.recall(edit self, who: Who) {
   move = @of(who).move else return
   status = who.side().admin().post("/moves/{move}/go-back", "").status()
   expect status == if @of(who).stage is :home { 409 } else { 204 }
-  @send_back(who)
+  @send_back([who])
 }
 
 fn World.act(edit self, action: Action) {
@@ -422,10 +435,7 @@ fn World.act(edit self, action: Action) {
     :fail_step(who) => @answer(who, false)
     :recall(who) => @recall(who)
     :next_wave => {
-      for who in Who.all {
-        if @of(who).stage is :switching | :verifying { @send_back(who) }
-      }
-
+      @send_back(@leaving())
       @week += 1
       scene.move_to("{@date()}T00:00:00Z")
       @open_wave()
@@ -470,6 +480,7 @@ fn World.observe(edit self) {
   @check_calls(told)
   for who in Who.all { @seen[Int(who)].last_told = told[Int(who)].action }
   @check_names(told)
+  @check_problems()
   @check_clashes()
   @check_bridges()
   @check_wave()
@@ -514,6 +525,15 @@ fn World.check_names(self, told: [Told]) {
   of_a = gone.filter(who => who.side() is :a).flat_map(who => told[Int(who)].names)
   of_b = gone.filter(who => who.side() is :b).flat_map(who => told[Int(who)].names)
   expect not of_a.any(name => of_b.has(name))
+}
+
+fn World.check_problems(edit self) {
+  for who in Who.all {
+    causes = replace(edit @seen[Int(who)].set_off_by, [])
+    if causes.is_empty() { continue }
+    problem = ann().get("/machines/{who.id()}").text_at("problem")
+    expect problem.contains("tied") and causes.any(cause => problem.contains(cause.id()))
+  }
 }
 
 data ClashSide is Json { company: Side, machines: List<Text> }

@@ -221,6 +221,20 @@ pub fn send_back(edit state: State, edit tx: Tx, first: Str) {
   claim has_left_none_behind(old state, state)
   claim has_only_sent_back(old state, state)
 
+  // Each machine that goes back with it gets a problem that names one of the first group's. Every
+  // other machine keeps the problem that it had.
+  claim every id: Text {
+    if state.machines.row(id)?.move is some(move)
+        and move != first
+        and is_out(old state, move)
+        and not is_out(state, move) {
+      state.machines.row(id)?.problem is some(problem)
+        and any cause: Text { is_member(state, cause, first) and problem.contains(cause) }
+    } else {
+      state.machines.row(id)?.problem == (old state).machines.row(id)?.problem
+    }
+  }
+
   recalled = recall.entangled(state, first).keys()
   for at, id in recalled {
     invariant every done in recalled[..at] { state.moves.row(done)?.phase == :going_back }
