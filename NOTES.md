@@ -54,6 +54,7 @@ Moves:
 - A group that's switching or verifying goes back as soon as a tie leads out of it, unless every machine at the tie's other end is switching, verifying or done in the same wave. Such groups don't wait for each other. For a caller, the other end is all the name's claimants, and for a claimant it's the caller.
 - It also goes back if it's tied to a name that nobody claims, even one whose machine was done and has just been retired.
 - For rule 8, all the machines that claim a tied name, or are tied to it, count as tied to each other.
+- A machine that's sent back only because a tied group went back gets a `problem` that says so. It names a machine of the group that set it off, however long the chain of ties: one with a problem of its own, if there is one.
 - An administrator may send a group back on any day, if it has one of their company's machines.
 - A group that has gone back is in no wave until the next plan, and needs approving again.
 

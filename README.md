@@ -91,7 +91,7 @@ The numbers are those of the rules in NOTES.md. The proofs hold for any stored d
 - *Answers* (src/agents.stet). An answer counts just when it quotes the present instruction. One to `prepare` makes the machine ready only if it says `ok`, and a failure to switch or verify sends the group back.
 - *Starting* (src/gate.stet, src/moves.stet). When a group is looked at, it starts if it meets all of the conditions above. If it's ready but held, the next look is set for within a minute or for the start of its weekend, unless it's too late. That the looks are then made is only tested.
 - *Moving on* (src/moves.stet). Once all its members have confirmed, a ready group's look is set for now unless it already has one, one that has switched verifies, and one that has verified is done, or goes back if it has a stray tie. That each answer and retirement leads to this step is only tested.
-- *Going back* (src/moves.stet, src/recall.stet). Sending a group back also sends back every group that has left and is tied to it, and so on down the chain (1, 8). That it sends back no others, and that the weekend's end and an administrator's order lead to it, is only tested.
+- *Going back* (src/moves.stet, src/recall.stet). Sending a group back also sends back every group that has left and is tied to it, and so on down the chain (1, 8). Each machine that follows it back gets a `problem` that names one of its machines. That it sends back no others, and that the weekend's end and an administrator's order lead to it, is only tested.
 - *Bridges* (src/bridges.stet, src/reports.stet). The present list has every reported, bridgeable connection whose ends are apart, and no others (5). Ends are apart unless they're both at home, both moved and verified, or in one move, and a name that nobody claims is at home. An agent's next report keeps such a connection. An administrator can still end one, as NOTES.md says.
 - *Packing* (src/packing.stet). It never gives a wave more machines than the room that it's told of (6). Working out that room isn't proved.
 

@@ -215,7 +215,7 @@ pub spec fn has_left_none_behind(before: State, after: State) -> Bool {
 }
 
 // Tells a group to go back. Any other that has left, and that a later report has tied to it, goes
-// back with it.
+// back with it and is told why.
 pub fn send_back(edit state: State, edit tx: Tx, first: Str) {
   claim if is_out(old state, first) { state.moves.row(first)?.phase == :going_back }
   claim has_left_none_behind(old state, state)
@@ -228,8 +228,7 @@ pub fn send_back(edit state: State, edit tx: Tx, first: Str) {
         and move != first
         and is_out(old state, move)
         and not is_out(state, move) {
-      state.machines.row(id)?.problem is some(problem)
-        and any cause: Text { is_member(state, cause, first) and problem.contains(cause) }
+      is_told_of(state, id, first)
     } else {
       state.machines.row(id)?.problem == (old state).machines.row(id)?.problem
     }
@@ -245,9 +244,62 @@ pub fn send_back(edit state: State, edit tx: Tx, first: Str) {
     state.moves.put(id, Move { ..state.move(id), phase: :going_back, check_at: none })
     tx.log_after_commit("move {id} is going back")
   }
+
+  prove every id: Text {
+    recalled.has(id) == (is_out(old state, id) and not is_out(state, id))
+  }
+
+  prove has_left_none_behind(old state, state)
+  tell_followers(edit state, first, recalled.filter(id => id != first))
+}
+
+// Says why these groups went back with the first. It names a machine whose own problem says more,
+// if there is one.
+fn tell_followers(edit state: State, first: Str, followers: [Text]) {
+  claim every it: Text {
+    state.machines.row(it)?.move == (old state).machines.row(it)?.move
+  }
+
+  claim every it: Text {
+    if state.machines.row(it)?.move is some(move) and followers.has(move) {
+      is_told_of(state, it, first)
+    } else {
+      state.machines.row(it)?.problem == (old state).machines.row(it)?.problem
+    }
+  }
+
+  if followers.is_empty() { return }
+  members = state.members(first)
+  cause = members.first_where(id => state.machine(id).problem is not none) else members[0]
+  problem = "It was sent back because its group is tied to that of {cause}, which went back."
+  told = followers.flat_map(id => state.members(id))
+  prove is_member(state, cause, first) and problem.contains(cause)
+  prove every it: Text {
+    told.has(it) == (state.machines.row(it)?.move is some(move) and followers.has(move))
+  }
+
+  blame(edit state, told, problem)
+}
+
+// The machine's problem names a member of this move.
+spec fn is_told_of(state: State, machine: Str, move: Str) -> Bool {
+  state.machines.row(machine)?.problem is some(problem)
+    and any cause: Text { is_member(state, cause, move) and problem.contains(cause) }
 }
 
 fn blame(edit state: State, machines: [Text], problem: Problem) {
+  claim every it: Text {
+    state.machines.row(it)?.move == (old state).machines.row(it)?.move
+  }
+
+  claim every it: Text {
+    if state.machines.row(it) is some(row) and machines.has(it) {
+      row.problem == problem
+    } else {
+      state.machines.row(it)?.problem == (old state).machines.row(it)?.problem
+    }
+  }
+
   for id in machines {
     _ = state.machines.update(id, machine => { machine.problem = problem })
   }
