@@ -8,7 +8,7 @@ import server/verbs { Verbs }
 import ./access { Admin }
 import ./gate
 import ./recall
-import ./state { confirmed_phase, database, Move, Problem, State }
+import ./state { confirmed_phase, database, Move, Phase, Problem, State }
 import ./terms { is_member, is_out }
 
 pub fn add_routes(edit router: http.Router<Text>) {
@@ -170,11 +170,22 @@ fn try_to_start(edit state: State, edit tx: Tx, id: Str) {
 
 // A group isn't left half moved when the working week begins.
 fn time_out(edit state: State, edit tx: Tx, id: Str) {
-  phase = state.move(id).phase
+  // A group that follows it back may be just as late, which then says more than the tie does.
+  wave = state.move(id).wave
+  also_late = recall.entangled(state, id)
+    .keys()
+    .filter(it => it != id and state.is_leaving(it) and state.move(it).wave == wave)
+    .map(it => (it, state.move(it).phase))
+
+  blame_late(edit state, id, state.move(id).phase)
+  send_back(edit state, edit tx, id)
+  for (other, phase) in also_late { blame_late(edit state, other, phase) }
+}
+
+fn blame_late(edit state: State, id: Str, phase: Phase) {
   late =
     state.members(id).filter(member => confirmed_phase(state.machine(member).progress) != phase)
   blame(edit state, late, "It was still {phase.name} when the weekend ended.")
-  send_back(edit state, edit tx, id)
 }
 
 // Sends back groups that are tied to a machine that doesn't go with them, and says why.

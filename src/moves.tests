@@ -1,6 +1,6 @@
 import tasks
 import server/scenarios { TestClient, kill, start, wait }
-import ./state { Machine, Phase }
+import ./state { Machine }
 import ./scene {
   ann, approve_wave, bo, booked, confirm, enroll, next_saturday, offer, open_weekend, plan, refusal,
   report, saturday, told, with_server,
@@ -299,10 +299,14 @@ test "groups that are tied late go back together if either is late at the weeken
   with_server(() => {
     [app, db] = switching_apart(["app", "db"]) else panic("two agents")
     _ = report(app, "app", "db!")
-    if each(true, false) { scene.finish_switch([[app, db][each(0, 1)]]) }
+    (is_app_done, is_db_done) = each((true, false), (false, true), (false, false))
+    if is_app_done { scene.finish_switch([app]) }
+    if is_db_done { scene.finish_switch([db]) }
     scene.move_to("2027-03-08T00:00:00Z")
     wait(5s)
     expect [app, db].map(told) == ["go_back", "go_back"]
+    expect problem("a.app").contains(if is_app_done { "a.db" } else { "still switching" })
+    expect problem("a.db").contains(if is_db_done { "a.app" } else { "still switching" })
   })
 }
 
