@@ -1,17 +1,19 @@
 #!/usr/bin/env python3
 """Takes the largest estate that the limits allow through every route of the built program.
 
-    largest.py [tied|loose] [long]
+    largest.py [tied|loose|late] [long]
 
-In "tied" the 10,000 machines are one group, and in "loose" each is its own. "long" pads every name
-to 253 bytes.
+In "tied" the 10,000 machines are one group, and in "loose" each is its own. In "late" each is its
+own too, but they're all tied together once they've switched. "long" pads every name to 253 bytes.
 """
 import datetime, http.client, json, os, subprocess, sys, threading, time
 from concurrent.futures import ThreadPoolExecutor
 
-TIED = "loose" not in sys.argv
+LATE = "late" in sys.argv
+TIED = "loose" not in sys.argv and not LATE
 PADDING = 253 if "long" in sys.argv else 0
 PER_COMPANY, ENTRIES_EACH = 5_000, 50
+MACHINES = [(company, number) for company in "ab" for number in range(PER_COMPANY)]
 TOKENS = {"a": "token-of-ann-0123456789", "b": "token-of-bo-0123456789"}
 TODAY = datetime.datetime.now(datetime.timezone.utc).date()
 WAVE = f"/waves/{TODAY}"
@@ -71,14 +73,18 @@ def name(company, number):
     return f"{company}-{number % PER_COMPANY}".ljust(PADDING, "x")
 
 
-def report(company, number):
+def report(company, number, tied=TIED):
     other = "b" if company == "a" else "a"
     connections = [
-        {"to": name(company, number + 1 + 97 * step), "port": 443 + number % 50, "bridgeable": not TIED or step % 2 == 1}
+        {"to": name(company, number + 1 + 97 * step), "port": 443 + number % 50, "bridgeable": not tied or step % 2 == 1}
         for step in range(ENTRIES_EACH - 3)
     ]
-    connections.append({"to": name(other, number), "company": other, "port": 22, "bridgeable": not TIED})
+    connections.append({"to": name(other, number), "company": other, "port": 22, "bridgeable": not tied})
     return {"names": [name(company, number), "shared"], "connections": connections}
+
+
+def send_reports(title, keys, make):
+    for_all(title, lambda at: call(keys[at], "PUT", "/agent/report", make(*MACHINES[at])), range(len(keys)))
 
 
 def confirm(key, action):
@@ -104,15 +110,22 @@ def try_limits(keys):
     timed("the largest report", lambda: call(keys[0], "PUT", "/agent/report", largest))
     assert len(admin("GET", "/machines/a.m0")["connections"]) == 5_000
 
-    machines = [(company, number) for company in "ab" for number in range(PER_COMPANY)]
-    call(keys[0], "PUT", "/agent/report", report(*machines[0]))
-    for_all("reports", lambda at: call(keys[at], "PUT", "/agent/report", report(*machines[at])), range(len(keys)))
+    # Its ties are kept, and leave no room for others until they're reported as bridgeable.
+    assert call(keys[0], "PUT", "/agent/report", report(*MACHINES[0]), [409])["error"] == "too_many_entries"
+    for connection in largest["connections"]:
+        connection["bridgeable"] = True
+    timed("ending its ties", lambda: call(keys[0], "PUT", "/agent/report", largest))
+
+    call(keys[0], "PUT", "/agent/report", report(*MACHINES[0]))
+    send_reports("reports", keys, report)
     one_more = report("a", 0)
     one_more["names"].append("extra")
     assert call(keys[0], "PUT", "/agent/report", one_more, [409])["error"] == "too_many_entries"
 
 
 def migrate(keys):
+    if LATE:
+        send_reports("quiet reports", keys, lambda *machine: report(*machine) | {"connections": []})
     assert len(admin("GET", "/machines?limit=1000")["machines"]) == 1_000
     assert len(admin("GET", "/groups")["groups"]) == (1 if TIED else len(keys))
     assert [clash["name"] for clash in admin("GET", "/clashes")["clashes"]] == ["shared"]
@@ -127,31 +140,35 @@ def migrate(keys):
     wave = admin("GET", WAVE)
     assert wave["machine_count"] == len(keys)
     forecast = admin("GET", f"{WAVE}/bridges")
-    assert (forecast["during"] == []) == TIED and forecast["after"] == []
+    assert (forecast["during"] == []) == (TIED or LATE) and forecast["after"] == []
 
     for company in "ab":
         admin("PUT", f"{WAVE}/approval", {"revision": wave["revision"]}, company)
     for action in ["prepare", "switch"]:
         for_all(action, lambda key: confirm(key, action), keys)
     assert admin("GET", "/bridges")["bridges"] == forecast["during"]
+    if LATE:
+        send_reports("late ties", keys, lambda *machine: report(*machine, tied=True))
     for_all("verify", lambda key: confirm(key, "verify"), keys)
     assert admin("GET", "/bridges")["bridges"] == []
 
     move = wave["moves"][0]
     admin("POST", f"/moves/{move['id']}/go-back")
-    for_all("go back", lambda key: confirm(key, "go_back"), keys[: len(move["machines"])])
+    for_all("go back", lambda key: confirm(key, "go_back"), keys if TIED or LATE else keys[:1])
+    if LATE:
+        assert "a.m0" in admin("GET", "/machines/b.m4999")["problem"]
 
 
 server = start()
 try:
-    keys = for_all("enrolling", enroll, [(company, number) for company in "ab" for number in range(PER_COMPANY)])
+    keys = for_all("enrolling", enroll, MACHINES)
     try_limits(keys)
     migrate(keys)
     server.kill()
     server.wait()
     server = timed("a restart", start)
     del local.link
-    assert admin("GET", WAVE)["machine_count"] == (0 if TIED else len(keys) - 1)
+    assert admin("GET", WAVE)["machine_count"] == (0 if TIED or LATE else len(keys) - 1)
 finally:
     server.kill()
     server.wait()
