@@ -31,6 +31,17 @@ fn rivals(state: State, host: HostKey, name: Text) -> List<HostKey> {
       == (it != host and terms.is_used(state, it) and terms.final_name(state, it) == name)
   }
 
+  namesakes(state, host, name).filter(it => state.is_used(it))
+}
+
+// The same, whether or not they're in use.
+fn namesakes(state: State, host: HostKey, name: Text) -> List<HostKey> {
+  claim every it: HostKey {
+    if terms.is_used(state, it) {
+      result.has(it) == (it != host and terms.final_name(state, it) == name)
+    }
+  }
+
   var found = state.renames.all_with_key(it => it.to, name).keys()
   found.push(("a", name))
   found.push(("b", name))
@@ -42,15 +53,16 @@ fn rivals(state: State, host: HostKey, name: Text) -> List<HostKey> {
     if terms.is_used(state, it) and terms.final_name(state, it) == name { found.has(it) }
   }
 
-  found.filter(it => it != host and state.is_used(it) and combined_name(state, it) == name)
+  found.filter(it => it != host and combined_name(state, it) == name)
 }
 
 // Two names that are only called don't clash, since both may be one public host.
 pub fn has_clash(state: State, host: HostKey) -> Bool {
   claim result == terms.is_clashing(state, host)
 
-  rivals(state, host, combined_name(state, host))
-    .any(rival => state.is_claimed(host) or (state.is_claimed(rival) and state.is_used(host)))
+  others = namesakes(state, host, combined_name(state, host))
+  if state.is_claimed(host) { return others.any(it => state.is_used(it)) }
+  others.any(it => state.is_claimed(it)) and state.is_used(host)
 }
 
 pub fn is_ambiguous(state: State, host: HostKey) -> Bool {
