@@ -49,6 +49,12 @@ It speaks plain HTTP, so put it behind a TLS proxy that both old networks and th
 
 Every caller sends a bearer token. A refusal is `{"error": code, "message": text}`. A write may carry an `idempotency-key` header, and is then safe to repeat for a day. An agent's key is never shown again, so a repeat of a write that issued one gets 409 `already_done`.
 
+Each idempotency key stays in memory for that day, at about 165 bytes. If 10,000 agents each sent one a minute, that would be about 2.4 GB. An agent needs none, since both of its writes are safe to repeat without one:
+- `PUT /agent/report` stores the same report again. Like any report, it brings back a connection that was forgotten in between.
+- `POST /agent/result` records the same answer again, or gets 409 `stale_instruction` if the group has moved on. It never counts for a later step.
+
+Repeat only the latest write, before polling again. An older report would replace a newer one, and an older `ok` would undo taking back that the machine is ready.
+
 | For an agent | |
 |-|-|
 | `PUT /agent/report` | `{names, connections: [{to, port, bridgeable, company?}]}`. `company` is `a` or `b`, for a name on the other company's network. Names are always those of the old networks, even after a switch. A tie that's left out is kept, unless it's now sent as bridgeable |
@@ -103,4 +109,4 @@ The numbers are those of the rules in NOTES.md. The proofs hold for any stored d
 - A wave has room for its machines (6), keeps its moves, and gets a new revision when it gains a machine.
 - Only its own agent confirms a machine's steps or takes them back, except that a new setup ends its readiness. It claims names only on its company's network. Only administrators change a wave. Neither company touches the other's keys, reports or renames, or gives its approval, or withdraws it except by revising or removing the wave (7).
 
-**Only tested:** finding the groups; which wave a plan chooses; that different setups have different fingerprints; reading names into one spelling; a weekend's dates; the forecasts; the lists of clashes and groups; and sign-in. Generated migrations (src/migration.tests) report, forget, retire, rename, plan, approve, resize and remove waves, fail and crash, and after each action a model says exactly what each agent must be told and which bridges must be listed. Other tests have disk faults and races. test/largest.py and slow/shapes.sh run 10,000 machines through the built program.
+**Only tested:** finding the groups; which wave a plan chooses; that different setups have different fingerprints; reading names into one spelling; a weekend's dates; the forecasts; the lists of clashes and groups; and sign-in. Generated migrations (src/migration.tests) report, forget, retire, rename, plan, approve, resize and remove waves, fail and crash, and after each action a model says exactly what each agent must be told and which bridges must be listed. Other tests have disk faults and races, and repeat an agent's writes. test/largest.py and slow/shapes.sh run 10,000 machines through the built program.

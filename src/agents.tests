@@ -102,3 +102,38 @@ test "an agent prepares again even if its own report restores its setup" {
     expect told(web) == "prepare"
   })
 }
+
+test "an agent's report or result that's sent twice without a key counts once" {
+  with_server(() => {
+    (app, db) = (enroll("a.app"), enroll("a.db"))
+    _ = report(db, "db", "")
+    _ = report(app, "app", "db! mail")
+    scene.approve_wave(saturday)
+    scene.open_weekend(saturday)
+    shown = ["/waves/{saturday}", "/machines/a.app", "/machines/a.db", "/bridges"]
+    failing = each(0..=4)  // The step that fails, if any.
+    for step in 0..4 {
+      for agent in [app, db] {
+        instruction = agent.get("/agent/instruction")
+        if not instruction.contains(`"id"`) { return }  // It's done, or back at home.
+        (id, ok) = (instruction.text_at("id"), step != failing)
+        expect report(app, "app", "").status() == 204 and send_result(agent, id, ok).status() == 204
+        scenarios.wait(1s)
+        before = shown.map(path => ann().get(path).body)
+
+        again = send_result(agent, id, ok)
+        is_current = agent.get("/agent/instruction").contains(id)
+        expect if is_current {
+          again.status() == 204
+        } else {
+          refusal(again) == "409 stale_instruction"
+        }
+
+        expect shown.map(path => ann().get(path).body) == before
+
+        expect report(app, "app", "").status() == 204
+        expect shown.map(path => ann().get(path).body) == before
+      }
+    }
+  })
+}
