@@ -68,7 +68,7 @@ Repeat only the latest write, before polling again. An older report would replac
 | `POST /machines/:id/key`, `DELETE /machines/:id` | Replaces its key, or retires it |
 | `POST /machines/:id/forget` | Drops one connection, written as in a report, even if it's a tie or is bridged |
 | `GET /groups` | The groups, and the names that they call but nobody claims |
-| `GET /clashes`, `GET /renames` | The clashes that aren't settled, and the renames. A side that's only called has no `machines` |
+| `GET /clashes`, `GET /renames` | The clashes that aren't settled, and the renames. A side that's only called has empty `machines` |
 | `PUT /renames/:name`, `DELETE /renames/:name` | Gives a name of your company's that's claimed or called a new one, `{to}`, or undoes that |
 | `PUT /waves/:date`, `DELETE /waves/:date` | Offers the weekend that begins that day for `{capacity}` machines, or removes it |
 | `POST /plan` | Fills the waves, and says which groups were left out and why. On 409 `try_again`, send it again |
@@ -97,7 +97,7 @@ The numbers are those of the rules in NOTES.md. The proofs hold for any stored d
 - *Answers* (src/agents.stet). An answer counts just when it quotes the present instruction. One to `prepare` makes the machine ready only if it says `ok`, and a failure to switch or verify sends the group back.
 - *Starting* (src/gate.stet, src/moves.stet). When a group is looked at, it starts if it meets all of the conditions above. If it's ready but held, the next look is set for within a minute or for the start of its weekend, unless it's too late. That the looks are then made is only tested.
 - *Moving on* (src/moves.stet). Once all its members have confirmed, a ready group's look is set for now unless it already has one, one that has switched verifies, and one that has verified is done, or goes back if it has a stray tie. That each answer and retirement leads to this step is only tested.
-- *Going back* (src/moves.stet, src/recall.stet). Sending a group back also sends back every group that has left and is tied to it, and so on down the chain (1, 8). Each machine that follows it back gets a `problem` that names one of its machines. That it sends back no others, and that the weekend's end and an administrator's order lead to it, is only tested.
+- *Going back* (src/moves.stet, src/recall.stet). Sending a group back also sends back every group that has left and is tied to it, and so on down the chain (1, 8). Each machine that follows it back gets a `problem` that names one of its machines, which a reason of its own may then replace. That it sends back no others, and that the weekend's end and an administrator's order lead to it, is only tested.
 - *Bridges* (src/bridges.stet, src/reports.stet). The present list has every reported, bridgeable connection whose ends are apart, and no others (5). Ends are apart unless they're both at home, both moved and verified, or in one move, and a name that nobody claims is at home. An agent's next report keeps such a connection. An administrator can still end one, as NOTES.md says.
 - *Packing* (src/packing.stet). It never gives a wave more machines than the room that it's told of (6). Working out that room isn't proved.
 
@@ -109,4 +109,4 @@ The numbers are those of the rules in NOTES.md. The proofs hold for any stored d
 - A wave has room for its machines (6), keeps its moves, and gets a new revision when it gains a machine.
 - Only its own agent confirms a machine's steps or takes them back, except that a new setup ends its readiness. It claims names only on its company's network. Only administrators change a wave. Neither company touches the other's keys, reports or renames, or gives its approval, or withdraws it except by revising or removing the wave (7).
 
-**Only tested:** finding the groups; which wave a plan chooses; that different setups have different fingerprints; reading names into one spelling; a weekend's dates; the forecasts; the lists of clashes and groups; and sign-in. Generated migrations (src/migration.tests) report, forget, retire, rename, plan, approve, resize and remove waves, fail and crash, and after each action a model says exactly what each agent must be told and which bridges must be listed. Other tests have disk faults and races, and repeat an agent's writes. test/largest.py and slow/shapes.sh run 10,000 machines through the built program.
+**Only tested:** finding the groups; which wave a plan chooses; that different setups have different fingerprints; reading names into one spelling; a weekend's dates; the forecasts; the lists of clashes and groups; and sign-in. Generated migrations (src/migration.tests) report, forget, retire, rename, plan, approve, resize and remove waves, fail and crash, and after each action a model says exactly what each agent must be told, which bridges and clashes must be listed, and who is told why they went back. Other tests have disk faults and races, and repeat an agent's writes. test/largest.py and slow/shapes.sh run 10,000 machines through the built program.
