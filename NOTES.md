@@ -2,7 +2,7 @@
 
 ## Open questions
 
-- **Should the rules for renames let two names that are only called be the same?** They don't clash, but a rename still can't take such a name, or be undone once a caller of either has left. So if both companies call a public host and one renames it by mistake, that can't be undone after one of its callers has switched, unless that caller goes back.
+- **Should a group that's left out as `tied_to_moved_machine` hold back the rest of its application?** For now it doesn't. It's treated like the started group that it's tied to, so it's in no set, and the application's other groups are booked without it.
 
 ## Rules that must always hold
 
@@ -14,11 +14,14 @@
 6. A wave never takes more machines than it has room for.
 7. Nobody speaks for someone else: an agent only for its machine, and an administrator only for their company.
 8. When a group goes back, every group that has left and is tied to it goes back too.
+9. No group starts switching on a weekend that a member's window rules out.
+10. A plan never splits a set, books one on a weekend that isn't allowed for it, or overfills a wave.
+11. A plan without `fresh`, straight after any other plan, changes nothing.
 
 ## Other rules
 
 Machines and names:
-- Both companies' administrators see everything, and either may offer, remove and plan waves. Only its own company changes a machine.
+- Both companies' administrators see everything, and either may offer, remove and plan waves. Only its own company changes a machine, its window or its application.
 - A machine that hasn't reported is in no group, and holds nothing up. A report that's refused counts for nothing.
 - Names are compared without case or a final dot. One company's machines may share a name, and a connection to it reaches them all.
 - A name that nobody claims is taken for a machine that stays on its old network. A connection to it needs a bridge once the caller leaves, and a tie to it holds the caller's group.
@@ -26,9 +29,18 @@ Machines and names:
 - A company may rename any name of its own that's in use, even one that's only called. That name's callers and bridges get the new name.
 - A rename can't take a name that's in use. If its new name comes into use later, on either company's network, the two can clash.
 - A rename can't be undone if two hosts would then share a name, and a machine that claims or calls either has left.
+- Those two rules hold even for names that are only called, since the service can't tell one public host from two appliances. So if both companies call a public host and one renames it by mistake, that can't be undone while a caller of either has left.
 - Once a machine has been told to switch, its names can't be changed or renamed unless it goes back. A name that it calls still can be, and a rename doesn't wait for callers that have left. So agents keep polling after `done`, and apply `renames`.
 - A machine can't be retired while it's under way. If its agent is dead, replace its key and answer for it.
-- A retired machine is switched off, even if it had moved. Its names are freed, and machines at home lose their bridges to it.
+- A retired machine is switched off, even if it had moved. Its names are freed, and machines at home lose their bridges to it. Its window goes, and it leaves its application, which goes if that empties it.
+
+Windows and applications:
+- A weekend is allowed for a machine if both of its days are within `not_before` and `not_after`, inclusive, and neither is in `avoid`. The days are those of the wave's date, in the service's time zone.
+- A group is held on a weekend that isn't allowed for every member. Its agents are still told to prepare, and a group that has started carries on.
+- A window is shown as it was sent. Clearing one that isn't there succeeds, but removing an application that isn't there gets 404.
+- A machine is in at most one application, which is its own company's. An application's ids are listed in order, each once.
+- An application isn't a tie: its groups start, go back and get bridges separately.
+- Changing a window or an application changes no booking, approval or readiness until the next plan.
 
 Ties:
 - Agents are believed about ties, even against the other company's finished group.
@@ -36,9 +48,17 @@ Ties:
 - A tie or a bridged connection that's kept shows in `GET /machines/:id`, and counts toward the limits.
 - A tie first reported after a group is done doesn't by itself send that group back. An end that's at home is held, and an administrator decides whether to send the group back or have the tie forgotten.
 
+Plans:
+- A plan adds only to open waves: those that lack an approval, and aren't too late to start.
+- It takes a group out of an approved wave only if the weekend was missed or isn't allowed for it, or the group has since been tied to an outsider. If a move has become several groups, because a tie has ended, a window takes out only its own machine's group.
+- Groups that have started, or that stay in an approved wave, are left alone. The others form sets: those that share an application, directly or through each other, are one set. A machine that hasn't reported is in no set, so its window doesn't count yet.
+- A set is booked whole in one of its choices, which are the open waves that are allowed for all its machines, or is left out whole.
+- A set that's booked whole in one of its choices stays there, unless one with fewer choices needs its room. With `fresh`, a plan ignores where sets are booked.
+- The other sets fill the room that's left, those with fewer choices first. They fill the earliest waves first, begin an empty one with the largest set that fits, and prefer sets that are connected to those already there. A plan doesn't promise the fewest waves or bridges.
+- A set that fits nowhere takes the room of sets with more choices, in the wave where that displaces the fewest machines, or the earliest such. There, every set that still fits stays: those with the fewest choices first, and then the largest. The rest are placed again.
+- So a set is left out only if none of its choices would hold it even without the sets that have more. Its reason is `no_weekend` if there are open waves but it has no choices, and otherwise `no_room`.
+
 Waves:
-- A plan fills the earliest waves first, begins each with the largest group that fits, and prefers groups that are connected to those already there. It doesn't promise the fewest waves or bridges.
-- A plan adds nothing to a wave that both companies have approved. It takes a group out of one only if the weekend was missed or the group has since been tied to an outsider.
 - Approval is per wave, for its list of machines as it stood when the administrator read it.
 - A wave that only loses machines keeps its approvals.
 - Withdrawing an approval stops the groups that haven't started. Those under way go on, and agents that were ready stay ready.
