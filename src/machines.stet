@@ -13,7 +13,7 @@ import ./gate
 import ./moves
 import ./names { Company, HostKey, Label, Name }
 import ./reports { SentConnection }
-import ./state { database, Machine, State }
+import ./state { database, Machine, State, Window }
 import ./terms
 
 const max_machines_per_company = 5_000
@@ -75,6 +75,7 @@ data Details is Json {
   summary: format.Flat<Summary>,
   names: List<Name>,
   connections: List<SentConnection>,
+  window: Window?,
 }
 
 fn show(_: Admin, request: Request, id: Str) -> Details {
@@ -90,6 +91,7 @@ fn show(_: Admin, request: Request, id: Str) -> Details {
         port: it.port,
         bridgeable: it.bridgeable,
       }),
+      window: state.windows.get(id),
     }
   })
 }
@@ -139,6 +141,7 @@ fn remove(edit state: State, edit tx: Tx, id: Str) {
   (booking, hosts) = (state.machine(id).move, state.reports.get(id)?.hosts else [])
   state.machines.remove(id)
   state.reports.remove(id)
+  state.windows.remove(id)
   if booking is some(move) {
     if state.member_count(move) == 0 {
       moves.release(edit state, move)

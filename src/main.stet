@@ -19,10 +19,12 @@ import ./plan
 import ./reports
 import ./state { database }
 import ./waves
+import ./windows
 
 fn add_routes(edit router: http.Router<Text>) {
   machines.add_routes(edit router)
   reports.add_routes(edit router)
+  windows.add_routes(edit router)
 
   // These may go through every report. Even an agent's result can, if its group is large.
   router.with(http.Options { cpu: 30s, memory: 2 << 30 }, heavy => {

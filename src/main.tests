@@ -16,6 +16,8 @@ const admin_routes: [Str] = [
   "DELETE /machines/a.db",
   "POST /machines/a.db/key",
   "POST /machines/a.db/forget",
+  "PUT /machines/a.db/window",
+  "DELETE /machines/a.db/window",
   "GET /groups",
   "GET /clashes",
   "GET /renames",

@@ -21,10 +21,14 @@ pub fn admin(name: Str) -> TestClient { with_key(name, "token-of-{name}-01234567
 pub fn ann() -> TestClient { admin("ann") }
 pub fn bo() -> TestClient { admin("bo") }
 
+pub fn owner_of(id: Str) -> TestClient {
+  if id.starts_with("a.") { ann() } else { bo() }
+}
+
 // Enrolls a machine with an id such as "a.db", and returns its agent.
 pub fn enroll(id: Str) -> TestClient {
-  owner = if id.starts_with("a.") { ann() } else { bo() }
-  with_key(id, owner.post("/machines", json.object().put("label", id[2..]).finish()).text_at("key"))
+  body = json.object().put("label", id[2..]).finish()
+  with_key(id, owner_of(id).post("/machines", body).text_at("key"))
 }
 
 // The status and the error's code, as in "409 label_taken".
@@ -53,7 +57,14 @@ pub fn report(agent: TestClient, names: Str, calls: Str) -> Reply {
 
 // A scene starts on the Monday before this day, just after 09:00.
 pub const saturday: Str = "2027-03-06"
+pub const sunday: Str = "2027-03-07"
 pub const next_saturday: Str = "2027-03-13"
+
+pub fn set_window(id: Str, window: Str) {
+  expect owner_of(id).put("/machines/{id}/window", window).status() == 204
+}
+
+pub fn avoiding(date: Str) -> Text { json.object().put("avoid", [date]).finish() }
 
 pub fn offer(date: Str, capacity: Int) {
   expect ann().put("/waves/{date}", json.object().put("capacity", capacity).finish()).status()

@@ -43,6 +43,19 @@ MachineIndexes is store.Indexes<Text, Machine> {
   }
 }
 
+pub type AvoidedDates = List<Date> where it.size <= 100
+
+// When a machine may move. Both bounds are inclusive.
+pub data Window is Json {
+  not_before: Date? = none,
+  not_after: Date? = none,
+  avoid: AvoidedDates? = none,
+} where are_in_order(not_before, not_after), "not_before can't be later than not_after"
+
+fn are_in_order(first: Date?, last: Date?) -> Bool {
+  (first else return true) <= (last else return true)
+}
+
 pub type Port = Int where 1 <= it <= 65_535
 
 // A connection reaches every machine that claims the name it's to.
@@ -163,13 +176,14 @@ MoveIndexes is store.Indexes<Text, Move> {
   }
 }
 
-// Machines and their reports are both kept under the machine's id.
+// A machine, its report and its window are all kept under the machine's id.
 pub type State {
   pub machines: store.Table<Text, Machine, store.InMemory, MachineIndexes> = store.Table(),
   pub reports: store.Table<Text, Report, store.InMemory, ReportIndexes> = store.Table(),
   pub renames: store.Table<HostKey, Name, store.InMemory, RenameIndexes> = store.Table(),
   pub waves: store.Table<Date, Wave> = store.Table(),  // by the weekend's first day
   pub moves: store.Table<Text, Move, store.InMemory, MoveIndexes> = store.Table(),
+  pub windows: store.Table<Text, Window> = store.Table(),
 }
 
 pub State is store.Tables
@@ -319,7 +333,7 @@ fn new_setups(before: State, after: State) -> Set<Text> {
 
 pub State is saved_state.Stored {
   fn rules(before: State, after: State, edit tx: Tx) {
-    State { machines, reports, renames, waves, moves } = after
+    State { machines, reports, renames, waves, moves, windows } = after
     by = access.company_of_admin(tx.user_id)
 
     only_own_machines = machines.all_changes(before.machines, (_, was, now) => {
@@ -328,6 +342,18 @@ pub State is saved_state.Stored {
     })
 
     tx.guard_rule("only its company enrolls, rekeys or retires a machine", only_own_machines)
+
+    only_own_windows = windows.all_changes(before.windows, (id, _, _) => {
+      by is not none and before.machines.get(id)?.company == by
+    })
+
+    tx.guard_rule("only its company changes a machine's window", only_own_windows)
+
+    leaves_nothing = machines.all_changes(before.machines, (id, _, now) => {
+      now is not none or not windows.has(id)
+    })
+
+    tx.guard_rule("a retired machine leaves no window", leaves_nothing)
 
     outdated = new_setups(before, after)
     prepares_again = outdated.all(id => machines.get(id)?.progress is not some(:ready(_)))

@@ -69,6 +69,16 @@ test "nobody speaks for someone else" {
     == (user == bo)
 }
 
+test "only its company changes a machine's window, which goes when the machine does" {
+  user = each(ann, bo, "a.web", "")
+  expect allows(:booked, user, state => state.windows.put("a.web", Window {})) == (user == ann)
+
+  var before = estate(:booked)
+  before.windows.put("a.web", Window {})
+  expect allows_from(before, user, state => state.windows.remove("a.web")) == (user == ann)
+  expect not allows_from(before, ann, state => state.machines.remove("a.web"))
+}
+
 test "nobody takes back what someone else said" {
   user = each(ann, bo, "a.db", "a.web", "")
   expect allows(:booked, user, state => state.edit_wave(wave => wave.approval_a = none))
