@@ -12,6 +12,7 @@ import ./terms { claims, goes_with, is_member, is_tied_to }
 pub data Holds is Json {
   needs_approval: Bool,
   outside_weekend: Bool,
+  outside_window: List<Text>,
   not_ready: List<Text>,
   clashes: List<Host>,
   loose_ties: List<Host>,  // Each is a connection that can't be bridged, and leaves the group.
@@ -20,12 +21,13 @@ pub data Holds is Json {
 pub fn Holds.is_clear(self) -> Bool {
   not @needs_approval
     and not @outside_weekend
+    and @outside_window.is_empty()
     and @not_ready.is_empty()
     and @clashes.is_empty()
     and @loose_ties.is_empty()
 }
 
-// All that rules 1 to 4 of NOTES.md ask of a group before it starts.
+// All that rules 1 to 4 and 9 of NOTES.md ask of a group before it starts.
 pub spec fn may_start(state: State, move_id: Str, now: Moment) -> Bool {
   terms.is_whole(state, move_id)
     and (every id: Text {
@@ -34,6 +36,7 @@ pub spec fn may_start(state: State, move_id: Str, now: Moment) -> Bool {
     and terms.is_settled(state, move_id)
     and terms.is_approved(state, move_id)
     and terms.is_time_to_start(state, move_id, now)
+    and every id: Text { not terms.is_outside_window(state, id, move_id) }
 }
 
 pub fn holds(state: State, move_id: Str, now: Moment) -> Holds {
@@ -49,12 +52,18 @@ pub fn holds(state: State, move_id: Str, now: Moment) -> Holds {
     result.not_ready.has(id) == (is_member(state, id, move_id) and not is_ready(state, id))
   }
 
-  wave = state.wave_of(state.move(move_id))
+  claim every id: Text {
+    result.outside_window.has(id) == terms.is_outside_window(state, id, move_id)
+  }
+
+  move = state.move(move_id)
+  wave = state.wave_of(move)
   members = state.members(move_id)
   reports = reports_of(state, move_id)
   Holds {
     needs_approval: not wave.is_approved(),
     outside_weekend: now < wave.weekend.starts or wave.weekend.is_closed(now),
+    outside_window: members.filter(id => not state.is_allowed(id, move.wave)),
     not_ready: members.filter(id => not is_ready(state, id)),
     clashes: clashing_hosts(state, reports),
     loose_ties: loose_ties(state, Party { members: Set.of(members) }, reports),

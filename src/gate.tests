@@ -41,6 +41,29 @@ test "a group is held before its weekend, and in the last two hours" {
   })
 }
 
+test "a group is held for each member whose window leaves out either day of the weekend" {
+  with_server(() => {
+    _ = report(enroll("a.app"), "app", "b/db!")
+    _ = report(enroll("b.db"), "db", "")
+    approve_wave(saturday)
+    for (window, is_allowed) in [
+      (`{"not_before":"2027-03-06","not_after":"2027-03-07"}`, true),
+      (`{"not_before":"0000-01-01","not_after":"9999-12-31"}`, true),
+      (`{"avoid":["2027-03-08","2027-03-05"]}`, true),
+      (`{"not_before":"2027-03-07"}`, false),
+      (`{"not_after":"2027-03-06"}`, false),
+      (`{"avoid":["2027-03-06"]}`, false),
+      (`{"avoid":["2028-01-01","2027-03-07","2026-01-01"]}`, false),
+    ] {
+      scene.set_window("b.db", window)
+      expect hold("outside_window") == if is_allowed { "[]" } else { `["b.db"]` }
+    }
+
+    scene.set_window("a.app", scene.avoiding(saturday))
+    expect hold("outside_window") == `["a.app","b.db"]` and hold("needs_approval") == "false"
+  })
+}
+
 test "a group is held by a clash over a name that it claims or calls" {
   with_server(() => {
     first = enroll("a.app")

@@ -56,6 +56,16 @@ fn are_in_order(first: Date?, last: Date?) -> Bool {
   (first else return true) <= (last else return true)
 }
 
+// Whether the window allows the weekend that begins on this date.
+pub fn Window.allows(self, date: Date) -> Bool {
+  claim result == terms.is_in_window(self, date)
+
+  day = date.day_number()
+  (@not_before?.day_number() else day) <= day
+    and day + 1 <= (@not_after?.day_number() else day + 1)
+    and not (@avoid else []).any(it => it.day_number() == day or it.day_number() == day + 1)
+}
+
 pub type Port = Int where 1 <= it <= 65_535
 
 // A connection reaches every machine that claims the name it's to.
@@ -277,6 +287,12 @@ pub fn State.has_user_left(self, host: HostKey) -> Bool {
   claim result == any id: Text { terms.is_user(self, id, host) and terms.has_left(self, id) }
 
   @users(host).any(id => @has_left(id))
+}
+
+pub fn State.is_allowed(self, machine: Str, wave: Date) -> Bool {
+  claim result == terms.is_allowed(self, machine, wave)
+
+  (@windows.get(machine) else return true).allows(wave)
 }
 
 // How many machines the wave has.

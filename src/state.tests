@@ -194,14 +194,16 @@ test "a group's next look may be put off, but not brought forward" {
 
 test "a group that's ready starts only if the gate lets it" {
   fingerprint = instructions.setup_of(estate(:booked), estate(:booked).report("a.db")).fingerprint()
-  is_tied = each(true, false)
-  is_allowed = allows(:booked, "a.db", state => {
+  (is_tied, is_avoided) = (each(true, false), each(true, false))
+  var before = estate(:booked)
+  if is_avoided { before.windows.put("a.db", Window { avoid: [date] }) }
+  is_allowed = allows_from(before, "a.db", state => {
     state.edit_db(db => db.progress = :ready(fingerprint))
     state.set_phase(:switching)
     if is_tied { state.tie_db_to_stranger() }
   })
 
-  expect is_allowed == not is_tied
+  expect is_allowed == not (is_tied or is_avoided)
 }
 
 test "a group that's verified is done only if no tie leaves its wave" {

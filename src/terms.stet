@@ -2,7 +2,7 @@
 import time { Date }
 import ./calendar { Weekend }
 import ./names { HostKey }
-import ./state { Connection, Phase, State }
+import ./state { Connection, Phase, State, Window }
 
 pub spec fn is_member(state: State, machine: Str, move: Str) -> Bool {
   state.machines.row(machine) is some(row) and row.move == move
@@ -165,6 +165,28 @@ pub spec fn weekend_of(state: State, move: Str) -> Weekend? {
 // It's the weekend of the move's wave, and over two hours of it are left.
 pub spec fn is_time_to_start(state: State, move: Str, now: Moment) -> Bool {
   weekend_of(state, move) is some(weekend) and weekend.starts <= now and now + 2h < weekend.ends
+}
+
+spec fn is_free_day(window: Window, day: Int) -> Bool {
+  (if window.not_before is some(first) { first.day_number() <= day } else { true })
+    and (if window.not_after is some(last) { day <= last.day_number() } else { true })
+    and not (window.avoid is some(dates) and any it in dates { it.day_number() == day })
+}
+
+// Both days of the weekend that begins on this date are within the window, and neither is avoided.
+pub spec fn is_in_window(window: Window, date: Date) -> Bool {
+  is_free_day(window, date.day_number()) and is_free_day(window, date.day_number() + 1)
+}
+
+pub spec fn is_allowed(state: State, machine: Str, wave: Date) -> Bool {
+  if state.windows.row(machine) is some(window) { is_in_window(window, wave) } else { true }
+}
+
+// The machine is in this move, and its window rules out the move's weekend.
+pub spec fn is_outside_window(state: State, machine: Str, move: Str) -> Bool {
+  is_member(state, machine, move)
+    and state.moves.row(move) is some(row)
+    and not is_allowed(state, machine, row.wave)
 }
 
 // The group has left its old network, and hasn't been sent back.

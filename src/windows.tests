@@ -1,6 +1,9 @@
 import json
-import server/scenarios { kill, start }
-import ./scene { ann, bo, enroll, saturday, set_window, sunday, with_server }
+import tasks
+import server/scenarios { TestClient, kill, start, wait }
+import ./scene {
+  ann, avoiding, bo, confirm, enroll, report, saturday, set_window, sunday, told, with_server,
+}
 
 with scenarios
 
@@ -32,7 +35,7 @@ test "a window is shown as it was sent, until it's replaced or cleared" {
 test "a change that's refused leaves the window as it was, and so does a restart" {
   with_server(() => {
     _ = enroll("a.pay")
-    window = scene.avoiding(sunday)
+    window = avoiding(sunday)
     set_window("a.pay", window)
     expect bo().put(path, window).status() == 403 and bo().delete(path).status() == 403
     expect ann().put(path, `{"not_before":"2027-03-08","not_after":"2027-03-07"}`).status() == 400
@@ -58,9 +61,75 @@ test "a window avoids up to 100 dates" {
 test "a retired machine's window goes with it" {
   with_server(() => {
     _ = enroll("a.pay")
-    set_window("a.pay", scene.avoiding(sunday))
+    set_window("a.pay", avoiding(sunday))
     expect ann().delete("/machines/a.pay").status() == 204
     _ = enroll("a.pay")
     expect not has_window()
+  })
+}
+
+// Leaves a.pay held by its window in an approved wave, where a.web has finished. Returns its agent.
+fn hold_payroll() -> TestClient {
+  (pay, web) = (enroll("a.pay"), enroll("a.web"))
+  _ = report(pay, "pay", "")
+  _ = report(web, "web", "")
+  scene.approve_wave(saturday)
+  scene.offer(scene.next_saturday, 5)
+  scene.open_weekend(saturday)
+  set_window("a.pay", avoiding(saturday))
+  for agent in [pay, web] { confirm(agent, "prepare") }
+  wait(5s)
+  expect told(web) == "switch" and told(pay) == "wait"
+  expect ann().get("/waves/{saturday}").json_at("moves.0.holds.outside_window") == `["a.pay"]`
+
+  set_window("a.web", avoiding(saturday))
+  wait(2m)
+  scene.finish_switch([web])
+  expect told(web) == "done" and told(pay) == "wait"
+  pay
+}
+
+test "a window holds a group that's ready until it's cleared, but not one that has started" {
+  with_server(() => {
+    pay = hold_payroll()
+    expect ann().delete(path).status() == 204
+    wait(1m)
+    expect told(pay) == "switch"
+  })
+}
+
+test "a window goes by the weekend's dates in the service's time zone" {
+  with_server(() => {
+    kill()
+    start(["TIME_ZONE={each("Asia/Tokyo", "America/Los_Angeles")}"])
+    pay = enroll("a.pay")
+    _ = report(pay, "pay", "")
+    set_window("a.pay", `{"not_before":"2027-03-06","not_after":"2027-03-07"}`)
+    scene.approve_wave(saturday)
+    confirm(pay, "prepare")
+    scene.open_weekend(sunday)
+    expect told(pay) == "switch"
+  })
+}
+
+test "if a window races the last answer, the group has started by then or never does" {
+  with_server(() => {
+    pay = enroll("a.pay")
+    _ = report(pay, "pay", "")
+    scene.approve_wave(saturday)
+    scene.open_weekend(saturday)
+    (_, phase) = simulate(
+      only: [],
+      () => tasks.all(
+        () => confirm(pay, "prepare"),
+        () => {
+          set_window("a.pay", avoiding(sunday))
+          ann().get("/waves/{saturday}").text_at("moves.0.phase")
+        },
+      ),
+    )
+
+    wait(2m)
+    expect told(pay) == if phase == "switching" { "switch" } else { "wait" }
   })
 }
