@@ -142,6 +142,7 @@ fn remove(edit state: State, edit tx: Tx, id: Str) {
   state.machines.remove(id)
   state.reports.remove(id)
   state.windows.remove(id)
+  state.applications.remove(id)
   if booking is some(move) {
     if state.member_count(move) == 0 {
       moves.release(edit state, move)

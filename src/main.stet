@@ -9,6 +9,7 @@ import server/http
 import server/saved_state
 import ./access
 import ./agents
+import ./applications
 import ./bridges
 import ./calendar
 import ./clashes
@@ -25,6 +26,7 @@ fn add_routes(edit router: http.Router<Text>) {
   machines.add_routes(edit router)
   reports.add_routes(edit router)
   windows.add_routes(edit router)
+  applications.add_routes(edit router)
 
   // These may go through every report. Even an agent's result can, if its group is large.
   router.with(http.Options { cpu: 30s, memory: 2 << 30 }, heavy => {

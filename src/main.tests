@@ -18,6 +18,9 @@ const admin_routes: [Str] = [
   "POST /machines/a.db/forget",
   "PUT /machines/a.db/window",
   "DELETE /machines/a.db/window",
+  "GET /applications",
+  "PUT /applications/shop",
+  "DELETE /applications/shop",
   "GET /groups",
   "GET /clashes",
   "GET /renames",

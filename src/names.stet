@@ -7,7 +7,7 @@ pub Company is Json
 
 const label_characters = ascii_set_where(c => c is 'a'..='z' | '0'..='9' | '-' | '_' | '.')
 
-// What an administrator calls a machine. It's only used to make the machine's id.
+// What an administrator calls a machine or an application.
 pub type Label = Text
   where 1 <= it.size <= 100 and it.skip(0, label_characters) == it.size,
     "must be 1 to 100 lower-case letters, digits, dots, hyphens or underscores"

@@ -66,6 +66,11 @@ pub fn set_window(id: Str, window: Str) {
 
 pub fn avoiding(date: Str) -> Text { json.object().put("avoid", [date]).finish() }
 
+// The ids are separated by spaces.
+pub fn put_application(by: TestClient, name: Str, ids: Str) -> Reply {
+  by.put("/applications/{name}", json.object().put("machines", ids.words().list()).finish())
+}
+
 pub fn offer(date: Str, capacity: Int) {
   expect ann().put("/waves/{date}", json.object().put("capacity", capacity).finish()).status()
     == 200

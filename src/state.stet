@@ -9,7 +9,7 @@ import ./calendar { Weekend }
 import ./clashes
 import ./gate
 import ./instructions
-import ./names { Company, Host, HostKey, Name }
+import ./names { Company, Host, HostKey, Label, Name }
 import ./terms
 
 // The last step of its move that a machine's agent has confirmed. `ready` has the fingerprint of
@@ -64,6 +64,18 @@ pub fn Window.allows(self, date: Date) -> Bool {
   (@not_before?.day_number() else day) <= day
     and day + 1 <= (@not_after?.day_number() else day + 1)
     and not (@avoid else []).any(it => it.day_number() == day or it.day_number() == day + 1)
+}
+
+// Each member of an application has a row that names it. So a machine is in at most one, and one
+// that has no members doesn't exist.
+pub data Application { company: Company, name: Label }
+
+pub fn Application.key(self) -> (Text, Text) { (@company.name, @name) }
+
+pub data ApplicationIndexes { members: store.Index<(Text, Text)> }
+
+ApplicationIndexes is store.Indexes<Text, Application> {
+  fn add_keys(edit self, _id: Text, application: Application) { @members.add(application.key()) }
 }
 
 pub type Port = Int where 1 <= it <= 65_535
@@ -186,7 +198,7 @@ MoveIndexes is store.Indexes<Text, Move> {
   }
 }
 
-// A machine, its report and its window are all kept under the machine's id.
+// A machine, its report, its window and its application are all kept under the machine's id.
 pub type State {
   pub machines: store.Table<Text, Machine, store.InMemory, MachineIndexes> = store.Table(),
   pub reports: store.Table<Text, Report, store.InMemory, ReportIndexes> = store.Table(),
@@ -194,6 +206,8 @@ pub type State {
   pub waves: store.Table<Date, Wave> = store.Table(),  // by the weekend's first day
   pub moves: store.Table<Text, Move, store.InMemory, MoveIndexes> = store.Table(),
   pub windows: store.Table<Text, Window> = store.Table(),
+  pub applications: store.Table<Text, Application, store.InMemory, ApplicationIndexes> =
+    store.Table(),
 }
 
 pub State is store.Tables
@@ -349,7 +363,7 @@ fn new_setups(before: State, after: State) -> Set<Text> {
 
 pub State is saved_state.Stored {
   fn rules(before: State, after: State, edit tx: Tx) {
-    State { machines, reports, renames, waves, moves, windows } = after
+    State { machines, reports, renames, waves, moves, windows, applications } = after
     by = access.company_of_admin(tx.user_id)
 
     only_own_machines = machines.all_changes(before.machines, (_, was, now) => {
@@ -365,11 +379,17 @@ pub State is saved_state.Stored {
 
     tx.guard_rule("only its company changes a machine's window", only_own_windows)
 
-    leaves_nothing = machines.all_changes(before.machines, (id, _, now) => {
-      now is not none or not windows.has(id)
+    only_own_applications = applications.all_changes(before.applications, (id, _, now) => {
+      by is not none and before.machines.get(id)?.company == by and (now?.company else by) == by
     })
 
-    tx.guard_rule("a retired machine leaves no window", leaves_nothing)
+    tx.guard_rule("only its company changes a machine's application", only_own_applications)
+
+    leaves_nothing = machines.all_changes(before.machines, (id, _, now) => {
+      now is not none or not (windows.has(id) or applications.has(id))
+    })
+
+    tx.guard_rule("a retired machine leaves no window or application", leaves_nothing)
 
     outdated = new_setups(before, after)
     prepares_again = outdated.all(id => machines.get(id)?.progress is not some(:ready(_)))

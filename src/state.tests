@@ -79,6 +79,18 @@ test "only its company changes a machine's window, which goes when the machine d
   expect not allows_from(before, ann, state => state.machines.remove("a.web"))
 }
 
+test "only its company changes a machine's application, which it leaves when it's retired" {
+  (user, company) = (each(ann, bo, "a.web", ""), each(Company.all))
+  shop = Application { company, name: "shop" }
+  expect allows(:booked, user, state => state.applications.put("a.web", shop))
+    == (user == ann and company == :a)
+
+  var before = estate(:booked)
+  before.applications.put("a.web", shop)
+  expect allows_from(before, user, state => state.applications.remove("a.web")) == (user == ann)
+  expect not allows_from(before, ann, state => state.machines.remove("a.web"))
+}
+
 test "nobody takes back what someone else said" {
   user = each(ann, bo, "a.db", "a.web", "")
   expect allows(:booked, user, state => state.edit_wave(wave => wave.approval_a = none))
