@@ -1,39 +1,39 @@
-// Shares groups out among waves. Each wave begins with the largest group that fits, since large
-// ones are the hardest to place, and then takes groups that are connected to those it has, so that
-// fewer bridges are needed.
+// Shares sets of groups out among waves. Each wave begins with the largest set that fits, since
+// large ones are the hardest to place, and then takes sets that are connected to those it has, so
+// that fewer bridges are needed.
 
-// `links` number the names that the group claims or calls.
-pub data Group { size: Size, links: List<Size> }
+// `links` number the names that the set claims or calls.
+pub data GroupSet { size: Size, links: List<Size> }
 
-// Returns the groups for each wave, as positions in `groups`. `rooms` is how many machines each
-// wave can take. A group is left out only if no wave has room left for it.
-pub fn fill(groups: [Group], rooms: [Size]) -> List<List<Size>> {
+// Returns the sets for each wave, as positions in `sets`. `rooms` is how many machines each
+// wave can take. A set is left out only if no wave has room left for it.
+pub fn fill(sets: [GroupSet], rooms: [Size]) -> List<List<Size>> {
   claim result.size == rooms.size
-  claim every at, wave in result { load(groups, wave) <= rooms[at] }
+  claim every at, wave in result { load(sets, wave) <= rooms[at] }
 
-  var packer = Packer.new(groups), waves = List<List<Size>>()
-  for room in rooms { waves.push(packer.fill_wave(groups, room)) }
+  var packer = Packer.new(sets), waves = List<List<Size>>()
+  for room in rooms { waves.push(packer.fill_wave(sets, room)) }
   waves
 }
 
-spec fn load(groups: [Group], wave: [Size]) -> Int { wave.sum(at => groups.get(at)?.size else 0) }
+spec fn load(sets: [GroupSet], wave: [Size]) -> Int { wave.sum(at => sets.get(at)?.size else 0) }
 
 type Packer {
   largest_first: List<Size>,
-  parties: Map<Size, List<Size>>,  // the groups that share each link
+  parties: Map<Size, List<Size>>,  // the sets that share each link
   is_placed: List<Bool>,
 }
 
-fn Packer.new(groups: [Group]) -> Packer {
+fn Packer.new(sets: [GroupSet]) -> Packer {
   var parties = Map<Size, List<Size>>()
-  for at, group in groups {
-    for link in group.links { parties.get_or_insert(link, []).push(at) }
+  for at, set in sets {
+    for link in set.links { parties.get_or_insert(link, []).push(at) }
   }
 
   Packer {
-    largest_first: List.filled_by(groups.size, at => Size(at)).sorted_by(at => -groups[at].size),
+    largest_first: List.filled_by(sets.size, at => Size(at)).sorted_by(at => -sets[at].size),
     parties,
-    is_placed: List.filled(groups.size, false),
+    is_placed: List.filled(sets.size, false),
   }
 }
 
@@ -46,17 +46,17 @@ fn is_closer(first: Lead, second: Lead) -> Bool {
   (first.party_count, first.link) < (second.party_count, second.link)
 }
 
-fn Packer.fill_wave(edit self, groups: [Group], room: Size) -> List<Size> {
-  claim load(groups, result) <= room
+fn Packer.fill_wave(edit self, sets: [GroupSet], room: Size) -> List<Size> {
+  claim load(sets, result) <= room
 
   var chosen = List<Size>(), left = room, leads = Heap<Lead>(), seen = Set<Size>()
   for largest in copy @largest_first {
-    while @fits(groups, largest, left) {
-      next = @neighbor(groups, edit leads, left) else largest
+    while @fits(sets, largest, left) {
+      next = @neighbor(sets, edit leads, left) else largest
       chosen.push(next)
       @is_placed[next] = true
-      left -= groups[next].size
-      for link in groups[next].links {
+      left -= sets[next].size
+      for link in sets[next].links {
         if seen.add(link) {
           leads.push(Lead { party_count: @parties[link].size, link, tried: 0 }, is_closer)
         }
@@ -67,16 +67,16 @@ fn Packer.fill_wave(edit self, groups: [Group], room: Size) -> List<Size> {
   chosen
 }
 
-fn Packer.fits(self, groups: [Group], at: Size, room: Size) -> Bool {
-  not @is_placed[at] and groups[at].size <= room
+fn Packer.fits(self, sets: [GroupSet], at: Size, room: Size) -> Bool {
+  not @is_placed[at] and sets[at].size <= room
 }
 
-// The closest group that fits. One that's passed over never fits this wave later.
-fn Packer.neighbor(self, groups: [Group], edit leads: Heap<Lead>, room: Size) -> Size? {
+// The closest set that fits. One that's passed over never fits this wave later.
+fn Packer.neighbor(self, sets: [GroupSet], edit leads: Heap<Lead>, room: Size) -> Size? {
   while leads.pop(is_closer) is some(lead) {
     parties = @parties[lead.link]
     for tried in lead.tried..parties.size {
-      if @fits(groups, parties[tried], room) {
+      if @fits(sets, parties[tried], room) {
         leads.push(Lead { ..lead, tried }, is_closer)
         return parties[tried]
       }

@@ -1,4 +1,4 @@
-fn alone(sizes: [Size]) -> List<Group> { sizes.map(size => Group { size, links: [] }) }
+fn alone(sizes: [Size]) -> List<GroupSet> { sizes.map(size => GroupSet { size, links: [] }) }
 
 test "large groups go first, and small ones fill the gaps" {
   expect fill(alone([1, 1, 3, 3]), [4, 4]) == [[2, 0], [3, 1]]
@@ -8,8 +8,8 @@ test "large groups go first, and small ones fill the gaps" {
 }
 
 test "groups that talk to each other share a wave, even if all of them call one name" {
-  groups = [1, 2, 3, 3, 1, 2].map(link => Group { size: 1, links: [0, Size(link)] })
-  expect fill(groups, [2, 2, 2]) == [[0, 4], [1, 5], [2, 3]]
+  sets = [1, 2, 3, 3, 1, 2].map(link => GroupSet { size: 1, links: [0, Size(link)] })
+  expect fill(sets, [2, 2, 2]) == [[0, 4], [1, 5], [2, 3]]
 }
 
 type Small = Int where 0 <= it <= 6
@@ -18,13 +18,13 @@ test "no wave is overfilled, and no group is placed twice or left out needlessly
   drawn: List<(Small, List<Small>)>,
   rooms: List<Small>,
 ) {
-  groups = drawn.map(((size, links)) => Group { size: size + 1, links: links.map(it => Size(it)) })
-  waves = fill(groups, rooms.map(it => Size(it)))
+  sets = drawn.map(((size, links)) => GroupSet { size: size + 1, links: links.map(it => Size(it)) })
+  waves = fill(sets, rooms.map(it => Size(it)))
   placed = waves.flat_map(wave => wave)
   expect waves.size == rooms.size and Set.of(placed).size == placed.size
   for at, wave in waves {
-    left = rooms[at] - wave.sum(group => groups[group].size)
+    left = rooms[at] - wave.sum(set => sets[set].size)
     expect left >= 0
-    for position, group in groups { expect placed.has(position) or group.size > left }
+    for position, set in sets { expect placed.has(position) or set.size > left }
   }
 }

@@ -1,5 +1,6 @@
 // Fills the waves with the groups as they now are.
 import error
+import graph
 import json { Json }
 import time { Date }
 import server/http { Request, Response }
@@ -10,7 +11,7 @@ import ./groups
 import ./moves
 import ./names { Host }
 import ./packing
-import ./state { database, Report, State }
+import ./state { database, Application, Report, State }
 import ./terms
 
 pub fn add_routes(edit router: http.Router<Text>) { router.write("POST /plan", replan) }
@@ -31,8 +32,9 @@ fn replan(admin: Admin, request: Request) -> Response {
   })
 }
 
-// What a plan has to work around: the moves that stay, and the room in each wave that's open.
-data Frame { kept: Set<Text>, rooms: List<(Date, Size)> }
+// What a plan has to work around: the moves that stay, the room in each wave that's open, and each
+// machine's application.
+data Frame { kept: Set<Text>, rooms: List<(Date, Size)>, applications: Map<Text, Application> }
 
 data Draft {
   torn: Set<Text>,
@@ -63,15 +65,18 @@ fn draft_plan(state: State, now: Moment) -> Draft {
     }
   }
 
-  sizes = free.map(group => packing.Group { size: group.machines.size, links: group.links })
+  sets = sets_of(frame, free)
+  needs = sets.map(set => needs_of(set))
   var wanted = Map<List<Text>, Date>()
-  for at, chosen in packing.fill(sizes, frame.rooms.map(((_, room)) => room)) {
-    for group in chosen { wanted[free[group].machines] = frame.rooms[at].0 }
+  for at, chosen in packing.fill(needs, frame.rooms.map(((_, room)) => room)) {
+    for set in chosen {
+      for group in sets[set] { wanted[group.machines] = frame.rooms[at].0 }
+    }
   }
 
-  for group in free {
-    if wanted.has(group.machines) { continue }
-    left_out.push(LeftOut { machines: group.machines, reason: :no_room })
+  for set in sets {
+    if wanted.has(set[0].machines) { continue }
+    left_out.push(LeftOut { machines: machines_of(set).sorted(), reason: :no_room })
   }
 
   Draft { torn, frame, wanted, left_out }
@@ -92,6 +97,29 @@ fn current_groups(state: State) -> List<Group> {
   found
 }
 
+// Groups that share an application, directly or through each other, are one set.
+fn sets_of(frame: Frame, free: [Group]) -> List<List<Group>> {
+  var joined = graph.UnionFind.new(), first_group = Map<Application, Size>()
+  for at, group in free {
+    for application in group.machines.filter_map(id => frame.applications.get(id)) {
+      _ = joined.union(at, first_group.get_or_insert(application, at))
+    }
+  }
+
+  var sets = Map<Size, List<Group>>()
+  for at, label in joined.labels(free.size) { sets.get_or_insert(label, []).push(free[at]) }
+  sets.values()
+}
+
+fn machines_of(set: [Group]) -> List<Text> { set.flat_map(group => group.machines) }
+
+fn needs_of(set: [Group]) -> packing.GroupSet {
+  packing.GroupSet {
+    size: machines_of(set).size,
+    links: Set.of(set.flat_map(group => group.links)).keys(),
+  }
+}
+
 // The moves that a later report has tied to an outsider.
 fn torn_moves(state: State, found: [Group]) -> Set<Text> {
   var torn = Set<Text>()
@@ -106,7 +134,7 @@ fn torn_moves(state: State, found: [Group]) -> Set<Text> {
 // A move that has started stays as it is. So does one that both companies have approved, unless
 // it's torn or its weekend was missed.
 fn frame_of(state: State, torn: Set<Text>, now: Moment) -> Frame {
-  var frame = Frame { kept: Set(), rooms: [] }
+  var frame = Frame { kept: Set(), rooms: [], applications: state.applications.all().to_map() }
   for (date, wave) in state.waves.all().to_list() {
     is_closed = wave.weekend.is_closed(now)
     kept = state.moves_in(date).filter(id => {

@@ -3,8 +3,8 @@ import server/scenarios { day, move_clock }
 import ./calendar
 import ./state { Machine, Wave }
 import ./scene {
-  ann, approve, bo, booked, enroll, next_saturday, offer, plan, refusal, report, saturday,
-  with_server,
+  ann, approve, bo, booked, enroll, next_saturday, offer, plan, put_application, refusal, report,
+  saturday, with_server,
 }
 
 with scenarios
@@ -97,9 +97,10 @@ test "a draft doesn't fit once its waves or its machines have changed" {
   draft = draft_plan(state, now)
   expect draft.still_fits(state, now) and not draft.still_fits(state, now + 46h)
 
-  match each(0..3) {
+  match each(0..4) {
     0 => state.reports.remove("a.db")
     1 => state.waves.remove(date)
+    2 => state.applications.put("a.db", Application { company: :a, name: "shop" })
     else => _ = state.waves.update(date, wave => { wave.capacity = 1 })
   }
 
@@ -127,5 +128,83 @@ test "if a plan races the second approval, nothing joins an approved wave" {
     } else {
       expect refusal(approved) == "409 wave_changed" and booked(saturday) == ["a.app a.db", "b.web"]
     }
+  })
+}
+
+// Each claims its label as its name, and calls nothing.
+fn add_loners(ids: Str) {
+  for id in ids.words() { _ = report(enroll(id), id[2..], "") }
+}
+
+test "an application's groups are booked in one wave, or left out together" {
+  with_server(() => {
+    _ = report(enroll("a.web"), "web", "api")
+    _ = report(enroll("a.api"), "api", "db!")
+    add_loners("a.db")
+    _ = put_application(ann(), "shop", "a.web a.api")
+    offer(saturday, 2)
+    offer(next_saturday, 2)
+    expect plan().json_at("left_out")
+      == `[{"machines":["a.api","a.db","a.web"],"reason":"no_room"}]`
+
+    offer(next_saturday, 3)
+    _ = plan()
+    expect booked(saturday).is_empty() and booked(next_saturday) == ["a.api a.db", "a.web"]
+  })
+}
+
+test "a tie joins two applications into one set, which doesn't wait for a machine to report" {
+  with_server(() => {
+    _ = report(enroll("a.app"), "app", "b/db!")
+    add_loners("a.web b.db b.mail")
+    _ = enroll("a.quiet")
+    _ = put_application(ann(), "shop", "a.app a.quiet a.web")
+    _ = put_application(bo(), "shop", "b.db b.mail")
+    offer(saturday, 3)
+    offer(next_saturday, 4)
+    expect plan().json_at("left_out") == "[]"
+    expect booked(next_saturday) == ["a.app b.db", "a.web", "b.mail"]
+  })
+}
+
+test "an application's groups start, go back and get bridges separately" {
+  with_server(() => {
+    (web, api) = (enroll("a.web"), enroll("a.api"))
+    _ = report(web, "web", "api")
+    _ = report(api, "api", "")
+    _ = put_application(ann(), "shop", "a.web a.api")
+    scene.approve_wave(saturday)
+    offer(next_saturday, 5)
+    scene.confirm(web, "prepare")
+    scene.open_weekend(saturday)
+    scene.finish_switch([web])
+    expect scene.told(web) == "done" and ann().get("/bridges").text_at("bridges.0.name") == "api"
+
+    scene.confirm(api, "prepare")
+    scenarios.wait(5s)
+    expect scene.told(api) == "switch"
+    scene.fail_step(api)
+    scene.confirm(api, "go_back")
+    expect scene.told(web) == "done"
+    _ = plan()
+    expect booked(saturday) == ["a.web"] and booked(next_saturday) == ["a.api"]
+  })
+}
+
+test "a group that's tied to a moved machine doesn't hold back the rest of its application" {
+  with_server(() => {
+    db = enroll("a.db")
+    _ = report(db, "db", "")
+    scene.approve_wave(saturday)
+    scene.confirm(db, "prepare")
+    scene.open_weekend(saturday)
+    scene.finish_switch([db])
+
+    _ = report(enroll("a.app"), "app", "db!")
+    add_loners("a.web")
+    _ = put_application(ann(), "shop", "a.app a.web")
+    offer(next_saturday, 5)
+    expect plan().json_at("left_out") == `[{"machines":["a.app"],"reason":"tied_to_moved_machine"}]`
+    expect booked(next_saturday) == ["a.web"]
   })
 }
