@@ -12,6 +12,17 @@ test "groups that talk to each other share a wave, even if all of them call one 
   expect fill(sets, [2, 2, 2]) == [[0, 4], [1, 5], [2, 3]]
 }
 
+test "a booked set stays, and draws the sets that it talks to" {
+  sets = [
+    GroupSet { size: 1, links: [0] },
+    GroupSet { size: 1, links: [0, 1] },
+    GroupSet { size: 1, links: [0, 1], booked: 0 },
+    GroupSet { size: 1, links: [0], booked: 2 },
+  ]
+
+  expect fill(sets, [2, 2, 2]) == [[2, 1], [0], [3]]
+}
+
 type Small = Int where 0 <= it <= 6
 
 test "no wave is overfilled, and no group is placed twice or left out needlessly" (

@@ -16,15 +16,17 @@ import ./terms
 
 pub fn add_routes(edit router: http.Router<Text>) { router.write("POST /plan", replan) }
 
+data Asked is http.Query { fresh: Bool = false }
+
 type Reason = no_room | tied_to_moved_machine
 data LeftOut is Json { machines: List<Text>, reason: Reason }
 data Outcome is Json { changed_waves: List<Date>, left_out: List<LeftOut> }
 
 // Drafting goes through every report, which is too long to make other writers wait. A report that
 // arrives meanwhile is like one that arrives just afterward: the gate sees it.
-fn replan(admin: Admin, request: Request) -> Response {
+fn replan(admin: Admin, request: Request, asked: Asked) -> Response {
   now = Clock.now()
-  draft = database.read(request, state => draft_plan(state, now))
+  draft = database.read(request, state => draft_plan(state, now, asked.fresh))
   database.write(request, admin.caller, (state, tx) => {
     if not draft.still_fits(state, tx.now) { fail error.conflict(code: "try_again") }
     changed_waves = rebook(edit state, edit tx, draft.frame.kept, copy draft.wanted)
@@ -32,9 +34,14 @@ fn replan(admin: Admin, request: Request) -> Response {
   })
 }
 
-// What a plan has to work around: the moves that stay, the room in each wave that's open, and each
-// machine's application.
-data Frame { kept: Set<Text>, rooms: List<(Date, Size)>, applications: Map<Text, Application> }
+// All that a plan goes by, apart from the reports.
+data Frame {
+  kept: Set<Text>,            // the moves that stay
+  dates: List<Date>,          // of the waves that are open
+  rooms: List<Size>,          // what the kept moves leave of each
+  bookings: Map<Text, Size>,  // by machine, its wave's position among those
+  applications: Map<Text, Application>,
+}
 
 data Draft {
   torn: Set<Text>,
@@ -50,7 +57,7 @@ fn Draft.still_fits(self, state: State, now: Moment) -> Bool {
 
 data Group { machines: List<Text>, links: List<Size> }
 
-fn draft_plan(state: State, now: Moment) -> Draft {
+fn draft_plan(state: State, now: Moment, is_fresh: Bool) -> Draft {
   found = current_groups(state)
   torn = torn_moves(state, found)
   frame = frame_of(state, torn, now)
@@ -66,11 +73,11 @@ fn draft_plan(state: State, now: Moment) -> Draft {
   }
 
   sets = sets_of(frame, free)
-  needs = sets.map(set => needs_of(set))
+  needs = sets.map(set => needs_of(frame, set, is_fresh))
   var wanted = Map<List<Text>, Date>()
-  for at, chosen in packing.fill(needs, frame.rooms.map(((_, room)) => room)) {
+  for at, chosen in packing.fill(needs, frame.rooms) {
     for set in chosen {
-      for group in sets[set] { wanted[group.machines] = frame.rooms[at].0 }
+      for group in sets[set] { wanted[group.machines] = frame.dates[at] }
     }
   }
 
@@ -113,10 +120,14 @@ fn sets_of(frame: Frame, free: [Group]) -> List<List<Group>> {
 
 fn machines_of(set: [Group]) -> List<Text> { set.flat_map(group => group.machines) }
 
-fn needs_of(set: [Group]) -> packing.GroupSet {
+fn needs_of(frame: Frame, set: [Group], is_fresh: Bool) -> packing.GroupSet {
+  machines = machines_of(set)
+  booked = frame.bookings.get(machines[0])
+  is_booked_whole = machines.all(id => frame.bookings.get(id) == booked)
   packing.GroupSet {
-    size: machines_of(set).size,
+    size: machines.size,
     links: Set.of(set.flat_map(group => group.links)).keys(),
+    booked: if is_booked_whole and not is_fresh { booked } else { none },
   }
 }
 
@@ -134,7 +145,8 @@ fn torn_moves(state: State, found: [Group]) -> Set<Text> {
 // A move that has started stays as it is. So does one that both companies have approved, unless
 // it's torn or its weekend was missed.
 fn frame_of(state: State, torn: Set<Text>, now: Moment) -> Frame {
-  var frame = Frame { kept: Set(), rooms: [], applications: state.applications.all().to_map() }
+  applications = state.applications.all().to_map()
+  var frame = Frame { kept: Set(), dates: [], rooms: [], bookings: Map(), applications }
   for (date, wave) in state.waves.all().to_list() {
     is_closed = wave.weekend.is_closed(now)
     kept = state.moves_in(date).filter(id => {
@@ -142,7 +154,12 @@ fn frame_of(state: State, torn: Set<Text>, now: Moment) -> Frame {
     })
 
     if not wave.is_approved() and not is_closed {
-      frame.rooms.push((date, wave.capacity - kept.sum(id => state.member_count(id))))
+      for id in state.moves_in(date).flat_map(move => state.members(move)) {
+        frame.bookings[id] = frame.dates.size
+      }
+
+      frame.dates.push(date)
+      frame.rooms.push(wave.capacity - kept.sum(id => state.member_count(id)))
     }
 
     frame.kept.extend(kept)

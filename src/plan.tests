@@ -1,7 +1,7 @@
 import tasks
 import server/scenarios { day, move_clock }
 import ./calendar
-import ./state { Machine, Wave }
+import ./state { Machine, Move, Wave }
 import ./scene {
   ann, approve, bo, booked, enroll, next_saturday, offer, plan, put_application, refusal, report,
   saturday, with_server,
@@ -94,13 +94,17 @@ test "a draft doesn't fit once its waves or its machines have changed" {
   state.waves.insert(date, Wave { weekend, capacity: 2, revision: "r" })
   state.machines.insert("a.db", Machine { company: :a, key_hash: "k" })
   state.reports.insert("a.db", Report { company: :a, hosts: [], connections: [] })
-  draft = draft_plan(state, now)
+  draft = draft_plan(state, now, false)
   expect draft.still_fits(state, now) and not draft.still_fits(state, now + 46h)
 
-  match each(0..4) {
+  match each(0..5) {
     0 => state.reports.remove("a.db")
     1 => state.waves.remove(date)
     2 => state.applications.put("a.db", Application { company: :a, name: "shop" })
+    3 => {
+      state.moves.insert("m", Move { wave: date })
+      _ = state.machines.update("a.db", db => { db.move = "m" })
+    }
     else => _ = state.waves.update(date, wave => { wave.capacity = 1 })
   }
 
@@ -150,6 +154,11 @@ test "an application's groups are booked in one wave, or left out together" {
     offer(next_saturday, 3)
     _ = plan()
     expect booked(saturday).is_empty() and booked(next_saturday) == ["a.api a.db", "a.web"]
+
+    _ = ann().delete("/applications/shop")
+    expect plan().json_at("changed_waves") == "[]"
+    _ = scene.plan_afresh()
+    expect booked(saturday) == ["a.api a.db"] and booked(next_saturday) == ["a.web"]
   })
 }
 
@@ -206,5 +215,52 @@ test "a group that's tied to a moved machine doesn't hold back the rest of its a
     offer(next_saturday, 5)
     expect plan().json_at("left_out") == `[{"machines":["a.app"],"reason":"tied_to_moved_machine"}]`
     expect booked(next_saturday) == ["a.web"]
+  })
+}
+
+test "a set stays where it's booked, unless the plan is a fresh one" {
+  with_server(() => {
+    add_loners("a.m a.n")
+    offer(next_saturday, 2)
+    offer("2027-03-20", 2)
+    _ = plan()
+    _ = approve(ann(), next_saturday)
+    wave = ann().get("/waves/{next_saturday}").body
+
+    offer(saturday, 5)
+    add_loners("a.new")
+    expect plan().json_at("changed_waves") == `["2027-03-06"]` and booked(saturday) == ["a.new"]
+    expect ann().get("/waves/{next_saturday}").body == wave
+    expect ann().post("/plan?fresh=false", "").json_at("changed_waves") == "[]"
+    expect ann().post("/plan?fresh=maybe", "").status() == 400
+
+    _ = scene.plan_afresh()
+    expect booked(saturday) == ["a.m", "a.n", "a.new"]
+    expect plan().json_at("changed_waves") == "[]"
+  })
+}
+
+test "a set that's booked in two waves is placed again as a whole" {
+  with_server(() => {
+    add_loners("a.api a.db a.web")
+    offer(saturday, 2)
+    offer(next_saturday, 2)
+    _ = plan()
+    _ = put_application(ann(), "shop", "a.api a.web")
+    _ = plan()
+    expect booked(saturday) == ["a.db"] and booked(next_saturday) == ["a.api", "a.web"]
+  })
+}
+
+test "if a plan races a fresh one, it doesn't put back the bookings that it read" {
+  with_server(() => {
+    add_loners("a.web")
+    offer(next_saturday, 1)
+    _ = plan()
+    offer(saturday, 1)
+    (usual, _) =
+      simulate(only: [], () => tasks.all(() => bo().post("/plan", ""), () => scene.plan_afresh()))
+    expect usual.status() == 200 or refusal(usual) == "409 try_again"
+    expect booked(saturday) == ["a.web"]
   })
 }

@@ -92,6 +92,12 @@ pub fn plan() -> Reply {
   planned
 }
 
+pub fn plan_afresh() -> Reply {
+  planned = ann().post("/plan?fresh=true", "")
+  expect planned.status() == 200
+  planned
+}
+
 // The wave's groups, each as its machines' ids with spaces between them.
 pub fn booked(date: Str) -> List<Text> {
   wave = ann().get("/waves/{date}")

@@ -135,7 +135,8 @@ def migrate(keys):
         call(TOKENS["a"], "PUT", f"/waves/{TODAY + datetime.timedelta(weeks=week)}", {"capacity": 10})
     assert len(admin("POST", "/plan")["left_out"]) == (1 if TIED else 10)
     admin("PUT", WAVE, {"capacity": len(keys)})
-    assert admin("POST", "/plan")["left_out"] == []
+    assert admin("POST", "/plan")["changed_waves"] == [str(TODAY)]
+    assert admin("POST", "/plan?fresh=true")["left_out"] == []
     assert len(admin("GET", "/waves")["waves"]) == 1_000
     wave = admin("GET", WAVE)
     assert wave["machine_count"] == len(keys)
