@@ -1,67 +1,120 @@
-// Shares sets of groups out among waves. A set that's booked stays where it is. An empty wave
-// begins with the largest set that fits, since large ones are the hardest to place, and then takes
-// sets that are connected to those it has, so that fewer bridges are needed.
+// Shares sets of groups out among waves. Those with the fewest choices are placed first, and may
+// take the room of those with more. Otherwise a set that's booked stays where it is.
+//
+// An empty wave begins with the largest set that fits, since large ones are the hardest to place,
+// and then takes sets that are connected to those it has, so that fewer bridges are needed.
 
 // Sets and waves are known by their positions.
 pub data GroupSet {
   size: Size,
-  links: List<Size>,     // These number the names that it claims or calls.
-  booked: Size? = none,  // the wave that has all of it now
+  links: List<Size>,      // These number the names that it claims or calls.
+  is_choice: List<Bool>,  // by wave
+  booked: Size? = none,   // the choice that has all of it now
 }
 
+pub fn GroupSet.choice_count(self) -> Int { @is_choice.count(it => it) }
+
 // Returns the sets for each wave. `rooms` is how many machines each wave can take. A set is left
-// out only if no wave has room left for it.
+// out only if none of its choices would hold it even without the sets that have more.
 pub fn fill(sets: [GroupSet], rooms: [Size]) -> List<List<Size>> {
   claim result.size == rooms.size
   claim every at, wave in result { load(sets, wave) <= rooms[at] }
 
-  largest_first = List.filled_by(sets.size, at => Size(at)).sorted_by(at => -sets[at].size)
-  var layout = Layout.new(sets, rooms)
-  layout.keep_booked(sets, largest_first)
-  layout.fill_gaps(sets, largest_first)
+  counts = sets.map(set => set.choice_count())
+  order = List.filled_by(sets.size, at => Size(at)).sorted_by(at => (counts[at], -sets[at].size))
+  var layout = Layout.new(sets, rooms, order)
+  for count in 1..=rooms.size {
+    peers = order.filter(at => counts[at] == count)
+    if peers.is_empty() { continue }
+    layout.keep_booked(sets, peers)
+    layout.fill_gaps(sets, peers)
+    for at in peers { layout.squeeze_in(sets, at) }
+  }
+
   layout.placed
 }
 
 spec fn load(sets: [GroupSet], wave: [Size]) -> Int { wave.sum(at => sets.get(at)?.size else 0) }
 
-// The plan so far. A set that's placed is never moved.
+// The plan so far. A set that's placed is never moved. One that's booked only holds its room until
+// its turn comes, and is then placed there if it still fits. So none is displaced unless it has
+// to be.
 type Layout {
-  placed: List<List<Size>>,  // by wave
-  left: List<Size>,          // the room that those leave
+  placed: List<List<Size>>,    // by wave
+  left: List<Size>,            // the room that those leave
+  holders: List<Deque<Size>>,  // the sets that are booked there, in the order of their turns
   is_placed: List<Bool>,
   party_counts: Map<Size, Int>,  // how many sets share each link
 }
 
-fn Layout.new(sets: [GroupSet], rooms: [Size]) -> Layout {
-  var party_counts = Map<Size, Int>()
-  for set in sets {
-    for link in set.links { party_counts.increment(link) }
+fn Layout.new(sets: [GroupSet], rooms: [Size], order: [Size]) -> Layout {
+  var holders = List.filled_by(rooms.size, _ => Deque<Size>()), party_counts = Map<Size, Int>()
+  for at in order {
+    if sets[at].booked is some(wave) { holders[wave].push_back(at) }
+    for link in sets[at].links { party_counts.increment(link) }
   }
 
   Layout {
     placed: List.filled(rooms.size, List<Size>()),
     left: copy rooms,
+    holders,
     is_placed: List.filled(sets.size, false),
     party_counts,
   }
 }
 
+fn Layout.fits(self, sets: [GroupSet], at: Size, wave: Size, room: Int) -> Bool {
+  not @is_placed[at] and sets[at].size <= room and sets[at].is_choice[wave]
+}
+
 fn Layout.place(edit self, sets: [GroupSet], at: Size, wave: Size) {
-  require not @is_placed[at] and sets[at].size <= @left[wave]
+  require @fits(sets, at, wave, @left[wave])
 
   @placed[wave].push(at)
   @left[wave] -= sets[at].size
   @is_placed[at] = true
 }
 
-fn Layout.keep_booked(edit self, sets: [GroupSet], largest_first: [Size]) {
-  for at in largest_first {
-    if sets[at].booked is some(wave) and sets[at].size <= @left[wave] { @place(sets, at, wave) }
+// The holders that would stay if the wave had this much room for them, and how many machines they
+// have.
+fn Layout.stayers(self, sets: [GroupSet], wave: Size, room: Int) -> (List<Size>, Int) {
+  var staying = List<Size>(), total = 0
+  for at in @holders[wave] {
+    if total + sets[at].size > room { continue }
+    staying.push(at)
+    total += sets[at].size
+  }
+
+  (staying, total)
+}
+
+// `peers` are the sets whose turn it is. They have equally many choices, and the largest is first.
+fn Layout.keep_booked(edit self, sets: [GroupSet], peers: [Size]) {
+  for at in peers {
+    wave = sets[at].booked else continue
+    _ = @holders[wave].pop_front()
+    if @fits(sets, at, wave, @left[wave]) { @place(sets, at, wave) }
   }
 }
 
-fn Layout.fill_gaps(edit self, sets: [GroupSet], largest_first: [Size]) {
-  waiting = largest_first.filter(at => not @is_placed[at])
+// A set that found no gap goes where it displaces the fewest machines, if any wave can take it.
+fn Layout.squeeze_in(edit self, sets: [GroupSet], at: Size) {
+  if @is_placed[at] { return }
+  var possible = List<Size>()
+  for wave, room in @left {
+    if @fits(sets, at, wave, room) { possible.push(wave) }
+  }
+
+  best = possible.min_by(wave => {
+    @stayers(sets, wave, @left[wave]).1 - @stayers(sets, wave, @left[wave] - sets[at].size).1
+  })
+
+  if best is some(wave) { @place(sets, at, wave) }
+}
+
+// Places sets in the room that nobody holds.
+fn Layout.fill_gaps(edit self, sets: [GroupSet], peers: [Size]) {
+  waiting = peers.filter(at => not @is_placed[at])
   var parties = Map<Size, List<Size>>()
   for at in waiting.sorted() {
     for link in sets[at].links { parties.get_or_insert(link, []).push(at) }
@@ -78,21 +131,18 @@ fn Layout.fill_wave(
   parties: Map<Size, List<Size>>,
   wave: Size,
 ) {
-  var room = @left[wave], leads = Leads {}
-  if not waiting.any(at => @fits(sets, at, room)) { return }
-  for at in @placed[wave] { leads.add(sets[at].links, parties, @party_counts) }
+  (staying, held) = @stayers(sets, wave, @left[wave])
+  var room = @left[wave] - held, leads = Leads {}
+  if not waiting.any(at => @fits(sets, at, wave, room)) { return }
+  for at in @placed[wave] + staying { leads.add(sets[at].links, parties, @party_counts) }
   for largest in waiting {
-    while @fits(sets, largest, room) {
-      next = leads.closest(parties, at => @fits(sets, at, room)) else largest
+    while @fits(sets, largest, wave, room) {
+      next = leads.closest(parties, at => @fits(sets, at, wave, room)) else largest
       @place(sets, next, wave)
       room -= sets[next].size
       leads.add(sets[next].links, parties, @party_counts)
     }
   }
-}
-
-fn Layout.fits(self, sets: [GroupSet], at: Size, room: Size) -> Bool {
-  not @is_placed[at] and sets[at].size <= room
 }
 
 // A link that leads out of the wave so far, and how many of its parties have been tried.

@@ -11,14 +11,15 @@ import ./groups
 import ./moves
 import ./names { Host }
 import ./packing
-import ./state { database, Application, Report, State }
+import ./state { database, Application, Report, State, Window }
 import ./terms
+import ./windows
 
 pub fn add_routes(edit router: http.Router<Text>) { router.write("POST /plan", replan) }
 
 data Asked is http.Query { fresh: Bool = false }
 
-type Reason = no_room | tied_to_moved_machine
+type Reason = no_room | no_weekend | tied_to_moved_machine
 data LeftOut is Json { machines: List<Text>, reason: Reason }
 data Outcome is Json { changed_waves: List<Date>, left_out: List<LeftOut> }
 
@@ -41,6 +42,7 @@ data Frame {
   rooms: List<Size>,          // what the kept moves leave of each
   bookings: Map<Text, Size>,  // by machine, its wave's position among those
   applications: Map<Text, Application>,
+  windows: Map<Text, Window>,
 }
 
 data Draft {
@@ -81,9 +83,11 @@ fn draft_plan(state: State, now: Moment, is_fresh: Bool) -> Draft {
     }
   }
 
-  for set in sets {
+  for at, set in sets {
     if wanted.has(set[0].machines) { continue }
-    left_out.push(LeftOut { machines: machines_of(set).sorted(), reason: :no_room })
+    has_no_weekend = not frame.dates.is_empty() and needs[at].choice_count() == 0
+    reason: Reason = if has_no_weekend { :no_weekend } else { :no_room }
+    left_out.push(LeftOut { machines: machines_of(set).sorted(), reason })
   }
 
   Draft { torn, frame, wanted, left_out }
@@ -122,12 +126,17 @@ fn machines_of(set: [Group]) -> List<Text> { set.flat_map(group => group.machine
 
 fn needs_of(frame: Frame, set: [Group], is_fresh: Bool) -> packing.GroupSet {
   machines = machines_of(set)
+  is_choice = windows.allowed_by_all(machines.filter_map(id => frame.windows.get(id)), frame.dates)
   booked = frame.bookings.get(machines[0])
-  is_booked_whole = machines.all(id => frame.bookings.get(id) == booked)
+  may_stay = not is_fresh
+    and booked is some(wave)
+    and is_choice[wave]
+    and machines.all(id => frame.bookings.get(id) == wave)
   packing.GroupSet {
     size: machines.size,
     links: Set.of(set.flat_map(group => group.links)).keys(),
-    booked: if is_booked_whole and not is_fresh { booked } else { none },
+    is_choice,
+    booked: if may_stay { booked } else { none },
   }
 }
 
@@ -145,8 +154,15 @@ fn torn_moves(state: State, found: [Group]) -> Set<Text> {
 // A move that has started stays as it is. So does one that both companies have approved, unless
 // it's torn or its weekend was missed.
 fn frame_of(state: State, torn: Set<Text>, now: Moment) -> Frame {
-  applications = state.applications.all().to_map()
-  var frame = Frame { kept: Set(), dates: [], rooms: [], bookings: Map(), applications }
+  var frame = Frame {
+    kept: Set(),
+    dates: [],
+    rooms: [],
+    bookings: Map(),
+    applications: state.applications.all().to_map(),
+    windows: state.windows.all().to_map(),
+  }
+
   for (date, wave) in state.waves.all().to_list() {
     is_closed = wave.weekend.is_closed(now)
     kept = state.moves_in(date).filter(id => {

@@ -4,7 +4,7 @@ import ./calendar
 import ./state { Machine, Move, Wave }
 import ./scene {
   ann, approve, bo, booked, enroll, next_saturday, offer, plan, put_application, refusal, report,
-  saturday, with_server,
+  saturday, set_window, sunday, with_server,
 }
 
 with scenarios
@@ -97,11 +97,12 @@ test "a draft doesn't fit once its waves or its machines have changed" {
   draft = draft_plan(state, now, false)
   expect draft.still_fits(state, now) and not draft.still_fits(state, now + 46h)
 
-  match each(0..5) {
+  match each(0..6) {
     0 => state.reports.remove("a.db")
     1 => state.waves.remove(date)
     2 => state.applications.put("a.db", Application { company: :a, name: "shop" })
-    3 => {
+    3 => state.windows.put("a.db", Window { avoid: [date] })
+    4 => {
       state.moves.insert("m", Move { wave: date })
       _ = state.machines.update("a.db", db => { db.move = "m" })
     }
@@ -262,5 +263,62 @@ test "if a plan races a fresh one, it doesn't put back the bookings that it read
       simulate(only: [], () => tasks.all(() => bo().post("/plan", ""), () => scene.plan_afresh()))
     expect usual.status() == 200 or refusal(usual) == "409 try_again"
     expect booked(saturday) == ["a.web"]
+  })
+}
+
+test "a machine is booked on a weekend that its window allows" {
+  with_server(() => {
+    add_loners("a.pay a.web")
+    offer(saturday, 2)
+    offer(next_saturday, 2)
+    set_window("a.pay", scene.avoiding(sunday))
+    _ = plan()
+    expect booked(saturday) == ["a.web"] and booked(next_saturday) == ["a.pay"]
+  })
+}
+
+test "a set that no open wave suits is left out for want of a weekend" {
+  with_server(() => {
+    _ = report(enroll("a.app"), "app", "b/db!")
+    add_loners("b.db")
+    set_window("a.app", `{"not_after":"2027-03-07"}`)
+    set_window("b.db", `{"not_before":"2027-03-13"}`)
+    expect plan().text_at("left_out.0.reason") == "no_room"
+
+    offer(saturday, 5)
+    offer(next_saturday, 5)
+    both = `[{"machines":["a.app","b.db"],"reason":"no_weekend"}]`
+    expect plan().json_at("left_out") == both
+
+    _ = bo().delete("/machines/b.db/window")
+    expect plan().json_at("left_out") == "[]" and booked(saturday) == ["a.app b.db"]
+
+    set_window("a.app", `{"not_after":"2027-03-06"}`)
+    planned = plan()
+    expect planned.json_at("left_out") == both and booked(saturday).is_empty()
+    expect planned.json_at("changed_waves") == `["2027-03-06"]`
+  })
+}
+
+test "a set takes the room of one with more choices, unless that one's wave is approved" {
+  with_server(() => {
+    add_loners("a.web")
+    offer(saturday, 1)
+    offer(next_saturday, 1)
+    _ = plan()
+    is_approved = each(false, true)
+    if is_approved { scene.approve_both(saturday) }
+
+    add_loners("a.pay")
+    set_window("a.pay", `{"not_after":"2027-03-07"}`)
+    left_out = plan().json_at("left_out")
+    if is_approved {
+      expect booked(saturday) == ["a.web"]
+      expect left_out == `[{"machines":["a.pay"],"reason":"no_weekend"}]`
+    } else {
+      expect booked(saturday) == ["a.pay"] and booked(next_saturday) == ["a.web"]
+    }
+
+    expect plan().json_at("changed_waves") == "[]"
   })
 }

@@ -482,6 +482,13 @@ pub State is saved_state.Stored {
 
     tx.guard_rule("a wave that gains a machine gets a new revision", joins_revised)
 
+    joins_in_window = machines.all_changes(before.machines, (id, was, now) => {
+      booking = now?.move else return true
+      was?.move == booking or (moves.get(booking) is some(move) and after.is_allowed(id, move.wave))
+    })
+
+    tx.guard_rule("a machine is booked only on a weekend that its window allows", joins_in_window)
+
     keeps_its_wave = moves.all_changes(before.moves, (id, was, now) => {
       move = now else return after.member_count(id) == 0
       waves.has(move.wave) and (was is none or was?.wave == move.wave)

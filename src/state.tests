@@ -156,6 +156,19 @@ test "a machine joins only a group that hasn't started, in a wave with room and 
   expect is_allowed == (is_cleared and is_revised and has_room and phase == :booked)
 }
 
+test "a machine is booked only on a weekend that its window allows" {
+  var before = estate(:booked)
+  before.edit_wave(wave => { (wave.approval_a, wave.approval_b) = (none, none) })
+  day = each(7, 8)
+  before.windows.put("a.web", Window { avoid: [date.with_day(day)] })
+  is_allowed = allows_from(before, ann, state => {
+    _ = state.machines.update("a.web", web => { web.move = "m" })
+    state.edit_wave(wave => wave.revision = "2")
+  })
+
+  expect is_allowed == (day == 8)
+}
+
 test "a move or a wave isn't removed from under its machines" {
   expect not allows(:booked, ann, state => state.moves.remove("m"))
   expect not allows(:booked, ann, state => state.waves.remove(date))
