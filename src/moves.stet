@@ -67,20 +67,36 @@ pub fn release(edit state: State, id: Str) {
     state.moves.row(it) == if it == id { none } else { (old state).moves.row(it) }
   }
 
-  members = state.members(id)
-  for at, member in members {
+  unbook(edit state, state.members(id))
+  state.moves.remove(id)
+}
+
+// Takes some or all of the members out of a move that hasn't started.
+pub fn take_out(edit state: State, edit tx: Tx, id: Str, members: [Text]) {
+  require not state.move(id).has_started()
+
+  if members.size == state.member_count(id) { return release(edit state, id) }
+  unbook(edit state, members)
+  advance(edit state, edit tx, id)
+}
+
+fn unbook(edit state: State, machines: [Text]) {
+  claim every it: Text {
+    state.machines.row(it)?.move
+      == if machines.has(it) { none } else { (old state).machines.row(it)?.move }
+  }
+
+  for at, id in machines {
     invariant every it: Text {
       state.machines.row(it)?.move
-        == if members[..at].has(it) { none } else { (old state).machines.row(it)?.move }
+        == if machines[..at].has(it) { none } else { (old state).machines.row(it)?.move }
     }
 
-    _ = state.machines.update(member, machine => {
+    _ = state.machines.update(id, machine => {
       machine.move = none
       machine.progress = :idle
     })
   }
-
-  state.moves.remove(id)
 }
 
 // Call this when a member has confirmed a step or has left. It moves the group on if that was all

@@ -37,23 +37,23 @@ fn replan(admin: Admin, request: Request, asked: Asked) -> Response {
 
 // All that a plan goes by, apart from the reports.
 data Frame {
-  kept: Set<Text>,            // the moves that stay
+  kept: Set<Text>,            // the machines that are left alone
   dates: List<Date>,          // of the waves that are open
-  rooms: List<Size>,          // what the kept moves leave of each
+  rooms: List<Size>,          // what the kept machines leave of each
   bookings: Map<Text, Size>,  // by machine, its wave's position among those
   applications: Map<Text, Application>,
   windows: Map<Text, Window>,
 }
 
 data Draft {
-  torn: Set<Text>,
+  unfit: Set<Text>,
   frame: Frame,
   wanted: Map<List<Text>, Date>,  // the wave for each group that's placed
   left_out: List<LeftOut>,
 }
 
 fn Draft.still_fits(self, state: State, now: Moment) -> Bool {
-  frame_of(state, @torn, now) == @frame
+  frame_of(state, @unfit, now) == @frame
     and @wanted.all((members, _) => members.all(id => state.reports.has(id)))
 }
 
@@ -61,12 +61,12 @@ data Group { machines: List<Text>, links: List<Size> }
 
 fn draft_plan(state: State, now: Moment, is_fresh: Bool) -> Draft {
   found = current_groups(state)
-  torn = torn_moves(state, found)
-  frame = frame_of(state, torn, now)
+  unfit = unfit_machines(state, found)
+  frame = frame_of(state, unfit, now)
 
   var free = List<Group>(), left_out = List<LeftOut>()
   for group in take found {
-    loose = group.machines.filter(id => not is_kept(state, frame.kept, id))
+    loose = group.machines.filter(id => not frame.kept.has(id))
     if loose.size == group.machines.size {
       free.push(group)
     } else if not loose.is_empty() {
@@ -90,7 +90,7 @@ fn draft_plan(state: State, now: Moment, is_fresh: Bool) -> Draft {
     left_out.push(LeftOut { machines: machines_of(set).sorted(), reason })
   }
 
-  Draft { torn, frame, wanted, left_out }
+  Draft { unfit, frame, wanted, left_out }
 }
 
 fn current_groups(state: State) -> List<Group> {
@@ -151,9 +151,21 @@ fn torn_moves(state: State, found: [Group]) -> Set<Text> {
   torn
 }
 
-// A move that has started stays as it is. So does one that both companies have approved, unless
-// it's torn or its weekend was missed.
-fn frame_of(state: State, torn: Set<Text>, now: Moment) -> Frame {
+// The machines that can't move as they're booked: those of a torn move, and those of a group whose
+// weekend isn't allowed for it. A move has several groups if a tie has ended since it was booked.
+fn unfit_machines(state: State, found: [Group]) -> Set<Text> {
+  var unfit = Set.of(torn_moves(state, found).keys().flat_map(id => state.members(id)))
+  for group in found {
+    date = state.move(state.machine(group.machines[0]).move else continue).wave
+    if not group.machines.all(id => state.is_allowed(id, date)) { unfit.extend(group.machines) }
+  }
+
+  unfit
+}
+
+// A group that has started stays as it is. So does one that both companies have approved, unless
+// it's unfit or its weekend was missed.
+fn frame_of(state: State, unfit: Set<Text>, now: Moment) -> Frame {
   var frame = Frame {
     kept: Set(),
     dates: [],
@@ -165,27 +177,21 @@ fn frame_of(state: State, torn: Set<Text>, now: Moment) -> Frame {
 
   for (date, wave) in state.waves.all().to_list() {
     is_closed = wave.weekend.is_closed(now)
-    kept = state.moves_in(date).filter(id => {
-      state.move(id).has_started() or (wave.is_approved() and not is_closed and not torn.has(id))
+    booked = state.moves_in(date).flat_map(id => state.members(id))
+    kept = booked.filter(id => {
+      state.has_left(id) or (wave.is_approved() and not is_closed and not unfit.has(id))
     })
 
     if not wave.is_approved() and not is_closed {
-      for id in state.moves_in(date).flat_map(move => state.members(move)) {
-        frame.bookings[id] = frame.dates.size
-      }
-
+      for id in booked { frame.bookings[id] = frame.dates.size }
       frame.dates.push(date)
-      frame.rooms.push(wave.capacity - kept.sum(id => state.member_count(id)))
+      frame.rooms.push(wave.capacity - kept.size)
     }
 
     frame.kept.extend(kept)
   }
 
   frame
-}
-
-fn is_kept(state: State, kept: Set<Text>, machine: Str) -> Bool {
-  state.machine(machine).move is some(id) and kept.has(id)
 }
 
 // Each machine whose move has changed still awaits both approvals.
@@ -195,7 +201,7 @@ spec fn has_only_drafted(before: State, after: State) -> Bool {
   }
 }
 
-// Replaces the moves that aren't kept with the wanted ones, and returns the waves that changed. A
+// Books the machines that aren't kept as they're wanted, and returns the waves that changed. A
 // move that comes out the same is left alone, so that planning again doesn't undo an approval.
 fn rebook(
   edit state: State,
@@ -213,12 +219,13 @@ fn rebook(
 
   var changed = Set<Date>()
   for (id, move) in state.moves.all().to_list() {
-    if kept.has(id) { continue }
     members = state.members(id)
+    loose = members.filter(member => not kept.has(member))
+    if loose.is_empty() { continue }
     if wanted.get(members) == move.wave {
       _ = wanted.swap_remove(members)
     } else {
-      moves.release(edit state, id)
+      moves.take_out(edit state, edit tx, id, loose)
       changed.add(move.wave)
     }
   }

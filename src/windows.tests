@@ -133,3 +133,38 @@ test "if a window races the last answer, the group has started by then or never 
     expect told(pay) == if phase == "switching" { "switch" } else { "wait" }
   })
 }
+
+test "a plan takes a group out of an approved wave that its window rules out" {
+  with_server(() => {
+    pay = hold_payroll()
+    before = ann().get("/waves/{saturday}")
+    expect scene.plan().json_at("changed_waves") == `["2027-03-06","2027-03-13"]`
+    expect scene.booked(saturday) == ["a.web"] and scene.booked(scene.next_saturday) == ["a.pay"]
+    after = ann().get("/waves/{saturday}")
+    for field in ["approvals", "revision"] { expect after.json_at(field) == before.json_at(field) }
+    expect told(pay) == "wait" and scene.plan().json_at("changed_waves") == "[]"
+  })
+}
+
+test "a window takes its machine's whole group out of an approved wave, and no other" {
+  with_server(() => {
+    (pay, web) = (enroll("a.pay"), enroll("a.web"))
+    _ = report(pay, "pay", "")
+    _ = report(web, "web", "pay!")
+    scene.approve_wave(saturday)
+    scene.offer(scene.next_saturday, 5)
+    scene.open_weekend(saturday)
+    confirm(web, "prepare")
+    set_window("a.pay", avoiding(sunday))
+
+    has_tie_ended = each(true, false)
+    if has_tie_ended { _ = report(web, "web", "pay") }
+    _ = scene.plan()
+    wait(5s)
+    if has_tie_ended {
+      expect scene.booked(scene.next_saturday) == ["a.pay"] and told(web) == "switch"
+    } else {
+      expect scene.booked(scene.next_saturday) == ["a.pay a.web"] and told(web) == "wait"
+    }
+  })
+}
