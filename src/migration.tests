@@ -26,7 +26,12 @@ type Action =
   | add_tie(Who, Target)
   | forget(Who, Slot)
   | retire(Who)
+  | avoid_weekend(Who)
+  | clear_window(Who)
+  | join_shop(Who)
+  | remove_shop(Side)
   | plan
+  | plan_afresh
   | offer(Room)
   | remove_wave
   | approve(Side)
@@ -56,6 +61,8 @@ data Seen {
   is_enrolled: Bool = true,
   claims_db: Bool = false,
   calls: List<Call> = [],
+  avoided_week: Int? = none,
+  is_in_shop: Bool = false,  // its company's one application
   move: Text? = none,
   week: Int = 0,  // of its move
   stage: Stage = :home,
@@ -233,6 +240,33 @@ fn World.retire(edit self, who: Who) {
   @send_back_torn()
 }
 
+fn World.set_window(edit self, who: Who, avoids: Bool) {
+  (admin, path) = (who.side().admin(), "/machines/{who.id()}/window")
+  reply = if avoids { admin.put(path, scene.avoiding(@date())) } else { admin.delete(path) }
+  expect reply.status() == if @of(who).is_enrolled { 204 } else { 404 }
+  @seen[Int(who)].avoided_week = if avoids { @week } else { none }
+}
+
+fn World.is_allowed(self, group: [Who]) -> Bool { group.all(who => @of(who).avoided_week != @week) }
+
+fn World.shop(self, side: Side) -> List<Who> {
+  Who.all.filter(who => who.side() == side and @of(who).is_in_shop)
+}
+
+fn World.join_shop(edit self, who: Who) {
+  ids = (@shop(who.side()) + [who]).map(it => it.id()).join(" ")
+  status = scene.put_application(who.side().admin(), "shop", ids).status()
+  expect status == if @of(who).is_enrolled { 204 } else { 404 }
+  @seen[Int(who)].is_in_shop = @of(who).is_enrolled
+}
+
+fn World.remove_shop(edit self, side: Side) {
+  members = @shop(side)
+  status = side.admin().delete("/applications/shop").status()
+  expect status == if members.is_empty() { 404 } else { 204 }
+  for who in members { @seen[Int(who)].is_in_shop = false }
+}
+
 fn World.set_stage(edit self, group: [Who], stage: Stage) {
   for who in group {
     @seen[Int(who)] = Seen { ..@of(who), stage, has_confirmed: false }
@@ -321,12 +355,31 @@ fn World.chain_of(self, who: Who) -> List<Who> {
   chain
 }
 
-fn World.plan(edit self) {
+// Those of the free machines that ties and applications join to this one.
+fn World.set_of(self, who: Who, free: [Who]) -> List<Who> {
+  var set: List<Who> = [who]
+  for _ in Who.all {
+    sharers = set.filter(it => @of(it).is_in_shop).flat_map(it => @shop(it.side()))
+    for other in sharers + set.flat_map(it => @tied_with(it)) {
+      if free.has(other) { set.push_unique(other) }
+    }
+  }
+
+  set
+}
+
+fn World.plan(edit self, is_fresh: Bool = false) {
   booked_before = @bookings()
   was_approved = @approvals.size == 2
-  _ = scene.plan()
+  _ = if is_fresh { scene.plan_afresh() } else { scene.plan() }
   booked = @bookings()
-  if booked.any(group => not booked_before.has(group)) {
+  expect scene.plan().json_at("changed_waves") == "[]" and @bookings() == booked
+  has_gained = booked.any(group => {
+    earlier = booked_before.first_where(it => it.id == group.id)?.machines else []
+    group.machines.any(id => not earlier.has(id))
+  })
+
+  if has_gained {
     expect not was_approved
     @approvals = Set()
   }
@@ -336,14 +389,17 @@ fn World.plan(edit self) {
     @set_move(who, booked.first_where(group => group.machines.has(who.id()))?.id)
   }
 
-  // No group is split, and none is left out of an open wave that has room for it.
+  // No group is split or booked against a window. In an open wave no set is split either, and none
+  // is left out if it's allowed there and there's room for it.
   room = (@capacity else 0) - @travelers().size
+  free = at_home.filter(who => @chain_of(who).all(other => at_home.has(other)))
   for who in at_home {
-    chain = @chain_of(who)
+    set = @set_of(who, free)
     if @of(who).move is not none {
-      expect chain.all(other => @of(other).move == @of(who).move)
-    } else if not was_approved and chain.all(other => at_home.has(other)) {
-      expect chain.size > room
+      expect @chain_of(who).all(other => @of(other).move == @of(who).move) and @is_allowed([who])
+      expect was_approved or set.all(other => @travelers().has(other))
+    } else if not was_approved and free.has(who) {
+      expect set.size > room or not @is_allowed(set)
     }
   }
 }
@@ -420,7 +476,12 @@ fn World.act(edit self, action: Action) {
     }
     :forget(who, slot) => @forget(who, slot)
     :retire(who) => @retire(who)
+    :avoid_weekend(who) => @set_window(who, true)
+    :clear_window(who) => @set_window(who, false)
+    :join_shop(who) => @join_shop(who)
+    :remove_shop(side) => @remove_shop(side)
     :plan => @plan()
+    :plan_afresh => @plan(is_fresh: true)
     :offer(capacity) => @offer(capacity)
     :remove_wave => @remove_wave()
     :approve(side) => @approve(side)
@@ -459,6 +520,7 @@ fn World.observe(edit self) {
     if not ready.has(who) { @seen[Int(who)].prepared = none }
     group = @group_of(who)
     may_start = @approvals.size == 2
+      and @is_allowed(group)
       and @keeps_ties_among(group, group)
       and group.all(member => ready.has(member) and not @meets_clash(member))
     if @of(who).stage is :home and may_start { @set_stage(group, :switching) }
@@ -650,6 +712,16 @@ test "the model follows a wave that's removed, offered again and enlarged" {
       :all_obey,
     ]
     expect ends_of(actions, early: :remove_wave).all(stage => stage is :combined)
+  })
+}
+
+test "the model holds a group by its window, and plans an application as one" {
+  with_server(() => {
+    next = each(Action.clear_window(:a1), :join_shop(:a1), :plan, :remove_shop(:a))
+    actions: List<Action> = [:join_shop(:a2), next, :avoid_weekend(:a2), :withdraw(:a), :plan]
+    ends = ends_of(actions, early: :avoid_weekend(:a1))
+    expect ends[0] == if next is :clear_window(_) { :combined } else { :home }
+    expect ends[1] == :combined
   })
 }
 
