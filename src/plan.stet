@@ -19,9 +19,9 @@ pub fn add_routes(edit router: http.Router<Text>) { router.write("POST /plan", r
 
 data Asked is http.Query { fresh: Bool = false }
 
-type Reason = no_room | no_weekend | tied_to_moved_machine
-data LeftOut is Json { machines: List<Text>, reason: Reason }
-data Outcome is Json { changed_waves: List<Date>, left_out: List<LeftOut> }
+pub type Reason = no_room | no_weekend | tied_to_moved_machine
+pub data LeftOut is Json { machines: List<Text>, reason: Reason }
+pub data Outcome is Json { changed_waves: List<Date>, left_out: List<LeftOut> }
 
 // Drafting goes through every report, which is too long to make other writers wait. A report that
 // arrives meanwhile is like one that arrives just afterward: the gate sees it.
@@ -30,8 +30,7 @@ fn replan(admin: Admin, request: Request, asked: Asked) -> Response {
   draft = database.read(request, state => draft_plan(state, now, asked.fresh))
   database.write(request, admin.caller, (state, tx) => {
     if not draft.still_fits(state, tx.now) { fail error.conflict(code: "try_again") }
-    changed_waves = rebook(edit state, edit tx, draft.frame.kept, copy draft.wanted)
-    http.json_of(200, Outcome { changed_waves, left_out: draft.left_out })
+    http.json_of(200, draft.carry_out(edit state, edit tx))
   })
 }
 
@@ -45,7 +44,7 @@ data Frame {
   windows: Map<Text, Window>,
 }
 
-data Draft {
+pub type Draft {
   unfit: Set<Text>,
   frame: Frame,
   wanted: Map<List<Text>, Date>,  // the wave for each group that's placed
@@ -57,9 +56,14 @@ fn Draft.still_fits(self, state: State, now: Moment) -> Bool {
     and @wanted.all((members, _) => members.all(id => state.reports.has(id)))
 }
 
+pub fn Draft.carry_out(self, edit state: State, edit tx: Tx) -> Outcome {
+  changed_waves = rebook(edit state, edit tx, @frame.kept, copy @wanted)
+  Outcome { changed_waves, left_out: @left_out }
+}
+
 data Group { machines: List<Text>, links: List<Size> }
 
-fn draft_plan(state: State, now: Moment, is_fresh: Bool) -> Draft {
+pub fn draft_plan(state: State, now: Moment, is_fresh: Bool) -> Draft {
   found = current_groups(state)
   unfit = unfit_machines(state, found)
   frame = frame_of(state, unfit, now)
