@@ -36,6 +36,10 @@ test "a set with fewer choices comes first, but takes free room before another's
   expect fill([set_of(2, "yy"), set_of(1, "y-")], [2, 2]) == [[1], [0]]
   expect fill([set_of(1, "Byy"), set_of(1, "yy-")], [1, 1, 1]) == [[0], [1], []]
   expect fill([set_of(1, "B-"), set_of(1, "y-")], [1, 1]) == [[0], []]
+
+  // The large set still holds its room after the small one beside it has had its turn.
+  expect fill([set_of(2, "Byy"), set_of(1, "By-"), set_of(1, "yy-")], [3, 1, 3])
+    == [[1, 0], [2], []]
 }
 
 test "a displaced set is placed again, and may displace another" {

@@ -1,5 +1,6 @@
 // Plans generated estates over several waves, and judges each plan by the rules in NOTES.md. It
 // works out the sets and their choices for itself, and calls none of the planner's helpers.
+import random { Rng }
 import time { Date }
 import server/saved_state
 import ./calendar { Weekend }
@@ -12,22 +13,17 @@ const week_count = 4
 
 type Who = Int where 0 <= it < machine_count
 type Week = Int where 0 <= it < week_count
-type Room = Int where 1 <= it <= 4
-type Shop = Int where 0 <= it <= 2
 
-// Few of the values that are drawn for a tie or a shop mean one, so that sets stay small.
-type Pick = Int where 0 <= it < 4 * machine_count
-data Facts { tie: Pick, shop: Pick, avoids: [Bool; week_count], has_window: Bool }
+data Facts { tie: Who?, shop: Int?, avoids: List<Week> }
 
-type Change =
-  | describe(Who, Facts)
-  | limit_to(Who, Week)
-  | enlarge(Week)
-  | approve(Week)
-  | withdraw(Week)
-  | start(Who)
-
-data Round { changes: [Change; 2], is_fresh: Bool }
+// Ties and applications are rare enough that there are usually several sets.
+fn draw_facts(edit rng: Rng) -> Facts {
+  Facts {
+    tie: if rng.chance(0.2) { Who(rng.below(machine_count)) } else { none },
+    shop: if rng.chance(0.25) { rng.below(3) } else { none },
+    avoids: if rng.chance(0.5) { rng.sample(weeks(), Size(rng.between(1, 3))) } else { [] },
+  }
+}
 
 fn id_of(who: Who) -> Text { "a.{who}" }
 
@@ -56,35 +52,32 @@ fn Estate.describe(edit self, who: Who, facts: Facts) {
   }
 
   var connections = List<Connection>()
-  if facts.tie < machine_count {
-    connections.push(Connection { to: host_of(facts.tie), port: 1, bridgeable: false })
+  if facts.tie is some(other) {
+    connections.push(Connection { to: host_of(other), port: 1, bridgeable: false })
   }
 
   @state.reports.put(id, Report { company: :a, hosts: [host_of(who)], connections })
   @state.applications.remove(id)
-  if Shop.of(facts.shop / 4) is some(shop) {
+  if facts.shop is some(shop) {
     @state.applications.put(id, Application { company: :a, name: "shop{shop}" })
   }
 
-  avoided = weeks().filter(week => not @allows(who, week))
-  @state.windows.put(id, Window { avoid: avoided.map(week => date_of(week, who % 2)) })
+  @state.windows.put(id, Window { avoid: facts.avoids.map(week => date_of(week, who % 2)) })
 }
 
-fn Estate.change(edit self, change: Change) {
+fn Estate.change(edit self, edit rng: Rng) {
+  (who, week) = (Who(rng.below(machine_count)), Week(rng.below(week_count)))
   approval = Approval { by: "someone", at: Moment.epoch() }
-  match change {
-    :describe(who, facts) => @describe(who, facts)
-    :limit_to(who, week) => {
-      var facts = Facts { ..@facts[who], avoids: [true; week_count], has_window: true }
-      facts.avoids[week] = false
-      @describe(who, facts)
-    }
-    :enlarge(week) => _ = @state.waves.update(date_of(week), wave => { wave.capacity += 1 })
-    :approve(week) => _ = @state.waves.update(date_of(week), wave => {
+  match rng.below(8) {
+    0 | 1 => @describe(who, draw_facts(edit rng))
+    2 => @describe(who, Facts { ..@facts[who], avoids: weeks().filter(it => it != week) })
+    3 => @describe(who, Facts { ..@facts[who], avoids: [@week_of(who) else week] })
+    4 => _ = @state.waves.update(date_of(week), wave => { wave.capacity += 1 })
+    5 => _ = @state.waves.update(date_of(week), wave => {
       (wave.approval_a, wave.approval_b) = (approval, approval)
     })
-    :withdraw(week) => _ = @state.waves.update(date_of(week), wave => { wave.approval_b = none })
-    :start(who) => if @move_of(who) is some(move) {
+    6 => _ = @state.waves.update(date_of(week), wave => { wave.approval_b = none })
+    _ => if @move_of(who) is some(move) {
       _ = @state.moves.update(move, it => { it.phase = :moved })
     }
   }
@@ -98,9 +91,7 @@ fn Estate.week_of(self, who: Who) -> Week? {
   weeks().first_where(week => date_of(week) == date)
 }
 
-fn Estate.allows(self, who: Who, week: Week) -> Bool {
-  not (@facts[who].has_window and @facts[who].avoids[week])
-}
+fn Estate.allows(self, who: Who, week: Week) -> Bool { not @facts[who].avoids.has(week) }
 
 fn closure(who: Who, among: [Who], joins: fn(Who, Who) -> Bool) -> List<Who> {
   var found: List<Who> = [who]
@@ -135,8 +126,7 @@ fn Estate.sets(self, alone: [Who]) -> List<Expected> {
   free = everyone().filter(who => not @group_of(who).any(it => alone.has(it)))
   free.filter_map(who => {
     machines = closure(who, free, (one, other) => {
-      shop = @facts[one].shop / 4
-      @are_tied(one, other) or (Shop.of(shop) is not none and shop == @facts[other].shop / 4)
+      @are_tied(one, other) or (@facts[one].shop is some(shop) and @facts[other].shop == shop)
     })
 
     choices = weeks().filter(week => {
@@ -229,22 +219,19 @@ fn Estate.check_set(self, set: Expected, sets: [Expected], alone: [Who], is_fres
   }
 }
 
-test "in any run of changes and plans, each plan follows the rules" (
-  facts: [Facts; machine_count],
-  rooms: [Room; week_count],
-  rounds: [Round; 6],
-) {
+test "in any run of changes and plans, each plan follows the rules" (seed: Int) {
   set_time_limit(120s)
-  var estate = Estate {}
-  for who in everyone() { estate.describe(who, facts[who]) }
-  for week, capacity in rooms {
+  var rng = random.new(seed), estate = Estate {}
+  for who in everyone() { estate.describe(who, draw_facts(edit rng)) }
+  for week in weeks() {
     starts = date_of(week).start_of_day()
     weekend = Weekend { starts, ends: starts + 48h }
+    capacity = Size(rng.between(1, 4))
     estate.state.waves.put(date_of(week), Wave { weekend, capacity, revision: "first" })
   }
 
-  for round in rounds {
-    for change in round.changes { estate.change(change) }
-    estate.check_plan(round.is_fresh)
+  for _ in 0..8 {
+    for _ in 0..2 { estate.change(edit rng) }
+    estate.check_plan(rng.chance(0.2))
   }
 }
