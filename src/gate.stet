@@ -63,11 +63,22 @@ pub fn holds(state: State, move_id: Str, now: Moment) -> Holds {
   Holds {
     needs_approval: not wave.is_approved(),
     outside_weekend: now < wave.weekend.starts or wave.weekend.is_closed(now),
-    outside_window: members.filter(id => not state.is_allowed(id, move.wave)),
+    outside_window: outside_window(state, move_id),
     not_ready: members.filter(id => not is_ready(state, id)),
     clashes: clashing_hosts(state, reports),
     loose_ties: loose_ties(state, Party { members: Set.of(members) }, reports),
   }
+}
+
+fn outside_window(state: State, move_id: Str) -> List<Text> {
+  claim every id: Text {
+    result.has(id) == terms.is_outside_window(state, id, move_id)
+  }
+
+  claim result.is_empty() == every id: Text { not terms.is_outside_window(state, id, move_id) }
+
+  wave = state.move(move_id).wave
+  state.members(move_id).filter(id => not state.is_allowed(id, wave))
 }
 
 // The groups that are leaving, and that one of this machine's ties doesn't let carry on.

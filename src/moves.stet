@@ -75,6 +75,17 @@ pub fn release(edit state: State, id: Str) {
 pub fn take_out(edit state: State, edit tx: Tx, id: Str, members: [Text]) {
   require not state.move(id).has_started()
 
+  // It puts nobody in a move, and it starts none.
+  claim every it: Text {
+    state.machines.row(it)?.move is none
+      or state.machines.row(it)?.move == (old state).machines.row(it)?.move
+  }
+
+  claim every it: Text {
+    state.moves.row(it) == (old state).moves.row(it)
+      or state.moves.row(it)?.phase is none | some(:booked)
+  }
+
   if members.size == state.member_count(id) { return release(edit state, id) }
   unbook(edit state, members)
   advance(edit state, edit tx, id)

@@ -37,13 +37,45 @@ pub fn allowed_by_all(windows: [Window], dates: [Date]) -> List<Bool> {
     result[at] == every window in windows { terms.is_in_window(window, date) }
   }
 
-  first = windows.filter_map(it => it.not_before?.day_number()).max()
-  last = windows.filter_map(it => it.not_after?.day_number()).min()
-  avoided = Set.of(windows.flat_map(it => (it.avoid else []).map(date => Int(date.day_number()))))
+  (first, last, avoided) = (first_day(windows), last_day(windows), avoided_days(windows))
   dates.map(date => {
     day = Int(date.day_number())
     (first else day) <= day
       and day + 1 <= (last else day + 1)
       and not (avoided.has(day) or avoided.has(day + 1))
   })
+}
+
+fn first_day(windows: [Window]) -> Int? {
+  claim every window in windows {
+    if window.not_before is some(date) { result is some(day) and date.day_number() <= day }
+  }
+
+  claim if result is some(day) {
+    any window in windows { window.not_before?.day_number() == day }
+  }
+
+  windows.filter_map(it => it.not_before).map(date => Int(date.day_number())).max()
+}
+
+fn last_day(windows: [Window]) -> Int? {
+  claim every window in windows {
+    if window.not_after is some(date) { result is some(day) and day <= date.day_number() }
+  }
+
+  claim if result is some(day) {
+    any window in windows { window.not_after?.day_number() == day }
+  }
+
+  windows.filter_map(it => it.not_after).map(date => Int(date.day_number())).min()
+}
+
+fn avoided_days(windows: [Window]) -> Set<Int> {
+  claim every day: Int {
+    result.has(day) == any window in windows {
+      window.avoid is some(dates) and any it in dates { it.day_number() == day }
+    }
+  }
+
+  Set.of(windows.flat_map(it => (it.avoid else []).map(date => Int(date.day_number()))))
 }
