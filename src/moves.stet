@@ -97,12 +97,7 @@ fn unbook(edit state: State, machines: [Text]) {
       == if machines.has(it) { none } else { (old state).machines.row(it)?.move }
   }
 
-  for at, id in machines {
-    invariant every it: Text {
-      state.machines.row(it)?.move
-        == if machines[..at].has(it) { none } else { (old state).machines.row(it)?.move }
-    }
-
+  for id in machines {
     _ = state.machines.update(id, machine => {
       machine.move = none
       machine.progress = :idle

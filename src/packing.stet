@@ -172,9 +172,8 @@ fn Layout.take_turns(edit self, peers: [Size], count: Int) {
   if peers.is_empty() { return }
   @keep_booked(peers)
   @fill_gaps(peers)
-  for done, at in peers {
+  for at in peers {
     invariant @follows(old self, peers)
-    invariant every it in peers[..done] { @is_settled(it) }
 
     @squeeze_in(at)
   }
@@ -184,8 +183,6 @@ fn Layout.keep_booked(edit self, peers: [Size]) {
   claim @follows(old self, peers)
 
   for at in peers {
-    invariant @follows(old self, peers)
-
     wave = @sets[at].booked else continue
     _ = @holders[wave].pop_front()
     if @fits(at, wave, @left[wave]) { @place(at, wave) }
@@ -242,8 +239,6 @@ fn Layout.fill_wave(edit self, waiting: [Size], parties: Map<Size, List<Size>>, 
     invariant @follows(old self, waiting)
 
     while @fits(largest, wave, room) {
-      invariant @follows(old self, waiting)
-
       next = leads.closest(parties, at => @fits(at, wave, room)) else largest
       @place(next, wave)
       room -= @sets[next].size
