@@ -4,7 +4,8 @@
     largest.py [tied|loose|late] [long]
 
 In "tied" the 10,000 machines are one group, and in "loose" each is its own. In "late" each is its
-own too, but they're all tied together once they've switched. "long" pads every name to 253 bytes.
+own too, but they're all tied together once they've switched. "long" pads every name to 253 bytes,
+and every label to 100.
 """
 import datetime, http.client, json, os, subprocess, sys, threading, time
 from concurrent.futures import ThreadPoolExecutor
@@ -73,6 +74,14 @@ def name(company, number):
     return f"{company}-{number % PER_COMPANY}".ljust(PADDING, "x")
 
 
+def label(number):
+    return f"m{number}".ljust(min(PADDING, 100), "x")
+
+
+def id_of(company, number):
+    return f"{company}.{label(number)}"
+
+
 def report(company, number, tied=TIED):
     other = "b" if company == "a" else "a"
     connections = [
@@ -96,7 +105,7 @@ def confirm(key, action):
 
 
 def enroll(machine):
-    return call(TOKENS[machine[0]], "POST", "/machines", {"label": f"m{machine[1]}"})["key"]
+    return call(TOKENS[machine[0]], "POST", "/machines", {"label": label(machine[1])})["key"]
 
 
 def try_limits(keys):
@@ -108,7 +117,7 @@ def try_limits(keys):
         "connections": [{"to": to, "company": "b", "port": 65535, "bridgeable": False} for to in longest],
     }
     timed("the largest report", lambda: call(keys[0], "PUT", "/agent/report", largest))
-    assert len(admin("GET", "/machines/a.m0")["connections"]) == 5_000
+    assert len(admin("GET", f"/machines/{id_of('a', 0)}")["connections"]) == 5_000
 
     # Its ties are kept, and leave no room for others until they're reported as bridgeable.
     assert call(keys[0], "PUT", "/agent/report", report(*MACHINES[0]), [409])["error"] == "too_many_entries"
@@ -123,6 +132,50 @@ def try_limits(keys):
     assert call(keys[0], "PUT", "/agent/report", one_more, [409])["error"] == "too_many_entries"
 
 
+def weekend(week):
+    return str(TODAY + datetime.timedelta(weeks=week))
+
+
+def send_windows(title, make):
+    def send(at):
+        call(TOKENS[MACHINES[at][0]], "PUT", f"/machines/{id_of(*MACHINES[at])}/window", make(at))
+
+    for_all(title, send, range(len(MACHINES)))
+
+
+# Every machine is booked, and then gets a window that allows today. They have 900 different
+# numbers of choices, and compete for the earliest waves.
+def try_windows():
+    def window(at):
+        avoid = [weekend(1 + (at + 7 * step) % 999) for step in range(100)]
+        return {"not_before": str(TODAY), "not_after": weekend(1_000 - at % 900), "avoid": avoid}
+
+    send_windows("windows", window)
+    windows = {id_of(*machine): window(at) for at, machine in enumerate(MACHINES)}
+    for path in ["/plan", "/plan?fresh=true"]:
+        unseen = {id for entry in admin("POST", path)["left_out"] for id in entry["machines"]}
+        assert len(unseen) == len(MACHINES) if TIED else len(unseen) < 1_000
+        for date in map(weekend, range(1, 1_000)):
+            booked = [id for move in call(TOKENS["a"], "GET", f"/waves/{date}")["moves"] for id in move["machines"]]
+            assert len(booked) <= 10
+            assert all(date < windows[id]["not_after"] and date not in windows[id]["avoid"] for id in booked)
+            unseen.update(booked)
+        assert len(unseen) == len(MACHINES)
+        assert admin("POST", "/plan")["changed_waves"] == []
+
+
+# Company a has the largest application, and company b has the most.
+def try_applications():
+    everything = sorted(id_of("a", number) for number in range(PER_COMPANY))
+    for _ in range(2):
+        admin("PUT", "/applications/all", {"machines": everything})
+    put = lambda number: call(TOKENS["b"], "PUT", f"/applications/{label(number)}", {"machines": [id_of("b", number)]})
+    for_all("applications", put, range(PER_COMPANY))
+    listed = admin("GET", "/applications")["applications"]
+    assert len(listed) == 1 + PER_COMPANY and listed[0]["machines"] == everything
+    assert any(entry["machines"][:PER_COMPANY] == everything for entry in admin("POST", "/plan")["left_out"])
+
+
 def migrate(keys):
     if LATE:
         send_reports("quiet reports", keys, lambda *machine: report(*machine) | {"connections": []})
@@ -132,8 +185,10 @@ def migrate(keys):
     admin("PUT", "/renames/shared", {"to": "shared-b"}, "b")
 
     for week in range(1, 1_000):
-        call(TOKENS["a"], "PUT", f"/waves/{TODAY + datetime.timedelta(weeks=week)}", {"capacity": 10})
+        call(TOKENS["a"], "PUT", f"/waves/{weekend(week)}", {"capacity": 10})
     assert len(admin("POST", "/plan")["left_out"]) == (1 if TIED else 10)
+    try_windows()
+    try_applications()
     admin("PUT", WAVE, {"capacity": len(keys)})
     assert admin("POST", "/plan")["changed_waves"] == [str(TODAY)]
     assert admin("POST", "/plan?fresh=true")["left_out"] == []
@@ -157,7 +212,7 @@ def migrate(keys):
     admin("POST", f"/moves/{move['id']}/go-back")
     for_all("go back", lambda key: confirm(key, "go_back"), keys if TIED or LATE else keys[:1])
     if LATE:
-        assert "a.m0" in admin("GET", "/machines/b.m4999")["problem"]
+        assert id_of("a", 0) in admin("GET", f"/machines/{id_of('b', 4999)}")["problem"]
 
 
 server = start()
@@ -170,6 +225,8 @@ try:
     server = timed("a restart", start)
     del local.link
     assert admin("GET", WAVE)["machine_count"] == (0 if TIED or LATE else len(keys) - 1)
+    admin("DELETE", "/applications/all")
+    assert len(admin("GET", "/applications")["applications"]) == PER_COMPANY
 finally:
     server.kill()
     server.wait()
