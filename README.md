@@ -2,7 +2,9 @@
 
 An HTTP service that groups two merging companies' servers by the connections they report, then tells each when to switch to the combined network.
 
-Machines joined by a connection that can't be bridged, called a *tie*, form a *group*. A group's place in a weekend *wave* is a *move*. Its members prepare, switch and verify in step, and all go back if one fails. NOTES.md has the open questions and the finer rules.
+Machines joined by a connection that can't be bridged, called a *tie*, form a *group*. A group's place in a weekend *wave* is a *move*. Its members prepare, switch and verify in step, and all go back if one fails.
+
+A company can give a machine a *window*, which says on which weekends it may move, and can list machines as an *application*, whose groups are planned for one weekend as a *set*. A plan leaves what's booked where it is, unless a set with fewer weekends to choose from needs the room. NOTES.md has the open questions and the finer rules.
 
 ## Running it
 
@@ -14,6 +16,8 @@ Machines joined by a connection that can't be bridged, called a *tie*, form a *g
 | `COMPANY_A_ADMINS`, `COMPANY_B_ADMINS` | Required. Each company's administrators, as `name:token` pairs with commas between |
 | `TIME_ZONE`, `WEEKEND_STARTS` | A weekend is two days from midnight on this day in this zone. The defaults are `UTC` and `saturday` |
 | `HOST`, `PORT`, `DATA` | Where it listens and keeps its data. The defaults are 127.0.0.1, 8080 and data/ |
+
+Data from before windows and applications is upgraded when it's opened, and the earlier release can't open it afterward.
 
 It speaks plain HTTP, so put it behind a TLS proxy that both old networks and the combined one can reach.
 
@@ -64,27 +68,30 @@ Repeat only the latest write, before polling again. An older report would replac
 | For an administrator | |
 |-|-|
 | `POST /machines` | Enrolls `{label}`, and returns its `id` and, just once, its agent's `key` |
-| `GET /machines`, `GET /machines/:id` | The list, in pages by `from` and `limit`, and one machine with its report and last problem |
+| `GET /machines`, `GET /machines/:id` | The list, in pages by `from` and `limit`, and one machine with its report, `window` and last problem |
 | `POST /machines/:id/key`, `DELETE /machines/:id` | Replaces its key, or retires it |
 | `POST /machines/:id/forget` | Drops one connection, written as in a report, even if it's a tie or is bridged |
+| `PUT /machines/:id/window`, `DELETE /machines/:id/window` | Replaces its window with `{not_before?, not_after?, avoid?}`, or clears it. A weekend is allowed if both of its days are within the two dates, inclusive, and neither is in the list `avoid` |
+| `PUT /applications/:name`, `DELETE /applications/:name` | Makes your company's `{machines}` an application, or removes it. The name is written like a label. A machine that's in another gets 409 `in_application` |
+| `GET /applications` | Both companies' applications |
 | `GET /groups` | The groups, and the names that they call but nobody claims |
 | `GET /clashes`, `GET /renames` | The clashes that aren't settled, and the renames. A side that's only called has empty `machines` |
 | `PUT /renames/:name`, `DELETE /renames/:name` | Gives a name of your company's that's claimed or called a new one, `{to}`, or undoes that |
 | `PUT /waves/:date`, `DELETE /waves/:date` | Offers the weekend that begins that day for `{capacity}` machines, or removes it |
-| `POST /plan` | Fills the waves, and says which groups were left out and why. On 409 `try_again`, send it again |
-| `GET /waves`, `GET /waves/:date` | The waves, and one wave's moves, each with its phase and what holds it |
+| `POST /plan` | Fills the waves, and says which changed, and which sets were left out: for `no_room`, `no_weekend` or being `tied_to_moved_machine`. `?fresh=true` ignores where sets are now booked. On 409 `try_again`, send it again |
+| `GET /waves`, `GET /waves/:date` | The waves, and one wave's moves, each with its phase and what holds it. `outside_window` lists the members whose windows rule the weekend out |
 | `PUT /waves/:date/approval`, `DELETE /waves/:date/approval` | Gives your company's approval of `{revision}`, or withdraws it |
 | `GET /bridges`, `GET /waves/:date/bridges` | The bridges needed now, and those needed `during` and `after` a wave |
 | `POST /moves/:id/go-back` | Sends back a group that has started or finished moving |
 
-Each company may have 5,000 machines, with 250,000 names and connections among them. One report may have 100 names and 5,000 connections, and there may be 1,000 waves. `GET /healthz` needs no token.
+Each company may have 5,000 machines, with 250,000 names and connections among them. One report may have 100 names and 5,000 connections, a window may avoid 100 dates, and there may be 1,000 waves. `GET /healthz` needs no token.
 
 ## What's proved, and what isn't
 
 The numbers are those of the rules in NOTES.md. The proofs hold for any stored data, take the store's word for its tables and indexes, and say nothing of a call that panics, which saves nothing. They go by what the agents have reported, so none covers a tie that's first reported after a group is done.
 
 **Proved for every route and job** (`keeps_rule` in src/state.stet), and checked on every change too:
-- A group starts only if every tie that has one end in it has all of its ends there, and none is to a name that nobody claims (1); every member is recorded as ready, with the fingerprint of the setup that it would be given now (2); no name that a member claims or calls clashes (3); and both companies' approvals are recorded, and it's the wave's weekend, with over two hours left (4).
+- A group starts only if every tie that has one end in it has all of its ends there, and none is to a name that nobody claims (1); every member is recorded as ready, with the fingerprint of the setup that it would be given now (2); no name that a member claims or calls clashes (3); both companies' approvals are recorded, and it's the wave's weekend, with over two hours left (4); and every member's window allows both the wave's date and the next day (9).
 - A group is declared done only if every machine at the other end of one of its ties is switching, verifying or done in the same wave, and none of those ties is to a name that nobody claims (1).
 - No machine joins a group that has started, or a wave that still has an approval (1 to 4).
 - A machine that has left keeps its names, and they can't be renamed (3).
@@ -99,7 +106,8 @@ The numbers are those of the rules in NOTES.md. The proofs hold for any stored d
 - *Moving on* (src/moves.stet). Once all its members have confirmed, a ready group's look is set for now unless it already has one, one that has switched verifies, and one that has verified is done, or goes back if it has a stray tie. That each answer and retirement leads to this step is only tested.
 - *Going back* (src/moves.stet, src/recall.stet). Sending a group back also sends back every group that has left and is tied to it, and so on down the chain (1, 8). Each machine that follows it back gets a `problem` that names one of its machines, which a reason of its own may then replace. That it sends back no others, and that the weekend's end and an administrator's order lead to it, is only tested.
 - *Bridges* (src/bridges.stet, src/reports.stet). The present list has every reported, bridgeable connection whose ends are apart, and no others (5). Ends are apart unless they're both at home, both moved and verified, or in one move, and a name that nobody claims is at home. An agent's next report keeps such a connection. An administrator can still end one, as NOTES.md says.
-- *Packing* (src/packing.stet). It never gives a wave more machines than the room that it's told of (6). Working out that room isn't proved.
+- *Choices* (src/windows.stet). Given some windows and some dates, it picks just the dates whose weekends all of the windows allow (10).
+- *Packing* (src/packing.stet). It puts each set in at most one wave, which is one of its choices, and never gives a wave more machines than the room that it's told of (6, 10). It leaves a set out only if none of its choices would hold it even without the sets that have more. Finding the sets, their windows and that room, and booking each set's groups as it was packed, is only tested.
 
 **Checked on every change, but not proved** (`guard_rule` in src/state.stet). A change that fails one of these saves nothing:
 - A group takes each step only after all its members took the last, and a machine that has left stays in its move until it has gone back or is retired.
@@ -107,6 +115,8 @@ The numbers are those of the rules in NOTES.md. The proofs hold for any stored d
 - Only an administrator drops a tie. An agent's change leaves a connection to the same name and port (1).
 - A group's next look is never brought forward.
 - A wave has room for its machines (6), keeps its moves, and gets a new revision when it gains a machine.
-- Only its own agent confirms a machine's steps or takes them back, except that a new setup ends its readiness. It claims names only on its company's network. Only administrators change a wave. Neither company touches the other's keys, reports or renames, or gives its approval, or withdraws it except by revising or removing the wave (7).
+- A machine is booked only on a weekend that its window allows (10).
+- A retired machine leaves no window, and is in no application.
+- Only its own agent confirms a machine's steps or takes them back, except that a new setup ends its readiness. It claims names only on its company's network. Only administrators change a wave. Neither company touches the other's keys, reports, renames, windows or applications, or gives its approval, or withdraws it except by revising or removing the wave (7).
 
-**Only tested:** finding the groups; which wave a plan chooses; that different setups have different fingerprints; reading names into one spelling; a weekend's dates; the forecasts; the lists of clashes and groups; and sign-in. Generated migrations (src/migration.tests) report, forget, retire, rename, plan, approve, resize and remove waves, fail and crash, and after each action a model says exactly what each agent must be told, which bridges and clashes must be listed, and who is told why they went back. Other tests have disk faults and races, and repeat an agent's writes. test/largest.py and slow/shapes.sh run 10,000 machines through the built program.
+**Only tested:** finding the groups; that a plan never splits a set (10); which of its choices a set gets, and that it stays there unless its room is needed; that planning again changes nothing (11); which groups a plan takes out of an approved wave; that different setups have different fingerprints; reading names into one spelling; a weekend's dates; the forecasts; the lists of clashes and groups; and sign-in. Generated migrations (src/migration.tests) report, forget, retire, rename, change windows and applications, plan, approve, resize and remove waves, fail and crash, and after each action a model says exactly what each agent must be told, which bridges and clashes must be listed, and who is told why they went back. Generated plans over several waves (src/planning.tests) are judged by a model that works out the sets and their choices for itself, and each is followed by a plan that must change nothing. Other tests have disk faults and races, and repeat an agent's writes. test/largest.py and slow/shapes.sh run 10,000 machines through the built program.
