@@ -56,8 +56,7 @@ pub fn holds(state: State, move_id: Str, now: Moment) -> Holds {
     result.outside_window.has(id) == terms.is_outside_window(state, id, move_id)
   }
 
-  move = state.move(move_id)
-  wave = state.wave_of(move)
+  wave = state.wave_of(state.move(move_id))
   members = state.members(move_id)
   reports = reports_of(state, move_id)
   Holds {

@@ -229,6 +229,7 @@ fn rebook(
     if wanted.get(members) == move.wave {
       _ = wanted.swap_remove(members)
     } else {
+      // allow(slow-guard): its `require` only looks up one row
       moves.take_out(edit state, edit tx, id, loose)
       changed.add(move.wave)
     }
