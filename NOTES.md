@@ -2,7 +2,7 @@
 
 ## Open questions
 
-- **Should a group that's left out as `tied_to_moved_machine` hold back the rest of its application?** For now it doesn't. It's treated like the started group that it's tied to, so it's in no set, and the application's other groups are booked without it.
+- **Should a mark take a name's bridges off the list even while some of its callers haven't moved?** The ticket says that they come off, but rule 5 keeps a bridge until its last dependent connection has moved, and taking it down would cut those callers off. So for now a mark takes off only the callers that are done. One that's at home or under way is listed, even if it needed no bridge before the mark, and the bridge goes when the last of them is done.
 
 ## Rules that must always hold
 
@@ -17,6 +17,8 @@
 9. No group starts switching on a weekend that a member's window rules out.
 10. A plan never splits a set, books one on a weekend that isn't allowed for it, or overfills a wave.
 11. A plan without `fresh`, straight after any other plan, changes nothing.
+12. Only a name's own company marks it as moved, or removes its mark.
+13. A mark changes no booking, approval, readiness or instruction, and no bridge to any other name.
 
 ## Other rules
 
@@ -24,7 +26,7 @@ Machines and names:
 - Both companies' administrators see everything, and either may offer, remove and plan waves. Only its own company changes a machine, its window or its application.
 - A machine that hasn't reported is in no group, and holds nothing up. A report that's refused counts for nothing.
 - Names are compared without case or a final dot. One company's machines may share a name, and a connection to it reaches them all.
-- A name that nobody claims is taken for a machine that stays on its old network. A connection to it needs a bridge once the caller leaves, and a tie to it holds the caller's group.
+- A name that nobody claims is taken for a machine that stays on its old network, so a connection to it needs a bridge once the caller leaves, unless the name is marked as moved. A tie to it holds the caller's group, marked or not.
 - A company's name is in use if any machine claims or calls it. Two names in use clash if they'd be the same on the combined network and at least one is claimed. Two that are only called, such as a public host, don't. A clash holds the names' callers as well as their claimants.
 - A company may rename any name of its own that's in use, even one that's only called. That name's callers and bridges get the new name.
 - A rename can't take a name that's in use. If its new name comes into use later, on either company's network, the two can clash.
@@ -52,6 +54,7 @@ Plans:
 - A plan adds only to open waves: those that lack an approval, and aren't too late to start.
 - It takes a group out of an approved wave only if the weekend was missed or isn't allowed for it, or the group has since been tied to an outsider. If a move has become several groups, because a tie has ended, a window takes out only its own machine's group.
 - Groups that have started, or that stay in an approved wave, are left alone. The others form sets: those that share an application, directly or through each other, are one set. A machine that hasn't reported is in no set, so its window doesn't count yet.
+- A group that's left out as `tied_to_moved_machine` is in no set, so it doesn't hold back the rest of its application.
 - A set is booked whole in one of its choices, which are the open waves that are allowed for all its machines, or is left out whole.
 - A set that's booked whole in one of its choices stays there, unless one with fewer choices needs its room. With `fresh`, a plan ignores where sets are booked.
 - The other sets fill the room that's left, those with fewer choices first. They fill the earliest waves first, begin an empty one with the largest set that fits, and prefer sets that are connected to those already there. A plan doesn't promise the fewest waves or bridges.
@@ -79,3 +82,9 @@ Bridges:
 - A bridge is one port of one name. It's listed from when one end of a connection starts to switch until both ends are verified, or both are back.
 - A group gets no bridges within itself.
 - A report replaces the one before, except that it can't leave out a tie, or drop a connection that depends on a bridge. Only an administrator ends the latter early, by forgetting the connection or retiring a machine.
+
+Names that are moved by hand:
+- A company may mark a name of its own that's called but not claimed, by its name on the old network. The same goes for marking it again, so that's refused once the name is claimed or out of use.
+- A marked name counts as moved and verified, in the forecasts too. So a connection to it depends on a bridge just while its caller isn't done, which includes one that has gone back.
+- A mark stays, and is listed, until it's removed, even if the name goes out of use. It's ignored while any machine claims the name.
+- Removing a mark doesn't bring back a connection that a report has dropped in the meantime.
