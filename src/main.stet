@@ -15,6 +15,7 @@ import ./calendar
 import ./clashes
 import ./groups
 import ./machines
+import ./marks
 import ./moves
 import ./plan
 import ./reports
@@ -37,6 +38,7 @@ fn add_routes(edit router: http.Router<Text>) {
     agents.add_routes(edit heavy)
     moves.add_routes(edit heavy)
     bridges.add_routes(edit heavy)
+    marks.add_routes(edit heavy)  // There may be a mark for every name in every report.
   })
 
   router.health("/healthz", () => true)

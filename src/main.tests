@@ -36,6 +36,9 @@ const admin_routes: [Str] = [
   "POST /plan",
   "POST /moves/1/go-back",
   "GET /bridges",
+  "GET /moved-names",
+  "PUT /moved-names/nas",
+  "DELETE /moved-names/nas",
 ]
 
 const agent_routes: [Str] = ["PUT /agent/report", "GET /agent/instruction", "POST /agent/result"]
@@ -108,14 +111,18 @@ test "whatever fails as a member gives up, the group goes back together" {
   })
 }
 
-// Leaves a clash, a group that's switching and one that's preparing, for the search to start from.
+// Leaves a clash, a mark, a group that's switching and one that's preparing, for the search to
+// start from.
 fn set_up_merger(name: Str) -> Customer {
   label = name.lower_ascii()
   (app, db, other) = (enroll("a.{label}-app"), enroll("a.{label}-db"), enroll("b.{label}-db"))
-  _ = report(app, "{label}-app", "{label}-db")
+  _ = report(app, "{label}-app", "{label}-db {label}-nas")
   _ = report(db, "{label}-db", "")
   _ = report(other, "{label}-db", "a/{label}-app!")
   _ = bo().put("/renames/{label}-db", json.object().put("to", "{label}-sql").finish())
+  _ = scene.mark(ann(), "{label}-nas")
+  _ = scene.unmark(ann(), "{label}-nas")
+  _ = scene.mark(ann(), "{label}-nas")
   _ = ann().delete("/waves/{saturday}/approval")
   approve_wave(saturday)
   confirm(db, "prepare")

@@ -71,6 +71,17 @@ pub fn put_application(by: TestClient, name: Str, ids: Str) -> Reply {
   by.put("/applications/{name}", json.object().put("machines", ids.words().list()).finish())
 }
 
+pub fn mark(by: TestClient, name: Str) -> Reply { by.put("/moved-names/{name}", "") }
+pub fn unmark(by: TestClient, name: Str) -> Reply { by.delete("/moved-names/{name}") }
+
+// Each mark as "company/name".
+pub fn marked() -> List<Text> {
+  all = bo().get("/moved-names")
+  List.filled_by(all.int_at("moved_names.size"), at => {
+    all.text_at("moved_names.{at}.company") + "/" + all.text_at("moved_names.{at}.name")
+  })
+}
+
 pub fn offer(date: Str, capacity: Int) {
   expect ann().put("/waves/{date}", json.object().put("capacity", capacity).finish()).status()
     == 200

@@ -133,6 +133,9 @@ RenameIndexes is store.Indexes<HostKey, Name> {
   fn add_keys(edit self, _host: HostKey, name: Name) { @to.add(name.spelling) }
 }
 
+// Says that a name has been moved to the combined network by hand.
+pub data Mark {}
+
 pub type Capacity = Int where 1 <= it <= 10_000
 
 pub data Approval is Json { by: Text, at: Moment }
@@ -208,6 +211,7 @@ pub type State {
   pub windows: store.Table<Text, Window> = store.Table(),
   pub applications: store.Table<Text, Application, store.InMemory, ApplicationIndexes> =
     store.Table(),
+  pub marks: store.Table<HostKey, Mark> = store.Table(),
 }
 
 pub State is store.Tables
@@ -363,7 +367,7 @@ fn new_setups(before: State, after: State) -> Set<Text> {
 
 pub State is saved_state.Stored {
   fn rules(before: State, after: State, edit tx: Tx) {
-    State { machines, reports, renames, waves, moves, windows, applications } = after
+    State { machines, reports, renames, waves, moves, windows, applications, marks } = after
     by = access.company_of_admin(tx.user_id)
 
     only_own_machines = machines.all_changes(before.machines, (_, was, now) => {
@@ -432,6 +436,9 @@ pub State is saved_state.Stored {
     only_own_names =
       renames.all_changes(before.renames, ((company, _), _, _) => by?.name == company)
     tx.guard_rule("a company renames only its own names", only_own_names)
+
+    only_own_marks = marks.all_changes(before.marks, ((company, _), _, _) => by?.name == company)
+    tx.guard_rule("only a name's company marks it, or removes its mark", only_own_marks)
 
     only_own_approvals = waves.all_changes(before.waves, (_, was, now) => {
       // An approval lapses when the wave is revised or removed.

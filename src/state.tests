@@ -91,6 +91,16 @@ test "only its company changes a machine's application, which it leaves when it'
   expect not allows_from(before, ann, state => state.machines.remove("a.web"))
 }
 
+test "only a name's company marks it, or removes its mark" {
+  (user, company) = (each(ann, bo, "a.db", ""), each("a", "b"))
+  is_own = user == if company == "a" { ann } else { bo }
+  expect allows(:booked, user, state => state.marks.put((company, "nas"), Mark {})) == is_own
+
+  var before = estate(:booked)
+  before.marks.put((company, "nas"), Mark {})
+  expect allows_from(before, user, state => state.marks.remove((company, "nas"))) == is_own
+}
+
 test "nobody takes back what someone else said" {
   user = each(ann, bo, "a.db", "a.web", "")
   expect allows(:booked, user, state => state.edit_wave(wave => wave.approval_a = none))
