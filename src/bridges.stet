@@ -1,5 +1,5 @@
-// The temporary bridges between moved and unmoved machines. They're worked out from the reports and
-// the moves whenever they're asked for, so there's no stored list to go out of date.
+// The temporary bridges between moved and unmoved machines. They're worked out from the reports,
+// the moves and the marks whenever they're asked for, so there's no stored list to go out of date.
 import error
 import json { Json }
 import time { Date }
@@ -33,8 +33,14 @@ spec fn is_at(state: State, machine: Str, place: Place) -> Bool {
 }
 
 spec fn are_all_at(state: State, host: Host, place: Place) -> Bool {
-  (terms.is_claimed(state, host.key()) or place is :home) and every id: Text {
-    if terms.claims(state, id, host.key()) { is_at(state, id, place) }
+  if terms.is_claimed(state, host.key()) {
+    every id: Text {
+      if terms.claims(state, id, host.key()) { is_at(state, id, place) }
+    }
+  } else if terms.is_marked(state, host.key()) {
+    place is :combined
+  } else {
+    place is :home
   }
 }
 
@@ -57,14 +63,14 @@ fn place_of(state: State, outlook: Outlook, machine: Str) -> Place {
 }
 
 // Where all of a name's claimants are, or none if they're in different places. A name that nobody
-// claims is taken for a machine without an agent, which stays at home.
+// claims is taken for a machine without an agent, which is at home until it's marked as moved.
 fn common_place(state: State, outlook: Outlook, host: Host) -> Place? {
   claim if outlook is :present {
     every place: Place { (result == some(place)) == are_all_at(state, host, place) }
   }
 
   places = state.claimants(host.key()).map(id => place_of(state, outlook, id))
-  first = places.first() else return :home
+  first = places.first() else return if state.marks.has(host.key()) { :combined } else { :home }
   if places.all(place => place == first) { first } else { none }
 }
 

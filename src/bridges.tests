@@ -1,7 +1,7 @@
-import server/scenarios { TestClient }
+import server/scenarios { TestClient, kill, start }
 import ./scene {
-  ann, approve_wave, bo, confirm, enroll, finish_switch, next_saturday, open_weekend, report,
-  saturday, with_server,
+  ann, approve_wave, bo, confirm, enroll, finish_switch, mark, marked, next_saturday, open_weekend,
+  refusal, report, saturday, unmark, with_server,
 }
 
 with scenarios
@@ -102,5 +102,132 @@ test "a wave's bridges are known before it's approved" {
     scene.move_to("2027-03-09T09:00:00Z")
     expect scene.refusal(ann().get(first)) == "409 wave_closed"
     expect listed(second, "after") == ["db:443 a.app"]
+  })
+}
+
+// Takes these machines all the way to the combined network.
+fn move_all(date: Str, agents: [TestClient]) {
+  start_switch(date, agents)
+  finish_switch(agents)
+}
+
+// The bridges that are listed now, and during and after the first wave.
+fn outlooks() -> [List<Text>; 3] {
+  path = "/waves/{saturday}/bridges"
+  [listed(), listed(path, "during"), listed(path, "after")]
+}
+
+test "a mark takes a name's bridges off the list and the forecasts, until it's removed" {
+  with_server(() => {
+    move_all(saturday, [machine("web", "nas:445 nas:2049 ldap:636")])
+    all: List<Text> = ["ldap:636 a.web", "nas:445 a.web", "nas:2049 a.web"]
+    expect listed() == all
+    for _ in 0..2 { expect mark(ann(), "NAS.").status() == 204 }
+    if each(false, true) {
+      kill()
+      start([])
+    }
+
+    expect outlooks().all(it => it == ["ldap:636 a.web"])
+    expect ann().get("/moved-names").body == `{"moved_names":[{"company":"a","name":"nas"}]}`
+    expect unmark(ann(), "nas").status() == 204
+    expect outlooks().all(it => it == all)
+    expect unmark(ann(), "nas").status() == 404
+  })
+}
+
+test "a mark covers both companies' callers, but only its own company's name" {
+  with_server(() => {
+    (web, bi, crm) = (machine("web", "nas:2049"), enroll("b.bi"), enroll("b.crm"))
+    _ = report(bi, "bi", "a/nas:2049")
+    _ = report(crm, "crm", "nas:2049")
+    move_all(saturday, [web, bi, crm])
+    expect mark(ann(), "nas").status() == 204
+    expect listed() == ["nas:2049 b.crm"]
+    expect ann().get("/bridges").text_at("bridges.0.company") == "b"
+    expect unmark(bo(), "nas").status() == 404 and marked() == ["a/nas"]
+  })
+}
+
+test "a mark that's refused leaves the bridge listed" {
+  with_server(() => {
+    web = machine("web", "nas")
+    move_all(saturday, [web])
+    expect refusal(mark(ann(), "web")) == "409 name_claimed"
+    expect mark(ann(), "printer").status() == 404 and mark(bo(), "nas").status() == 404
+    for reply in [mark(web, "nas"), unmark(web, "nas"), web.get("/moved-names")] {
+      expect reply.status() == 403
+    }
+
+    expect marked().is_empty() and listed() == ["nas:443 a.web"]
+  })
+}
+
+test "a renamed host is marked by its old name, which changes no instruction or approval" {
+  with_server(() => {
+    web = machine("web", "nas")
+    expect ann().put("/renames/nas", `{"to":"nas-a"}`).status() == 204
+    move_all(saturday, [web])
+    wave = ann().get("/waves/{saturday}").body
+    expect mark(ann(), "nas-a").status() == 404
+    expect mark(ann(), "nas").status() == 204 and listed().is_empty()
+
+    instruction = web.get("/agent/instruction")
+    expect instruction.text_at("action") == "done"
+    expect instruction.json_at("renames") == `[{"company":"a","name":"nas","to":"nas-a"}]`
+    expect ann().get("/waves/{saturday}").body == wave
+  })
+}
+
+test "once its caller is done, a report can drop a connection to a marked name" {
+  with_server(() => {
+    web = machine("web", "nas ldap")
+    move_all(saturday, [web])
+    _ = mark(ann(), "nas")
+    expect report(web, "web", "").status() == 204
+    expect ann().get("/machines/a.web").json_at("connections")
+      == `[{"to":"ldap","company":"a","port":443,"bridgeable":true}]`
+    expect marked() == ["a/nas"]
+    _ = unmark(ann(), "nas")
+    expect listed() == ["ldap:443 a.web"]
+  })
+}
+
+test "a mark is ignored while a machine claims its name" {
+  with_server(() => {
+    move_all(saturday, [machine("web", "nas")])
+    _ = mark(ann(), "nas")
+    _ = machine("nas")
+    expect listed() == ["nas:443 a.web"] and marked() == ["a/nas"]
+    expect refusal(mark(ann(), "nas")) == "409 name_claimed"
+    expect ann().delete("/machines/a.nas").status() == 204
+    expect listed().is_empty()
+  })
+}
+
+test "a marked name keeps its bridge until its last caller is done, and if one goes back" {
+  with_server(() => {
+    web = machine("web", "nas")
+    move_all(saturday, [web])
+    app = machine("app", "nas")
+    expect listed() == ["nas:443 a.web"]
+    _ = mark(ann(), "nas")
+    _ = report(app, "app", "")
+    expect outlooks().all(it => it == ["nas:443 a.app"])
+
+    scene.move_to("2027-03-09T09:00:00Z")
+    start_switch(next_saturday, [app])
+    path = "/waves/{next_saturday}/bridges"
+    expect listed(path, "during") == ["nas:443 a.app"] and listed(path, "after").is_empty()
+    for action in ["switch", "verify"] {
+      expect listed() == ["nas:443 a.app"]
+      confirm(app, action)
+    }
+
+    expect listed().is_empty()
+    _ = scene.recall(ann(), saturday, 0)
+    expect listed() == ["nas:443 a.web"]
+    confirm(web, "go_back")
+    expect listed() == ["nas:443 a.web"]
   })
 }

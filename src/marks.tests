@@ -1,6 +1,6 @@
 import tasks
-import server/scenarios { kill, power_loss, start }
-import ./scene { ann, bo, enroll, mark, marked, refusal, report, unmark, with_server }
+import server/scenarios { TestClient, kill, power_loss, start }
+import ./scene { ann, bo, enroll, mark, marked, refusal, report, saturday, unmark, with_server }
 
 with scenarios
 
@@ -25,7 +25,7 @@ test "a name that's claimed or out of use can't be marked again, but keeps its m
     _ = report(web, "web", "nas")
     _ = mark(ann(), "nas")
     is_claimed = each(true, false)
-    _ = report(web, if is_claimed { "web nas" } else { "web" }, "")
+    _ = if is_claimed { report(web, "web nas", "") } else { ann().delete("/machines/a.web") }
     expect refusal(mark(ann(), "nas"))
       == if is_claimed { "409 name_claimed" } else { "404 not_found" }
     expect marked() == ["a/nas"]
@@ -57,4 +57,30 @@ test "if a mark races a claim to its name, it's kept just when it was accepted" 
       expect refusal(marking) == "409 name_claimed" and marked().is_empty()
     }
   })
+}
+
+test "a mark leaves a ready group as it was, and a tie to the name still holds it" {
+  with_server(() => {
+    (web, app) = (enroll("a.web"), enroll("a.app"))
+    _ = report(web, "web", "nas")
+    _ = report(app, "app", "nas!")
+    scene.approve_wave(saturday)
+    for agent in [web, app] { scene.confirm(agent, "prepare") }
+    shown = views([web, app])
+    for is_marked in [true, false, true] {
+      reply = if is_marked { mark(ann(), "nas") } else { unmark(ann(), "nas") }
+      expect reply.status() == 204 and views([web, app]) == shown
+    }
+
+    expect scene.plan().json_at("changed_waves") == "[]"
+    scene.open_weekend(saturday)
+    expect [web, app].map(scene.told) == ["switch", "wait"]
+  })
+}
+
+// What the administrators and these agents are shown, apart from the bridges and the marks.
+fn views(agents: [TestClient]) -> List<Text> {
+  ["/machines", "/groups", "/clashes", "/renames", "/waves/{saturday}"].map(
+    it => ann().get(it).body
+  ) + agents.map(agent => agent.get("/agent/instruction").body)
 }

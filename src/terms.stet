@@ -61,6 +61,8 @@ pub spec fn is_used(state: State, host: HostKey) -> Bool {
   any machine: Text { is_user(state, machine, host) }
 }
 
+pub spec fn is_marked(state: State, host: HostKey) -> Bool { state.marks.row(host) is not none }
+
 // Every tie that has one end in the move has all of its ends there. A name that nobody claims is a
 // machine that stays behind, so no member is tied to one.
 pub spec fn is_whole(state: State, move: Str) -> Bool {
@@ -218,7 +220,7 @@ pub spec fn are_together(state: State, one: Str, other: Str) -> Bool {
 }
 
 // The connection can be bridged, and a machine that it reaches is apart from its caller. A name
-// that nobody claims is a machine that stays on its old network.
+// that nobody claims is a machine that stays on its old network, unless it's marked as moved.
 pub spec fn depends_on_bridge(state: State, caller: Str, connection: Connection) -> Bool {
   has_connection(state, caller, connection)
     and connection.bridgeable
@@ -226,6 +228,8 @@ pub spec fn depends_on_bridge(state: State, caller: Str, connection: Connection)
       any callee: Text {
         claims(state, callee, connection.to.key()) and not are_together(state, caller, callee)
       }
+    } else if is_marked(state, connection.to.key()) {
+      phase_of(state, caller) != :moved
     } else {
       has_left(state, caller)
     }
