@@ -38,6 +38,8 @@ type Action =
   | withdraw(Side)
   | rename_db(Side)
   | undo_rename(Side)
+  | mark(Target)
+  | unmark(Target)
   | obey(Who)
   | all_obey
   | fail_step(Who)
@@ -84,6 +86,7 @@ type World {
   capacity: Room? = none,  // of this week's wave, if there is one
   approvals: Set<Side> = Set(),
   renamed: Set<Side> = Set(),
+  marked: Set<Target> = Set(),
 }
 
 fn Who.side(self) -> Side {
@@ -103,6 +106,8 @@ fn Target.path(self) -> Text {
     :san => "a/san"
   }
 }
+
+fn Target.admin(self) -> TestClient { scene.owner_of(@path().replace("/", ".")) }
 
 fn World.date(self) -> Text {
   "{(time.Date.parse(scene.saturday) else panic("a date")).plus_days(7 * @week) else panic("soon")}"
@@ -168,9 +173,12 @@ fn World.meets_clash(self, who: Who) -> Bool {
 }
 
 fn World.needs_bridge(self, from: Who, call: Call) -> Bool {
-  places = @reached(call.to).map(who => @of(who).place())
-  here = @of(from).place()
-  not call.is_tie and if places.is_empty() { here != "home" } else { places.any(it => it != here) }
+  var places = @reached(call.to).map(who => @of(who).place())
+  if places.is_empty() {
+    places.push(if @marked.has(call.to) { "combined" } else { "home" })
+  }
+
+  not call.is_tie and places.any(it => it != @of(from).place())
 }
 
 data Renamed is Json { company: Text, name: Text, to: Text }
@@ -457,6 +465,19 @@ fn World.set_rename(edit self, side: Side, is_renamed: Bool) {
   if is_renamed { @renamed.add(side) } else { _ = @renamed.swap_remove(side) }
 }
 
+fn World.mark(edit self, target: Target) {
+  status = scene.mark(target.admin(), target.path()[2..]).status()
+  is_called = Who.all.any(who => @of(who).calls.any(call => call.to == target))
+  expect status == if not @reached(target).is_empty() { 409 } else if is_called { 204 } else { 404 }
+  if status == 204 { @marked.add(target) }
+}
+
+fn World.unmark(edit self, target: Target) {
+  status = scene.unmark(target.admin(), target.path()[2..]).status()
+  expect status == if @marked.has(target) { 204 } else { 404 }
+  _ = @marked.swap_remove(target)
+}
+
 fn World.recall(edit self, who: Who) {
   move = @of(who).move else return
   status = who.side().admin().post("/moves/{move}/go-back", "").status()
@@ -491,6 +512,8 @@ fn World.act(edit self, action: Action) {
     }
     :rename_db(side) => @set_rename(side, true)
     :undo_rename(side) => @set_rename(side, false)
+    :mark(target) => @mark(target)
+    :unmark(target) => @unmark(target)
     :obey(who) => @answer(who, true)
     :all_obey => for who in Who.all { @act(:obey(who)) }
     :fail_step(who) => @answer(who, false)
@@ -546,6 +569,7 @@ fn World.observe(edit self) {
   @check_clashes()
   @check_bridges()
   @check_wave()
+  expect scene.marked() == @marked.map(target => target.path()).sorted()
 }
 
 // Whatever the model expects, a machine never starts without one that it's tied to, or goes on
@@ -735,5 +759,25 @@ test "the model holds a machine whose name clashes, however each company uses th
     }
 
     _ = play(estate, :plan, [:rename_db(:a), :all_obey, :undo_rename(:a)])
+  })
+}
+
+// Few generated runs mark a name that's called and not claimed.
+test "the model follows a mark, however far its caller has got and whatever comes next" {
+  with_server(() => {
+    var estate = [Facts { claims_db: false, calls: [] }; 5]
+    estate[Int(Who.a1)].calls = [Target.db(:b), :san].map(to => Call { to, is_tie: false })
+    var actions = List.filled(each(0..=2), Action.all_obey)
+    actions.push(:mark(:db(:b)))
+    actions.push(
+      each(
+        Action.report(:a1, Facts { claims_db: false, calls: [] }),
+        :report(:b2, Facts { claims_db: true, calls: [] }),
+        :add_tie(:a2, :db(:b)),
+        :recall(:a1),
+      )
+    )
+
+    _ = play(estate, :plan, actions + [Action.all_obey, :retire(:b2), :unmark(:db(:b))])
   })
 }
