@@ -440,6 +440,19 @@ pub State is saved_state.Stored {
     only_own_marks = marks.all_changes(before.marks, ((company, _), _, _) => by?.name == company)
     tx.guard_rule("only a name's company marks it, or removes its mark", only_own_marks)
 
+    // Bookings, approvals, readiness and instructions all come from the other tables.
+    only_marks = marks.all_changes(before.marks, (_, _, _) => false)
+      or (machines.all_changes(before.machines, (_, _, _) => false)
+        and reports.all_changes(before.reports, (_, _, _) => false)
+        and renames.all_changes(before.renames, (_, _, _) => false)
+        and waves.all_changes(before.waves, (_, _, _) => false)
+        and moves.all_changes(before.moves, (_, _, _) => false)
+        and windows.all_changes(before.windows, (_, _, _) => false)
+        and applications.all_changes(before.applications, (_, _, _) => false))
+
+    marks_alone = tx.keeps_rule("a change to a mark changes nothing else", only_marks)
+    proved require marks_alone
+
     only_own_approvals = waves.all_changes(before.waves, (_, was, now) => {
       // An approval lapses when the wave is revised or removed.
       is_revised = now?.revision != was?.revision

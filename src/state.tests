@@ -101,6 +101,24 @@ test "only a name's company marks it, or removes its mark" {
   expect allows_from(before, user, state => state.marks.remove((company, "nas"))) == is_own
 }
 
+test "a change to a mark changes nothing else" {
+  (is_marked, other) = (each(true, false), each(0..7))
+  is_allowed = allows(:booked, ann, state => {
+    if is_marked { state.marks.put(("a", "nas"), Mark {}) }
+    match other {
+      0 => state.edit_db(db => db.move = none)
+      1 => state.reports.remove("a.db")
+      2 => state.renames.put(("a", "db"), name("x"))
+      3 => state.edit_wave(wave => wave.approval_a = none)
+      4 => state.moves.put("m", Move { wave: date, check_at: date.start_of_day() })
+      5 => state.windows.put("a.db", Window {})
+      else => state.applications.put("a.db", Application { company: :a, name: "shop" })
+    }
+  })
+
+  expect is_allowed == not is_marked
+}
+
 test "nobody takes back what someone else said" {
   user = each(ann, bo, "a.db", "a.web", "")
   expect allows(:booked, user, state => state.edit_wave(wave => wave.approval_a = none))
