@@ -1,11 +1,12 @@
 #!/usr/bin/env python3
 """Takes the largest estate that the limits allow through every route of the built program.
 
-    largest.py [tied|loose|late] [long]
+    largest.py [tied|loose|late|marked] [long]
 
 In "tied" the 10,000 machines are one group, and in "loose" each is its own. In "late" each is its
-own too, but they're all tied together once they've switched. "long" pads every name to 253 bytes,
-and every label to 100.
+own too, but they're all tied together once they've switched. In "marked" every connection is
+to a name of its own, which is moved by hand. "long" pads every name to 253 bytes, and every label
+to 100.
 """
 import datetime, http.client, json, os, subprocess, sys, threading, time
 from concurrent.futures import ThreadPoolExecutor
@@ -108,6 +109,14 @@ def enroll(machine):
     return call(TOKENS[machine[0]], "POST", "/machines", {"label": label(machine[1])})["key"]
 
 
+def send_marks(method, hosts):
+    for_all(f"{method} marks", lambda host: call(TOKENS[host[0]], method, f"/moved-names/{host[1]}"), hosts)
+
+
+def hosts_in(path, field):
+    return [(entry["company"], entry["name"]) for entry in admin("GET", path)[field]]
+
+
 def try_limits(keys):
     refused = call(TOKENS["a"], "POST", "/machines", {"label": "extra"}, [409])
     assert refused["error"] == "too_many_machines"
@@ -124,6 +133,12 @@ def try_limits(keys):
     for connection in largest["connections"]:
         connection["bridgeable"] = True
     timed("ending its ties", lambda: call(keys[0], "PUT", "/agent/report", largest))
+
+    # It's at home, so it needs a bridge to each name that's marked.
+    hosts = [("b", to) for to in sorted(longest)]
+    send_marks("PUT", hosts)
+    assert hosts_in("/moved-names", "moved_names") == hosts == hosts_in("/bridges", "bridges")
+    send_marks("DELETE", hosts)
 
     call(keys[0], "PUT", "/agent/report", report(*MACHINES[0]))
     send_reports("reports", keys, report)
@@ -215,9 +230,38 @@ def migrate(keys):
         assert id_of("a", 0) in admin("GET", f"/machines/{id_of('b', 4999)}")["problem"]
 
 
+def migrate_by_hand(keys):
+    def appliances(company, number):
+        return [f"nas-{number}-{at}".ljust(PADDING, "x") for at in range(ENTRIES_EACH - 1)]
+
+    def calling_appliances(company, number):
+        connections = [{"to": to, "port": 445, "bridgeable": True} for to in appliances(company, number)]
+        return {"names": [name(company, number)], "connections": connections}
+
+    send_reports("reports", keys, calling_appliances)
+    hosts = sorted((company, to) for company, number in MACHINES for to in appliances(company, number))
+    send_marks("PUT", hosts)
+    assert hosts_in("/moved-names", "moved_names") == hosts == hosts_in("/bridges", "bridges")
+
+    admin("PUT", WAVE, {"capacity": len(keys)})
+    admin("POST", "/plan")
+    forecast = admin("GET", f"{WAVE}/bridges")
+    assert len(forecast["during"]) == len(hosts) and forecast["after"] == []
+    for company in "ab":
+        admin("PUT", f"{WAVE}/approval", {"revision": admin("GET", WAVE)["revision"]}, company)
+    for action in ["prepare", "switch", "verify"]:
+        for_all(action, lambda key: confirm(key, action), keys)
+    assert hosts_in("/bridges", "bridges") == []
+    send_marks("DELETE", hosts[:1])
+    assert hosts_in("/bridges", "bridges") == hosts[:1]
+
+
 server = start()
 try:
     keys = for_all("enrolling", enroll, MACHINES)
+    if "marked" in sys.argv:
+        migrate_by_hand(keys)
+        sys.exit()
     try_limits(keys)
     migrate(keys)
     server.kill()
