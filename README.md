@@ -4,7 +4,9 @@ An HTTP service that groups two merging companies' servers by the connections th
 
 Machines joined by a connection that can't be bridged, called a *tie*, form a *group*. A group's place in a weekend *wave* is a *move*. Its members prepare, switch and verify in step, and all go back if one fails.
 
-A company can give a machine a *window*, which says on which weekends it may move, and can list machines as an *application*, whose groups are planned for one weekend as a *set*. A plan leaves what's booked where it is, unless a set with fewer weekends to choose from needs the room. NOTES.md has the open questions and the finer rules.
+A company can give a machine a *window*, which says on which weekends it may move, and can list machines as an *application*, whose groups are planned for one weekend as a *set*. A plan leaves what's booked where it is, unless a set with fewer weekends to choose from needs the room.
+
+Storage and appliances have no agent, so once one has been moved by hand, its company *marks* its name. Its bridges then go as soon as their callers are done. NOTES.md has the open questions and the finer rules.
 
 ## Running it
 
@@ -17,7 +19,7 @@ A company can give a machine a *window*, which says on which weekends it may mov
 | `TIME_ZONE`, `WEEKEND_STARTS` | A weekend is two days from midnight on this day in this zone. The defaults are `UTC` and `saturday` |
 | `HOST`, `PORT`, `DATA` | Where it listens and keeps its data. The defaults are 127.0.0.1, 8080 and data/ |
 
-Data from before windows and applications is upgraded when it's opened, and the earlier release can't open it afterward.
+Data from before windows, applications or marks is upgraded when it's opened, and the earlier release can't open it afterward.
 
 It speaks plain HTTP, so put it behind a TLS proxy that both old networks and the combined one can reach.
 
@@ -82,6 +84,8 @@ Repeat only the latest write, before polling again. An older report would replac
 | `GET /waves`, `GET /waves/:date` | The waves, and one wave's moves, each with its phase and what holds it. `outside_window` lists the members whose windows rule the weekend out |
 | `PUT /waves/:date/approval`, `DELETE /waves/:date/approval` | Gives your company's approval of `{revision}`, or withdraws it |
 | `GET /bridges`, `GET /waves/:date/bridges` | The bridges needed now, and those needed `during` and `after` a wave |
+| `PUT /moved-names/:name`, `DELETE /moved-names/:name` | Marks a name of your company's as moved by hand, or removes the mark. Use its name on the old network. One that isn't in use gets 404, and one that a machine claims gets 409 `name_claimed`. A caller that isn't done needs a bridge to a marked name, so look at `GET /bridges` before taking any down |
+| `GET /moved-names` | Both companies' marks, by company and then by name |
 | `POST /moves/:id/go-back` | Sends back a group that has started or finished moving |
 
 Each company may have 5,000 machines, with 250,000 names and connections among them. One report may have 100 names and 5,000 connections, a window may avoid 100 dates, and there may be 1,000 waves. `GET /healthz` needs no token.
@@ -96,6 +100,7 @@ The numbers are those of the rules in NOTES.md. The proofs hold for any stored d
 - No machine joins a group that has started, or a wave that still has an approval (1 to 4).
 - A machine that has left keeps its names, and they can't be renamed (3).
 - No rename, and no undoing of one, gives two hosts that are in use the same name once a machine that claims or calls either has left (3). The change tests its own result for this, so it's checked on every call. A report can still bring that about, as NOTES.md says.
+- A change that adds or removes a mark changes nothing else that's stored, so no booking, approval or readiness (13).
 
 **Proved of the function that decides it:**
 - *Reports* (src/reports.stet). An accepted report is stored with every name and connection that was sent. It keeps each earlier tie just when it doesn't send that one as bridgeable only (1).
@@ -105,7 +110,8 @@ The numbers are those of the rules in NOTES.md. The proofs hold for any stored d
 - *Starting* (src/gate.stet, src/moves.stet). When a group is looked at, it starts if it meets all of the conditions above. If it's ready but held, the next look is set for within a minute or for the start of its weekend, unless it's too late. That the looks are then made is only tested.
 - *Moving on* (src/moves.stet). Once all its members have confirmed, a ready group's look is set for now unless it already has one, one that has switched verifies, and one that has verified is done, or goes back if it has a stray tie. That each answer and retirement leads to this step is only tested.
 - *Going back* (src/moves.stet, src/recall.stet). Sending a group back also sends back every group that has left and is tied to it, and so on down the chain (1, 8). Each machine that follows it back gets a `problem` that names one of its machines, which a reason of its own may then replace. That it sends back no others, and that the weekend's end and an administrator's order lead to it, is only tested.
-- *Bridges* (src/bridges.stet, src/reports.stet). The present list has every reported, bridgeable connection whose ends are apart, and no others (5). Ends are apart unless they're both at home, both moved and verified, or in one move, and a name that nobody claims is at home. An agent's next report keeps such a connection. An administrator can still end one, as NOTES.md says.
+- *Bridges* (src/bridges.stet, src/reports.stet). The present list has every reported, bridgeable connection whose ends are apart, and no others (5). Ends are apart unless they're both at home, both moved and verified, or in one move, and a name that nobody claims is at home, or moved and verified if it's marked. An agent's next report keeps such a connection. An administrator can still end one, as NOTES.md says.
+- *Marks* (src/marks.stet). Adding or removing a mark doesn't change which connections depend on a bridge now, except those to that name while nobody claims it (13). Adding one takes a bridge only from callers that are done (5). Which names may be marked, and that a mark leaves each instruction and the other names' forecasts as they were, is only tested.
 - *Choices* (src/windows.stet). Given some windows and some dates, it picks just the dates whose weekends all of the windows allow (10).
 - *Packing* (src/packing.stet). It puts each set in at most one wave, which is one of its choices, and never gives a wave more machines than the room that it's told of (6, 10). It leaves a set out only if none of its choices would hold it even without the sets that have more. Finding the sets, their windows and that room, and booking each set's groups as it was packed, is only tested.
 
@@ -117,6 +123,6 @@ The numbers are those of the rules in NOTES.md. The proofs hold for any stored d
 - A wave has room for its machines (6), keeps its moves, and gets a new revision when it gains a machine.
 - A machine is booked only on a weekend that its window allows (10).
 - A retired machine leaves no window, and is in no application.
-- Only its own agent confirms a machine's steps or takes them back, except that a new setup ends its readiness. It claims names only on its company's network. Only administrators change a wave. Neither company touches the other's keys, reports, renames, windows or applications, or gives its approval, or withdraws it except by revising or removing the wave (7).
+- Only its own agent confirms a machine's steps or takes them back, except that a new setup ends its readiness. It claims names only on its company's network. Only administrators change a wave. Neither company touches the other's keys, reports, renames, windows, applications or marks, or gives its approval, or withdraws it except by revising or removing the wave (7, 12).
 
-**Only tested:** finding the groups; that a plan never splits a set (10); which of its choices a set gets, and that it stays there unless its room is needed; that planning again changes nothing (11); which groups a plan takes out of an approved wave; that different setups have different fingerprints; reading names into one spelling; a weekend's dates; the forecasts; the lists of clashes and groups; and sign-in. Generated migrations (src/migration.tests) report, forget, retire, rename, change windows and applications, plan, approve, resize and remove waves, fail and crash, and after each action a model says exactly what each agent must be told, which bridges and clashes must be listed, and who is told why they went back. Generated plans over several waves (src/planning.tests) are judged by a model that works out the sets and their choices for itself, and each is followed by a plan that must change nothing. Other tests have disk faults and races, and repeat an agent's writes. test/largest.py and slow/shapes.sh run 10,000 machines through the built program.
+**Only tested:** finding the groups; that a plan never splits a set (10); which of its choices a set gets, and that it stays there unless its room is needed; that planning again changes nothing (11); which groups a plan takes out of an approved wave; that different setups have different fingerprints; reading names into one spelling; a weekend's dates; the forecasts; the lists of clashes and groups; and sign-in. Generated migrations (src/migration.tests) report, forget, retire, rename, mark, change windows and applications, plan, approve, resize and remove waves, fail and crash, and after each action a model says exactly what each agent must be told, which bridges, marks and clashes must be listed, and who is told why they went back. Generated plans over several waves (src/planning.tests) are judged by a model that works out the sets and their choices for itself, and each is followed by a plan that must change nothing. Other tests have disk faults and races, and repeat an agent's writes. test/largest.py and slow/shapes.sh run 10,000 machines through the built program.
