@@ -92,37 +92,44 @@ Each company may have 5,000 machines, with 250,000 names and connections among t
 
 ## What's proved, and what isn't
 
-The numbers are those of the rules in NOTES.md. The proofs hold for any stored data, take the store's word for its tables and indexes, and say nothing of a call that panics, which saves nothing. They go by what the agents have reported, so none covers a tie that's first reported after a group is done.
+The numbers are those of the rules in NOTES.md. The proofs hold for any stored data, take the store's word for its tables and indexes, and say nothing of a call that panics, which saves nothing. They go by what the agents have reported, so none covers a tie that's first reported after a group is done. Nor does any protect a name that no machine now claims or calls, even one that's marked as moved: another host may take it.
 
 **Proved for every route and job** (`keeps_rule` in src/state.stet), and checked on every change too:
-- A group starts only if every tie that has one end in it has all of its ends there, and none is to a name that nobody claims (1); every member is recorded as ready, with the fingerprint of the setup that it would be given now (2); no name that a member claims or calls clashes (3); both companies' approvals are recorded, and it's the wave's weekend, with over two hours left (4); and every member's window allows both the wave's date and the next day (9).
+- A group starts only if all of these hold:
+  - Every machine that it's tied to is in it, and it has no tie to a name that nobody claims (1).
+  - Every member is recorded as ready for its present *setup*, which is the `names` and `renames` in its instruction (2).
+  - No name that a member claims or calls clashes (3).
+  - Both companies' approvals are recorded, and it's the wave's weekend, with over two hours left (4).
+  - Every member's window allows both the wave's date and the next day (9).
 - A group is declared done only if every machine at the other end of one of its ties is switching, verifying or done in the same wave, and none of those ties is to a name that nobody claims (1).
 - No machine joins a group that has started, or a wave that still has an approval (1 to 4).
-- A machine that has left keeps its names, and they can't be renamed (3).
+- A machine that has left keeps its names, and they can't be renamed, until it's back or retired (3).
 - No rename, and no undoing of one, gives two hosts that are in use the same name once a machine that claims or calls either has left (3). The change tests its own result for this, so it's checked on every call. A report can still bring that about, as NOTES.md says.
 - A change that adds or removes a mark changes nothing else that's stored, so no booking, approval or readiness (13).
 
-**Proved of the function that decides it:**
-- *Reports* (src/reports.stet). An accepted report is stored with every name and connection that was sent. It keeps each earlier tie just when it doesn't send that one as bridgeable only (1).
+**Proved of the function that decides it.** That the routes and jobs call these functions when they should, with the right machine, name and time, and send their answers, is only tested.
+- *Reports* (src/reports.stet). An accepted report is stored with every name and connection that was sent. An earlier tie ends if the report sends that connection as bridgeable only, and otherwise stays (1).
 - *Late ties* (src/reports.stet, src/machines.stet, src/gate.stet). Call a tie *stray* if it joins a group to a name that nobody claims, or to a machine that isn't switching, verifying or done in its wave. If a report gives a stray tie to a group that's switching or verifying, and that had none, the group goes back (1). So does one that's tied to a name whose last claimant is retired. The groups that are picked for this all have a stray tie. That nothing else can give a group one is only tested.
-- *Instructions* (src/instructions.stet). An agent is told to prepare only in an open wave with both approvals, and always then until it's ready. From then until its group starts, it has an instruction by which to take that back (2). It's told to switch, verify or go back just when its group is at that step and it hasn't confirmed it, though never to switch or verify after the weekend. It's told `done` just when its group is. So, by the rules above, `switch` goes only to a machine that passed the gate with its group. Its setup has its names on the combined network, and every rename of a name that it claims or calls. That the route sends this instruction, for the right machine and time, is only tested.
-- *Answers* (src/agents.stet). An answer counts just when it quotes the present instruction. One to `prepare` makes the machine ready only if it says `ok`, and a failure to switch or verify sends the group back.
-- *Starting* (src/gate.stet, src/moves.stet). When a group is looked at, it starts if it meets all of the conditions above. If it's ready but held, the next look is set for within a minute or for the start of its weekend, unless it's too late. That the looks are then made is only tested.
-- *Moving on* (src/moves.stet). Once all its members have confirmed, a ready group's look is set for now unless it already has one, one that has switched verifies, and one that has verified is done, or goes back if it has a stray tie. That each answer and retirement leads to this step is only tested.
-- *Going back* (src/moves.stet, src/recall.stet). Sending a group back also sends back every group that has left and is tied to it, and so on down the chain (1, 8). Each machine that follows it back gets a `problem` that names one of its machines, which a reason of its own may then replace. That it sends back no others, and that the weekend's end and an administrator's order lead to it, is only tested.
-- *Bridges* (src/bridges.stet, src/reports.stet). The present list has every reported, bridgeable connection whose ends are apart, and no others (5). Ends are apart unless they're both at home, both moved and verified, or in one move, and a name that nobody claims is at home, or moved and verified if it's marked. An agent's next report keeps such a connection. An administrator can still end one, as NOTES.md says.
+- *Instructions* (src/instructions.stet). An agent is told to prepare just when it isn't ready, its group hasn't started, both companies have approved its wave, and it isn't too late to start. Once it's ready, it has an instruction by which to take that back until its group starts (2). It's told to switch, verify or go back just when its group is at that step and it hasn't confirmed it, though never to switch or verify after the weekend. It's told `done` just when its group is. So `switch` goes only to a machine whose group met the conditions for starting. Its setup has its names on the combined network, and every rename of a name that it claims or calls.
+- *Answers* (src/agents.stet). An answer is accepted just when it quotes the present instruction's `id`. One to `prepare` makes the machine ready only if it says `ok`, and a failure to switch or verify sends the group back. It's only tested that each step has a different `id`, so that a late answer can't count for the next step, and that other answers are recorded as they were given, such as a failure to go back.
+- *Starting* (src/gate.stet, src/moves.stet). When the service checks a waiting group, the group starts if it meets all of the conditions above. If it's ready but held, its next check is set for within a minute or for the start of its weekend, unless it's too late.
+- *Moving on* (src/moves.stet). Once all of a group's members are ready, it's due to be checked at once, unless a check is already set. Once all have switched, it verifies. Once all have verified, it's done, or goes back if it has a stray tie.
+- *Going back* (src/moves.stet, src/recall.stet). Sending a group back also sends back every group that has left and is tied to it, and so on down the chain (1, 8). Each machine that follows it back gets a `problem` that names a machine of the first group, though a reason of its own may then replace that. That no other group goes back is only tested.
+- *Bridges* (src/bridges.stet, src/reports.stet). The present list has every reported, bridgeable connection whose ends are apart, and no others (5). Ends are apart unless they're both at home, both moved and verified, or in one move, and a name that nobody claims is at home, or moved and verified if it's marked. An agent's next report keeps such a connection. An administrator can still end one, as NOTES.md says. A bridge's `combined_name` is only tested.
 - *Marks* (src/marks.stet). Adding or removing a mark doesn't change which connections depend on a bridge now, except those to that name while nobody claims it (13). Adding one takes a bridge only from callers that are done (5). Which names may be marked, and that a mark leaves each instruction and the other names' forecasts as they were, is only tested.
-- *Choices* (src/windows.stet). Given some windows and some dates, it picks just the dates whose weekends all of the windows allow (10).
-- *Packing* (src/packing.stet). It puts each set in at most one wave, which is one of its choices, and never gives a wave more machines than the room that it's told of (6, 10). It leaves a set out only if none of its choices would hold it even without the sets that have more. Finding the sets, their windows and that room, and booking each set's groups as it was packed, is only tested.
+- *Choices* (src/windows.stet). A set's *choices* are just those waves, of the ones that a plan may fill, whose weekends all of its windows allow (10).
+- *Packing* (src/packing.stet). Each set is put in at most one wave, which is one of its choices, and no wave gets more machines than it has room for (6, 10). A set is left out only if none of its choices would hold it even without the sets that have more choices. Finding the sets, their windows, the waves to fill and their room, and booking each set's groups as it was packed, is only tested.
 
 **Checked on every change, but not proved** (`guard_rule` in src/state.stet). A change that fails one of these saves nothing:
 - A group takes each step only after all its members took the last, and a machine that has left stays in its move until it has gone back or is retired.
 - A machine whose setup is changed by a rename or a report is no longer ready (2).
-- Only an administrator drops a tie. An agent's change leaves a connection to the same name and port (1).
-- A group's next look is never brought forward.
-- A wave has room for its machines (6), keeps its moves, and gets a new revision when it gains a machine.
-- A machine is booked only on a weekend that its window allows (10).
+- An agent can't end a tie by leaving it out of a report, though it can by reporting it as bridgeable (1).
+- A group's next check is never brought forward.
+- A wave has room for its machines (6), and gets a new revision when it gains a machine. A group changes wave only by being booked afresh.
+- A machine is booked only on a weekend that its window allows at the time (10).
 - A retired machine leaves no window, and is in no application.
 - Only its own agent confirms a machine's steps or takes them back, except that a new setup ends its readiness. It claims names only on its company's network. Only administrators change a wave. Neither company touches the other's keys, reports, renames, windows, applications or marks, or gives its approval, or withdraws it except by revising or removing the wave (7, 12).
 
-**Only tested:** finding the groups; that a plan never splits a set (10); which of its choices a set gets, and that it stays there unless its room is needed; that planning again changes nothing (11); which groups a plan takes out of an approved wave; that different setups have different fingerprints; reading names into one spelling; a weekend's dates; the forecasts; the lists of clashes and groups; and sign-in. Generated migrations (src/migration.tests) report, forget, retire, rename, mark, change windows and applications, plan, approve, resize and remove waves, fail and crash, and after each action a model says exactly what each agent must be told, which bridges, marks and clashes must be listed, and who is told why they went back. Generated plans over several waves (src/planning.tests) are judged by a model that works out the sets and their choices for itself, and each is followed by a plan that must change nothing. Other tests have disk faults and races, and repeat an agent's writes. test/largest.py and slow/shapes.sh run 10,000 machines through the built program.
+**Only tested:** finding the groups; that a plan never splits a set (10); which of its choices a set gets, and that it stays there unless its room is needed; that planning again changes nothing (11); which groups a plan takes out of an approved wave; that different setups have different fingerprints, by which readiness is recorded; reading names into one spelling; a weekend's dates; the forecasts; the lists of clashes and groups; and sign-in. Generated migrations (src/migration.tests) report, forget, retire, rename, mark, change windows and applications, plan, approve, resize and remove waves, fail and crash, and after each action a model says exactly what each agent must be told, which bridges, marks and clashes must be listed, and who is told why they went back. Generated plans over several waves (src/planning.tests) are judged by a model that works out the sets and their choices for itself, and each is followed by a plan that must change nothing. Other tests have disk faults and races, and repeat an agent's writes. test/largest.py and slow/shapes.sh run 10,000 machines through the built program.
+
+That a wave keeps its approvals when it gains no machine isn't proved, and REVIEWS.md has a case where it doesn't.
