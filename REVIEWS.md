@@ -1,5 +1,46 @@
 # Reviews
 
+## 2027-01-08, of d9f255a
+
+This second review looked where the one below didn't, and found two more bugs. The code hasn't changed in between, so that review's bugs and questions still stand. Again, a machine claims its label as its name, and a connection is bridgeable unless it's called a tie.
+
+### Bugs, worst first
+
+**1. A machine that's enrolled again can have its report answered with 204, and lost.**
+- *Input:* `a.db` reports. `a.web` reports a tie to `db` 300 times, with the `idempotency-key` headers `report-1` to `report-300`, which is five hours at one a minute. It's rebuilt that day, so its company retires it, and enrolls `web` again. The new agent's count starts afresh, and it sends the same report with its new bearer token and `report-1`.
+- *Right answer:* the report is stored, and the two are one group. It's a new machine's first write, and README.md says that an accepted report is stored. That's what happens if the old machine had sent 200 or fewer.
+- *What it did:* it answered 204, but `GET /machines/a.web` has `has_reported: false` and no connections. A plan then booked `a.db` alone, with nothing in `left_out`, and it switched and was done without `a.web`. That breaks the first rule in SPEC.md.
+- A different report under that header gets 409 `key_reused`. After a day's 1,440 reports, about 1,240 of the old machine's keys still counted against the new one, and a restart doesn't help. An agent whose keys are random, or that sends none, isn't affected.
+
+**2. A plan takes a group out of an approved wave because another group was tied to an outsider.**
+- *Input:* `a.web` is tied to `a.db`. Offer one wave for 50, plan, have both companies approve it, and have both machines prepare. `a.web` reports that connection as bridgeable, and a new machine, `a.new`, reports a tie to `web`. `GET /groups` now has `a.db` by itself. Send `POST /plan`.
+- *Right answer:* `a.web` is taken out, and `a.db` stays, still ready. NOTES.md says that a plan takes a group out of an approved wave "only if the weekend was missed or isn't allowed for it, or the group has since been tied to an outsider", and none of those is true of `a.db`.
+- *What it did:* it emptied the wave, and left `a.db` out as `no_room`. That machine has to be booked, approved and prepared again.
+
+### For the owner to decide
+
+Each of these was seen, and could be read as following README.md or NOTES.md. Each could still hurt someone.
+
+1. **Should a machine still hear of a rename once its report leaves out that connection?** Both companies have a `db`, a renames its own to `db-a`, and `a.web`, which calls it, is told so. While it's at home, its next report misses the idle connection. It then moves and is done with `renames: []`, so its next call to `db` would reach the other company's machine.
+2. **Should a machine be able to drop a name that another is tied to?** `a.db` claims `db` and `sql`, and `a.web` is tied to `sql`. One report from `a.db` leaves out `sql`, and `a.db` then moves alone, with no bridge. `a.web` is held at home, and `a.db` gets `names_fixed` for putting the name back. So rule 1 guards against the caller's omission, but not the claimant's.
+3. **Should a report that's refused hold its machine, or at least show?** `a.web` is verifying, and reports a new alias together with a tie to `a.db`, which is at home. It gets 409 `names_fixed`, and goes on to be done. `GET /machines/a.web` shows neither the tie nor a `problem`.
+4. **Should kept connections be able to use up the limits?** A finished machine calls the unclaimed `dc` on 50 ports that differ in each report, as with RPC. After 100 reports it has 5,000 bridges, and every report of a new connection gets 409 `too_many_entries`. Fifty such machines fill their company's limit. Another machine's new tie was then refused, and its other end moved without it.
+5. **Should two groups that still share a move get a bridge?** `a.web`'s tie to `a.db` becomes bridgeable after their wave is approved. They're two groups, but they switch in step, and neither the forecast nor `GET /bridges` lists a bridge between them. If one fails, both go back. README.md excuses ends that are in one *move*, and NOTES.md only those in one *group*.
+6. **Should correcting `TIME_ZONE` correct the waves already offered?** A wave was offered under the default of UTC, and the service was restarted with `America/Los_Angeles`. The wave kept its times, even when it was offered again. A machine was told to switch at 16:37 local time on the day before, although its `not_before` was the wave's date.
+7. **Should a late tie bring back a group that moved last weekend?** `a.db` is done. A week later, `a.web` has switched, and reports a tie to it. Both are on the combined network, yet both are told to go back.
+8. **Should readiness ever lapse?** Two tied machines prepare in March for a wave in June. One's key is replaced, and its agent is never heard from again. In June the other is still told to switch.
+9. **Should a plan say `no_room` while a wave is empty?** If the only two machines of an approved wave for 50 are tied to each other late, a plan takes both out, and they stay out until someone withdraws an approval or offers another wave. And with three open waves for one machine each, where `a.x` may take the first or second, `a.y` the first or third, and `a.z` only the third, even a fresh plan leaves `a.y` out and the second wave empty.
+
+### What else was tried
+
+None of this found another bug.
+- About 8,400 plans over five waves, among random ties, windows, applications, approvals, capacities and failures, judged by a model of NOTES.md written for this review. It disagreed only in cases like bug 2.
+- 1,000 fresh plans racing with retirements, reports, windows, applications, and resized or removed waves. Nothing got a 5xx.
+- Weekends in 11 time zones, on three starting days, through changes of the clocks and past 2038. They match Python's, except that `America/Havana` is an hour apart in January. The program's zone data is the newer (2026f against 2025b), which may be why.
+- One group of 10,000 machines with all 10,000 names renamed, at 253 bytes each. It started in 2 s, went back for a late tie in 0.2 s, and was the same after a restart.
+- Paging through 5,000 machines, repeating a plan whose reply is 330 KB, swapping two names by renames, and malformed queries, reports and windows.
+- On a simulated clock and disk: being down over a weekend's end, coming up 30 s before it's too late to start, and a full disk at the weekend's end, which delays `go_back` until there's room. Setting the clock back an hour delays a held group's start by up to that hour.
+
 ## 2027-01-08, of 3820828
 
 There are two bugs. Neither loses a report or breaks one of the three rules in SPEC.md. Below, a machine claims its label as its name, and a connection is bridgeable unless it's called a tie.
