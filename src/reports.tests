@@ -1,5 +1,5 @@
 import server/scenarios { kill, start }
-import ./scene { ann, bo, enroll, refusal, report, saturday, with_server }
+import ./scene { ann, bo, enroll, groups, refusal, report, saturday, with_server }
 
 with scenarios
 
@@ -121,5 +121,52 @@ test "the ties that are kept count toward a report's limit" {
     _ = report(app, "app", List.filled_by(max_connections - 1, at => "db:{at + 1}!").join(" "))
     expect refusal(report(app, "app", "mail web")) == "409 too_many_entries"
     expect report(app, "app", "mail db:1!").status() == 204
+  })
+}
+
+fn names_of(id: Str) -> Text { ann().get("/machines/{id}").json_at("names") }
+
+test "a machine that leaves out a tied name moves with its caller, and keeps its names after" {
+  with_server(() => {
+    scene.open_weekend(saturday)
+    (db, web) = (enroll("a.db"), enroll("a.web"))
+    _ = report(db, "db sql", "")
+    _ = report(web, "web", "sql!")
+    expect report(db, "db", "").status() == 204
+    if each(false, true) {
+      kill()
+      start([])
+    }
+
+    expect names_of("a.db") == `["db","sql"]` and groups() == ["a.db a.web"]
+
+    scene.approve_wave(saturday)
+    scene.confirm(db, "prepare")
+    scenarios.wait(2m)
+    expect [db, web].map(scene.told) == ["wait", "prepare"]
+    scene.confirm(web, "prepare")
+    scenarios.wait(5s)
+    expect db.get("/agent/instruction").json_at("names") == `["db","sql"]`
+    scene.finish_switch([db, web])
+
+    _ = report(web, "web", "sql")
+    expect report(db, "db", "ldap").status() == 204 and names_of("a.db") == `["db","sql"]`
+    expect ann().get("/machines/a.db").text_at("connections.0.to") == "ldap"
+    expect refusal(report(db, "db www", "")) == "409 names_fixed"
+  })
+}
+
+test "a name that's left out goes if it has no tie, or has another claimant" {
+  with_server(() => {
+    db = enroll("a.db")
+    _ = report(db, "db sql old", "")
+    _ = report(enroll("a.web"), "web", "sql! old")
+    _ = report(db, "db", "")
+    expect names_of("a.db") == `["db","sql"]`
+
+    _ = report(enroll("a.db2"), "db2 sql", "")
+    expect groups() == ["a.db a.db2 a.web"]
+    _ = report(db, "db", "")
+    expect names_of("a.db") == `["db"]` and groups() == ["a.db", "a.db2 a.web"]
   })
 }

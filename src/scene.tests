@@ -109,13 +109,15 @@ pub fn plan_afresh() -> Reply {
   planned
 }
 
-// The wave's groups, each as its machines' ids with spaces between them.
-pub fn booked(date: Str) -> List<Text> {
-  wave = ann().get("/waves/{date}")
-  List.filled_by(wave.int_at("moves.size"), at => {
-    (json.try_decode<List<Text>>(wave.json_at("moves.{at}.machines")) else panic("ids")).join(" ")
+// The entries of one of the reply's lists, each as its machines' ids with spaces between them.
+fn machines_in(reply: Reply, list: Str) -> List<Text> {
+  List.filled_by(reply.int_at("{list}.size"), at => {
+    (json.try_decode<List<Text>>(reply.json_at("{list}.{at}.machines")) else panic("ids")).join(" ")
   })
 }
+
+pub fn groups() -> List<Text> { machines_in(ann().get("/groups"), "groups") }
+pub fn booked(date: Str) -> List<Text> { machines_in(ann().get("/waves/{date}"), "moves") }
 
 // Plans every machine that's waiting into one wave, which both companies approve.
 pub fn approve_wave(date: Str) {
