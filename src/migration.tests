@@ -212,7 +212,7 @@ fn World.report(edit self, who: Who, facts: Facts) {
   names = if facts.claims_db { "{who.name} db" } else { "{who.name}" }
   status = scene.report(@agents[Int(who)], names, calls.join(" ")).status()
   was = @of(who)
-  is_refused = was.stage != :home and was.claims_db != facts.claims_db
+  is_refused = was.stage != :home and facts.claims_db and not was.claims_db
   expect status == if is_refused { 409 } else { 204 }
   if is_refused { return }
   kept = was.calls.filter(call => {
@@ -224,6 +224,10 @@ fn World.report(edit self, who: Who, facts: Facts) {
   })
 
   @seen[Int(who)] = Seen { ..was, claims_db: facts.claims_db, calls: facts.calls + kept }
+  db = Target.db(who.side())
+  is_needed =
+    @reached(db).is_empty() and @seen.any(it => it.calls.has(Call { to: db, is_tie: true }))
+  if was.claims_db and (was.stage != :home or is_needed) { @seen[Int(who)].claims_db = true }
   @send_back_torn()
 }
 
@@ -605,8 +609,10 @@ fn World.check_calls(self, told: [Told]) {
   }
 }
 
-// The two companies never use one name on the combined network.
+// A machine has a second name just while it claims "db", and the two companies never use one name
+// on the combined network.
 fn World.check_names(self, told: [Told]) {
+  expect told.map(it => it.names.size == 2) == @seen.map(it => it.claims_db)
   gone = Who.all.filter(who => @of(who).stage != :home)
   of_a = gone.filter(who => who.side() is :a).flat_map(who => told[Int(who)].names)
   of_b = gone.filter(who => who.side() is :b).flat_map(who => told[Int(who)].names)
@@ -759,6 +765,19 @@ test "the model holds a machine whose name clashes, however each company uses th
     }
 
     _ = play(estate, :plan, [:rename_db(:a), :all_obey, :undo_rename(:a)])
+  })
+}
+
+// Few generated runs leave out a name that has a tie.
+test "the model follows a name that's left out, whoever else claims or calls it" {
+  with_server(() => {
+    quiet = Facts { claims_db: false, calls: [] }
+    var estate = [quiet; 5]
+    estate[Int(Who.a1)].claims_db = true
+    estate[Int(Who.a2)].claims_db = each(true, false)
+    estate[Int(each(Who.a1, :b1))].calls = [Call { to: :db(:a), is_tie: each(true, false) }]
+    early = each(Action.plan, :report(:a1, quiet))
+    _ = play(estate, early, [:report(:a1, quiet), :recall(:a2), :all_obey, :report(:a2, quiet)])
   })
 }
 

@@ -336,6 +336,12 @@ pub fn State.tied_callers(self, host: HostKey) -> List<Text> {
   @reports.all_with_key(it => it.ties, host).keys()
 }
 
+fn State.has_tie(self, host: HostKey) -> Bool {
+  claim result == any id: Text { terms.is_tied_to(self, id, host) }
+
+  @reports.count_by(it => it.ties, host) > 0
+}
+
 pub fn State.is_claimed(self, host: HostKey) -> Bool {
   claim result == terms.is_claimed(self, host)
 
@@ -424,6 +430,16 @@ pub State is saved_state.Stored {
     })
 
     tx.guard_rule("an agent doesn't end a tie by leaving it out", ties_stay)
+
+    claimants_stay = reports.all_changes(before.reports, (_, was, now) => {
+      earlier = was else return true
+      now is none
+        or earlier.hosts.all(host => after.is_claimed(host.key()) or not after.has_tie(host.key()))
+    })
+
+    keeps_claimants =
+      tx.keeps_rule("a report never takes the last claimant from a tie", claimants_stay)
+    proved require keeps_claimants
 
     only_own_claims = reports.all_changes(before.reports, (id, _, now) => {
       report = now else return true

@@ -168,6 +168,21 @@ test "an agent may say that a tie can be bridged, but only its company may drop 
   expect is_allowed == (user == ann or port == 1)
 }
 
+test "a report may drop a name, unless that takes the last claimant from a tie" {
+  var before = estate(:booked)
+  (db, bridgeable, is_shared) =
+    (before.report("a.db").hosts[0], each(true, false), each(true, false))
+  before.reports.put("a.web", Report {
+    company: :a,
+    hosts: if is_shared { [db] } else { [] },
+    connections: [Connection { to: db, port: 1, bridgeable }],
+  })
+
+  nameless = Report { company: :a, hosts: [], connections: [] }
+  expect allows_from(before, "a.db", state => state.reports.put("a.db", nameless))
+    == (bridgeable or is_shared)
+}
+
 test "a machine joins only a group that hasn't started, in a wave with room and no approvals" {
   (is_cleared, is_revised, has_room) = (each(true, false), each(true, false), each(true, false))
   phase = each(Phase.all)
