@@ -19,6 +19,7 @@
 11. A plan without `fresh`, straight after any other plan, changes nothing.
 12. Only a name's own company marks it as moved, or removes its mark.
 13. A mark changes no booking, approval, readiness or instruction, and no bridge to any other name.
+14. Leaving a name out of a report never takes the last claimant from a tie.
 
 ## Other rules
 
@@ -32,7 +33,7 @@ Machines and names:
 - A rename can't take a name that's in use. If its new name comes into use later, on either company's network, the two can clash.
 - A rename can't be undone if two hosts would then share a name, and a machine that claims or calls either has left.
 - Those two rules hold even for names that are only called, since the service can't tell one public host from two appliances. So if both companies call a public host and one renames it by mistake, that can't be undone while a caller of either has left.
-- Once a machine has been told to switch, its names can't be changed or renamed unless it goes back. A name that it calls still can be, and a rename doesn't wait for callers that have left. So agents keep polling after `done`, and apply `renames`.
+- Once a machine has been told to switch, its names can't be changed or renamed unless it goes back: a report that leaves some out is accepted and keeps them all, and one that adds a name is refused. A name that it calls can still be renamed, and a rename doesn't wait for callers that have left. So agents keep polling after `done`, and apply `renames`.
 - A machine can't be retired while it's under way. If its agent is dead, replace its key and answer for it.
 - A retired machine is switched off, even if it had moved. Its names are freed, and machines at home lose their bridges to it. Its window goes, and it leaves its application, which goes if that empties it.
 
@@ -47,7 +48,8 @@ Windows and applications:
 Ties:
 - Agents are believed about ties, even against the other company's finished group.
 - A reported tie stays until an administrator forgets it, its caller is retired, or its caller reports that same company, name and port as bridgeable only. A forgotten tie returns if it's reported again.
-- A tie or a bridged connection that's kept shows in `GET /machines/:id`, and counts toward the limits.
+- A name's only claimant keeps it, though its report leaves it out, while there's a tie to it. Once there's no tie, or another claimant, its next report can drop it. The machine's own ties count, as they stand after that report.
+- A name, a tie or a bridged connection that's kept shows in `GET /machines/:id`, and counts toward the limits.
 - A tie first reported after a group is done doesn't by itself send that group back. An end that's at home is held, and an administrator decides whether to send the group back or have the tie forgotten.
 
 Plans:
@@ -81,7 +83,7 @@ Moves:
 Bridges:
 - A bridge is one port of one name. It's listed from when one end of a connection starts to switch until both ends are verified, or both are back.
 - A group gets no bridges within itself.
-- A report replaces the one before, except that it can't leave out a tie, or drop a connection that depends on a bridge. Only an administrator ends the latter early, by forgetting the connection or retiring a machine.
+- A report replaces the one before, except that it can't leave out a tie or a name that's kept, or drop a connection that depends on a bridge. Only an administrator ends the latter early, by forgetting the connection or retiring a machine.
 
 Names that are moved by hand:
 - A company may mark a name of its own that's called but not claimed, by its name on the old network. The same goes for marking it again, so that's refused once the name is claimed or out of use.

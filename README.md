@@ -63,7 +63,7 @@ Repeat only the latest write, before polling again. An older report would replac
 
 | For an agent | |
 |-|-|
-| `PUT /agent/report` | `{names, connections: [{to, port, bridgeable, company?}]}`. `company` is `a` or `b`, for a name on the other company's network. Names are always those of the old networks, even after a switch. A tie that's left out is kept, unless it's now sent as bridgeable |
+| `PUT /agent/report` | `{names, connections: [{to, port, bridgeable, company?}]}`. `company` is `a` or `b`, for a name on the other company's network. Names are always those of the old networks, even after a switch. A tie that's left out is kept, unless it's now sent as bridgeable. A name that's left out is kept if the machine has left, or if it has a tie and no other claimant |
 | `GET /agent/instruction` | Poll this. `action` is `wait`, `prepare`, `switch`, `verify`, `go_back` or `done`. `names` are the machine's names on the combined network, and `renames` covers those that it claims or calls |
 | `POST /agent/result` | `{instruction, ok, problem?}`, quoting the instruction's `id`. On 409 `stale_instruction`, poll again |
 
@@ -101,6 +101,7 @@ The numbers are those of the rules in NOTES.md. The proofs hold for any stored d
   - No name that a member claims or calls clashes (3).
   - Both companies' approvals are recorded, and it's the wave's weekend, with over two hours left (4).
   - Every member's window allows both the wave's date and the next day (9).
+- No change to a machine's report, short of retiring the machine, takes the last claimant from a name that has a tie (14).
 - A group is declared done only if every machine at the other end of one of its ties is switching, verifying or done in the same wave, and none of those ties is to a name that nobody claims (1).
 - No machine joins a group that has started, or a wave that still has an approval (1 to 4).
 - A machine that has left keeps its names, and they can't be renamed, until it's back or retired (3).
@@ -108,7 +109,7 @@ The numbers are those of the rules in NOTES.md. The proofs hold for any stored d
 - A change that adds or removes a mark changes nothing else that's stored, so no booking, approval or readiness (13).
 
 **Proved of the function that decides it.** That the routes and jobs call these functions when they should, with the right machine, name and time, and send their answers, is only tested.
-- *Reports* (src/reports.stet). An accepted report is stored with every name and connection that was sent. An earlier tie ends if the report sends that connection as bridgeable only, and otherwise stays (1).
+- *Reports* (src/reports.stet). An accepted report is stored with every name and connection that was sent. An earlier tie ends if the report sends that connection as bridgeable only, and otherwise stays (1). An earlier name that's left out stays just if the machine has left, or the name has a tie and no other claimant (14).
 - *Late ties* (src/reports.stet, src/machines.stet, src/gate.stet). Call a tie *stray* if it joins a group to a name that nobody claims, or to a machine that isn't switching, verifying or done in its wave. If a report gives a stray tie to a group that's switching or verifying, and that had none, the group goes back (1). So does one that's tied to a name whose last claimant is retired. The groups that are picked for this all have a stray tie. That nothing else can give a group one is only tested.
 - *Instructions* (src/instructions.stet). An agent is told to prepare just when it isn't ready, its group hasn't started, both companies have approved its wave, and it isn't too late to start. Once it's ready, it has an instruction by which to take that back until its group starts (2). It's told to switch, verify or go back just when its group is at that step and it hasn't confirmed it, though never to switch or verify after the weekend. It's told `done` just when its group is. So `switch` goes only to a machine whose group met the conditions for starting. Its setup has its names on the combined network, and every rename of a name that it claims or calls.
 - *Answers* (src/agents.stet). An answer is accepted just when it quotes the present instruction's `id`. One to `prepare` makes the machine ready only if it says `ok`, and a failure to switch or verify sends the group back. It's only tested that each step has a different `id`, so that a late answer can't count for the next step, and that other answers are recorded as they were given, such as a failure to go back.

@@ -10,7 +10,7 @@ import ./gate
 import ./instructions
 import ./machines
 import ./moves
-import ./names { Company, Host, Name }
+import ./names { Company, Host, HostKey, Name }
 import ./state { database, Connection, Port, Report, State }
 import ./terms
 
@@ -59,7 +59,8 @@ fn receive(agent: Agent, request: Request, sent: SentReport) -> Response {
 }
 
 // A report replaces the one before, and its order and any repeats in it mean nothing. But an agent
-// may miss a connection that's idle, so ties and those that depend on a bridge are carried over.
+// may miss what's idle, so ties, connections that depend on a bridge and some names are carried
+// over.
 fn next_report(state: State, id: Str, sent: SentReport) -> Report {
   claim every it: Connection {
     if terms.depends_on_bridge(state, id, it) { result.connections.has(it) }
@@ -81,18 +82,26 @@ fn next_report(state: State, id: Str, sent: SentReport) -> Report {
     if sent.lists(result.company, it) { result.connections.has(it) }
   }
 
+  // Its only other names are from before: all of them if the machine has left, and otherwise those
+  // that a tie would lose with it.
+  claim every host: Host {
+    if not (host.company == result.company and sent.names.has(host.name)) {
+      result.hosts.has(host) == must_keep(state, id, result.connections, host)
+    }
+  }
+
   company = state.machine(id).company
   var hosts = sent.names.map(name => Host { company, name })
-  hosts.sort_by(host => host.key())
-  hosts.dedup()
-
   var connections = sent.connections.map(it => it.called_from(company))
   prove every it: Connection { connections.has(it) == sent.lists(company, it) }
   if state.reports.has(id) {
     connections.append(lasting_ties(state.report(id), Set.of(connections)))
     connections.append(bridges.bridged_connections(state, id))
+    hosts.append(lasting_names(state, id, Set.of(hosts), connections))
   }
 
+  hosts.sort_by(host => host.key())
+  hosts.dedup()
   connections.sort_by(it => (it.to.key(), it.port, it.bridgeable))
   connections.dedup()
   Report { company, hosts, connections }
@@ -105,10 +114,59 @@ fn lasting_ties(last: Report, sent: Set<Connection>) -> List<Connection> {
   )
 }
 
+// `connections` are the machine's own from now on, since it may be tied to itself.
+spec fn must_keep(state: State, id: Str, connections: [Connection], host: Host) -> Bool {
+  is_shared = any other: Text { other != id and terms.claims(state, other, host.key()) }
+  is_tied = (any it in connections { it.to == host and not it.bridgeable })
+    or any other: Text { other != id and terms.is_tied_to(state, other, host.key()) }
+  state.reports.row(id) is some(last)
+    and last.hosts.has(host)
+    and (terms.has_left(state, id) or (is_tied and not is_shared))
+}
+
+// The last report's names that the machine keeps, although they weren't sent.
+fn lasting_names(state: State, id: Str, sent: Set<Host>, connections: [Connection]) -> List<Host> {
+  claim every host: Host {
+    result.has(host) == (not sent.has(host) and must_keep(state, id, connections, host))
+  }
+
+  left_out = state.report(id).hosts.filter(host => not sent.has(host))
+  if state.has_left(id) { return left_out }
+  left_out.filter(host => {
+    not is_claimed_by_other(state, id, host.key())
+      and (has_tie_from_other(state, id, host.key())
+        or connections.any(it => not it.bridgeable and it.to == host))
+  })
+}
+
+// A name may have thousands of machines, so this and the next stop at the first other one.
+fn is_claimed_by_other(state: State, id: Str, host: HostKey) -> Bool {
+  claim result == any other: Text { other != id and terms.claims(state, other, host) }
+
+  state.reports.all_with_key(it => it.claims, host).any(row => row.key() != id)
+}
+
+fn has_tie_from_other(state: State, id: Str, host: HostKey) -> Bool {
+  claim result == any other: Text { other != id and terms.is_tied_to(state, other, host) }
+
+  state.reports.all_with_key(it => it.ties, host).any(row => row.key() != id)
+}
+
 fn save(edit state: State, edit tx: Tx, id: Str, report: Report) {
   // However the report was made, it leaves no connection without its bridge.
   proved require every it: Connection {
     if terms.depends_on_bridge(state, id, it) { report.connections.has(it) }
+  }
+
+  // Nor does it leave a tie without a claimant.
+  proved require every host: Host {
+    if must_keep(state, id, report.connections, host) { report.hosts.has(host) }
+  }
+
+  claim every caller: Text, host: HostKey {
+    if terms.claims(old state, id, host) and terms.is_tied_to(state, caller, host) {
+      terms.is_claimed(state, host)
+    }
   }
 
   claim if succeeds { state.reports.row(id) == report }
@@ -127,6 +185,7 @@ fn save(edit state: State, edit tx: Tx, id: Str, report: Report) {
     fail error.conflict(code: "names_fixed")
   }
 
+  if report.hosts.size > max_names { fail error.conflict(code: "too_many_entries") }
   set_report(edit state, id, report)
   if state.reports.sum_by(it => it.entries, report.company.name) > max_entries_per_company {
     fail error.conflict(code: "too_many_entries")

@@ -1,3 +1,4 @@
+import tasks
 import server/scenarios { kill, start }
 import ./scene { ann, bo, enroll, groups, refusal, report, saturday, with_server }
 
@@ -168,5 +169,48 @@ test "a name that's left out goes if it has no tie, or has another claimant" {
     expect groups() == ["a.db a.db2 a.web"]
     _ = report(db, "db", "")
     expect names_of("a.db") == `["db"]` and groups() == ["a.db", "a.db2 a.web"]
+  })
+}
+
+test "a name is kept for as long as any tie to it is, even its machine's own" {
+  with_server(() => {
+    db = enroll("a.db")
+    _ = report(db, "db sql", "")
+    (caller, name) = if each(true, false) { (copy db, "db") } else { (enroll("b.web"), "web") }
+    _ = report(caller, name, "a/sql!")
+    expect report(db, "db", "").status() == 204 and names_of("a.db") == `["db","sql"]`
+    _ = report(caller, name, "a/sql")
+    expect report(db, "db", "").status() == 204 and names_of("a.db") == `["db"]`
+  })
+}
+
+test "the names that are kept count toward a report's limit, and leave its machine ready" {
+  with_server(() => {
+    (db, web) = (enroll("a.db"), enroll("a.web"))
+    _ = report(db, "sql", "")
+    _ = report(web, "web", "sql!")
+    others = List.filled_by(max_names - 1, at => "db{at}").join(" ")
+    expect refusal(report(db, "{others} extra", "")) == "409 too_many_entries"
+    expect report(db, "{others} sql", "").status() == 204
+
+    scene.approve_wave(saturday)
+    for agent in [db, web] { scene.confirm(agent, "prepare") }
+    expect report(db, others, "").status() == 204
+    scene.open_weekend(saturday)
+    expect scene.told(db) == "switch"
+    expect refusal(report(db, "{others} extra", "")) == "409 names_fixed"
+  })
+}
+
+test "if both of a tied name's claimants leave it out at once, one keeps it" {
+  with_server(() => {
+    (db, db2) = (enroll("a.db"), enroll("a.db2"))
+    _ = report(db, "db sql", "")
+    _ = report(db2, "db2 sql", "")
+    _ = report(enroll("a.web"), "web", "sql!")
+    (first, second) =
+      simulate(only: [], () => tasks.all(() => report(db, "db", ""), () => report(db2, "db2", "")))
+    expect first.status() == 204 and second.status() == 204
+    expect ["a.db", "a.db2"].count(id => names_of(id).contains("sql")) == 1
   })
 }
