@@ -1,4 +1,4 @@
-import server/scenarios { anonymous, count_writes_containing, kill, start }
+import server/scenarios { TestClient, anonymous, count_writes_containing, kill, start }
 import ./scene { ann, bo, enroll, refusal, report, with_key, with_server }
 
 with scenarios
@@ -66,5 +66,33 @@ test "a retired machine leaves nothing for the next one with its label" {
     expect ann().get("/machines/a.db").json_at("names") == "[]"
     expect report(db, "db", "").status() == 401
     expect report(successor, "sql", "").status() == 204
+  })
+}
+
+fn keyed(agent: TestClient, number: Int) -> TestClient {
+  agent.with_header("idempotency-key", "report-{number}")
+}
+
+fn port_of_web() -> Int { ann().get("/machines/a.web").int_at("connections.1.port") }
+
+test "a rebuilt machine's reports are stored, though they reuse 300 of the old one's keys" {
+  with_server(() => {
+    _ = report(enroll("a.db"), "db", "")
+    retired = enroll("a.web")
+    for number in 1..=300 { _ = report(keyed(retired, number), "web", "db!") }
+    expect ann().delete("/machines/a.web").status() == 204
+
+    web = enroll("a.web")
+    expect report(keyed(web, 1), "web", "db!").status() == 204
+    expect ann().get("/machines/a.web").json_at("has_reported") == "true"
+    expect scene.groups() == ["a.db a.web"]
+    expect refusal(report(keyed(web, 1), "web", "")) == "409 key_reused"
+
+    kill()
+    start([])
+    for number in 2..=300 {
+      expect report(keyed(web, number), "web", "ldap:{number}").status() == 204
+      expect port_of_web() == number
+    }
   })
 }
