@@ -96,3 +96,38 @@ test "a rebuilt machine's reports are stored, though they reuse 300 of the old o
     }
   })
 }
+
+type WriteCount = Int where 1 <= it <= 450
+
+// One machine's time under the id a.web. Its agent numbers its keys from 1.
+data Life { writes: WriteCount, has_other_ports: Bool, answers_first: Bool, follows_crash: Bool }
+
+test "each write counts once for the machine that sent it, whoever had its id before" (
+  lives: [Life; 3],
+) {
+  set_time_limit(5m)
+  with_server(() => {
+    for life in lives {
+      web = enroll("a.web")
+      if life.follows_crash {
+        kill()
+        start([])
+      }
+
+      if life.answers_first {
+        answered = scene.send_result(keyed(web, life.writes), "old", true)
+        expect refusal(answered) == "409 stale_instruction"
+      }
+
+      shift = if life.has_other_ports { 1_000 } else { 0 }
+      for number in 1..=life.writes {
+        expect report(keyed(web, number), "web", "db! ldap:{number + shift}").status() == 204
+        expect port_of_web() == number + shift
+      }
+
+      expect report(keyed(web, 1), "web", "db! ldap:{1 + shift}").status() == 204
+      expect port_of_web() == life.writes + shift
+      expect ann().delete("/machines/a.web").status() == 204
+    }
+  })
+}
