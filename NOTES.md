@@ -20,6 +20,7 @@
 12. Only a name's own company marks it as moved, or removes its mark.
 13. A mark changes no booking, approval, readiness or instruction, and no bridge to any other name.
 14. Leaving a name out of a report never takes the last claimant from a tie.
+15. A write that's answered as a success has taken effect, for the machine that sent it.
 
 ## Other rules
 
@@ -36,6 +37,7 @@ Machines and names:
 - Once a machine has been told to switch, its names can't be changed or renamed unless it goes back: a report that leaves some out is accepted and keeps them all, and one that adds a name is refused. A name that it calls can still be renamed, and a rename doesn't wait for callers that have left. So agents keep polling after `done`, and apply `renames`.
 - A machine can't be retired while it's under way. If its agent is dead, replace its key and answer for it.
 - A retired machine is switched off, even if it had moved. Its names are freed, and machines at home lose their bridges to it. Its window goes, and it leaves its application, which goes if that empties it.
+- A newly enrolled machine inherits no idempotency keys from a retired one with its label. Replacing a machine's key doesn't make it a new machine, so its idempotency keys stand.
 
 Windows and applications:
 - A weekend is allowed for a machine if both of its days are within `not_before` and `not_after`, inclusive, and neither is in `avoid`. The days are those of the wave's date, in the service's time zone.

@@ -53,7 +53,7 @@ It speaks plain HTTP, so put it behind a TLS proxy that both old networks and th
 
 ## Routes
 
-Every caller sends a bearer token. A refusal is `{"error": code, "message": text}`. A write may carry an `idempotency-key` header, and is then safe to repeat for a day. An agent's key is never shown again, so a repeat of a write that issued one gets 409 `already_done`.
+Every caller sends a bearer token. A refusal is `{"error": code, "message": text}`. A write may carry an `idempotency-key` header, and is then safe to repeat for a day. An agent's key is never shown again, so a repeat of a write that issued one gets 409 `already_done`. A newly enrolled machine inherits no idempotency keys.
 
 Each idempotency key stays in memory for that day, at about 165 bytes. If 10,000 agents each sent one a minute, that would be about 2.4 GB. An agent needs none, since both of its writes are safe to repeat without one:
 - `PUT /agent/report` stores the same report again. Like any report, it brings back a connection that was forgotten in between.

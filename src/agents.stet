@@ -6,6 +6,7 @@ import server/saved_state { Tx }
 import server/verbs { Verbs }
 import ./access { Agent }
 import ./instructions { Instruction }
+import ./machines
 import ./moves
 import ./state { database, Problem, State }
 import ./terms
@@ -26,6 +27,7 @@ fn instruct(agent: Agent, request: Request) -> Instruction {
 data Outcome is Json { instruction: Text, ok: Bool, problem: Problem = "failed" }
 
 fn receive_result(agent: Agent, request: Request, outcome: Outcome) -> Response {
+  machines.drop_inherited_keys(agent)
   database.write(request, agent.caller, (state, tx) => {
     record(edit state, edit tx, outcome)
     http.empty(204)

@@ -1,3 +1,4 @@
+import tasks
 import server/scenarios { TestClient, anonymous, count_writes_containing, kill, start }
 import ./scene { ann, bo, enroll, refusal, report, with_key, with_server }
 
@@ -128,6 +129,26 @@ test "each write counts once for the machine that sent it, whoever had its id be
       expect report(keyed(web, 1), "web", "db! ldap:{1 + shift}").status() == 204
       expect port_of_web() == life.writes + shift
       expect ann().delete("/machines/a.web").status() == 204
+    }
+  })
+}
+
+test "if a rebuilt machine's first reports race, it keeps their keys, and others keep theirs" {
+  with_server(() => {
+    (retired, neighbor) = (enroll("a.web"), enroll("a.web2"))
+    for number in 1..=2 { _ = report(keyed(retired, number), "old", "") }
+    _ = report(keyed(neighbor, 1), "web2", "")
+    _ = ann().delete("/machines/a.web")
+    web = enroll("a.web")
+    (first, second) = (keyed(web, 1), keyed(web, 2))
+    _ = simulate(
+      only: [],
+      () => tasks.all(() => report(first, "web", "db:1!"), () => report(second, "web", "db:2!")),
+    )
+
+    expect ann().get("/machines/a.web").int_at("connections.size") == 2
+    for agent in [first, second, keyed(neighbor, 1)] {
+      expect refusal(report(agent, "other", "")) == "409 key_reused"
     }
   })
 }

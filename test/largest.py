@@ -1,12 +1,12 @@
 #!/usr/bin/env python3
 """Takes the largest estate that the limits allow through every route of the built program.
 
-    largest.py [tied|loose|late|marked] [long]
+    largest.py [tied|loose|late|marked|rebuilt] [long]
 
 In "tied" the 10,000 machines are one group, and in "loose" each is its own. In "late" each is its
 own too, but they're all tied together once they've switched. In "marked" every connection is
-to a name of its own, which is moved by hand. "long" pads every name to 253 bytes, and every label
-to 100.
+to a name of its own, which is moved by hand. In "rebuilt" a machine uses all the idempotency keys
+that it may, and is enrolled again. "long" pads every name to 253 bytes, and every label to 100.
 """
 import datetime, http.client, json, os, subprocess, sys, threading, time
 from concurrent.futures import ThreadPoolExecutor
@@ -22,10 +22,12 @@ WAVE = f"/waves/{TODAY}"
 local = threading.local()
 
 
-def call(key, method, path, body=None, status=(200, 201, 204)):
+def call(key, method, path, body=None, status=(200, 201, 204), once=None):
     if not hasattr(local, "link") or time.monotonic() - local.used > 5:
         local.link = http.client.HTTPConnection("127.0.0.1", int(os.environ["PORT"]), timeout=60)
     headers = {"authorization": f"Bearer {key}", "content-type": "application/json"}
+    if once:
+        headers["idempotency-key"] = once
     local.used = time.monotonic()
     local.link.request(method, path, None if body is None else json.dumps(body).encode(), headers)
     reply = local.link.getresponse()
@@ -256,11 +258,27 @@ def migrate_by_hand(keys):
     assert hosts_in("/bridges", "bridges") == hosts[:1]
 
 
+def rebuild(key):
+    def send(key, number):
+        call(key, "PUT", "/agent/report", {"names": ["web"], "connections": []}, once=f"report-{number}")
+
+    for_all("reports with keys", lambda number: send(key, number), range(100_000))
+    admin("DELETE", f"/machines/{id_of(*MACHINES[0])}")
+    key = enroll(MACHINES[0])
+    timed("the new machine's report", lambda: send(key, 0))
+    assert admin("GET", f"/machines/{id_of(*MACHINES[0])}")["has_reported"]
+    other = {"names": ["www"], "connections": []}
+    for_all("the same keys", lambda n: call(key, "PUT", "/agent/report", other, once=f"report-{n}"), range(1, 100_000))
+
+
 server = start()
 try:
     keys = for_all("enrolling", enroll, MACHINES)
     if "marked" in sys.argv:
         migrate_by_hand(keys)
+        sys.exit()
+    if "rebuilt" in sys.argv:
+        rebuild(keys[0])
         sys.exit()
     try_limits(keys)
     migrate(keys)
