@@ -84,3 +84,71 @@ fn views(agents: [TestClient]) -> List<Text> {
     it => ann().get(it).body
   ) + agents.map(agent => agent.get("/agent/instruction").body)
 }
+
+// On Saturday morning, a.web calls "nas", and moves.
+fn moved_caller_of_nas() -> TestClient {
+  scene.open_weekend(saturday)
+  web = enroll("a.web")
+  _ = report(web, "web", "nas")
+  scene.approve_wave(saturday)
+  scene.confirm(web, "prepare")
+  scenarios.wait(5s)
+  scene.finish_switch([web])
+  web
+}
+
+test "a marked name that nobody calls still clashes, until it's renamed or its mark is removed" {
+  with_server(() => {
+    (web, nas) = (moved_caller_of_nas(), enroll("b.nas"))
+    _ = report(nas, "nas", "")
+    _ = mark(ann(), "nas")
+    _ = report(web, "web", "")
+    expect ann().get("/clashes").json_at("clashes")
+      == `[{"name":"nas","claims":[{"company":"a","name":"nas","machines":[]},`
+        + `{"company":"b","name":"nas","machines":["b.nas"]}]}]`
+
+    _ = ann().delete("/waves/{saturday}/approval")
+    scene.approve_wave(saturday)
+    scene.confirm(nas, "prepare")
+    scenarios.wait(2m)
+    expect scene.told(nas) == "wait"
+    expect ann().get("/waves/{saturday}").json_at("moves.1.holds.clashes")
+      == `[{"company":"b","name":"nas"}]`
+
+    is_renamed = each(true, false)
+    settled = if is_renamed {
+      ann().put("/renames/nas", `{"to":"nas-a"}`)
+    } else {
+      unmark(ann(), "nas")
+    }
+
+    expect settled.status() == 204 and ann().get("/clashes").json_at("clashes") == "[]"
+    scenarios.wait(1m)
+    expect scene.told(nas) == "switch"
+    if is_renamed {
+      expect refusal(ann().delete("/renames/nas")) == "409 name_taken"
+    }
+  })
+}
+
+test "a marked name that nobody calls can be marked again, and can't be taken by a rename" {
+  with_server(() => {
+    web = moved_caller_of_nas()
+    _ = mark(ann(), "nas")
+    _ = report(web, "web", "")
+    _ = report(enroll("b.files"), "files", "")
+    expect mark(ann(), "nas").status() == 204
+    expect refusal(bo().put("/renames/files", `{"to":"nas"}`)) == "409 name_taken"
+    expect unmark(ann(), "nas").status() == 204 and mark(ann(), "nas").status() == 404
+    expect bo().put("/renames/files", `{"to":"nas"}`).status() == 204
+  })
+}
+
+test "two marked names don't clash" {
+  with_server(() => {
+    _ = report(enroll("a.web"), "web", "nas b/nas")
+    for admin in [ann(), bo()] { expect mark(admin, "nas").status() == 204 }
+    if each(true, false) { _ = ann().delete("/machines/a.web") }
+    expect ann().get("/clashes").json_at("clashes") == "[]"
+  })
+}
