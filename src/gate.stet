@@ -43,6 +43,18 @@ pub fn holds(state: State, move_id: Str, now: Moment) -> Holds {
   // The gate opens for every group that may start, and for no other.
   claim result.is_clear() == may_start(state, move_id, now)
 
+  // Whatever counts as a clash, no member sets off to take the name of a host that's marked as
+  // moved.
+  claim every id: Text, host: HostKey, other: Host {
+    if result.is_clear()
+        and is_member(state, id, move_id)
+        and claims(state, id, host)
+        and terms.is_marked(state, other.key())
+        and other.key() != host {
+      terms.final_name(state, other.key()) != terms.final_name(state, host)
+    }
+  }
+
   // Each kind of hold is shown just when it applies.
   claim result.loose_ties.is_empty() == terms.is_whole(state, move_id)
   claim result.clashes.is_empty() == terms.is_settled(state, move_id)

@@ -162,9 +162,15 @@ fn World.db_users(self, side: Side) -> List<Who> {
   @reached(:db(side)) + Who.all.filter(who => @of(who).calls.any(call => call.to == :db(side)))
 }
 
+fn World.is_used(self, target: Target) -> Bool {
+  @marked.has(target)
+    or not @reached(target).is_empty()
+    or @seen.any(it => it.calls.any(call => call.to == target))
+}
+
 fn World.has_clash(self) -> Bool {
   @renamed.is_empty()
-    and Side.all.all(side => not @db_users(side).is_empty())
+    and Side.all.all(side => @is_used(:db(side)))
     and Side.all.any(side => not @reached(:db(side)).is_empty())
 }
 
@@ -448,10 +454,9 @@ fn World.open_wave(edit self) {
 
 // One rename is all that tells the two companies' "db" apart, for a machine that has left.
 fn World.is_rename_relied_on(self) -> Bool {
-  users = Side.all.map(side => @db_users(side))
   @renamed.size == 1
-    and users.all(side => not side.is_empty())
-    and users.any(side => side.any(who => @of(who).stage != :home))
+    and Side.all.all(side => @is_used(:db(side)))
+    and Side.all.any(side => @db_users(side).any(who => @of(who).stage != :home))
 }
 
 fn World.set_rename(edit self, side: Side, is_renamed: Bool) {
@@ -461,7 +466,7 @@ fn World.set_rename(edit self, side: Side, is_renamed: Bool) {
     side.admin().delete("/renames/db")
   }
 
-  exists = if is_renamed { not @db_users(side).is_empty() } else { @renamed.has(side) }
+  exists = if is_renamed { @is_used(:db(side)) } else { @renamed.has(side) }
   is_fixed = @reached(:db(side)).any(who => @of(who).stage != :home)
   is_refused = is_fixed or (not is_renamed and @is_rename_relied_on())
   expect reply.status() == if not exists { 404 } else if is_refused { 409 } else { 204 }
@@ -471,8 +476,8 @@ fn World.set_rename(edit self, side: Side, is_renamed: Bool) {
 
 fn World.mark(edit self, target: Target) {
   status = scene.mark(target.admin(), target.path()[2..]).status()
-  is_called = Who.all.any(who => @of(who).calls.any(call => call.to == target))
-  expect status == if not @reached(target).is_empty() { 409 } else if is_called { 204 } else { 404 }
+  expect status
+    == if not @reached(target).is_empty() { 409 } else if @is_used(target) { 204 } else { 404 }
   if status == 204 { @marked.add(target) }
 }
 
@@ -798,5 +803,17 @@ test "the model follows a mark, however far its caller has got and whatever come
     )
 
     _ = play(estate, :plan, actions + [Action.all_obey, :retire(:b2), :unmark(:db(:b))])
+  })
+}
+
+test "the model keeps a marked name in use after its last caller has gone" {
+  with_server(() => {
+    var estate = [Facts { claims_db: false, calls: [] }; 5]
+    estate[Int(Who.b1)].calls = [Call { to: :db(:b), is_tie: false }]
+    estate[Int(Who.a1)].claims_db = true
+    next = each(Action.mark(:db(:b)), :unmark(:db(:b)), :rename_db(:a), :rename_db(:b))
+    actions: List<Action> = [:retire(:b1), next, :all_obey, :undo_rename(:a), :undo_rename(:b)]
+    ends = play(estate, :mark(:db(:b)), actions)
+    expect ends[0] == if next is :mark(_) { :home } else { :combined }
   })
 }
