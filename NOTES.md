@@ -2,7 +2,7 @@
 
 ## Open questions
 
-- **Should a mark take a name's bridges off the list even while some of its callers haven't moved?** The ticket says that they come off, but rule 5 keeps a bridge until its last dependent connection has moved, and taking it down would cut those callers off. So for now a mark takes off only the callers that are done. One that's at home or under way is listed, even if it needed no bridge before the mark, and the bridge goes when the last of them is done.
+None.
 
 ## Rules that must always hold
 
@@ -18,9 +18,10 @@
 10. A plan never splits a set, books one on a weekend that isn't allowed for it, or overfills a wave.
 11. A plan without `fresh`, straight after any other plan, changes nothing.
 12. Only a name's own company marks it as moved, or removes its mark.
-13. A mark changes no booking, approval, readiness or instruction, and no bridge to any other name.
+13. A mark changes no booking, approval, readiness or instruction, and no bridge to any other name. It does keep its name in use, so a group may be held by a clash until the mark is removed.
 14. Leaving a name out of a report never takes the last claimant from a tie.
 15. A write that's answered as a success has taken effect, for the machine that sent it.
+16. No group starts switching while a name that it claims would be the same, on the combined network, as another host's marked name.
 
 ## Other rules
 
@@ -29,11 +30,11 @@ Machines and names:
 - A machine that hasn't reported is in no group, and holds nothing up. A report that's refused counts for nothing.
 - Names are compared without case or a final dot. One company's machines may share a name, and a connection to it reaches them all.
 - A name that nobody claims is taken for a machine that stays on its old network, so a connection to it needs a bridge once the caller leaves, unless the name is marked as moved. A tie to it holds the caller's group, marked or not.
-- A company's name is in use if any machine claims or calls it. Two names in use clash if they'd be the same on the combined network and at least one is claimed. Two that are only called, such as a public host, don't. A clash holds the names' callers as well as their claimants.
-- A company may rename any name of its own that's in use, even one that's only called. That name's callers and bridges get the new name.
+- A company's name is in use if any machine claims or calls it, or it's marked as moved. Two names in use clash if they'd be the same on the combined network and at least one is claimed. Two unclaimed names don't, even if both are marked, since they may be one public host. A clash holds the names' callers as well as their claimants.
+- A company may rename any name of its own that's in use, even one that's only called or marked. That name's callers and bridges get the new name.
 - A rename can't take a name that's in use. If its new name comes into use later, on either company's network, the two can clash.
 - A rename can't be undone if two hosts would then share a name, and a machine that claims or calls either has left.
-- Those two rules hold even for names that are only called, since the service can't tell one public host from two appliances. So if both companies call a public host and one renames it by mistake, that can't be undone while a caller of either has left.
+- Those two rules hold even for names that are only called or marked, since the service can't tell one public host from two appliances. So if both companies call a public host and one renames it by mistake, that can't be undone while a caller of either has left.
 - Once a machine has been told to switch, its names can't be changed or renamed unless it goes back: a report that leaves some out is accepted and keeps them all, and one that adds a name is refused. A name that it calls can still be renamed, and a rename doesn't wait for callers that have left. So agents keep polling after `done`, and apply `renames`.
 - A machine can't be retired while it's under way. If its agent is dead, replace its key and answer for it.
 - A retired machine is switched off, even if it had moved. Its names are freed, and machines at home lose their bridges to it. Its window goes, and it leaves its application, which goes if that empties it.
@@ -88,7 +89,7 @@ Bridges:
 - A report replaces the one before, except that it can't leave out a tie or a name that's kept, or drop a connection that depends on a bridge. Only an administrator ends the latter early, by forgetting the connection or retiring a machine.
 
 Names that are moved by hand:
-- A company may mark a name of its own that's called but not claimed, by its name on the old network. The same goes for marking it again, so that's refused once the name is claimed or out of use.
-- A marked name counts as moved and verified, in the forecasts too. So a connection to it depends on a bridge just while its caller isn't done, which includes one that has gone back.
-- A mark stays, and is listed, until it's removed, even if the name goes out of use. It's ignored while any machine claims the name.
+- A company may mark a name of its own that's called but not claimed, by its name on the old network. It may be marked again even if nobody calls it any more, but not once it's claimed.
+- A marked name counts as moved and verified, in the forecasts too. So a connection to it depends on a bridge just while its caller isn't done, which includes one that's at home or has gone back.
+- A mark stays, is listed and keeps its name in use until it's removed, so removing one may end a clash. It's ignored while any machine claims the name.
 - Removing a mark doesn't bring back a connection that a report has dropped in the meantime.

@@ -6,7 +6,7 @@ Machines joined by a connection that can't be bridged, called a *tie*, form a *g
 
 A company can give a machine a *window*, which says on which weekends it may move, and can list machines as an *application*, whose groups are planned for one weekend as a *set*. A plan leaves what's booked where it is, unless a set with fewer weekends to choose from needs the room.
 
-Storage and appliances have no agent, so once one has been moved by hand, its company *marks* its name. Its bridges then go as soon as their callers are done. NOTES.md has the open questions and the finer rules.
+Storage and appliances have no agent, so once one has been moved by hand, its company *marks* its name. Its bridges then go as soon as their callers are done, and the name stays in use until the mark is removed. NOTES.md has the finer rules.
 
 ## Running it
 
@@ -77,8 +77,8 @@ Repeat only the latest write, before polling again. An older report would replac
 | `PUT /applications/:name`, `DELETE /applications/:name` | Makes your company's `{machines}` an application, or removes it. The name is written like a label. A machine that's in another gets 409 `in_application` |
 | `GET /applications` | Both companies' applications |
 | `GET /groups` | The groups, and the names that they call but nobody claims |
-| `GET /clashes`, `GET /renames` | The clashes that aren't settled, and the renames. A side that's only called has empty `machines` |
-| `PUT /renames/:name`, `DELETE /renames/:name` | Gives a name of your company's that's claimed or called a new one, `{to}`, or undoes that |
+| `GET /clashes`, `GET /renames` | The clashes that aren't settled, and the renames. A side that nobody claims has empty `machines` |
+| `PUT /renames/:name`, `DELETE /renames/:name` | Gives a name of your company's that's claimed, called or marked a new one, `{to}`, or undoes that |
 | `PUT /waves/:date`, `DELETE /waves/:date` | Offers the weekend that begins that day for `{capacity}` machines, or removes it |
 | `POST /plan` | Fills the waves, and says which changed, and which sets were left out: for `no_room`, `no_weekend` or being `tied_to_moved_machine`. `?fresh=true` ignores where sets are now booked. On 409 `try_again`, send it again |
 | `GET /waves`, `GET /waves/:date` | The waves, and one wave's moves, each with its phase and what holds it. `outside_window` lists the members whose windows rule the weekend out |
@@ -92,13 +92,14 @@ Each company may have 5,000 machines, with 250,000 names and connections among t
 
 ## What's proved, and what isn't
 
-The numbers are those of the rules in NOTES.md. The proofs hold for any stored data, take the store's word for its tables and indexes, and say nothing of a call that panics, which saves nothing. They go by what the agents have reported, so none covers a tie that's first reported after a group is done. Nor does any protect a name that no machine now claims or calls, even one that's marked as moved: another host may take it.
+The numbers are those of the rules in NOTES.md. The proofs hold for any stored data, take the store's word for its tables and indexes, and say nothing of a call that panics, which saves nothing. They go by what the agents have reported, so none covers a tie that's first reported after a group is done. Nor does any protect a name that isn't claimed, called or marked: another host may take it.
 
 **Proved for every route and job** (`keeps_rule` in src/state.stet), and checked on every change too:
 - A group starts only if all of these hold:
   - Every machine that it's tied to is in it, and it has no tie to a name that nobody claims (1).
   - Every member is recorded as ready for its present *setup*, which is the `names` and `renames` in its instruction (2).
   - No name that a member claims or calls clashes (3).
+  - No name that a member claims would be the same, on the combined network, as another host's marked name (16).
   - Both companies' approvals are recorded, and it's the wave's weekend, with over two hours left (4).
   - Every member's window allows both the wave's date and the next day (9).
 - No change to a machine's report, short of retiring the machine, takes the last claimant from a name that has a tie (14).

@@ -23,12 +23,12 @@ pub fn combined_name(state: State, host: HostKey) -> Text {
   if state.renames.get(host) is some(name) { name.spelling } else { host.1 }
 }
 
-// The hosts other than `host` that will be called `name` on the combined network, and that some
-// machine claims or calls.
+// The hosts other than `host` that will be called `name` on the combined network, and that are in
+// use.
 fn rivals(state: State, host: HostKey, name: Text) -> List<HostKey> {
   claim every it: HostKey {
     result.has(it)
-      == (it != host and terms.is_used(state, it) and terms.final_name(state, it) == name)
+      == (it != host and terms.is_used(state, it) and terms.will_be_called(state, it, name))
   }
 
   namesakes(state, host, name).filter(it => state.is_used(it))
@@ -37,26 +37,16 @@ fn rivals(state: State, host: HostKey, name: Text) -> List<HostKey> {
 // The same, whether or not they're in use.
 fn namesakes(state: State, host: HostKey, name: Text) -> List<HostKey> {
   claim every it: HostKey {
-    if terms.is_used(state, it) {
-      result.has(it) == (it != host and terms.final_name(state, it) == name)
-    }
+    result.has(it) == (it != host and terms.will_be_called(state, it, name))
   }
 
   var found = state.renames.all_with_key(it => it.to, name).keys()
   found.push(("a", name))
   found.push(("b", name))
-  prove every it: HostKey {
-    if terms.is_used(state, it) { it.0 == "a" or it.0 == "b" }
-  }
-
-  prove every it: HostKey {
-    if terms.is_used(state, it) and terms.final_name(state, it) == name { found.has(it) }
-  }
-
   found.filter(it => it != host and combined_name(state, it) == name)
 }
 
-// Two names that are only called don't clash, since both may be one public host.
+// Two unclaimed names don't clash, even if they're marked, since both may be one public host.
 pub fn has_clash(state: State, host: HostKey) -> Bool {
   claim result == terms.is_clashing(state, host)
 
@@ -73,7 +63,7 @@ pub fn is_ambiguous(state: State, host: HostKey) -> Bool {
 }
 
 // `name` is the one on the company's old network, which differs from the clash's after a rename.
-// `machines` claim it, so there are none if it's only called.
+// `machines` claim it, so there are none if it's only called or marked.
 data Claim is Json { company: Text, name: Text, machines: List<Text> }
 data Clash is Json { name: Text, claims: List<Claim> }
 data Clashes is Json { clashes: List<Clash> }

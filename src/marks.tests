@@ -19,15 +19,15 @@ test "marks are kept in one spelling, and listed by company and then by name" {
   })
 }
 
-test "a name that's claimed or out of use can't be marked again, but keeps its mark" {
+test "a name keeps its mark when it's claimed or no longer called, and only a claim bars marking" {
   with_server(() => {
     web = enroll("a.web")
     _ = report(web, "web", "nas")
     _ = mark(ann(), "nas")
     is_claimed = each(true, false)
     _ = if is_claimed { report(web, "web nas", "") } else { ann().delete("/machines/a.web") }
-    expect refusal(mark(ann(), "nas"))
-      == if is_claimed { "409 name_claimed" } else { "404 not_found" }
+    again = mark(ann(), "nas")
+    expect if is_claimed { refusal(again) == "409 name_claimed" } else { again.status() == 204 }
     expect marked() == ["a/nas"]
     expect unmark(ann(), "nas").status() == 204 and marked().is_empty()
   })

@@ -351,7 +351,7 @@ pub fn State.is_claimed(self, host: HostKey) -> Bool {
 pub fn State.is_used(self, host: HostKey) -> Bool {
   claim result == terms.is_used(self, host)
 
-  @is_claimed(host) or @reports.count_by(it => it.calls, host) > 0
+  @is_claimed(host) or @reports.count_by(it => it.calls, host) > 0 or @marks.has(host)
 }
 
 // The machines to which a change gives a different setup.

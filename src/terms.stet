@@ -58,7 +58,7 @@ pub spec fn is_claimed(state: State, host: HostKey) -> Bool {
 }
 
 pub spec fn is_used(state: State, host: HostKey) -> Bool {
-  any machine: Text { is_user(state, machine, host) }
+  is_marked(state, host) or any machine: Text { is_user(state, machine, host) }
 }
 
 pub spec fn is_marked(state: State, host: HostKey) -> Bool { state.marks.row(host) is not none }
@@ -112,25 +112,33 @@ pub spec fn final_name(state: State, host: HostKey) -> Text {
   if state.renames.row(host) is some(name) { name.spelling } else { host.1 }
 }
 
-// The name is in use, and so is another that would be the same on the combined network. At least
-// one of the two is claimed.
+// The host has been renamed to this, or it's one company's host of this name and hasn't been.
+pub spec fn will_be_called(state: State, host: HostKey, name: Text) -> Bool {
+  if state.renames.row(host) is some(to) { return to.spelling == name }
+  host == ("a", name) or host == ("b", name)
+}
+
+// Both names are in use, and they would be the same on the combined network.
+spec fn are_rivals(state: State, host: HostKey, rival: HostKey) -> Bool {
+  rival != host
+    and is_used(state, host)
+    and is_used(state, rival)
+    and will_be_called(state, rival, final_name(state, host))
+}
+
+// The name has a rival, and at least one of the two is claimed.
 pub spec fn is_clashing(state: State, host: HostKey) -> Bool {
-  is_used(state, host) and any other: Text, rival: HostKey {
-    rival != host
-      and is_user(state, other, rival)
-      and final_name(state, rival) == final_name(state, host)
-      and (is_claimed(state, host) or is_claimed(state, rival))
+  any rival: HostKey {
+    are_rivals(state, host, rival) and (is_claimed(state, host) or is_claimed(state, rival))
   }
 }
 
-// Two machines mean different hosts by this one's final name, and one of them has already left.
+// The name has a rival, and a machine that claims or calls either has already left.
 pub spec fn is_ambiguous(state: State, host: HostKey) -> Bool {
-  any one: Text, other: Text, rival: HostKey {
-    rival != host
-      and is_user(state, one, host)
-      and is_user(state, other, rival)
-      and final_name(state, rival) == final_name(state, host)
-      and (has_left(state, one) or has_left(state, other))
+  any machine: Text, rival: HostKey {
+    are_rivals(state, host, rival)
+      and (is_user(state, machine, host) or is_user(state, machine, rival))
+      and has_left(state, machine)
   }
 }
 
