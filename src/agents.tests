@@ -1,4 +1,4 @@
-import server/scenarios { day, move_clock }
+import server/scenarios { TestClient, day, move_clock }
 import ./scene {
   ann, approve, bo, confirm, enroll, offer, plan, refusal, report, send_result, saturday, told,
   with_server,
@@ -135,5 +135,38 @@ test "an agent's report or result that's sent twice without a key counts once" {
         expect shown.map(path => ann().get(path).body) == before
       }
     }
+  })
+}
+
+// `problem` is in JSON.
+fn answer(agent: TestClient, ok: Bool, problem: Str) -> Int {
+  id = json.quote(agent.get("/agent/instruction").text_at("id"))
+  agent.post("/agent/result", "\{\"instruction\":{id},\"ok\":{ok},\"problem\":{problem}}").status()
+}
+
+// On Saturday morning, a.web is tied to a.db, and their wave is approved.
+fn tied_pair() -> (TestClient, TestClient) {
+  scene.open_weekend(saturday)
+  (web, db) = (enroll("a.web"), enroll("a.db"))
+  _ = report(web, "web", "db!")
+  _ = report(db, "db", "")
+  scene.approve_wave(saturday)
+  (web, db)
+}
+
+test "a failure to switch counts, though its problem is long or null" {
+  with_server(() => {
+    (web, db) = tied_pair()
+    for agent in [web, db] { confirm(agent, "prepare") }
+    scenarios.wait(5s)
+    confirm(db, "switch")
+    expect answer(web, false, json.quote("x".repeat(65_536))) == 413 and told(web) == "switch"
+
+    is_null = each(false, true)
+    expect answer(web, false, if is_null { "null" } else { json.quote("x" + "é".repeat(5_000)) })
+      == 204
+    expect [web, db].map(told) == ["go_back", "go_back"]
+    expect ann().get("/machines/a.web").text_at("problem")
+      == if is_null { "failed" } else { "x" + "é".repeat(499) }
   })
 }
