@@ -170,3 +170,41 @@ test "a failure to switch counts, though its problem is long or null" {
       == if is_null { "failed" } else { "x" + "é".repeat(499) }
   })
 }
+
+type Step = prepare | switch | verify | go_back
+
+// The padding brings the rest of a problem up to the limit.
+type Padding = Int where 990 <= it <= 1_001
+type SentProblem = null | plain(Text) | padded(Padding, Char, Text)
+
+test "an answer counts at every step whatever its problem, of which as much is kept as fits" (
+  step: Step,
+  ok: Bool,
+  problem: SentProblem,
+) {
+  set_time_limit(120s)
+  sent: Text? = match problem {
+    :null => none
+    :plain(text) => text
+    :padded(size, char, rest) => "x".repeat(size) + "{char}".repeat(10) + rest
+  }
+
+  with_server(() => {
+    (web, db) = tied_pair()
+    for earlier in Step.all[..Int(step)] {
+      for agent in [web, db] { confirm(agent, earlier.name) }
+      scenarios.wait(5s)
+    }
+
+    if step is :go_back { _ = scene.recall(ann(), saturday, 0) }
+    expect answer(web, ok, sent.map(it => json.quote(it)) else "null") == 204
+    expect told(web) == if ok { "wait" } else if step is :prepare { "prepare" } else { "go_back" }
+    if ok { return }
+
+    (whole, kept) = (sent else "failed", ann().get("/machines/a.web").text_at("problem"))
+    expect whole.starts_with(kept) and kept.size <= 1_000
+    if whole[kept.size..].char_list().first() is some(next) {
+      expect kept.size + next.utf8_size() > 1_000
+    }
+  })
+}
