@@ -65,7 +65,7 @@ Repeat only the latest write, before polling again. An older report would replac
 |-|-|
 | `PUT /agent/report` | `{names, connections: [{to, port, bridgeable, company?}]}`. `company` is `a` or `b`, for a name on the other company's network. Names are always those of the old networks, even after a switch. A tie that's left out is kept, unless it's now sent as bridgeable. A name that's left out is kept if the machine has left, or if it has a tie and no other claimant |
 | `GET /agent/instruction` | Poll this. `action` is `wait`, `prepare`, `switch`, `verify`, `go_back` or `done`. `names` are the machine's names on the combined network, and `renames` covers those that it claims or calls |
-| `POST /agent/result` | `{instruction, ok, problem?}`, quoting the instruction's `id`. On 409 `stale_instruction`, poll again |
+| `POST /agent/result` | `{instruction, ok, problem?}`, quoting the instruction's `id`. A null `problem` is the same as none, and a long one is cut to the whole characters that fit in 1,000 bytes. On 409 `stale_instruction`, poll again |
 
 | For an administrator | |
 |-|-|

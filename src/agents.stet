@@ -8,7 +8,7 @@ import ./access { Agent }
 import ./instructions { Instruction }
 import ./machines
 import ./moves
-import ./state { database, Problem, State }
+import ./state { database, max_problem_size, State }
 import ./terms
 
 pub fn add_routes(edit router: http.Router<Text>) {
@@ -24,7 +24,7 @@ fn instruct(agent: Agent, request: Request) -> Instruction {
   })
 }
 
-data Outcome is Json { instruction: Text, ok: Bool, problem: Problem = "failed" }
+data Outcome is Json { instruction: Text, ok: Bool, problem: Text? }
 
 fn receive_result(agent: Agent, request: Request, outcome: Outcome) -> Response {
   machines.drop_inherited_keys(agent)
@@ -77,7 +77,7 @@ fn record(edit state: State, edit tx: Tx, outcome: Outcome) {
     if phase is :booked { machine.problem = none }
   } else {
     machine.progress = :idle
-    machine.problem = outcome.problem
+    machine.problem = (outcome.problem else "failed").first_bytes(max_problem_size)
   }
 
   state.machines.put(id, machine)

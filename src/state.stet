@@ -16,7 +16,9 @@ import ./terms
 // the setup that it prepared.
 pub type Progress = idle | ready(Text) | switched | verified | went_back
 
-pub type Problem = Text where it.size <= 1_000
+pub const max_problem_size = 1_000
+
+pub type Problem = Text where it.size <= max_problem_size
 
 pub data Machine {
   company: Company,
