@@ -61,6 +61,31 @@ test "an approved wave gains nothing, and loses a group that's been tied to an o
   })
 }
 
+test "a group stays in an approved wave when another of its move is tied to an outsider" {
+  with_server(() => {
+    scene.open_weekend(saturday)
+    (web, db) = (enroll("a.web"), enroll("a.db"))
+    _ = report(web, "web", "db!")
+    _ = report(db, "db", "")
+    scene.approve_wave(next_saturday)
+    for agent in [web, db] { scene.confirm(agent, "prepare") }
+    before = ann().get("/waves/{next_saturday}")
+
+    _ = report(web, "web", "db")
+    _ = report(enroll("a.new"), "new", "web!")
+    expect plan().json_at("left_out") == `[{"machines":["a.new","a.web"],"reason":"no_room"}]`
+    wave = ann().get("/waves/{next_saturday}")
+    expect booked(next_saturday) == ["a.db"]
+    for field in ["revision", "approvals"] { expect wave.json_at(field) == before.json_at(field) }
+    expect wave.json_at("moves.0.holds.not_ready") == "[]" and scene.told(db) == "wait"
+
+    expect plan().json_at("changed_waves") == "[]"
+    expect ann().get("/waves/{next_saturday}").body == wave.body
+    scene.open_weekend(next_saturday)
+    expect [db, web].map(scene.told) == ["switch", "wait"]
+  })
+}
+
 test "the groups of a missed or removed wave go to the next one" {
   with_server(() => {
     add_pair()
