@@ -68,7 +68,7 @@ fn Estate.describe(edit self, who: Who, facts: Facts) {
 fn Estate.change(edit self, edit rng: Rng) {
   (who, week) = (Who(rng.below(machine_count)), Week(rng.below(week_count)))
   approval = Approval { by: "someone", at: Moment.epoch() }
-  match rng.below(8) {
+  match rng.below(9) {
     0 | 1 => @describe(who, draw_facts(edit rng))
     2 => @describe(who, Facts { ..@facts[who], avoids: weeks().filter(it => it != week) })
     3 => @describe(who, Facts { ..@facts[who], avoids: [@week_of(who) else week] })
@@ -77,6 +77,10 @@ fn Estate.change(edit self, edit rng: Rng) {
       (wave.approval_a, wave.approval_b) = (approval, approval)
     })
     6 => _ = @state.waves.update(date_of(week), wave => { wave.approval_b = none })
+    // One tie ends and another begins, so a move may come to have several groups.
+    7 => if rng.choice(everyone().filter(it => @facts[it].tie is not none)) is some(caller) {
+      @describe(caller, Facts { ..@facts[caller], tie: who })
+    }
     _ => if @move_of(who) is some(move) {
       _ = @state.moves.update(move, it => { it.phase = :moved })
     }
@@ -110,13 +114,12 @@ fn Estate.group_of(self, who: Who) -> List<Who> {
   closure(who, everyone(), (one, other) => @are_tied(one, other))
 }
 
+// Only its own group's ties and windows can cost a machine its place in an approved wave.
 fn Estate.is_left_alone(self, who: Who) -> Bool {
   week = @week_of(who) else return false
-  fellows = everyone().filter(other => @move_of(other) == @move_of(who))
   @state.has_left(id_of(who))
     or (@wave(week).is_approved()
-      and fellows.all(fellow => @group_of(fellow).all(it => fellows.has(it)))
-      and @group_of(who).all(it => @allows(it, week)))
+      and @group_of(who).all(it => @move_of(it) == @move_of(who) and @allows(it, week)))
 }
 
 // `booked` is the choice that had all of it before the plan.
