@@ -57,7 +57,7 @@ Ties:
 
 Plans:
 - A plan adds only to open waves: those that lack an approval, and aren't too late to start.
-- It takes a group out of an approved wave only if the weekend was missed or isn't allowed for it, or the group has since been tied to an outsider. If a move has become several groups, because a tie has ended, a window takes out only its own machine's group.
+- It takes a group out of an approved wave only if the weekend was missed or isn't allowed for it, or the group has since been tied to an outsider, which is any machine that wasn't booked in that same move. If a move has become several groups, because a tie has ended, a window or a tie to an outsider takes out only its own machine's group.
 - Groups that have started, or that stay in an approved wave, are left alone. The others form sets: those that share an application, directly or through each other, are one set. A machine that hasn't reported is in no set, so its window doesn't count yet.
 - A group that's left out as `tied_to_moved_machine` is in no set, so it doesn't hold back the rest of its application.
 - A set is booked whole in one of its choices, which are the open waves that are allowed for all its machines, or is left out whole.

@@ -144,27 +144,16 @@ fn needs_of(frame: Frame, set: [Group], is_fresh: Bool) -> packing.GroupSet {
   }
 }
 
-// The moves that a later report has tied to an outsider.
-fn torn_moves(state: State, found: [Group]) -> Set<Text> {
-  var torn = Set<Text>()
-  for group in found {
-    bookings = group.machines.map(id => state.machine(id).move)
-    if bookings.any(id => id != bookings[0]) { torn.extend(bookings.filter_map(id => id)) }
-  }
-
-  torn
-}
-
-// The machines that can't move as they're booked: those of a torn move, and those of a group whose
+// The machines that can't move as they're booked, because their group isn't all in one move, or its
 // weekend isn't allowed for it. A move has several groups if a tie has ended since it was booked.
 fn unfit_machines(state: State, found: [Group]) -> Set<Text> {
-  var unfit = Set.of(torn_moves(state, found).keys().flat_map(id => state.members(id)))
-  for group in found {
-    date = state.move(state.machine(group.machines[0]).move else continue).wave
-    if not group.machines.all(id => state.is_allowed(id, date)) { unfit.extend(group.machines) }
-  }
+  Set.of(machines_of(found.filter(group => not is_fit(state, group))))
+}
 
-  unfit
+fn is_fit(state: State, group: Group) -> Bool {
+  move = state.machine(group.machines[0]).move else return false
+  date = state.move(move).wave
+  group.machines.all(id => state.machine(id).move == move and state.is_allowed(id, date))
 }
 
 // A group that has started stays as it is. So does one that both companies have approved, unless
