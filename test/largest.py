@@ -130,6 +130,13 @@ def try_limits(keys):
     timed("the largest report", lambda: call(keys[0], "PUT", "/agent/report", largest))
     assert len(admin("GET", f"/machines/{id_of('a', 0)}")["connections"]) == 5_000
 
+    # Its names are kept for as long as another machine is tied to them.
+    for bridgeable, kept in [(False, 100), (True, 1)]:
+        calls = [{"to": to, "port": 1, "bridgeable": bridgeable} for to in largest["names"]]
+        call(keys[1], "PUT", "/agent/report", {"names": ["caller"], "connections": calls})
+        timed("leaving out its names", lambda: call(keys[0], "PUT", "/agent/report", largest | {"names": longest[:1]}))
+        assert len(admin("GET", f"/machines/{id_of('a', 0)}")["names"]) == kept
+
     # Its ties are kept, and leave no room for others until they're reported as bridgeable.
     assert call(keys[0], "PUT", "/agent/report", report(*MACHINES[0]), [409])["error"] == "too_many_entries"
     for connection in largest["connections"]:
@@ -193,6 +200,13 @@ def try_applications():
     assert any(entry["machines"][:PER_COMPANY] == everything for entry in admin("POST", "/plan")["left_out"])
 
 
+def send_largest_result(key):
+    result = {"instruction": call(key, "GET", "/agent/instruction")["id"], "ok": False, "problem": ""}
+    room = 65_536 - len(json.dumps(result))
+    timed("the largest result", lambda: call(key, "POST", "/agent/result", result | {"problem": "x" * room}))
+    assert admin("GET", f"/machines/{id_of('a', 0)}")["problem"] == "x" * 1_000
+
+
 def migrate(keys):
     if LATE:
         send_reports("quiet reports", keys, lambda *machine: report(*machine) | {"connections": []})
@@ -227,6 +241,7 @@ def migrate(keys):
 
     move = wave["moves"][0]
     admin("POST", f"/moves/{move['id']}/go-back")
+    send_largest_result(keys[0])
     for_all("go back", lambda key: confirm(key, "go_back"), keys if TIED or LATE else keys[:1])
     if LATE:
         assert id_of("a", 0) in admin("GET", f"/machines/{id_of('b', 4999)}")["problem"]
