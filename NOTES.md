@@ -68,7 +68,7 @@ Plans:
 
 Waves:
 - Approval is per wave, for its list of machines as it stood when the administrator read it.
-- A wave that only loses machines keeps its approvals.
+- A wave that only loses machines keeps its approvals. README.md's limits have the one case where it doesn't.
 - Withdrawing an approval stops the groups that haven't started. Those under way go on, and agents that were ready stay ready.
 
 Moves:

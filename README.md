@@ -88,7 +88,18 @@ Repeat only the latest write, before polling again. An older report would replac
 | `GET /moved-names` | Both companies' marks, by company and then by name |
 | `POST /moves/:id/go-back` | Sends back a group that has started or finished moving |
 
-Each company may have 5,000 machines, with 250,000 names and connections among them. One report may have 100 names and 5,000 connections, a window may avoid 100 dates, and there may be 1,000 waves. `GET /healthz` needs no token.
+`GET /healthz` needs no token.
+
+## Limits
+
+- Each company may have 5,000 machines, with 250,000 names and connections among them. One report may have 100 names and 5,000 connections, a window may avoid 100 dates, and there may be 1,000 waves. Names and connections that are kept count too.
+- A result's body may be 65,536 bytes. A larger one gets 413 and doesn't count, even if it's a failure.
+- A name or connection that isn't kept is forgotten when a report leaves it out, along with that machine's notice of its rename. So agents should report idle ones too.
+- A refused report shows nowhere, so an agent must raise its own alarm.
+- A wave keeps the times that it was first offered with, even if `TIME_ZONE` changes.
+- A wave that only one company has approved loses that approval if a plan regroups its machines, as after a tie has ended, even though it gains none.
+- Reports after a machine's first are slow if it calls names that many machines share, and other writes wait for them. With 1,000 claimants to each name, a round of 10,000 unchanged reports takes one to three minutes.
+- A machine that was enrolled again, and has reported, under an earlier release may still have its predecessor's idempotency keys for the rest of their day.
 
 ## What's proved, and what isn't
 
@@ -118,7 +129,7 @@ The numbers are those of the rules in NOTES.md. The proofs hold for any stored d
 - *Moving on* (src/moves.stet). Once all of a group's members are ready, it's due to be checked at once, unless a check is already set. Once all have switched, it verifies. Once all have verified, it's done, or goes back if it has a stray tie.
 - *Going back* (src/moves.stet, src/recall.stet). Sending a group back also sends back every group that has left and is tied to it, and so on down the chain (1, 8). Each machine that follows it back gets a `problem` that names a machine of the first group, though a reason of its own may then replace that. That no other group goes back is only tested.
 - *Bridges* (src/bridges.stet, src/reports.stet). The present list has every reported, bridgeable connection whose ends are apart, and no others (5). Ends are apart unless they're both at home, both moved and verified, or in one move, and a name that nobody claims is at home, or moved and verified if it's marked. An agent's next report keeps such a connection. An administrator can still end one, as NOTES.md says. A bridge's `combined_name` is only tested.
-- *Marks* (src/marks.stet). Adding or removing a mark doesn't change which connections depend on a bridge now, except those to that name while nobody claims it (13). Adding one takes a bridge only from callers that are done (5). Which names may be marked, and that a mark leaves each instruction and the other names' forecasts as they were, is only tested.
+- *Marks* (src/marks.stet). Adding or removing a mark doesn't change which connections depend on a bridge now, except those to that name while nobody claims it (13). Adding one takes a bridge only from callers that are done (5). Which names may be marked, and that adding or removing a mark leaves each instruction and the other names' forecasts as they were, is only tested.
 - *Choices* (src/windows.stet). A set's *choices* are just those waves, of the ones that a plan may fill, whose weekends all of its windows allow (10).
 - *Packing* (src/packing.stet). Each set is put in at most one wave, which is one of its choices, and no wave gets more machines than it has room for (6, 10). A set is left out only if none of its choices would hold it even without the sets that have more choices. Finding the sets, their windows, the waves to fill and their room, and booking each set's groups as it was packed, is only tested.
 
@@ -132,6 +143,4 @@ The numbers are those of the rules in NOTES.md. The proofs hold for any stored d
 - A retired machine leaves no window, and is in no application.
 - Only its own agent confirms a machine's steps or takes them back, except that a new setup ends its readiness. It claims names only on its company's network. Only administrators change a wave. Neither company touches the other's keys, reports, renames, windows, applications or marks, or gives its approval, or withdraws it except by revising or removing the wave (7, 12).
 
-**Only tested:** finding the groups; that a plan never splits a set (10); which of its choices a set gets, and that it stays there unless its room is needed; that planning again changes nothing (11); which groups a plan takes out of an approved wave; that different setups have different fingerprints, by which readiness is recorded; reading names into one spelling; a weekend's dates; the forecasts; the lists of clashes and groups; and sign-in. Generated migrations (src/migration.tests) report, forget, retire, rename, mark, change windows and applications, plan, approve, resize and remove waves, fail and crash, and after each action a model says exactly what each agent must be told, which bridges, marks and clashes must be listed, and who is told why they went back. Generated plans over several waves (src/planning.tests) are judged by a model that works out the sets and their choices for itself, and each is followed by a plan that must change nothing. Other tests have disk faults and races, and repeat an agent's writes. test/largest.py and slow/shapes.sh run 10,000 machines through the built program.
-
-That a wave keeps its approvals when it gains no machine isn't proved, and REVIEWS.md has a case where it doesn't.
+**Only tested:** finding the groups; that a plan never splits a set (10); which of its choices a set gets, and that it stays there unless its room is needed; that planning again changes nothing (11); which groups a plan takes out of an approved wave; when a wave keeps its approvals; that a write that succeeds has taken effect for its own machine (15); reading a result's `problem`; that different setups have different fingerprints, by which readiness is recorded; reading names into one spelling; a weekend's dates; the forecasts; the lists of clashes and groups; and sign-in. Generated migrations (src/migration.tests) report, forget, retire, rename, mark, change windows and applications, plan, approve, resize and remove waves, fail and crash, and after each action a model says exactly what each agent must be told, which bridges, marks and clashes must be listed, and who is told why they went back. Generated plans over several waves (src/planning.tests) are judged by a model that works out the sets and their choices for itself, and each is followed by a plan that must change nothing. Other tests have disk faults and races, repeat an agent's writes, and reuse a retired machine's idempotency keys. test/largest.py and slow/shapes.sh run 10,000 machines through the built program.
