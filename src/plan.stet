@@ -45,7 +45,7 @@ data Frame {
 }
 
 pub type Draft {
-  unfit: Set<Text>,
+  unfit: Map<Text, Text>,
   frame: Frame,
   wanted: Map<List<Text>, Date>,  // the wave for each group that's placed
   left_out: List<LeftOut>,
@@ -65,7 +65,7 @@ data Group { machines: List<Text>, links: List<Size> }
 
 pub fn draft_plan(state: State, now: Moment, is_fresh: Bool) -> Draft {
   found = current_groups(state)
-  unfit = unfit_machines(state, found)
+  unfit = unfit_bookings(state, found)
   frame = frame_of(state, unfit, now)
 
   var free = List<Group>(), left_out = List<LeftOut>()
@@ -144,10 +144,11 @@ fn needs_of(frame: Frame, set: [Group], is_fresh: Bool) -> packing.GroupSet {
   }
 }
 
-// The machines that can't move as they're booked, because their group isn't all in one move, or its
-// weekend isn't allowed for it. A move has several groups if a tie has ended since it was booked.
-fn unfit_machines(state: State, found: [Group]) -> Set<Text> {
-  Set.of(machines_of(found.filter(group => not is_fit(state, group))))
+// By machine, the move that it can't go with, because its group isn't all in it, or the weekend
+// isn't allowed for that group. A move has several groups if a tie has ended since it was booked.
+fn unfit_bookings(state: State, found: [Group]) -> Map<Text, Text> {
+  machines = machines_of(found.filter(group => not is_fit(state, group)))
+  Map.of_pairs(machines.filter_map(id => (copy id, try state.machine(id).move)))
 }
 
 fn is_fit(state: State, group: Group) -> Bool {
@@ -158,7 +159,7 @@ fn is_fit(state: State, group: Group) -> Bool {
 
 // A group that has started stays as it is. So does one that both companies have approved, unless
 // it's unfit or its weekend was missed.
-fn frame_of(state: State, unfit: Set<Text>, now: Moment) -> Frame {
+fn frame_of(state: State, unfit: Map<Text, Text>, now: Moment) -> Frame {
   var frame = Frame {
     kept: Set(),
     dates: [],
@@ -172,7 +173,8 @@ fn frame_of(state: State, unfit: Set<Text>, now: Moment) -> Frame {
     is_closed = wave.weekend.is_closed(now)
     booked = state.moves_in(date).flat_map(id => state.members(id))
     kept = booked.filter(id => {
-      state.has_left(id) or (wave.is_approved() and not is_closed and not unfit.has(id))
+      state.has_left(id)
+        or (wave.is_approved() and not is_closed and unfit.get(id) != state.machine(id).move)
     })
 
     if not wave.is_approved() and not is_closed {

@@ -1,7 +1,7 @@
 import tasks
 import server/scenarios { day, move_clock }
 import ./calendar
-import ./state { Machine, Move, Wave }
+import ./state { Approval, Machine, Move, Wave }
 import ./scene {
   ann, approve, bo, booked, enroll, next_saturday, offer, plan, put_application, refusal, report,
   saturday, set_window, sunday, with_server,
@@ -122,13 +122,27 @@ test "a draft doesn't fit once its waves or its machines have changed" {
   draft = draft_plan(state, now, false)
   expect draft.still_fits(state, now) and not draft.still_fits(state, now + 46h)
 
-  match each(0..6) {
+  match each(0..7) {
     0 => state.reports.remove("a.db")
     1 => state.waves.remove(date)
     2 => state.applications.put("a.db", Application { company: :a, name: "shop" })
     3 => state.windows.put("a.db", Window { avoid: [date] })
     4 => {
       state.moves.insert("m", Move { wave: date })
+      _ = state.machines.update("a.db", db => { db.move = "m" })
+    }
+    5 => {
+      (later, approval) = (time.date(now + 7 * day), Approval { by: "someone", at: now })
+      approved = Wave {
+        weekend,
+        capacity: 2,
+        revision: "r",
+        approval_a: approval,
+        approval_b: approval,
+      }
+
+      state.waves.insert(later, approved)
+      state.moves.insert("m", Move { wave: later })
       _ = state.machines.update("a.db", db => { db.move = "m" })
     }
     else => _ = state.waves.update(date, wave => { wave.capacity = 1 })
