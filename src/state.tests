@@ -170,8 +170,8 @@ test "an agent may say that a tie can be bridged, but only its company may drop 
 
 test "a report may drop a name, unless that takes the last claimant from a tie" {
   var before = estate(:booked)
-  (db, bridgeable, is_shared) =
-    (before.report("a.db").hosts[0], each(true, false), each(true, false))
+  db = Host { company: :a, name: name("db") }
+  (bridgeable, is_shared) = (each(true, false), each(true, false))
   before.reports.put("a.web", Report {
     company: :a,
     hosts: if is_shared { [db] } else { [] },
