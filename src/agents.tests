@@ -1,7 +1,7 @@
 import server/scenarios { TestClient, day, move_clock }
 import ./scene {
-  ann, approve, bo, confirm, enroll, offer, plan, refusal, report, send_result, saturday, told,
-  with_server,
+  add_machine, add_tied_pair, ann, approve, bo, confirm, enroll, offer, plan, refusal, report,
+  saturday, send_result, told, with_server,
 }
 
 with scenarios
@@ -32,8 +32,7 @@ test "an agent is told to prepare only while both companies approve its wave" {
 
 test "an agent can take back that it's ready, and its problem is shown" {
   with_server(() => {
-    db = enroll("a.db")
-    _ = report(db, "db", "")
+    db = add_machine("a.db")
     scene.approve_wave(saturday)
     confirm(db, "prepare")
     expect told(db) == "wait"
@@ -46,10 +45,7 @@ test "an agent can take back that it's ready, and its problem is shown" {
 
 test "a rename makes the name's claimants and callers prepare again" {
   with_server(() => {
-    (db, web, mail) = (enroll("b.db"), enroll("b.web"), enroll("b.mail"))
-    _ = report(db, "db", "")
-    _ = report(web, "web", "db")
-    _ = report(mail, "mail", "")
+    (db, web, mail) = (add_machine("b.db"), add_machine("b.web", "db"), add_machine("b.mail"))
     scene.approve_wave(saturday)
     outdated = db.get("/agent/instruction").text_at("id")
     for agent in [db, web, mail] { confirm(agent, "prepare") }
@@ -66,9 +62,7 @@ test "a rename makes the name's claimants and callers prepare again" {
 
 test "an agent prepares again even if its setup is changed back" {
   with_server(() => {
-    (db, web) = (enroll("b.db"), enroll("b.web"))
-    _ = report(db, "db", "")
-    _ = report(web, "web", "db")
+    (db, web) = (add_machine("b.db"), add_machine("b.web", "db"))
     scene.approve_wave(saturday)
     for agent in [db, web] { confirm(agent, "prepare") }
 
@@ -84,9 +78,8 @@ test "an agent prepares again even if its setup is changed back" {
 
 test "an agent prepares again even if its own report restores its setup" {
   with_server(() => {
-    web = enroll("b.web")
-    _ = report(enroll("b.db"), "db", "")
-    _ = report(web, "web", "db")
+    _ = add_machine("b.db")
+    web = add_machine("b.web", "db")
     _ = bo().put("/renames/db", `{"to":"db-b"}`)
     scene.approve_wave(saturday)
     confirm(web, "prepare")
@@ -105,9 +98,7 @@ test "an agent prepares again even if its own report restores its setup" {
 
 test "an agent's report or result that's sent twice without a key counts once" {
   with_server(() => {
-    (app, db) = (enroll("a.app"), enroll("a.db"))
-    _ = report(db, "db", "")
-    _ = report(app, "app", "db! mail")
+    (db, app) = (add_machine("a.db"), add_machine("a.app", "db! mail"))
     scene.approve_wave(saturday)
     scene.open_weekend(saturday)
     shown = ["/waves/{saturday}", "/machines/a.app", "/machines/a.db", "/bridges"]
@@ -144,29 +135,21 @@ fn answer(agent: TestClient, ok: Bool, problem: Str) -> Int {
   agent.post("/agent/result", "\{\"instruction\":{id},\"ok\":{ok},\"problem\":{problem}}").status()
 }
 
-// On Saturday morning, a.web is tied to a.db, and their wave is approved.
-fn tied_pair() -> (TestClient, TestClient) {
-  scene.open_weekend(saturday)
-  (web, db) = (enroll("a.web"), enroll("a.db"))
-  _ = report(web, "web", "db!")
-  _ = report(db, "db", "")
-  scene.approve_wave(saturday)
-  (web, db)
-}
-
 test "a failure to switch counts, though its problem is long or null" {
   with_server(() => {
-    (web, db) = tied_pair()
-    for agent in [web, db] { confirm(agent, "prepare") }
+    scene.open_weekend(saturday)
+    (app, db) = add_tied_pair()
+    scene.approve_wave(saturday)
+    for agent in [app, db] { confirm(agent, "prepare") }
     scenarios.wait(5s)
     confirm(db, "switch")
-    expect answer(web, false, json.quote("x".repeat(65_536))) == 413 and told(web) == "switch"
+    expect answer(app, false, json.quote("x".repeat(65_536))) == 413 and told(app) == "switch"
 
     is_null = each(false, true)
-    expect answer(web, false, if is_null { "null" } else { json.quote("x" + "é".repeat(5_000)) })
+    expect answer(app, false, if is_null { "null" } else { json.quote("x" + "é".repeat(5_000)) })
       == 204
-    expect [web, db].map(told) == ["go_back", "go_back"]
-    expect ann().get("/machines/a.web").text_at("problem")
+    expect [app, db].map(told) == ["go_back", "go_back"]
+    expect ann().get("/machines/a.app").text_at("problem")
       == if is_null { "failed" } else { "x" + "é".repeat(499) }
   })
 }
@@ -190,18 +173,20 @@ test "an answer counts at every step whatever its problem, of which as much is k
   }
 
   with_server(() => {
-    (web, db) = tied_pair()
+    scene.open_weekend(saturday)
+    (app, db) = add_tied_pair()
+    scene.approve_wave(saturday)
     for earlier in Step.all[..Int(step)] {
-      for agent in [web, db] { confirm(agent, earlier.name) }
+      for agent in [app, db] { confirm(agent, earlier.name) }
       scenarios.wait(5s)
     }
 
     if step is :go_back { _ = scene.recall(ann(), saturday, 0) }
-    expect answer(web, ok, sent.map(it => json.quote(it)) else "null") == 204
-    expect told(web) == if ok { "wait" } else if step is :prepare { "prepare" } else { "go_back" }
+    expect answer(app, ok, sent.map(it => json.quote(it)) else "null") == 204
+    expect told(app) == if ok { "wait" } else if step is :prepare { "prepare" } else { "go_back" }
     if ok { return }
 
-    (whole, kept) = (sent else "failed", ann().get("/machines/a.web").text_at("problem"))
+    (whole, kept) = (sent else "failed", ann().get("/machines/a.app").text_at("problem"))
     expect whole.starts_with(kept) and kept.size <= 1_000
     if whole[kept.size..].char_list().first() is some(next) {
       expect kept.size + next.utf8_size() > 1_000

@@ -1,6 +1,6 @@
 import tasks
 import server/scenarios { kill, start }
-import ./scene { ann, bo, enroll, put_application, refusal, saturday, with_server }
+import ./scene { add_machine, ann, bo, enroll, put_application, refusal, saturday, with_server }
 
 with scenarios
 
@@ -64,9 +64,7 @@ test "a retired machine leaves its application, which goes with its last one" {
 
 test "a window or an application changes no booking, approval or readiness" {
   with_server(() => {
-    (api, web) = (enroll("a.api"), enroll("a.web"))
-    _ = scene.report(api, "api", "")
-    _ = scene.report(web, "web", "")
+    (_, web) = (add_machine("a.api"), add_machine("a.web"))
     scene.approve_wave(saturday)
     scene.confirm(web, "prepare")
     wave = ann().get("/waves/{saturday}").body

@@ -1,7 +1,7 @@
 import server/scenarios { TestClient, kill, start }
 import ./scene {
-  ann, approve_wave, bo, confirm, enroll, finish_switch, mark, marked, next_saturday, open_weekend,
-  refusal, report, saturday, unmark, with_server,
+  add_machine, ann, approve_wave, bo, confirm, finish_switch, mark, marked, next_saturday,
+  open_weekend, refusal, report, saturday, unmark, with_server,
 }
 
 with scenarios
@@ -10,13 +10,6 @@ with scenarios
 fn listed(path: Str = "/bridges", field: Str = "bridges") -> List<Text> {
   bridges = json.try_decode<List<Bridge>>(bo().get(path).json_at(field)) else panic("bridges")
   bridges.map(bridge => "{bridge.name}:{bridge.port} {bridge.callers.join(" ")}")
-}
-
-// Enrolls a machine whose name is its label.
-fn machine(label: Str, calls: Str = "") -> TestClient {
-  agent = enroll("a.{label}")
-  expect report(agent, label, calls).status() == 204
-  agent
 }
 
 // Starts these machines switching. The wave's others aren't ready, so they stay at home.
@@ -28,7 +21,8 @@ fn start_switch(date: Str, agents: [TestClient]) {
 
 test "a bridge stays until the last connection over it has moved and been verified" {
   with_server(() => {
-    (db, web, app) = (machine("db"), machine("web", "db:5432"), machine("app", "db:5432 db:22"))
+    (db, web, app) =
+      (add_machine("a.db"), add_machine("a.web", "db:5432"), add_machine("a.app", "db:5432 db:22"))
     approve_wave(saturday)
     expect listed().is_empty()
     start_switch(saturday, [db])
@@ -50,7 +44,7 @@ test "a bridge stays until the last connection over it has moved and been verifi
 
 test "a group needs no bridge within itself, but does to a machine without an agent" {
   with_server(() => {
-    (db, app) = (machine("db"), machine("app", "db! db:22 tape"))
+    (db, app) = (add_machine("a.db"), add_machine("a.app", "db! db:22 tape"))
     start_switch(saturday, [app, db])
     expect listed() == ["tape:443 a.app"]
     finish_switch([app, db])
@@ -60,8 +54,8 @@ test "a group needs no bridge within itself, but does to a machine without an ag
 
 test "a shared name needs a bridge until all of its claimants have moved" {
   with_server(() => {
-    (db, app, replica) = (machine("db"), machine("app", "db"), enroll("a.replica"))
-    _ = report(replica, "db", "")
+    (db, app) = (add_machine("a.db"), add_machine("a.app", "db"))
+    _ = add_machine("a.replica", names: "db")
     start_switch(saturday, [app, db])
     finish_switch([app, db])
     expect listed() == ["db:443 a.app"]
@@ -70,7 +64,7 @@ test "a shared name needs a bridge until all of its claimants have moved" {
 
 test "a report can't drop a connection that's bridged, but its administrator can" {
   with_server(() => {
-    (db, app) = (machine("db"), machine("app", "db mail"))
+    (db, app) = (add_machine("a.db"), add_machine("a.app", "db mail"))
     start_switch(saturday, [db])
     finish_switch([db])
     _ = report(app, "app", each("", "db!"))
@@ -86,7 +80,7 @@ test "a report can't drop a connection that's bridged, but its administrator can
 
 test "a wave's bridges are known before it's approved" {
   with_server(() => {
-    _ = [machine("app", "db"), machine("db"), machine("web", "app")]
+    _ = [add_machine("a.app", "db"), add_machine("a.db"), add_machine("a.web", "app")]
     _ = ann().put("/renames/app", `{"to":"shop"}`)
     scene.offer(saturday, 2)
     scene.offer(next_saturday, 2)
@@ -119,7 +113,7 @@ fn outlooks() -> [List<Text>; 3] {
 
 test "a mark takes a name's bridges off the list and the forecasts, until it's removed" {
   with_server(() => {
-    move_all(saturday, [machine("web", "nas:445 nas:2049 ldap:636")])
+    move_all(saturday, [add_machine("a.web", "nas:445 nas:2049 ldap:636")])
     all: List<Text> = ["ldap:636 a.web", "nas:445 a.web", "nas:2049 a.web"]
     expect listed() == all
     for _ in 0..2 { expect mark(ann(), "NAS.").status() == 204 }
@@ -138,9 +132,8 @@ test "a mark takes a name's bridges off the list and the forecasts, until it's r
 
 test "a mark covers both companies' callers, but only its own company's name" {
   with_server(() => {
-    (web, bi, crm) = (machine("web", "nas:2049"), enroll("b.bi"), enroll("b.crm"))
-    _ = report(bi, "bi", "a/nas:2049")
-    _ = report(crm, "crm", "nas:2049")
+    web = add_machine("a.web", "nas:2049")
+    (bi, crm) = (add_machine("b.bi", "a/nas:2049"), add_machine("b.crm", "nas:2049"))
     move_all(saturday, [web, bi, crm])
     expect mark(ann(), "nas").status() == 204
     expect listed() == ["nas:2049 b.crm"]
@@ -151,7 +144,7 @@ test "a mark covers both companies' callers, but only its own company's name" {
 
 test "a mark that's refused leaves the bridge listed" {
   with_server(() => {
-    web = machine("web", "nas")
+    web = add_machine("a.web", "nas")
     move_all(saturday, [web])
     expect refusal(mark(ann(), "web")) == "409 name_claimed"
     expect mark(ann(), "printer").status() == 404 and mark(bo(), "nas").status() == 404
@@ -165,7 +158,7 @@ test "a mark that's refused leaves the bridge listed" {
 
 test "a renamed host is marked by its old name, which changes no instruction or approval" {
   with_server(() => {
-    web = machine("web", "nas")
+    web = add_machine("a.web", "nas")
     expect ann().put("/renames/nas", `{"to":"nas-a"}`).status() == 204
     move_all(saturday, [web])
     wave = ann().get("/waves/{saturday}").body
@@ -181,7 +174,7 @@ test "a renamed host is marked by its old name, which changes no instruction or 
 
 test "once its caller is done, a report can drop a connection to a marked name" {
   with_server(() => {
-    web = machine("web", "nas ldap")
+    web = add_machine("a.web", "nas ldap")
     move_all(saturday, [web])
     _ = mark(ann(), "nas")
     expect report(web, "web", "").status() == 204
@@ -195,9 +188,9 @@ test "once its caller is done, a report can drop a connection to a marked name" 
 
 test "a mark is ignored while a machine claims its name" {
   with_server(() => {
-    move_all(saturday, [machine("web", "nas")])
+    move_all(saturday, [add_machine("a.web", "nas")])
     _ = mark(ann(), "nas")
-    _ = machine("nas")
+    _ = add_machine("a.nas")
     expect listed() == ["nas:443 a.web"] and marked() == ["a/nas"]
     expect refusal(mark(ann(), "nas")) == "409 name_claimed"
     expect ann().delete("/machines/a.nas").status() == 204
@@ -207,9 +200,9 @@ test "a mark is ignored while a machine claims its name" {
 
 test "a marked name keeps its bridge until its last caller is done, and if one goes back" {
   with_server(() => {
-    web = machine("web", "nas")
+    web = add_machine("a.web", "nas")
     move_all(saturday, [web])
-    app = machine("app", "nas")
+    app = add_machine("a.app", "nas")
     expect listed() == ["nas:443 a.web"]
     _ = mark(ann(), "nas")
     _ = report(app, "app", "")

@@ -1,5 +1,5 @@
 import server/scenarios { wait }
-import ./scene { ann, bo, confirm, enroll, refusal, report, saturday, told, with_server }
+import ./scene { add_machine, ann, bo, confirm, refusal, report, saturday, told, with_server }
 
 with scenarios
 
@@ -10,9 +10,9 @@ fn clashing_names() -> List<Text> {
 
 test "a name clashes if both companies claim it, however they spell it" {
   with_server(() => {
-    _ = report(enroll("a.db1"), "db pool", "")
-    _ = report(enroll("a.db2"), "db pool", "")
-    _ = report(enroll("b.sql"), "DB.", "")
+    _ = add_machine("a.db1", names: "db pool")
+    _ = add_machine("a.db2", names: "db pool")
+    _ = add_machine("b.sql", names: "DB.")
     expect clashing_names() == ["db"]
 
     listed = bo().get("/clashes")
@@ -25,8 +25,8 @@ test "a name clashes if both companies claim it, however they spell it" {
 
 test "a company settles a clash by renaming its own side, and can undo that" {
   with_server(() => {
-    _ = report(enroll("a.db"), "db", "")
-    _ = report(enroll("b.db"), "db", "")
+    _ = add_machine("a.db")
+    _ = add_machine("b.db")
     expect bo().put("/renames/DB", `{"to":"db-b"}`).status() == 204
     expect clashing_names().is_empty()
     expect ann().get("/renames").json_at("renames") == `[{"company":"b","name":"db","to":"db-b"}]`
@@ -39,8 +39,8 @@ test "a company settles a clash by renaming its own side, and can undo that" {
 
 test "a rename can't take a name that's in use" {
   with_server(() => {
-    _ = report(enroll("a.db"), "db mail", "")
-    _ = report(enroll("b.db"), "db web", "")
+    _ = add_machine("a.db", names: "db mail")
+    _ = add_machine("b.db", names: "db web")
     expect ann().put("/renames/db", `{"to":"sql"}`).status() == 204
     for taken in ["mail", "web", "SQL"] {
       body = json.object().put("to", taken).finish()
@@ -54,17 +54,17 @@ test "a rename can't take a name that's in use" {
 
 test "a new name clashes with a later claim by either company" {
   with_server(() => {
-    _ = report(enroll("b.db"), "db", "")
+    _ = add_machine("b.db")
     _ = bo().put("/renames/db", `{"to":"sql"}`)
-    _ = report(enroll(each("a.late", "b.late")), "sql", "")
+    _ = add_machine(each("a.late", "b.late"), names: "sql")
     expect clashing_names() == ["sql"]
   })
 }
 
 test "a rename can't take the name of a machine without an agent" {
   with_server(() => {
-    _ = report(enroll(each("a.app", "b.app")), "app", "ldap")
-    _ = report(enroll("b.dir"), "dir", "")
+    _ = add_machine(each("a.app", "b.app"), "ldap", names: "app")
+    _ = add_machine("b.dir")
     renamed = bo().put("/renames/dir", `{"to":"ldap"}`)
     expect renamed.status() == 409 and renamed.text_at("error") == "name_taken"
   })
@@ -72,11 +72,8 @@ test "a rename can't take the name of a machine without an agent" {
 
 test "a settled clash isn't reopened once a machine has left that claims or calls either name" {
   with_server(() => {
-    (db, app, web) = (enroll("a.db"), enroll("a.app"), enroll("b.web"))
-    _ = report(db, "db", "")
-    _ = report(app, "app", "db")
-    _ = report(web, "web", "db")
-    _ = report(enroll("b.db"), "db", "")
+    (db, app, web) = (add_machine("a.db"), add_machine("a.app", "db"), add_machine("b.web", "db"))
+    _ = add_machine("b.db")
     _ = bo().put("/renames/db", `{"to":"db-b"}`)
     scene.approve_wave(saturday)
     confirm([db, app, web][each(0..3)], "prepare")
@@ -91,9 +88,7 @@ test "a settled clash isn't reopened once a machine has left that claims or call
 // a.app calls an appliance that has no agent, and company b has a server of that name.
 test "a name that's only called clashes with a claimed one, and holds both sides" {
   with_server(() => {
-    (app, ldap) = (enroll("a.app"), enroll("b.ldap"))
-    _ = report(app, "app", "ldap:636")
-    _ = report(ldap, "ldap", "")
+    (app, ldap) = (add_machine("a.app", "ldap:636"), add_machine("b.ldap"))
     scene.approve_wave(saturday)
     for agent in [app, ldap] { confirm(agent, "prepare") }
     scene.open_weekend(saturday)
@@ -113,9 +108,7 @@ test "a name that's only called clashes with a claimed one, and holds both sides
 
 test "a company can rename a name that's only called, for its callers and its bridges" {
   with_server(() => {
-    (app, ldap) = (enroll("a.app"), enroll("b.ldap"))
-    _ = report(app, "app", "")
-    _ = report(ldap, "ldap", "")
+    (app, ldap) = (add_machine("a.app"), add_machine("b.ldap"))
     scene.approve_wave(saturday)
     confirm(ldap, "prepare")
     scene.open_weekend(saturday)
@@ -142,9 +135,8 @@ test "a company can rename a name that's only called, for its callers and its br
 
 test "two names that are only called don't clash, and one that isn't in use can't be renamed" {
   with_server(() => {
-    (shop, mail) = (enroll("a.shop"), enroll("b.mail"))
-    _ = report(shop, "shop", "time.example.com")
-    _ = report(mail, "mail", "time.example.com")
+    shop = add_machine("a.shop", "time.example.com")
+    mail = add_machine("b.mail", "time.example.com")
     expect clashing_names().is_empty()
     scene.approve_wave(saturday)
     for agent in [shop, mail] { confirm(agent, "prepare") }
@@ -157,10 +149,10 @@ test "two names that are only called don't clash, and one that isn't in use can'
 
 test "a new name clashes with a later call of it on either company's network" {
   with_server(() => {
-    _ = report(enroll("b.db"), "db", "")
+    _ = add_machine("b.db")
     _ = bo().put("/renames/db", `{"to":"sql"}`)
     (caller, owner) = (each("a.late", "b.late"), each("a", "b"))
-    _ = report(enroll(caller), "late", "{owner}/sql")
+    _ = add_machine(caller, "{owner}/sql", names: "late")
     expect clashing_names() == ["sql"]
     expect (if owner == "a" { ann() } else { bo() }).put("/renames/sql", `{"to":"x"}`).status()
       == 204

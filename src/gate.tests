@@ -1,5 +1,7 @@
 import server/scenarios { move_clock }
-import ./scene { ann, approve_wave, bo, confirm, enroll, report, saturday, with_server }
+import ./scene {
+  add_machine, add_tied_pair, ann, approve_wave, bo, confirm, report, saturday, with_server,
+}
 
 with scenarios
 
@@ -12,9 +14,7 @@ const db_of_a: Str = `[{"company":"a","name":"db"}]`
 
 test "a group is held for approval, and for each member that isn't ready" {
   with_server(() => {
-    (app, db) = (enroll("a.app"), enroll("a.db"))
-    _ = report(app, "app", "db!")
-    _ = report(db, "db", "")
+    (app, db) = add_tied_pair()
     approve_wave(saturday)
     expect hold("needs_approval") == "false" and hold("not_ready") == `["a.app","a.db"]`
     confirm(app, "prepare")
@@ -28,7 +28,7 @@ test "a group is held for approval, and for each member that isn't ready" {
 
 test "a group is held before its weekend, and in the last two hours" {
   with_server(() => {
-    _ = report(enroll("a.db"), "db", "")
+    _ = add_machine("a.db")
     approve_wave(saturday)
     scene.move_to("2027-03-05T23:59:00Z")
     expect hold("outside_weekend") == "true"
@@ -43,8 +43,8 @@ test "a group is held before its weekend, and in the last two hours" {
 
 test "a group is held for each member whose window leaves out either day of the weekend" {
   with_server(() => {
-    _ = report(enroll("a.app"), "app", "b/db!")
-    _ = report(enroll("b.db"), "db", "")
+    _ = add_machine("a.app", "b/db!")
+    _ = add_machine("b.db")
     approve_wave(saturday)
     for (window, is_allowed) in [
       (`{"not_before":"2027-03-06","not_after":"2027-03-07"}`, true),
@@ -66,13 +66,11 @@ test "a group is held for each member whose window leaves out either day of the 
 
 test "a group is held by a clash over a name that it claims or calls" {
   with_server(() => {
-    first = enroll("a.app")
-    _ = report(enroll("b.db"), "db", "")
+    _ = add_machine("b.db")
     if each(true, false) {
-      _ = report(first, "db", "")
+      _ = add_machine("a.app", names: "db")
     } else {
-      _ = report(first, "app", "db")
-      _ = report(enroll("a.db"), "db", "")
+      _ = (add_machine("a.app", "db"), add_machine("a.db"))
     }
 
     approve_wave(saturday)
@@ -84,9 +82,7 @@ test "a group is held by a clash over a name that it claims or calls" {
 
 test "a group is held by a later tie to or from an outsider, or to an unknown machine" {
   with_server(() => {
-    (first, second) = (enroll("a.1"), enroll("a.2"))
-    _ = report(first, "one", "")
-    _ = report(second, "two", "")
+    (first, second) = (add_machine("a.1", names: "one"), add_machine("a.2", names: "two"))
     approve_wave(saturday)
     (first_says, second_says) = each(
       (("app", "db!"), ("db", "")),

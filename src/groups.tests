@@ -1,16 +1,16 @@
 import server/scenarios
 import ./names { Company, Name }
-import ./scene { ann, enroll, report, with_server }
+import ./scene { add_machine, ann, enroll, with_server }
 import ./state { Connection }
 
 test "only a connection that can't be bridged makes a group" with scenarios {
   with_server(() => {
-    _ = report(enroll("a.web"), "web", "app")
-    _ = report(enroll("a.app"), "app", "DB! tape")
-    _ = report(enroll("a.db1"), "db", "b/san!")
-    _ = report(enroll("a.db2"), "db", "")
-    _ = report(enroll("b.db"), "db", "")
-    _ = report(enroll("b.san"), "san", "")
+    _ = add_machine("a.web", "app")
+    _ = add_machine("a.app", "DB! tape")
+    _ = add_machine("a.db1", "b/san!", names: "db")
+    _ = add_machine("a.db2", names: "db")
+    _ = add_machine("b.db")
+    _ = add_machine("b.san")
     _ = enroll("b.silent")
 
     listed = ann().get("/groups")

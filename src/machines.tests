@@ -1,6 +1,6 @@
 import tasks
 import server/scenarios { TestClient, anonymous, count_writes_containing, kill, start }
-import ./scene { ann, bo, enroll, refusal, report, with_key, with_server }
+import ./scene { add_machine, ann, bo, enroll, refusal, report, with_key, with_server }
 
 with scenarios
 
@@ -35,7 +35,7 @@ test "only an administrator enrolls a machine" {
 test "machines are listed in pages, with whether they've reported" {
   with_server(() => {
     _ = enroll("b.db")
-    _ = report(enroll("a.web"), "web", "")
+    _ = add_machine("a.web")
     first = bo().get("/machines?limit=1")
     expect first.text_at("machines.0.id") == "a.web"
     expect first.json_at("machines.0.has_reported") == "true"
@@ -78,7 +78,7 @@ fn port_of_web() -> Int { ann().get("/machines/a.web").int_at("connections.1.por
 
 test "a rebuilt machine's reports are stored, though they reuse 300 of the old one's keys" {
   with_server(() => {
-    _ = report(enroll("a.db"), "db", "")
+    _ = add_machine("a.db")
     retired = enroll("a.web")
     for number in 1..=300 { _ = report(keyed(retired, number), "web", "db!") }
     expect ann().delete("/machines/a.web").status() == 204

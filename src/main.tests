@@ -4,7 +4,8 @@ import server/access_test { Customer }
 import server/request_search
 import server/scenarios { anonymous, kill, power_loss, start, wait }
 import ./scene {
-  ann, approve_wave, bo, confirm, enroll, open_weekend, report, saturday, told, with_server,
+  add_machine, add_tied_pair, ann, approve_wave, bo, confirm, enroll, open_weekend, saturday, told,
+  with_server,
 }
 
 with scenarios
@@ -67,9 +68,7 @@ test "one token can't approve for both companies" {
 
 test "whatever fails as the last member gets ready, the group switches together" {
   with_server(() => {
-    (app, db) = (enroll("a.app"), enroll("a.db"))
-    _ = report(app, "app", "db!")
-    _ = report(db, "db", "")
+    (app, db) = add_tied_pair()
     approve_wave(saturday)
     open_weekend(saturday)
     confirm(app, "prepare")
@@ -97,9 +96,7 @@ test "whatever fails as the last member gets ready, the group switches together"
 
 test "whatever fails as a member gives up, the group goes back together" {
   with_server(() => {
-    (app, db) = (enroll("a.app"), enroll("a.db"))
-    _ = report(app, "app", "db!")
-    _ = report(db, "db", "")
+    (app, db) = add_tied_pair()
     approve_wave(saturday)
     for agent in [app, db] { confirm(agent, "prepare") }
     open_weekend(saturday)
@@ -115,10 +112,9 @@ test "whatever fails as a member gives up, the group goes back together" {
 // start from.
 fn set_up_merger(name: Str) -> Customer {
   label = name.lower_ascii()
-  (app, db, other) = (enroll("a.{label}-app"), enroll("a.{label}-db"), enroll("b.{label}-db"))
-  _ = report(app, "{label}-app", "{label}-db {label}-nas")
-  _ = report(db, "{label}-db", "")
-  _ = report(other, "{label}-db", "a/{label}-app!")
+  app = add_machine("a.{label}-app", "{label}-db {label}-nas")
+  db = add_machine("a.{label}-db")
+  other = add_machine("b.{label}-db", "a/{label}-app!")
   _ = bo().put("/renames/{label}-db", json.object().put("to", "{label}-sql").finish())
   _ = scene.mark(ann(), "{label}-nas")
   _ = scene.unmark(ann(), "{label}-nas")

@@ -1,12 +1,14 @@
 import tasks
 import server/scenarios { TestClient, kill, power_loss, start }
-import ./scene { ann, bo, enroll, mark, marked, refusal, report, saturday, unmark, with_server }
+import ./scene {
+  add_machine, ann, bo, enroll, mark, marked, refusal, report, saturday, unmark, with_server,
+}
 
 with scenarios
 
 test "marks are kept in one spelling, and listed by company and then by name" {
   with_server(() => {
-    _ = report(enroll("a.web"), "web", "tape nas-2 nas b/ldap b/nas")
+    _ = add_machine("a.web", "tape nas-2 nas b/ldap b/nas")
     for name in ["nas", "ldap"] { expect mark(bo(), name).status() == 204 }
     for name in ["tape", "NAS.", "nas-2", "nas"] { expect mark(ann(), name).status() == 204 }
     expect marked() == ["a/nas", "a/nas-2", "a/tape", "b/ldap", "b/nas"]
@@ -21,8 +23,7 @@ test "marks are kept in one spelling, and listed by company and then by name" {
 
 test "a name keeps its mark when it's claimed or no longer called, and only a claim bars marking" {
   with_server(() => {
-    web = enroll("a.web")
-    _ = report(web, "web", "nas")
+    web = add_machine("a.web", "nas")
     _ = mark(ann(), "nas")
     is_claimed = each(true, false)
     _ = if is_claimed { report(web, "web nas", "") } else { ann().delete("/machines/a.web") }
@@ -35,7 +36,7 @@ test "a name keeps its mark when it's claimed or no longer called, and only a cl
 
 test "a name can be marked though the other company claims its own of that spelling" {
   with_server(() => {
-    _ = report(enroll("b.nas"), "nas", "a/nas")
+    _ = add_machine("b.nas", "a/nas")
     expect refusal(mark(bo(), "nas")) == "409 name_claimed"
     expect mark(ann(), "nas").status() == 204 and marked() == ["a/nas"]
   })
@@ -44,7 +45,7 @@ test "a name can be marked though the other company claims its own of that spell
 test "if a mark races a claim to its name, it's kept just when it was accepted" {
   with_server(() => {
     nas = enroll("a.nas")
-    _ = report(enroll("a.web"), "web", "nas")
+    _ = add_machine("a.web", "nas")
     (marking, claiming) =
       simulate(only: [], () => tasks.all(() => mark(ann(), "nas"), () => report(nas, "nas", "")))
 
@@ -61,9 +62,7 @@ test "if a mark races a claim to its name, it's kept just when it was accepted" 
 
 test "a mark leaves a ready group as it was, and a tie to the name still holds it" {
   with_server(() => {
-    (web, app) = (enroll("a.web"), enroll("a.app"))
-    _ = report(web, "web", "nas")
-    _ = report(app, "app", "nas!")
+    (web, app) = (add_machine("a.web", "nas"), add_machine("a.app", "nas!"))
     scene.approve_wave(saturday)
     for agent in [web, app] { scene.confirm(agent, "prepare") }
     shown = views([web, app])
@@ -88,8 +87,7 @@ fn views(agents: [TestClient]) -> List<Text> {
 // On Saturday morning, a.web calls "nas", and moves.
 fn moved_caller_of_nas() -> TestClient {
   scene.open_weekend(saturday)
-  web = enroll("a.web")
-  _ = report(web, "web", "nas")
+  web = add_machine("a.web", "nas")
   scene.approve_wave(saturday)
   scene.confirm(web, "prepare")
   scenarios.wait(5s)
@@ -99,8 +97,7 @@ fn moved_caller_of_nas() -> TestClient {
 
 test "a marked name that nobody calls still clashes, until it's renamed or its mark is removed" {
   with_server(() => {
-    (web, nas) = (moved_caller_of_nas(), enroll("b.nas"))
-    _ = report(nas, "nas", "")
+    (web, nas) = (moved_caller_of_nas(), add_machine("b.nas"))
     _ = mark(ann(), "nas")
     _ = report(web, "web", "")
     expect ann().get("/clashes").json_at("clashes")
@@ -136,7 +133,7 @@ test "a marked name that nobody calls can be marked again, and can't be taken by
     web = moved_caller_of_nas()
     _ = mark(ann(), "nas")
     _ = report(web, "web", "")
-    _ = report(enroll("b.files"), "files", "")
+    _ = add_machine("b.files")
     expect mark(ann(), "nas").status() == 204
     expect refusal(bo().put("/renames/files", `{"to":"nas"}`)) == "409 name_taken"
     expect unmark(ann(), "nas").status() == 204 and mark(ann(), "nas").status() == 404
@@ -146,7 +143,7 @@ test "a marked name that nobody calls can be marked again, and can't be taken by
 
 test "two marked names don't clash" {
   with_server(() => {
-    _ = report(enroll("a.web"), "web", "nas b/nas")
+    _ = add_machine("a.web", "nas b/nas")
     for admin in [ann(), bo()] { expect mark(admin, "nas").status() == 204 }
     if each(true, false) { _ = ann().delete("/machines/a.web") }
     expect ann().get("/clashes").json_at("clashes") == "[]"

@@ -2,8 +2,8 @@ import tasks
 import server/scenarios { TestClient, kill, start, wait }
 import ./state { Machine }
 import ./scene {
-  ann, approve_wave, bo, booked, confirm, enroll, next_saturday, offer, open_weekend, plan, refusal,
-  report, saturday, told, with_server,
+  add_machine, add_machines, add_tied_pair, ann, approve_wave, bo, booked, confirm, enroll,
+  next_saturday, offer, open_weekend, plan, refusal, report, saturday, told, with_server,
 }
 
 with scenarios
@@ -12,17 +12,9 @@ fn phase() -> Text { ann().get("/waves/{saturday}").text_at("moves.0.phase") }
 
 fn problem(id: Str) -> Text { ann().get("/machines/{id}").text_at("problem") }
 
-// Two machines that are tied together, in an approved wave.
-fn approved_pair() -> (TestClient, TestClient) {
-  (app, db) = (enroll("a.app"), enroll("a.db"))
-  _ = report(app, "app", "db!")
-  _ = report(db, "db", "")
-  approve_wave(saturday)
-  (app, db)
-}
-
 fn switching_pair() -> (TestClient, TestClient) {
-  (app, db) = approved_pair()
+  (app, db) = add_tied_pair()
+  approve_wave(saturday)
   for agent in [app, db] { confirm(agent, "prepare") }
   open_weekend(saturday)
   (app, db)
@@ -30,7 +22,8 @@ fn switching_pair() -> (TestClient, TestClient) {
 
 test "a group switches when its weekend begins, and takes each step together" {
   with_server(() => {
-    (app, db) = approved_pair()
+    (app, db) = add_tied_pair()
+    approve_wave(saturday)
     for agent in [app, db] { confirm(agent, "prepare") }
     wait(5m)
     expect told(app) == "wait" and phase() == "booked"
@@ -50,7 +43,8 @@ test "a group switches when its weekend begins, and takes each step together" {
 
 test "a group waits for its last member to be ready, or to be retired" {
   with_server(() => {
-    (app, db) = approved_pair()
+    (app, db) = add_tied_pair()
+    approve_wave(saturday)
     confirm(db, "prepare")
     open_weekend(saturday)
     expect told(db) == "wait"
@@ -62,7 +56,8 @@ test "a group waits for its last member to be ready, or to be retired" {
 
 test "a member can take back that it's ready while an approval is withdrawn" {
   with_server(() => {
-    (app, db) = approved_pair()
+    (app, db) = add_tied_pair()
+    approve_wave(saturday)
     id = db.get("/agent/instruction").text_at("id")
     for agent in [app, db] { confirm(agent, "prepare") }
     _ = bo().delete("/waves/{saturday}/approval")
@@ -76,8 +71,9 @@ test "a member can take back that it's ready while an approval is withdrawn" {
 
 test "a ready group switches within a minute of its clash being settled" {
   with_server(() => {
-    (app, db) = approved_pair()
-    _ = report(enroll("b.db"), "db", "")
+    (app, db) = add_tied_pair()
+    approve_wave(saturday)
+    _ = add_machine("b.db")
     for agent in [app, db] { confirm(agent, "prepare") }
     open_weekend(saturday)
     wait(5m)
@@ -122,7 +118,7 @@ test "once a group has started, its names, members and wave are fixed" {
 test "a machine that's tied to one that has left gets no wave" {
   with_server(() => {
     _ = switching_pair()
-    _ = report(enroll("a.backup"), "backup", "db!")
+    _ = add_machine("a.backup", "db!")
     offer(next_saturday, 9)
     expect plan().json_at("left_out")
       == `[{"machines":["a.backup"],"reason":"tied_to_moved_machine"}]`
@@ -177,7 +173,8 @@ test "a group that isn't verified when the weekend ends goes back, and one that 
 
 test "an administrator can send back a group that has left, if it has one of their machines" {
   with_server(() => {
-    (app, db) = approved_pair()
+    (app, db) = add_tied_pair()
+    approve_wave(saturday)
     expect refusal(scene.recall(ann(), saturday, 0)) == "409 not_started"
     for agent in [app, db] { confirm(agent, "prepare") }
     open_weekend(saturday)
@@ -190,9 +187,7 @@ test "an administrator can send back a group that has left, if it has one of the
 
 test "groups that were tied together after they moved go back together" {
   with_server(() => {
-    words = ["app", "db", "mail", "san"]
-    agents = words.map(word => enroll("a.{word}"))
-    for at, agent in agents { _ = report(agent, words[at], "") }
+    agents = add_machines("a.app a.db a.mail a.san")
     approve_wave(saturday)
     for agent in agents { confirm(agent, "prepare") }
     open_weekend(saturday)
@@ -222,9 +217,8 @@ test "a group that's tied to an unmoved machine while it's under way goes back" 
 }
 
 // Machines with no connections, so that each is a group, in a wave that has just begun.
-fn switching_apart(words: [Str]) -> List<TestClient> {
-  agents = words.map(word => enroll("a.{word}"))
-  for at, agent in agents { _ = report(agent, words[at], "") }
+fn switching_apart(ids: Str) -> List<TestClient> {
+  agents = add_machines(ids)
   approve_wave(saturday)
   for agent in agents { confirm(agent, "prepare") }
   open_weekend(saturday)
@@ -233,8 +227,8 @@ fn switching_apart(words: [Str]) -> List<TestClient> {
 
 test "a machine isn't told to switch once it's known to be tied to one that stays at home" {
   with_server(() => {
-    [app] = switching_apart(["app"]) else panic("one agent")
-    _ = report(enroll("a.db"), "db", "")
+    [app] = switching_apart("a.app") else panic("one agent")
+    _ = add_machine("a.db")
     _ = report(app, "app", "db!")
     expect told(app) == "go_back"
 
@@ -246,7 +240,7 @@ test "a machine isn't told to switch once it's known to be tied to one that stay
 
 test "a group under way may be tied to another of its wave, unless that one is going back" {
   with_server(() => {
-    [app, db] = switching_apart(["app", "db"]) else panic("two agents")
+    [app, db] = switching_apart("a.app a.db") else panic("two agents")
     confirm(app, "switch")
     other_phase = each(Phase.switching, :verifying, :moved, :going_back)
     if other_phase != :switching { confirm(db, "switch") }
@@ -262,7 +256,7 @@ test "a group under way may be tied to another of its wave, unless that one is g
 
 // Two groups of one wave. a.db is done, and a.app is verifying when it reports a tie to it.
 fn tied_late() -> (TestClient, TestClient) {
-  [app, db] = switching_apart(["app", "db"]) else panic("two agents")
+  [app, db] = switching_apart("a.app a.db") else panic("two agents")
   scene.finish_switch([db])
   confirm(app, "switch")
   expect report(app, "app", "db!").status() == 204
@@ -284,7 +278,7 @@ test "groups of one wave that are tied late both finish, and then go back togeth
 
 test "a group doesn't wait for one that it's tied to late, but goes back if that one fails" {
   with_server(() => {
-    [app, db] = switching_apart(["app", "db"]) else panic("two agents")
+    [app, db] = switching_apart("a.app a.db") else panic("two agents")
     confirm(app, "switch")
     _ = report(app, "app", "db!")
     confirm(app, "verify")
@@ -297,7 +291,7 @@ test "a group doesn't wait for one that it's tied to late, but goes back if that
 
 test "groups that are tied late go back together if either is late at the weekend's end" {
   with_server(() => {
-    [app, db] = switching_apart(["app", "db"]) else panic("two agents")
+    [app, db] = switching_apart("a.app a.db") else panic("two agents")
     _ = report(app, "app", "db!")
     (is_app_done, is_db_done) = each((true, false), (false, true), (false, false))
     if is_app_done { scene.finish_switch([app]) }
@@ -312,7 +306,7 @@ test "groups that are tied late go back together if either is late at the weeken
 
 test "if one group verifies as another that it's tied to fails, both go back" {
   with_server(() => {
-    [app, db] = switching_apart(["app", "db"]) else panic("two agents")
+    [app, db] = switching_apart("a.app a.db") else panic("two agents")
     confirm(app, "switch")
     id = app.get("/agent/instruction").text_at("id")
     simulate(only: [], () => {
@@ -328,9 +322,8 @@ test "if one group verifies as another that it's tied to fails, both go back" {
 
 test "a late tie sends a group back unless every machine that it reaches has left in its wave" {
   with_server(() => {
-    (app, first, second) = (enroll("a.app"), enroll("b.db1"), enroll("b.db2"))
-    _ = report(app, "app", "")
-    for agent in [first, second] { _ = report(agent, "db", "") }
+    app = add_machine("a.app")
+    (first, second) = (add_machine("b.db1", names: "db"), add_machine("b.db2", names: "db"))
     approve_wave(saturday)
     started = each(0..=2)
     for agent in [app, first, second][..=started] { confirm(agent, "prepare") }
@@ -347,9 +340,7 @@ test "a late tie sends a group back unless every machine that it reaches has lef
 
 test "a group doesn't start while it's tied to another of its wave, even one that's done" {
   with_server(() => {
-    (app, db) = (enroll("a.app"), enroll("a.db"))
-    _ = report(app, "app", "")
-    _ = report(db, "db", "")
+    (app, db) = (add_machine("a.app"), add_machine("a.db"))
     approve_wave(saturday)
     confirm(db, "prepare")
     open_weekend(saturday)
@@ -373,7 +364,7 @@ test "a group under way goes back if the machine that it's tied to is retired" {
 
 test "a group under way goes back if it's tied to a name that nobody claims" {
   with_server(() => {
-    [app] = switching_apart(["app"]) else panic("one agent")
+    [app] = switching_apart("a.app") else panic("one agent")
     confirm(app, "switch")
     _ = report(app, "app", "san!")
     expect told(app) == "go_back"
@@ -384,8 +375,7 @@ test "a group under way goes back if it's tied to a name that nobody claims" {
 test "a group under way goes back if an outsider claims a name that it's tied to" {
   with_server(() => {
     (app, db) = switching_pair()
-    replica = enroll("a.replica")
-    _ = report(replica, "app", "")
+    replica = add_machine("a.replica", names: "app")
     expect told(app) == "switch"
     _ = report(replica, "db", "")
     expect [app, db].map(told) == ["go_back", "go_back"]
@@ -394,15 +384,13 @@ test "a group under way goes back if an outsider claims a name that it's tied to
 
 test "a group doesn't finish in a later wave than a machine that it's tied to" {
   with_server(() => {
-    db = enroll("b.db")
-    _ = report(db, "db", "")
+    db = add_machine("b.db")
     approve_wave(saturday)
     confirm(db, "prepare")
     open_weekend(saturday)
     scene.finish_switch([db])
 
-    app = enroll("a.app")
-    _ = report(app, "app", "")
+    app = add_machine("a.app")
     approve_wave(next_saturday)
     confirm(app, "prepare")
     open_weekend(next_saturday)
@@ -424,13 +412,12 @@ test "a late tie within a group, or a late connection that can be bridged, doesn
 
 test "groups that share a tied name go back together, even if its caller is at home" {
   with_server(() => {
-    (first, second) = (enroll("a.db1"), enroll("a.db2"))
-    for agent in [first, second] { _ = report(agent, "db", "") }
+    (first, second) = (add_machine("a.db1", names: "db"), add_machine("a.db2", names: "db"))
     approve_wave(saturday)
     for agent in [first, second] { confirm(agent, "prepare") }
     open_weekend(saturday)
     scene.finish_switch([first, second])
-    _ = report(enroll("b.app"), "app", "a/db!")
+    _ = add_machine("b.app", "a/db!")
     expect told(second) == "done"
     _ = scene.recall(ann(), saturday, 0)
     expect told(second) == "go_back"
@@ -439,20 +426,17 @@ test "groups that share a tied name go back together, even if its caller is at h
 
 test "each machine down a chain of ties is told which machine set it off" {
   with_server(() => {
-    words = ["app", "db", "mail", "san", "web"]
-    agents = words.map(word => enroll("a.{word}"))
-    for at, agent in agents {
-      _ = report(agent, words[at], ["db!", "", "san!", "", ""][at])
-    }
-
+    (app, db) = add_tied_pair()
+    (mail, san, web) = (add_machine("a.mail", "san!"), add_machine("a.san"), add_machine("a.web"))
+    agents = [app, db, mail, san, web]
     approve_wave(saturday)
     for agent in agents { confirm(agent, "prepare") }
     open_weekend(saturday)
-    scene.finish_switch(agents[2..])
-    _ = report(agents[2], "mail", "app!")
-    _ = report(agents[4], "web", "san!")
+    scene.finish_switch([mail, san, web])
+    _ = report(mail, "mail", "app!")
+    _ = report(web, "web", "san!")
 
-    scene.fail_step(agents[1])
+    scene.fail_step(db)
     for agent in agents { confirm(agent, "go_back") }
     expect ["a.mail", "a.san", "a.web"].all(id => problem(id).contains("a.db"))
   })

@@ -3,21 +3,16 @@ import server/scenarios { day, move_clock }
 import ./calendar
 import ./state { Approval, Machine, Move, Wave }
 import ./scene {
-  ann, approve, bo, booked, enroll, next_saturday, offer, plan, put_application, refusal, report,
-  saturday, set_window, sunday, with_server,
+  add_machine, add_machines, add_tied_pair, ann, approve, bo, booked, enroll, next_saturday, offer,
+  plan, put_application, refusal, report, saturday, set_window, sunday, with_server,
 }
 
 with scenarios
 
-fn add_pair() {
-  _ = report(enroll("a.app"), "app", "db!")
-  _ = report(enroll("a.db"), "db", "")
-}
-
 test "a group is never split to fit, and one that fits nowhere is left out" {
   with_server(() => {
-    add_pair()
-    _ = report(enroll("b.web"), "web", "")
+    _ = add_tied_pair()
+    _ = add_machine("b.web")
     offer(saturday, 1)
     expect plan().json_at("left_out") == `[{"machines":["a.app","a.db"],"reason":"no_room"}]`
 
@@ -31,14 +26,14 @@ test "a group is never split to fit, and one that fits nowhere is left out" {
 
 test "an approval lasts until the wave gains a machine" {
   with_server(() => {
-    add_pair()
+    _ = add_tied_pair()
     offer(saturday, 9)
     _ = plan()
     seen = json.object().put("revision", approve(ann(), saturday).text_at("revision")).finish()
     expect plan().json_at("changed_waves") == "[]"
     expect ann().get("/waves/{saturday}").text_at("approvals.a.by") == "admin:a:ann"
 
-    _ = report(enroll("b.web"), "web", "")
+    _ = add_machine("b.web")
     _ = plan()
     expect ann().get("/waves/{saturday}").json_at("approvals") == "\{}"
     expect refusal(bo().put("/waves/{saturday}/approval", seen)) == "409 wave_changed"
@@ -47,14 +42,14 @@ test "an approval lasts until the wave gains a machine" {
 
 test "an approved wave gains nothing, and loses a group that's been tied to an outsider" {
   with_server(() => {
-    add_pair()
-    _ = report(enroll("b.web"), "web", "")
+    _ = add_tied_pair()
+    _ = add_machine("b.web")
     offer(saturday, 9)
     offer(next_saturday, 9)
     _ = plan()
     scene.approve_both(saturday)
 
-    _ = report(enroll("a.backup"), "backup", "db!")
+    _ = add_machine("a.backup", "db!")
     _ = plan()
     expect booked(saturday) == ["b.web"] and booked(next_saturday) == ["a.app a.backup a.db"]
     expect ann().get("/waves/{saturday}").text_at("approvals.b.by") == "admin:b:bo"
@@ -64,16 +59,14 @@ test "an approved wave gains nothing, and loses a group that's been tied to an o
 test "a group stays in an approved wave when another of its move is tied to an outsider" {
   with_server(() => {
     scene.open_weekend(saturday)
-    (web, db) = (enroll("a.web"), enroll("a.db"))
-    _ = report(web, "web", "db!")
-    _ = report(db, "db", "")
+    (app, db) = add_tied_pair()
     scene.approve_wave(next_saturday)
-    for agent in [web, db] { scene.confirm(agent, "prepare") }
+    for agent in [app, db] { scene.confirm(agent, "prepare") }
     before = ann().get("/waves/{next_saturday}")
 
-    _ = report(web, "web", "db")
-    _ = report(enroll("a.new"), "new", "web!")
-    expect plan().json_at("left_out") == `[{"machines":["a.new","a.web"],"reason":"no_room"}]`
+    _ = report(app, "app", "db")
+    _ = add_machine("a.new", "app!")
+    expect plan().json_at("left_out") == `[{"machines":["a.app","a.new"],"reason":"no_room"}]`
     wave = ann().get("/waves/{next_saturday}")
     expect booked(next_saturday) == ["a.db"]
     for field in ["revision", "approvals"] { expect wave.json_at(field) == before.json_at(field) }
@@ -82,13 +75,13 @@ test "a group stays in an approved wave when another of its move is tied to an o
     expect plan().json_at("changed_waves") == "[]"
     expect ann().get("/waves/{next_saturday}").body == wave.body
     scene.open_weekend(next_saturday)
-    expect [db, web].map(scene.told) == ["switch", "wait"]
+    expect [db, app].map(scene.told) == ["switch", "wait"]
   })
 }
 
 test "the groups of a missed or removed wave go to the next one" {
   with_server(() => {
-    add_pair()
+    _ = add_tied_pair()
     offer(saturday, 2)
     offer(next_saturday, 2)
     _ = plan()
@@ -101,7 +94,7 @@ test "the groups of a missed or removed wave go to the next one" {
 
 test "a retired machine leaves its wave" {
   with_server(() => {
-    add_pair()
+    _ = add_tied_pair()
     offer(saturday, 2)
     _ = plan()
     _ = ann().delete("/machines/a.app")
@@ -153,11 +146,11 @@ test "a draft doesn't fit once its waves or its machines have changed" {
 
 test "if a plan races the second approval, nothing joins an approved wave" {
   with_server(() => {
-    add_pair()
+    _ = add_tied_pair()
     offer(saturday, 9)
     _ = plan()
     seen = json.object().put("revision", approve(ann(), saturday).text_at("revision")).finish()
-    _ = report(enroll("b.web"), "web", "")
+    _ = add_machine("b.web")
     (planned, approved) = simulate(
       only: [],
       () => tasks.all(
@@ -175,16 +168,11 @@ test "if a plan races the second approval, nothing joins an approved wave" {
   })
 }
 
-// Each claims its label as its name, and calls nothing.
-fn add_loners(ids: Str) {
-  for id in ids.words() { _ = report(enroll(id), id[2..], "") }
-}
-
 test "an application's groups are booked in one wave, or left out together" {
   with_server(() => {
-    _ = report(enroll("a.web"), "web", "api")
-    _ = report(enroll("a.api"), "api", "db!")
-    add_loners("a.db")
+    _ = add_machine("a.web", "api")
+    _ = add_machine("a.api", "db!")
+    _ = add_machines("a.db")
     _ = put_application(ann(), "shop", "a.web a.api")
     offer(saturday, 2)
     offer(next_saturday, 2)
@@ -204,8 +192,8 @@ test "an application's groups are booked in one wave, or left out together" {
 
 test "a tie joins two applications into one set, which doesn't wait for a machine to report" {
   with_server(() => {
-    _ = report(enroll("a.app"), "app", "b/db!")
-    add_loners("a.web b.db b.mail")
+    _ = add_machine("a.app", "b/db!")
+    _ = add_machines("a.web b.db b.mail")
     _ = enroll("a.quiet")
     _ = put_application(ann(), "shop", "a.app a.quiet a.web")
     _ = put_application(bo(), "shop", "b.db b.mail")
@@ -218,9 +206,7 @@ test "a tie joins two applications into one set, which doesn't wait for a machin
 
 test "an application's groups start, go back and get bridges separately" {
   with_server(() => {
-    (web, api) = (enroll("a.web"), enroll("a.api"))
-    _ = report(web, "web", "api")
-    _ = report(api, "api", "")
+    (web, api) = (add_machine("a.web", "api"), add_machine("a.api"))
     _ = put_application(ann(), "shop", "a.web a.api")
     scene.approve_wave(saturday)
     offer(next_saturday, 5)
@@ -242,15 +228,14 @@ test "an application's groups start, go back and get bridges separately" {
 
 test "a group that's tied to a moved machine doesn't hold back the rest of its application" {
   with_server(() => {
-    db = enroll("a.db")
-    _ = report(db, "db", "")
+    db = add_machine("a.db")
     scene.approve_wave(saturday)
     scene.confirm(db, "prepare")
     scene.open_weekend(saturday)
     scene.finish_switch([db])
 
-    _ = report(enroll("a.app"), "app", "db!")
-    add_loners("a.web")
+    _ = add_machine("a.app", "db!")
+    _ = add_machines("a.web")
     _ = put_application(ann(), "shop", "a.app a.web")
     offer(next_saturday, 5)
     expect plan().json_at("left_out") == `[{"machines":["a.app"],"reason":"tied_to_moved_machine"}]`
@@ -260,7 +245,7 @@ test "a group that's tied to a moved machine doesn't hold back the rest of its a
 
 test "a set stays where it's booked, unless the plan is a fresh one" {
   with_server(() => {
-    add_loners("a.m a.n")
+    _ = add_machines("a.m a.n")
     offer(next_saturday, 2)
     offer("2027-03-20", 2)
     _ = plan()
@@ -268,7 +253,7 @@ test "a set stays where it's booked, unless the plan is a fresh one" {
     wave = ann().get("/waves/{next_saturday}").body
 
     offer(saturday, 5)
-    add_loners("a.new")
+    _ = add_machines("a.new")
     expect plan().json_at("changed_waves") == `["2027-03-06"]` and booked(saturday) == ["a.new"]
     expect ann().get("/waves/{next_saturday}").body == wave
     expect ann().post("/plan?fresh=false", "").json_at("changed_waves") == "[]"
@@ -282,7 +267,7 @@ test "a set stays where it's booked, unless the plan is a fresh one" {
 
 test "a set that's booked in two waves is placed again as a whole" {
   with_server(() => {
-    add_loners("a.api a.db a.web")
+    _ = add_machines("a.api a.db a.web")
     offer(saturday, 2)
     offer(next_saturday, 2)
     _ = plan()
@@ -294,7 +279,7 @@ test "a set that's booked in two waves is placed again as a whole" {
 
 test "if a plan races a fresh one, it doesn't put back the bookings that it read" {
   with_server(() => {
-    add_loners("a.web")
+    _ = add_machines("a.web")
     offer(next_saturday, 1)
     _ = plan()
     offer(saturday, 1)
@@ -307,7 +292,7 @@ test "if a plan races a fresh one, it doesn't put back the bookings that it read
 
 test "a machine is booked on a weekend that its window allows" {
   with_server(() => {
-    add_loners("a.pay a.web")
+    _ = add_machines("a.pay a.web")
     offer(saturday, 2)
     offer(next_saturday, 2)
     set_window("a.pay", scene.avoiding(sunday))
@@ -318,8 +303,8 @@ test "a machine is booked on a weekend that its window allows" {
 
 test "a set that no open wave suits is left out for want of a weekend" {
   with_server(() => {
-    _ = report(enroll("a.app"), "app", "b/db!")
-    add_loners("b.db")
+    _ = add_machine("a.app", "b/db!")
+    _ = add_machines("b.db")
     set_window("a.app", `{"not_after":"2027-03-07"}`)
     set_window("b.db", `{"not_before":"2027-03-13"}`)
     expect plan().text_at("left_out.0.reason") == "no_room"
@@ -341,14 +326,14 @@ test "a set that no open wave suits is left out for want of a weekend" {
 
 test "a set takes the room of one with more choices, unless that one's wave is approved" {
   with_server(() => {
-    add_loners("a.web")
+    _ = add_machines("a.web")
     offer(saturday, 1)
     offer(next_saturday, 1)
     _ = plan()
     is_approved = each(false, true)
     if is_approved { scene.approve_both(saturday) }
 
-    add_loners("a.pay")
+    _ = add_machines("a.pay")
     set_window("a.pay", `{"not_after":"2027-03-07"}`)
     left_out = plan().json_at("left_out")
     if is_approved {

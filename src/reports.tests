@@ -1,6 +1,6 @@
 import tasks
 import server/scenarios { kill, start }
-import ./scene { ann, bo, enroll, groups, refusal, report, saturday, with_server }
+import ./scene { add_machine, ann, bo, enroll, groups, refusal, report, saturday, with_server }
 
 with scenarios
 
@@ -19,8 +19,7 @@ test "a report is kept in one spelling and order, without repeats" {
 
 test "a report replaces the one before" {
   with_server(() => {
-    web = enroll("a.web")
-    _ = report(web, "web", "db")
+    web = add_machine("a.web", "db")
     _ = report(web, "www", "")
     shown = ann().get("/machines/a.web")
     expect shown.json_at("names") == `["www"]` and shown.json_at("connections") == "[]"
@@ -56,9 +55,8 @@ fn calls_of_app() -> Text {
 
 test "a tie that a report leaves out stays until it's forgotten, and returns if it's reported" {
   with_server(() => {
-    app = enroll("a.app")
-    _ = report(app, "app", "db:5432!")
-    _ = report(enroll("a.db"), "db", "")
+    app = add_machine("a.app", "db:5432!")
+    _ = add_machine("a.db")
     _ = report(app, "app", "")
     kill()
     start([])
@@ -76,9 +74,8 @@ test "a tie that a report leaves out stays until it's forgotten, and returns if 
 
 test "an agent ends a tie by reporting its company, name and port as bridgeable only" {
   with_server(() => {
-    app = enroll("a.app")
-    _ = report(app, "app", "db:5432!")
-    _ = report(enroll("a.db"), "db", "")
+    app = add_machine("a.app", "db:5432!")
+    _ = add_machine("a.db")
     _ = report(app, "app", "db:5433")
     expect group_count() == 1 and calls_of_app() == "db:5432! db:5433"
     _ = report(app, "app", each("b/db:5432", "sql:5432", "db:5432 db:5432!"))
@@ -90,9 +87,7 @@ test "an agent ends a tie by reporting its company, name and port as bridgeable 
 
 test "a bridged connection that's carried over doesn't end a tie on the same port" {
   with_server(() => {
-    (app, db) = (enroll("a.app"), enroll("a.db"))
-    _ = report(app, "app", "db")
-    _ = report(db, "db", "")
+    (app, db) = (add_machine("a.app", "db"), add_machine("a.db"))
     scene.approve_wave(saturday)
     scene.confirm(db, "prepare")
     scene.open_weekend(saturday)
@@ -104,14 +99,13 @@ test "a bridged connection that's carried over doesn't end a tie on the same por
 
 test "a tie outlasts the machine that it's to, but not its caller" {
   with_server(() => {
-    app = enroll("a.app")
-    _ = report(app, "app", "db!")
-    _ = report(enroll("a.db"), "db", "")
+    app = add_machine("a.app", "db!")
+    _ = add_machine("a.db")
     _ = ann().delete("/machines/a.db")
     _ = report(app, "app", "")
     expect calls_of_app() == "db:443!"
     _ = ann().delete("/machines/a.app")
-    _ = report(enroll("a.app"), "app", "")
+    _ = add_machine("a.app")
     expect calls_of_app() == ""
   })
 }
@@ -130,9 +124,7 @@ fn names_of(id: Str) -> Text { ann().get("/machines/{id}").json_at("names") }
 test "a machine that leaves out a tied name moves with its caller, and keeps its names after" {
   with_server(() => {
     scene.open_weekend(saturday)
-    (db, web) = (enroll("a.db"), enroll("a.web"))
-    _ = report(db, "db sql", "")
-    _ = report(web, "web", "sql!")
+    (db, web) = (add_machine("a.db", names: "db sql"), add_machine("a.web", "sql!"))
     expect report(db, "db", "").status() == 204
     if each(false, true) {
       kill()
@@ -159,13 +151,12 @@ test "a machine that leaves out a tied name moves with its caller, and keeps its
 
 test "a name that's left out goes if it has no tie, or has another claimant" {
   with_server(() => {
-    db = enroll("a.db")
-    _ = report(db, "db sql old", "")
-    _ = report(enroll("a.web"), "web", "sql! old")
+    db = add_machine("a.db", names: "db sql old")
+    _ = add_machine("a.web", "sql! old")
     _ = report(db, "db", "")
     expect names_of("a.db") == `["db","sql"]`
 
-    _ = report(enroll("a.db2"), "db2 sql", "")
+    _ = add_machine("a.db2", names: "db2 sql")
     expect groups() == ["a.db a.db2 a.web"]
     _ = report(db, "db", "")
     expect names_of("a.db") == `["db"]` and groups() == ["a.db", "a.db2 a.web"]
@@ -174,8 +165,7 @@ test "a name that's left out goes if it has no tie, or has another claimant" {
 
 test "a name is kept for as long as any tie to it is, even its machine's own" {
   with_server(() => {
-    db = enroll("a.db")
-    _ = report(db, "db sql", "")
+    db = add_machine("a.db", names: "db sql")
     (caller, name) = if each(true, false) { (copy db, "db") } else { (enroll("b.web"), "web") }
     _ = report(caller, name, "a/sql!")
     expect report(db, "db", "").status() == 204 and names_of("a.db") == `["db","sql"]`
@@ -186,9 +176,7 @@ test "a name is kept for as long as any tie to it is, even its machine's own" {
 
 test "the names that are kept count toward a report's limit, and leave its machine ready" {
   with_server(() => {
-    (db, web) = (enroll("a.db"), enroll("a.web"))
-    _ = report(db, "sql", "")
-    _ = report(web, "web", "sql!")
+    (db, web) = (add_machine("a.db", names: "sql"), add_machine("a.web", "sql!"))
     others = List.filled_by(max_names - 1, at => "db{at}").join(" ")
     expect refusal(report(db, "{others} extra", "")) == "409 too_many_entries"
     expect report(db, "{others} sql", "").status() == 204
@@ -204,10 +192,8 @@ test "the names that are kept count toward a report's limit, and leave its machi
 
 test "if both of a tied name's claimants leave it out at once, one keeps it" {
   with_server(() => {
-    (db, db2) = (enroll("a.db"), enroll("a.db2"))
-    _ = report(db, "db sql", "")
-    _ = report(db2, "db2 sql", "")
-    _ = report(enroll("a.web"), "web", "sql!")
+    (db, db2) = (add_machine("a.db", names: "db sql"), add_machine("a.db2", names: "db2 sql"))
+    _ = add_machine("a.web", "sql!")
     (first, second) =
       simulate(only: [], () => tasks.all(() => report(db, "db", ""), () => report(db2, "db2", "")))
     expect first.status() == 204 and second.status() == 204

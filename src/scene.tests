@@ -55,6 +55,21 @@ pub fn report(agent: TestClient, names: Str, calls: Str) -> Reply {
   agent.put("/agent/report", body.finish())
 }
 
+// Enrolls a machine and sends its first report. It claims its label, unless it's given `names`.
+pub fn add_machine(id: Str, calls: Str = "", names: Str? = none) -> TestClient {
+  agent = enroll(id)
+  expect report(agent, names else id[2..], calls).status() == 204
+  agent
+}
+
+// Adds machines that call nothing, so that each is a group. The ids are separated by spaces.
+pub fn add_machines(ids: Str) -> List<TestClient> { ids.words().map(id => add_machine(id)) }
+
+// Adds a.app and a.db, which it's tied to.
+pub fn add_tied_pair() -> (TestClient, TestClient) {
+  (add_machine("a.app", "db!"), add_machine("a.db"))
+}
+
 // A scene starts on the Monday before this day, just after 09:00.
 pub const saturday: Str = "2027-03-06"
 pub const sunday: Str = "2027-03-07"

@@ -2,7 +2,8 @@ import json
 import tasks
 import server/scenarios { TestClient, kill, start, wait }
 import ./scene {
-  ann, avoiding, bo, confirm, enroll, report, saturday, set_window, sunday, told, with_server,
+  add_machine, ann, avoiding, bo, confirm, enroll, report, saturday, set_window, sunday, told,
+  with_server,
 }
 
 with scenarios
@@ -70,9 +71,7 @@ test "a retired machine's window goes with it" {
 
 // Leaves a.pay held by its window in an approved wave, where a.web has finished. Returns its agent.
 fn hold_payroll() -> TestClient {
-  (pay, web) = (enroll("a.pay"), enroll("a.web"))
-  _ = report(pay, "pay", "")
-  _ = report(web, "web", "")
+  (pay, web) = (add_machine("a.pay"), add_machine("a.web"))
   scene.approve_wave(saturday)
   scene.offer(scene.next_saturday, 5)
   scene.open_weekend(saturday)
@@ -102,8 +101,7 @@ test "a window goes by the weekend's dates in the service's time zone" {
   with_server(() => {
     kill()
     start(["TIME_ZONE={each("Asia/Tokyo", "America/Los_Angeles")}"])
-    pay = enroll("a.pay")
-    _ = report(pay, "pay", "")
+    pay = add_machine("a.pay")
     set_window("a.pay", `{"not_before":"2027-03-06","not_after":"2027-03-07"}`)
     scene.approve_wave(saturday)
     confirm(pay, "prepare")
@@ -114,8 +112,7 @@ test "a window goes by the weekend's dates in the service's time zone" {
 
 test "if a window races the last answer, the group has started by then or never does" {
   with_server(() => {
-    pay = enroll("a.pay")
-    _ = report(pay, "pay", "")
+    pay = add_machine("a.pay")
     scene.approve_wave(saturday)
     scene.open_weekend(saturday)
     (_, phase) = simulate(
@@ -148,9 +145,7 @@ test "a plan takes a group out of an approved wave that its window rules out" {
 
 test "a window takes its machine's whole group out of an approved wave, and no other" {
   with_server(() => {
-    (pay, web) = (enroll("a.pay"), enroll("a.web"))
-    _ = report(pay, "pay", "")
-    _ = report(web, "web", "pay!")
+    (pay, web) = (add_machine("a.pay"), add_machine("a.web", "pay!"))
     scene.approve_wave(saturday)
     scene.offer(scene.next_saturday, 5)
     scene.open_weekend(saturday)
