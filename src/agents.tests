@@ -1,7 +1,7 @@
 import server/scenarios { TestClient, day, move_clock }
 import ./scene {
-  add_machine, add_tied_pair, ann, approve, bo, confirm, enroll, offer, plan, refusal, report,
-  saturday, send_result, told, with_server,
+  add_machine, add_tied_pair, ann, approve, bo, confirm, confirm_all, enroll, offer, plan, refusal,
+  report, saturday, send_result, start_switch, told, with_server,
 }
 
 with scenarios
@@ -48,7 +48,7 @@ test "a rename makes the name's claimants and callers prepare again" {
     (db, web, mail) = (add_machine("b.db"), add_machine("b.web", "db"), add_machine("b.mail"))
     scene.approve_wave(saturday)
     outdated = db.get("/agent/instruction").text_at("id")
-    for agent in [db, web, mail] { confirm(agent, "prepare") }
+    confirm_all([db, web, mail], "prepare")
 
     _ = bo().put("/renames/db", `{"to":"db-b"}`)
     _ = report(mail, "mail", "web")  // This changes nothing that it has to set up.
@@ -64,7 +64,7 @@ test "an agent prepares again even if its setup is changed back" {
   with_server(() => {
     (db, web) = (add_machine("b.db"), add_machine("b.web", "db"))
     scene.approve_wave(saturday)
-    for agent in [db, web] { confirm(agent, "prepare") }
+    confirm_all([db, web], "prepare")
 
     _ = bo().put("/renames/db", `{"to":"db-b"}`)
     begun = db.get("/agent/instruction").text_at("id")
@@ -137,11 +137,8 @@ fn answer(agent: TestClient, ok: Bool, problem: Str) -> Int {
 
 test "a failure to switch counts, though its problem is long or null" {
   with_server(() => {
-    scene.open_weekend(saturday)
     (app, db) = add_tied_pair()
-    scene.approve_wave(saturday)
-    for agent in [app, db] { confirm(agent, "prepare") }
-    scenarios.wait(5s)
+    start_switch(saturday, [app, db])
     confirm(db, "switch")
     expect answer(app, false, json.quote("x".repeat(65_536))) == 413 and told(app) == "switch"
 
@@ -177,7 +174,7 @@ test "an answer counts at every step whatever its problem, of which as much is k
     (app, db) = add_tied_pair()
     scene.approve_wave(saturday)
     for earlier in Step.all[..Int(step)] {
-      for agent in [app, db] { confirm(agent, earlier.name) }
+      confirm_all([app, db], earlier.name)
       scenarios.wait(5s)
     }
 

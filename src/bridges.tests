@@ -1,7 +1,7 @@
 import server/scenarios { TestClient, kill, start }
 import ./scene {
-  add_machine, ann, approve_wave, bo, confirm, finish_switch, mark, marked, next_saturday,
-  open_weekend, refusal, report, saturday, unmark, with_server,
+  add_machine, ann, approve_wave, bo, confirm, finish_switch, mark, marked, move_all, next_saturday,
+  refusal, report, saturday, start_switch, unmark, with_server,
 }
 
 with scenarios
@@ -10,13 +10,6 @@ with scenarios
 fn listed(path: Str = "/bridges", field: Str = "bridges") -> List<Text> {
   bridges = json.try_decode<List<Bridge>>(bo().get(path).json_at(field)) else panic("bridges")
   bridges.map(bridge => "{bridge.name}:{bridge.port} {bridge.callers.join(" ")}")
-}
-
-// Starts these machines switching. The wave's others aren't ready, so they stay at home.
-fn start_switch(date: Str, agents: [TestClient]) {
-  approve_wave(date)
-  for agent in agents { confirm(agent, "prepare") }
-  open_weekend(date)
 }
 
 test "a bridge stays until the last connection over it has moved and been verified" {
@@ -56,8 +49,7 @@ test "a shared name needs a bridge until all of its claimants have moved" {
   with_server(() => {
     (db, app) = (add_machine("a.db"), add_machine("a.app", "db"))
     _ = add_machine("a.replica", names: "db")
-    start_switch(saturday, [app, db])
-    finish_switch([app, db])
+    move_all(saturday, [app, db])
     expect listed() == ["db:443 a.app"]
   })
 }
@@ -65,8 +57,7 @@ test "a shared name needs a bridge until all of its claimants have moved" {
 test "a report can't drop a connection that's bridged, but its administrator can" {
   with_server(() => {
     (db, app) = (add_machine("a.db"), add_machine("a.app", "db mail"))
-    start_switch(saturday, [db])
-    finish_switch([db])
+    move_all(saturday, [db])
     _ = report(app, "app", each("", "db!"))
     expect listed() == ["db:443 a.app"] and not ann().get("/machines/a.app").contains("mail")
 
@@ -97,12 +88,6 @@ test "a wave's bridges are known before it's approved" {
     expect scene.refusal(ann().get(first)) == "409 wave_closed"
     expect listed(second, "after") == ["db:443 a.app"]
   })
-}
-
-// Takes these machines all the way to the combined network.
-fn move_all(date: Str, agents: [TestClient]) {
-  start_switch(date, agents)
-  finish_switch(agents)
 }
 
 // The bridges that are listed now, and during and after the first wave.

@@ -1,5 +1,8 @@
 import server/scenarios { wait }
-import ./scene { add_machine, ann, bo, confirm, refusal, report, saturday, told, with_server }
+import ./scene {
+  add_machine, ann, bo, confirm, move_all, refusal, report, saturday, start_switch, told,
+  with_server,
+}
 
 with scenarios
 
@@ -75,9 +78,8 @@ test "a settled clash isn't reopened once a machine has left that claims or call
     (db, app, web) = (add_machine("a.db"), add_machine("a.app", "db"), add_machine("b.web", "db"))
     _ = add_machine("b.db")
     _ = bo().put("/renames/db", `{"to":"db-b"}`)
-    scene.approve_wave(saturday)
-    confirm([db, app, web][each(0..3)], "prepare")
-    scene.open_weekend(saturday)
+    leaver = [db, app, web][each(0..3)]
+    start_switch(saturday, [leaver])
 
     undone = bo().delete("/renames/db")
     expect web.get("/agent/instruction").contains("db-b") and refusal(undone) == "409 name_taken"
@@ -89,9 +91,7 @@ test "a settled clash isn't reopened once a machine has left that claims or call
 test "a name that's only called clashes with a claimed one, and holds both sides" {
   with_server(() => {
     (app, ldap) = (add_machine("a.app", "ldap:636"), add_machine("b.ldap"))
-    scene.approve_wave(saturday)
-    for agent in [app, ldap] { confirm(agent, "prepare") }
-    scene.open_weekend(saturday)
+    start_switch(saturday, [app, ldap])
     expect clashing_names() == ["ldap"] and [app, ldap].map(told) == ["wait", "wait"]
     expect ann().get("/clashes").json_at("clashes.0.claims")
       == `[{"company":"a","name":"ldap","machines":[]},`
@@ -109,10 +109,7 @@ test "a name that's only called clashes with a claimed one, and holds both sides
 test "a company can rename a name that's only called, for its callers and its bridges" {
   with_server(() => {
     (app, ldap) = (add_machine("a.app"), add_machine("b.ldap"))
-    scene.approve_wave(saturday)
-    confirm(ldap, "prepare")
-    scene.open_weekend(saturday)
-    scene.finish_switch([ldap])
+    move_all(saturday, [ldap])
 
     _ = report(app, "app", "ldap:636")
     confirm(app, "prepare")
@@ -138,10 +135,7 @@ test "two names that are only called don't clash, and one that isn't in use can'
     shop = add_machine("a.shop", "time.example.com")
     mail = add_machine("b.mail", "time.example.com")
     expect clashing_names().is_empty()
-    scene.approve_wave(saturday)
-    for agent in [shop, mail] { confirm(agent, "prepare") }
-    scene.open_weekend(saturday)
-    scene.finish_switch([shop, mail])
+    move_all(saturday, [shop, mail])
     expect [shop, mail].map(told) == ["done", "done"]
     expect ann().put("/renames/printer", `{"to":"printer-a"}`).status() == 404
   })

@@ -4,8 +4,8 @@ import server/access_test { Customer }
 import server/request_search
 import server/scenarios { anonymous, kill, power_loss, start, wait }
 import ./scene {
-  add_machine, add_tied_pair, ann, approve_wave, bo, confirm, enroll, open_weekend, saturday, told,
-  with_server,
+  add_machine, add_tied_pair, ann, approve_wave, bo, confirm, enroll, open_weekend, saturday,
+  start_switch, told, with_server,
 }
 
 with scenarios
@@ -97,9 +97,7 @@ test "whatever fails as the last member gets ready, the group switches together"
 test "whatever fails as a member gives up, the group goes back together" {
   with_server(() => {
     (app, db) = add_tied_pair()
-    approve_wave(saturday)
-    for agent in [app, db] { confirm(agent, "prepare") }
-    open_weekend(saturday)
+    start_switch(saturday, [app, db])
     id = db.get("/agent/instruction").text_at("id")
 
     answered = simulate(() => scene.send_result(db, id, false))
@@ -120,9 +118,7 @@ fn set_up_merger(name: Str) -> Customer {
   _ = scene.unmark(ann(), "{label}-nas")
   _ = scene.mark(ann(), "{label}-nas")
   _ = ann().delete("/waves/{saturday}/approval")
-  approve_wave(saturday)
-  confirm(db, "prepare")
-  open_weekend(saturday)
+  start_switch(saturday, [db])
   confirm(db, "switch")
   confirm(app, "prepare")
   Customer { people: [ann(), bo(), app, db, other] }

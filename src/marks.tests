@@ -1,7 +1,8 @@
 import tasks
 import server/scenarios { TestClient, kill, power_loss, start }
 import ./scene {
-  add_machine, ann, bo, enroll, mark, marked, refusal, report, saturday, unmark, with_server,
+  add_machine, ann, bo, confirm_all, enroll, mark, marked, move_all, refusal, report, saturday,
+  unmark, with_server,
 }
 
 with scenarios
@@ -64,7 +65,7 @@ test "a mark leaves a ready group as it was, and a tie to the name still holds i
   with_server(() => {
     (web, app) = (add_machine("a.web", "nas"), add_machine("a.app", "nas!"))
     scene.approve_wave(saturday)
-    for agent in [web, app] { scene.confirm(agent, "prepare") }
+    confirm_all([web, app], "prepare")
     shown = views([web, app])
     for is_marked in [true, false, true] {
       reply = if is_marked { mark(ann(), "nas") } else { unmark(ann(), "nas") }
@@ -84,20 +85,11 @@ fn views(agents: [TestClient]) -> List<Text> {
   ) + agents.map(agent => agent.get("/agent/instruction").body)
 }
 
-// On Saturday morning, a.web calls "nas", and moves.
-fn moved_caller_of_nas() -> TestClient {
-  scene.open_weekend(saturday)
-  web = add_machine("a.web", "nas")
-  scene.approve_wave(saturday)
-  scene.confirm(web, "prepare")
-  scenarios.wait(5s)
-  scene.finish_switch([web])
-  web
-}
-
 test "a marked name that nobody calls still clashes, until it's renamed or its mark is removed" {
   with_server(() => {
-    (web, nas) = (moved_caller_of_nas(), add_machine("b.nas"))
+    web = add_machine("a.web", "nas")
+    move_all(saturday, [web])
+    nas = add_machine("b.nas")
     _ = mark(ann(), "nas")
     _ = report(web, "web", "")
     expect ann().get("/clashes").json_at("clashes")
@@ -130,7 +122,8 @@ test "a marked name that nobody calls still clashes, until it's renamed or its m
 
 test "a marked name that nobody calls can be marked again, and can't be taken by a rename" {
   with_server(() => {
-    web = moved_caller_of_nas()
+    web = add_machine("a.web", "nas")
+    move_all(saturday, [web])
     _ = mark(ann(), "nas")
     _ = report(web, "web", "")
     _ = add_machine("b.files")

@@ -2,8 +2,9 @@ import tasks
 import server/scenarios { TestClient, kill, start, wait }
 import ./state { Machine }
 import ./scene {
-  add_machine, add_machines, add_tied_pair, ann, approve_wave, bo, booked, confirm, enroll,
-  next_saturday, offer, open_weekend, plan, refusal, report, saturday, told, with_server,
+  add_machine, add_machines, add_tied_pair, ann, approve_wave, bo, booked, confirm, confirm_all,
+  enroll, move_all, next_saturday, offer, open_weekend, plan, refusal, report, saturday,
+  start_switch, told, with_server,
 }
 
 with scenarios
@@ -12,19 +13,11 @@ fn phase() -> Text { ann().get("/waves/{saturday}").text_at("moves.0.phase") }
 
 fn problem(id: Str) -> Text { ann().get("/machines/{id}").text_at("problem") }
 
-fn switching_pair() -> (TestClient, TestClient) {
-  (app, db) = add_tied_pair()
-  approve_wave(saturday)
-  for agent in [app, db] { confirm(agent, "prepare") }
-  open_weekend(saturday)
-  (app, db)
-}
-
 test "a group switches when its weekend begins, and takes each step together" {
   with_server(() => {
     (app, db) = add_tied_pair()
     approve_wave(saturday)
-    for agent in [app, db] { confirm(agent, "prepare") }
+    confirm_all([app, db], "prepare")
     wait(5m)
     expect told(app) == "wait" and phase() == "booked"
     kill()
@@ -44,9 +37,7 @@ test "a group switches when its weekend begins, and takes each step together" {
 test "a group waits for its last member to be ready, or to be retired" {
   with_server(() => {
     (app, db) = add_tied_pair()
-    approve_wave(saturday)
-    confirm(db, "prepare")
-    open_weekend(saturday)
+    start_switch(saturday, [db])
     expect told(db) == "wait"
     if each(true, false) { confirm(app, "prepare") } else { _ = ann().delete("/machines/a.app") }
     wait(1s)
@@ -59,7 +50,7 @@ test "a member can take back that it's ready while an approval is withdrawn" {
     (app, db) = add_tied_pair()
     approve_wave(saturday)
     id = db.get("/agent/instruction").text_at("id")
-    for agent in [app, db] { confirm(agent, "prepare") }
+    confirm_all([app, db], "prepare")
     _ = bo().delete("/waves/{saturday}/approval")
     taken_back = scene.send_result(db, id, false)
 
@@ -74,7 +65,7 @@ test "a ready group switches within a minute of its clash being settled" {
     (app, db) = add_tied_pair()
     approve_wave(saturday)
     _ = add_machine("b.db")
-    for agent in [app, db] { confirm(agent, "prepare") }
+    confirm_all([app, db], "prepare")
     open_weekend(saturday)
     wait(5m)
     expect told(db) == "wait"
@@ -102,7 +93,8 @@ test "another answer doesn't put a held group to the gate before its next look" 
 
 test "once a group has started, its names, members and wave are fixed" {
   with_server(() => {
-    (_, db) = switching_pair()
+    (app, db) = add_tied_pair()
+    start_switch(saturday, [app, db])
     expect refusal(report(db, "sql", "")) == "409 names_fixed"
     expect report(db, "DB", "dns").status() == 204
     expect refusal(ann().put("/renames/db", `{"to":"sql"}`)) == "409 names_fixed"
@@ -117,7 +109,8 @@ test "once a group has started, its names, members and wave are fixed" {
 
 test "a machine that's tied to one that has left gets no wave" {
   with_server(() => {
-    _ = switching_pair()
+    (app, db) = add_tied_pair()
+    start_switch(saturday, [app, db])
     _ = add_machine("a.backup", "db!")
     offer(next_saturday, 9)
     expect plan().json_at("left_out")
@@ -128,7 +121,8 @@ test "a machine that's tied to one that has left gets no wave" {
 
 test "members that confirm at the same time move their group on" {
   with_server(() => {
-    (app, db) = switching_pair()
+    (app, db) = add_tied_pair()
+    start_switch(saturday, [app, db])
     simulate(only: [], () => { _ = tasks.map([app, db], agent => confirm(agent, "switch")) })
     expect phase() == "verifying"
   })
@@ -136,7 +130,8 @@ test "members that confirm at the same time move their group on" {
 
 test "if one member fails, all go back, and the group can then be planned again" {
   with_server(() => {
-    (app, db) = switching_pair()
+    (app, db) = add_tied_pair()
+    start_switch(saturday, [app, db])
     confirm(app, "switch")
     if each(true, false) { confirm(db, "switch") }
     outdated = app.get("/agent/instruction").text_at("id")
@@ -158,8 +153,9 @@ test "if one member fails, all go back, and the group can then be planned again"
 
 test "a group that isn't verified when the weekend ends goes back, and one that is stays" {
   with_server(() => {
-    (app, db) = switching_pair()
-    for agent in [app, db] { confirm(agent, "switch") }
+    (app, db) = add_tied_pair()
+    start_switch(saturday, [app, db])
+    confirm_all([app, db], "switch")
     confirm(app, "verify")
     is_in_time = each(true, false)
     scene.move_to("2027-03-07T23:59:00Z")
@@ -176,7 +172,7 @@ test "an administrator can send back a group that has left, if it has one of the
     (app, db) = add_tied_pair()
     approve_wave(saturday)
     expect refusal(scene.recall(ann(), saturday, 0)) == "409 not_started"
-    for agent in [app, db] { confirm(agent, "prepare") }
+    confirm_all([app, db], "prepare")
     open_weekend(saturday)
     scene.finish_switch([app, db])
     expect scene.recall(bo(), saturday, 0).status() == 403
@@ -188,10 +184,7 @@ test "an administrator can send back a group that has left, if it has one of the
 test "groups that were tied together after they moved go back together" {
   with_server(() => {
     agents = add_machines("a.app a.db a.mail a.san")
-    approve_wave(saturday)
-    for agent in agents { confirm(agent, "prepare") }
-    open_weekend(saturday)
-    scene.finish_switch(agents)
+    move_all(saturday, agents)
 
     _ = report(agents[0], "app", "db! mail")
     _ = report(agents[1], "db", "san!")
@@ -202,7 +195,8 @@ test "groups that were tied together after they moved go back together" {
 
 test "a group that's tied to an unmoved machine while it's under way goes back" {
   with_server(() => {
-    (app, db) = switching_pair()
+    (app, db) = add_tied_pair()
+    start_switch(saturday, [app, db])
     backup = enroll("a.backup")
     if each(true, false) {
       _ = report(backup, "backup", "db!")
@@ -216,18 +210,10 @@ test "a group that's tied to an unmoved machine while it's under way goes back" 
   })
 }
 
-// Machines with no connections, so that each is a group, in a wave that has just begun.
-fn switching_apart(ids: Str) -> List<TestClient> {
-  agents = add_machines(ids)
-  approve_wave(saturday)
-  for agent in agents { confirm(agent, "prepare") }
-  open_weekend(saturday)
-  agents
-}
-
 test "a machine isn't told to switch once it's known to be tied to one that stays at home" {
   with_server(() => {
-    [app] = switching_apart("a.app") else panic("one agent")
+    app = add_machine("a.app")
+    start_switch(saturday, [app])
     _ = add_machine("a.db")
     _ = report(app, "app", "db!")
     expect told(app) == "go_back"
@@ -240,7 +226,8 @@ test "a machine isn't told to switch once it's known to be tied to one that stay
 
 test "a group under way may be tied to another of its wave, unless that one is going back" {
   with_server(() => {
-    [app, db] = switching_apart("a.app a.db") else panic("two agents")
+    (app, db) = (add_machine("a.app"), add_machine("a.db"))
+    start_switch(saturday, [app, db])
     confirm(app, "switch")
     other_phase = each(Phase.switching, :verifying, :moved, :going_back)
     if other_phase != :switching { confirm(db, "switch") }
@@ -256,7 +243,8 @@ test "a group under way may be tied to another of its wave, unless that one is g
 
 // Two groups of one wave. a.db is done, and a.app is verifying when it reports a tie to it.
 fn tied_late() -> (TestClient, TestClient) {
-  [app, db] = switching_apart("a.app a.db") else panic("two agents")
+  (app, db) = (add_machine("a.app"), add_machine("a.db"))
+  start_switch(saturday, [app, db])
   scene.finish_switch([db])
   confirm(app, "switch")
   expect report(app, "app", "db!").status() == 204
@@ -278,7 +266,8 @@ test "groups of one wave that are tied late both finish, and then go back togeth
 
 test "a group doesn't wait for one that it's tied to late, but goes back if that one fails" {
   with_server(() => {
-    [app, db] = switching_apart("a.app a.db") else panic("two agents")
+    (app, db) = (add_machine("a.app"), add_machine("a.db"))
+    start_switch(saturday, [app, db])
     confirm(app, "switch")
     _ = report(app, "app", "db!")
     confirm(app, "verify")
@@ -291,7 +280,8 @@ test "a group doesn't wait for one that it's tied to late, but goes back if that
 
 test "groups that are tied late go back together if either is late at the weekend's end" {
   with_server(() => {
-    [app, db] = switching_apart("a.app a.db") else panic("two agents")
+    (app, db) = (add_machine("a.app"), add_machine("a.db"))
+    start_switch(saturday, [app, db])
     _ = report(app, "app", "db!")
     (is_app_done, is_db_done) = each((true, false), (false, true), (false, false))
     if is_app_done { scene.finish_switch([app]) }
@@ -306,7 +296,8 @@ test "groups that are tied late go back together if either is late at the weeken
 
 test "if one group verifies as another that it's tied to fails, both go back" {
   with_server(() => {
-    [app, db] = switching_apart("a.app a.db") else panic("two agents")
+    (app, db) = (add_machine("a.app"), add_machine("a.db"))
+    start_switch(saturday, [app, db])
     confirm(app, "switch")
     id = app.get("/agent/instruction").text_at("id")
     simulate(only: [], () => {
@@ -324,10 +315,8 @@ test "a late tie sends a group back unless every machine that it reaches has lef
   with_server(() => {
     app = add_machine("a.app")
     (first, second) = (add_machine("b.db1", names: "db"), add_machine("b.db2", names: "db"))
-    approve_wave(saturday)
     started = each(0..=2)
-    for agent in [app, first, second][..=started] { confirm(agent, "prepare") }
-    open_weekend(saturday)
+    start_switch(saturday, [app, first, second][..=started])
     confirm(app, "switch")
     _ = report(app, "app", "b/db!")
     expect [app, first, second].map(told) == match started {
@@ -341,10 +330,7 @@ test "a late tie sends a group back unless every machine that it reaches has lef
 test "a group doesn't start while it's tied to another of its wave, even one that's done" {
   with_server(() => {
     (app, db) = (add_machine("a.app"), add_machine("a.db"))
-    approve_wave(saturday)
-    confirm(db, "prepare")
-    open_weekend(saturday)
-    scene.finish_switch([db])
+    move_all(saturday, [db])
     _ = report(app, "app", "db!")
     confirm(app, "prepare")
     wait(2m)
@@ -364,7 +350,8 @@ test "a group under way goes back if the machine that it's tied to is retired" {
 
 test "a group under way goes back if it's tied to a name that nobody claims" {
   with_server(() => {
-    [app] = switching_apart("a.app") else panic("one agent")
+    app = add_machine("a.app")
+    start_switch(saturday, [app])
     confirm(app, "switch")
     _ = report(app, "app", "san!")
     expect told(app) == "go_back"
@@ -374,7 +361,8 @@ test "a group under way goes back if it's tied to a name that nobody claims" {
 
 test "a group under way goes back if an outsider claims a name that it's tied to" {
   with_server(() => {
-    (app, db) = switching_pair()
+    (app, db) = add_tied_pair()
+    start_switch(saturday, [app, db])
     replica = add_machine("a.replica", names: "app")
     expect told(app) == "switch"
     _ = report(replica, "db", "")
@@ -385,15 +373,10 @@ test "a group under way goes back if an outsider claims a name that it's tied to
 test "a group doesn't finish in a later wave than a machine that it's tied to" {
   with_server(() => {
     db = add_machine("b.db")
-    approve_wave(saturday)
-    confirm(db, "prepare")
-    open_weekend(saturday)
-    scene.finish_switch([db])
+    move_all(saturday, [db])
 
     app = add_machine("a.app")
-    approve_wave(next_saturday)
-    confirm(app, "prepare")
-    open_weekend(next_saturday)
+    start_switch(next_saturday, [app])
     if each(true, false) { confirm(app, "switch") }
     _ = report(app, "app", "b/db!")
     expect [app, db].map(told) == ["go_back", "go_back"]
@@ -403,7 +386,8 @@ test "a group doesn't finish in a later wave than a machine that it's tied to" {
 
 test "a late tie within a group, or a late connection that can be bridged, doesn't send it back" {
   with_server(() => {
-    (app, db) = switching_pair()
+    (app, db) = add_tied_pair()
+    start_switch(saturday, [app, db])
     _ = report(db, "db", "app! san")
     scene.finish_switch([app, db])
     expect [app, db].map(told) == ["done", "done"]
@@ -413,10 +397,7 @@ test "a late tie within a group, or a late connection that can be bridged, doesn
 test "groups that share a tied name go back together, even if its caller is at home" {
   with_server(() => {
     (first, second) = (add_machine("a.db1", names: "db"), add_machine("a.db2", names: "db"))
-    approve_wave(saturday)
-    for agent in [first, second] { confirm(agent, "prepare") }
-    open_weekend(saturday)
-    scene.finish_switch([first, second])
+    move_all(saturday, [first, second])
     _ = add_machine("b.app", "a/db!")
     expect told(second) == "done"
     _ = scene.recall(ann(), saturday, 0)
@@ -429,15 +410,13 @@ test "each machine down a chain of ties is told which machine set it off" {
     (app, db) = add_tied_pair()
     (mail, san, web) = (add_machine("a.mail", "san!"), add_machine("a.san"), add_machine("a.web"))
     agents = [app, db, mail, san, web]
-    approve_wave(saturday)
-    for agent in agents { confirm(agent, "prepare") }
-    open_weekend(saturday)
+    start_switch(saturday, agents)
     scene.finish_switch([mail, san, web])
     _ = report(mail, "mail", "app!")
     _ = report(web, "web", "san!")
 
     scene.fail_step(db)
-    for agent in agents { confirm(agent, "go_back") }
+    confirm_all(agents, "go_back")
     expect ["a.mail", "a.san", "a.web"].all(id => problem(id).contains("a.db"))
   })
 }

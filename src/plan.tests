@@ -3,8 +3,9 @@ import server/scenarios { day, move_clock }
 import ./calendar
 import ./state { Approval, Machine, Move, Wave }
 import ./scene {
-  add_machine, add_machines, add_tied_pair, ann, approve, bo, booked, enroll, next_saturday, offer,
-  plan, put_application, refusal, report, saturday, set_window, sunday, with_server,
+  add_machine, add_machines, add_tied_pair, ann, approve, bo, booked, confirm_all, enroll, move_all,
+  next_saturday, offer, plan, put_application, refusal, report, saturday, set_window, sunday,
+  with_server,
 }
 
 with scenarios
@@ -61,7 +62,7 @@ test "a group stays in an approved wave when another of its move is tied to an o
     scene.open_weekend(saturday)
     (app, db) = add_tied_pair()
     scene.approve_wave(next_saturday)
-    for agent in [app, db] { scene.confirm(agent, "prepare") }
+    confirm_all([app, db], "prepare")
     before = ann().get("/waves/{next_saturday}")
 
     _ = report(app, "app", "db")
@@ -229,10 +230,7 @@ test "an application's groups start, go back and get bridges separately" {
 test "a group that's tied to a moved machine doesn't hold back the rest of its application" {
   with_server(() => {
     db = add_machine("a.db")
-    scene.approve_wave(saturday)
-    scene.confirm(db, "prepare")
-    scene.open_weekend(saturday)
-    scene.finish_switch([db])
+    move_all(saturday, [db])
 
     _ = add_machine("a.app", "db!")
     _ = add_machines("a.web")

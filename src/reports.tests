@@ -1,6 +1,9 @@
 import tasks
 import server/scenarios { kill, start }
-import ./scene { add_machine, ann, bo, enroll, groups, refusal, report, saturday, with_server }
+import ./scene {
+  add_machine, ann, bo, confirm_all, enroll, groups, move_all, refusal, report, saturday,
+  with_server,
+}
 
 with scenarios
 
@@ -88,10 +91,7 @@ test "an agent ends a tie by reporting its company, name and port as bridgeable 
 test "a bridged connection that's carried over doesn't end a tie on the same port" {
   with_server(() => {
     (app, db) = (add_machine("a.app", "db"), add_machine("a.db"))
-    scene.approve_wave(saturday)
-    scene.confirm(db, "prepare")
-    scene.open_weekend(saturday)
-    scene.finish_switch([db])
+    move_all(saturday, [db])
     for calls in ["db!", ""] { _ = report(app, "app", calls) }
     expect calls_of_app() == "db:443! db:443"
   })
@@ -182,7 +182,7 @@ test "the names that are kept count toward a report's limit, and leave its machi
     expect report(db, "{others} sql", "").status() == 204
 
     scene.approve_wave(saturday)
-    for agent in [db, web] { scene.confirm(agent, "prepare") }
+    confirm_all([db, web], "prepare")
     expect report(db, others, "").status() == 204
     scene.open_weekend(saturday)
     expect scene.told(db) == "switch"

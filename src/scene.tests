@@ -155,16 +155,8 @@ pub fn confirm(agent: TestClient, action: Str) {
   expect send_result(agent, instruction.text_at("id"), true).status() == 204
 }
 
-// Sets the server's clock to a time in RFC 3339.
-pub fn move_to(when: Str) {
-  target = time.parse(when) else panic("that's a time")
-  scenarios.move_clock(target - Moment.from_ms(scenarios.checkpoint().at))
-}
-
-// Goes to the start of the weekend, and gives the server a moment to notice.
-pub fn open_weekend(date: Str) {
-  move_to("{date}T00:00:00Z")
-  scenarios.wait(5s)
+pub fn confirm_all(agents: [TestClient], action: Str) {
+  for agent in agents { confirm(agent, action) }
 }
 
 // Has the agent say that its step failed.
@@ -172,11 +164,36 @@ pub fn fail_step(agent: TestClient) {
   expect send_result(agent, agent.get("/agent/instruction").text_at("id"), false).status() == 204
 }
 
-// Takes a group that's switching to the combined network.
+fn time_until(when: Str) -> Duration {
+  (time.parse(when) else panic("that's a time")) - Moment.from_ms(scenarios.checkpoint().at)
+}
+
+// Sets the server's clock to a time in RFC 3339.
+pub fn move_to(when: Str) { scenarios.move_clock(time_until(when)) }
+
+// Goes to the start of the weekend, unless it has begun, and gives the server a moment to notice.
+pub fn open_weekend(date: Str) {
+  scenarios.move_clock(max(time_until("{date}T00:00:00Z"), 0s))
+  scenarios.wait(5s)
+}
+
+// Has the wave approved, and starts these machines switching. Its others aren't ready, so they stay
+// at home.
+pub fn start_switch(date: Str, agents: [TestClient]) {
+  approve_wave(date)
+  confirm_all(agents, "prepare")
+  open_weekend(date)
+}
+
+// Takes machines that are switching to the combined network.
 pub fn finish_switch(agents: [TestClient]) {
-  for action in ["switch", "verify"] {
-    for agent in agents { confirm(agent, action) }
-  }
+  for action in ["switch", "verify"] { confirm_all(agents, action) }
+}
+
+// Takes machines that are at home all the way there.
+pub fn move_all(date: Str, agents: [TestClient]) {
+  start_switch(date, agents)
+  finish_switch(agents)
 }
 
 // Sends back the wave's group at this position.

@@ -2,8 +2,8 @@ import json
 import tasks
 import server/scenarios { TestClient, kill, start, wait }
 import ./scene {
-  add_machine, ann, avoiding, bo, confirm, enroll, report, saturday, set_window, sunday, told,
-  with_server,
+  add_machine, ann, avoiding, bo, confirm, confirm_all, enroll, report, saturday, set_window,
+  sunday, told, with_server,
 }
 
 with scenarios
@@ -76,7 +76,7 @@ fn hold_payroll() -> TestClient {
   scene.offer(scene.next_saturday, 5)
   scene.open_weekend(saturday)
   set_window("a.pay", avoiding(saturday))
-  for agent in [pay, web] { confirm(agent, "prepare") }
+  confirm_all([pay, web], "prepare")
   wait(5s)
   expect told(web) == "switch" and told(pay) == "wait"
   expect ann().get("/waves/{saturday}").json_at("moves.0.holds.outside_window") == `["a.pay"]`
