@@ -1,7 +1,7 @@
-import server/scenarios { TestClient, day, move_clock }
+import server/scenarios { day, move_clock }
 import ./scene {
-  add_machine, add_tied_pair, ann, approve, bo, confirm, confirm_all, enroll, offer, plan, refusal,
-  report, saturday, send_result, start_switch, told, with_server,
+  add_machine, add_tied_pair, ann, approve, bo, confirm, confirm_all, enroll, instruction_id, offer,
+  plan, problem_of, refusal, report, saturday, send_result, start_switch, told, with_server,
 }
 
 with scenarios
@@ -18,7 +18,7 @@ test "an agent is told to prepare only while both companies approve its wave" {
     _ = approve(bo(), saturday)
     expect told(db) == "prepare"
 
-    id = db.get("/agent/instruction").text_at("id")
+    id = instruction_id(db)
     if each(true, false) {
       _ = bo().delete("/waves/{saturday}/approval")
     } else {
@@ -37,7 +37,7 @@ test "an agent can take back that it's ready, and its problem is shown" {
     confirm(db, "prepare")
     expect told(db) == "wait"
 
-    expect send_result(db, db.get("/agent/instruction").text_at("id"), false).status() == 204
+    expect send_result(db, instruction_id(db), false).status() == 204
     expect told(db) == "prepare"
     expect bo().get("/machines/a.db").text_at("problem") == "no route"
   })
@@ -47,7 +47,7 @@ test "a rename makes the name's claimants and callers prepare again" {
   with_server(() => {
     (db, web, mail) = (add_machine("b.db"), add_machine("b.web", "db"), add_machine("b.mail"))
     scene.approve_wave(saturday)
-    outdated = db.get("/agent/instruction").text_at("id")
+    outdated = instruction_id(db)
     confirm_all([db, web, mail], "prepare")
 
     _ = bo().put("/renames/db", `{"to":"db-b"}`)
@@ -67,7 +67,7 @@ test "an agent prepares again even if its setup is changed back" {
     confirm_all([db, web], "prepare")
 
     _ = bo().put("/renames/db", `{"to":"db-b"}`)
-    begun = db.get("/agent/instruction").text_at("id")
+    begun = instruction_id(db)
     _ = bo().delete("/renames/db")
     expect refusal(send_result(db, begun, each(true, false))) == "409 stale_instruction"
 
@@ -129,25 +129,19 @@ test "an agent's report or result that's sent twice without a key counts once" {
   })
 }
 
-// `problem` is in JSON.
-fn answer(agent: TestClient, ok: Bool, problem: Str) -> Int {
-  id = json.quote(agent.get("/agent/instruction").text_at("id"))
-  agent.post("/agent/result", "\{\"instruction\":{id},\"ok\":{ok},\"problem\":{problem}}").status()
-}
-
 test "a failure to switch counts, though its problem is long or null" {
   with_server(() => {
     (app, db) = add_tied_pair()
     start_switch(saturday, [app, db])
     confirm(db, "switch")
-    expect answer(app, false, json.quote("x".repeat(65_536))) == 413 and told(app) == "switch"
+    id = instruction_id(app)
+    expect send_result(app, id, false, "x".repeat(65_536)).status() == 413 and told(app) == "switch"
 
     is_null = each(false, true)
-    expect answer(app, false, if is_null { "null" } else { json.quote("x" + "é".repeat(5_000)) })
-      == 204
+    long = "x" + "é".repeat(5_000)
+    expect send_result(app, id, false, if is_null { none } else { long }).status() == 204
     expect [app, db].map(told) == ["go_back", "go_back"]
-    expect ann().get("/machines/a.app").text_at("problem")
-      == if is_null { "failed" } else { "x" + "é".repeat(499) }
+    expect problem_of("a.app") == if is_null { "failed" } else { "x" + "é".repeat(499) }
   })
 }
 
@@ -179,11 +173,11 @@ test "an answer counts at every step whatever its problem, of which as much is k
     }
 
     if step is :go_back { _ = scene.recall(ann(), saturday, 0) }
-    expect answer(app, ok, sent.map(it => json.quote(it)) else "null") == 204
+    expect send_result(app, instruction_id(app), ok, sent).status() == 204
     expect told(app) == if ok { "wait" } else if step is :prepare { "prepare" } else { "go_back" }
     if ok { return }
 
-    (whole, kept) = (sent else "failed", ann().get("/machines/a.app").text_at("problem"))
+    (whole, kept) = (sent else "failed", problem_of("a.app"))
     expect whole.starts_with(kept) and kept.size <= 1_000
     if whole[kept.size..].char_list().first() is some(next) {
       expect kept.size + next.utf8_size() > 1_000

@@ -1,6 +1,6 @@
 import tasks
 import server/scenarios { TestClient, anonymous, count_writes_containing, kill, start }
-import ./scene { add_machine, ann, bo, enroll, refusal, report, with_key, with_server }
+import ./scene { add_machine, ann, bo, enroll, names_of, refusal, report, with_key, with_server }
 
 with scenarios
 
@@ -64,7 +64,7 @@ test "a retired machine leaves nothing for the next one with its label" {
     expect ann().get("/machines/a.db").status() == 404
 
     successor = enroll("a.db").with_header("idempotency-key", "first")
-    expect ann().get("/machines/a.db").json_at("names") == "[]"
+    expect names_of("a.db") == "[]"
     expect report(db, "db", "").status() == 401
     expect report(successor, "sql", "").status() == 204
   })

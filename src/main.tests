@@ -4,8 +4,8 @@ import server/access_test { Customer }
 import server/request_search
 import server/scenarios { anonymous, kill, power_loss, start, wait }
 import ./scene {
-  add_machine, add_tied_pair, ann, approve_wave, bo, confirm, enroll, open_weekend, saturday,
-  start_switch, told, with_server,
+  add_machine, add_tied_pair, ann, approve_wave, bo, confirm, enroll, instruction_id, open_weekend,
+  saturday, start_switch, told, with_server,
 }
 
 with scenarios
@@ -72,7 +72,7 @@ test "whatever fails as the last member gets ready, the group switches together"
     approve_wave(saturday)
     open_weekend(saturday)
     confirm(app, "prepare")
-    id = db.get("/agent/instruction").text_at("id")
+    id = instruction_id(db)
 
     answered = simulate(() => {
       reply = scene.send_result(db, id, true)
@@ -98,7 +98,7 @@ test "whatever fails as a member gives up, the group goes back together" {
   with_server(() => {
     (app, db) = add_tied_pair()
     start_switch(saturday, [app, db])
-    id = db.get("/agent/instruction").text_at("id")
+    id = instruction_id(db)
 
     answered = simulate(() => scene.send_result(db, id, false))
     expect told(app) == told(db)

@@ -3,15 +3,13 @@ import server/scenarios { TestClient, kill, start, wait }
 import ./state { Machine }
 import ./scene {
   add_machine, add_machines, add_tied_pair, ann, approve_wave, bo, booked, confirm, confirm_all,
-  enroll, move_all, next_saturday, offer, open_weekend, plan, refusal, report, saturday,
-  start_switch, told, with_server,
+  enroll, instruction_id, move_all, next_saturday, offer, open_weekend, plan, problem_of, refusal,
+  report, saturday, start_switch, told, with_server,
 }
 
 with scenarios
 
 fn phase() -> Text { ann().get("/waves/{saturday}").text_at("moves.0.phase") }
-
-fn problem(id: Str) -> Text { ann().get("/machines/{id}").text_at("problem") }
 
 test "a group switches when its weekend begins, and takes each step together" {
   with_server(() => {
@@ -49,7 +47,7 @@ test "a member can take back that it's ready while an approval is withdrawn" {
   with_server(() => {
     (app, db) = add_tied_pair()
     approve_wave(saturday)
-    id = db.get("/agent/instruction").text_at("id")
+    id = instruction_id(db)
     confirm_all([app, db], "prepare")
     _ = bo().delete("/waves/{saturday}/approval")
     taken_back = scene.send_result(db, id, false)
@@ -69,7 +67,7 @@ test "a ready group switches within a minute of its clash being settled" {
     open_weekend(saturday)
     wait(5m)
     expect told(db) == "wait"
-    expect scene.send_result(db, db.get("/agent/instruction").text_at("id"), true).status() == 204
+    expect scene.send_result(db, instruction_id(db), true).status() == 204
     _ = bo().put("/renames/db", `{"to":"db-b"}`)
     wait(61s)
     expect told(db) == "switch"
@@ -134,7 +132,7 @@ test "if one member fails, all go back, and the group can then be planned again"
     start_switch(saturday, [app, db])
     confirm(app, "switch")
     if each(true, false) { confirm(db, "switch") }
-    outdated = app.get("/agent/instruction").text_at("id")
+    outdated = instruction_id(app)
     scene.fail_step(db)
     expect refusal(scene.send_result(app, outdated, true)) == "409 stale_instruction"
 
@@ -143,7 +141,7 @@ test "if one member fails, all go back, and the group can then be planned again"
     expect told(app) == "wait" and phase() == "going_back"
     confirm(db, "go_back")
     expect booked(saturday).is_empty()
-    expect ann().get("/machines/a.db").text_at("problem") == "no route"
+    expect problem_of("a.db") == "no route"
 
     _ = ann().delete("/waves/{saturday}/approval")
     approve_wave(saturday)
@@ -206,7 +204,7 @@ test "a group that's tied to an unmoved machine while it's under way goes back" 
     }
 
     expect [app, db].map(told) == ["go_back", "go_back"]
-    expect ann().get("/machines/a.app").text_at("problem").contains("hadn't moved")
+    expect problem_of("a.app").contains("hadn't moved")
   })
 }
 
@@ -258,7 +256,7 @@ test "groups of one wave that are tied late both finish, and then go back togeth
     expect [app, db].map(told) == ["done", "done"]
     expect scene.recall(ann(), saturday, 1).status() == 204
     expect [app, db].map(told) == ["go_back", "go_back"]
-    expect problem("a.app")
+    expect problem_of("a.app")
       == "It was sent back because its group is tied to that of a.db, which went back."
     expect not ann().get("/machines/a.db").contains("problem")
   })
@@ -274,7 +272,7 @@ test "a group doesn't wait for one that it's tied to late, but goes back if that
     expect [app, db].map(told) == ["done", "switch"]
     scene.fail_step(db)
     expect [app, db].map(told) == ["go_back", "go_back"]
-    expect problem("a.db") == "no route" and problem("a.app").contains("a.db")
+    expect problem_of("a.db") == "no route" and problem_of("a.app").contains("a.db")
   })
 }
 
@@ -289,8 +287,8 @@ test "groups that are tied late go back together if either is late at the weeken
     scene.move_to("2027-03-08T00:00:00Z")
     wait(5s)
     expect [app, db].map(told) == ["go_back", "go_back"]
-    expect problem("a.app").contains(if is_app_done { "a.db" } else { "still switching" })
-    expect problem("a.db").contains(if is_db_done { "a.app" } else { "still switching" })
+    expect problem_of("a.app").contains(if is_app_done { "a.db" } else { "still switching" })
+    expect problem_of("a.db").contains(if is_db_done { "a.app" } else { "still switching" })
   })
 }
 
@@ -299,7 +297,7 @@ test "if one group verifies as another that it's tied to fails, both go back" {
     (app, db) = (add_machine("a.app"), add_machine("a.db"))
     start_switch(saturday, [app, db])
     confirm(app, "switch")
-    id = app.get("/agent/instruction").text_at("id")
+    id = instruction_id(app)
     simulate(only: [], () => {
       _ = tasks.all(
         () => [report(app, "app", "db!"), scene.send_result(app, id, true)],
@@ -344,7 +342,7 @@ test "a group under way goes back if the machine that it's tied to is retired" {
     expect told(app) == "verify"
     expect ann().delete("/machines/a.db").status() == 204
     expect told(app) == "go_back"
-    expect ann().get("/machines/a.app").text_at("problem").contains("hadn't moved")
+    expect problem_of("a.app").contains("hadn't moved")
   })
 }
 
@@ -355,7 +353,7 @@ test "a group under way goes back if it's tied to a name that nobody claims" {
     confirm(app, "switch")
     _ = report(app, "app", "san!")
     expect told(app) == "go_back"
-    expect ann().get("/machines/a.app").text_at("problem").contains("hadn't moved")
+    expect problem_of("a.app").contains("hadn't moved")
   })
 }
 
@@ -380,7 +378,7 @@ test "a group doesn't finish in a later wave than a machine that it's tied to" {
     if each(true, false) { confirm(app, "switch") }
     _ = report(app, "app", "b/db!")
     expect [app, db].map(told) == ["go_back", "go_back"]
-    expect problem("a.app").contains("hadn't moved") and problem("b.db").contains("a.app")
+    expect problem_of("a.app").contains("hadn't moved") and problem_of("b.db").contains("a.app")
   })
 }
 
@@ -417,6 +415,6 @@ test "each machine down a chain of ties is told which machine set it off" {
 
     scene.fail_step(db)
     confirm_all(agents, "go_back")
-    expect ["a.mail", "a.san", "a.web"].all(id => problem(id).contains("a.db"))
+    expect ["a.mail", "a.san", "a.web"].all(id => problem_of(id).contains("a.db"))
   })
 }

@@ -1,7 +1,7 @@
 import tasks
 import server/scenarios { kill, start }
 import ./scene {
-  add_machine, ann, bo, confirm_all, enroll, groups, move_all, refusal, report, saturday,
+  add_machine, ann, bo, confirm_all, enroll, groups, move_all, names_of, refusal, report, saturday,
   with_server,
 }
 
@@ -47,8 +47,6 @@ test "a report needs a name, and has to say whether each connection can be bridg
   })
 }
 
-fn group_count() -> Int { ann().get("/groups").int_at("groups.size") }
-
 // The connections that are shown for a.app, written as `report` takes them.
 fn calls_of_app() -> Text {
   shown = ann().get("/machines/a.app").json_at("connections")
@@ -63,15 +61,15 @@ test "a tie that a report leaves out stays until it's forgotten, and returns if 
     _ = report(app, "app", "")
     kill()
     start([])
-    expect group_count() == 1 and calls_of_app() == "db:5432!"
+    expect groups().size == 1 and calls_of_app() == "db:5432!"
     scene.offer(saturday, 1)
     expect scene.plan().json_at("left_out") == `[{"machines":["a.app","a.db"],"reason":"no_room"}]`
 
     tie = `{"to":"db","port":5432,"bridgeable":false}`
     expect ann().post("/machines/a.app/forget", tie).status() == 204
-    expect group_count() == 2
+    expect groups().size == 2
     _ = report(app, "app", "db:5432!")
-    expect group_count() == 1
+    expect groups().size == 1
   })
 }
 
@@ -80,11 +78,11 @@ test "an agent ends a tie by reporting its company, name and port as bridgeable 
     app = add_machine("a.app", "db:5432!")
     _ = add_machine("a.db")
     _ = report(app, "app", "db:5433")
-    expect group_count() == 1 and calls_of_app() == "db:5432! db:5433"
+    expect groups().size == 1 and calls_of_app() == "db:5432! db:5433"
     _ = report(app, "app", each("b/db:5432", "sql:5432", "db:5432 db:5432!"))
-    expect group_count() == 1
+    expect groups().size == 1
     _ = report(app, "app", each("db:5432", "a/DB.:5432"))
-    expect group_count() == 2 and calls_of_app() == "db:5432"
+    expect groups().size == 2 and calls_of_app() == "db:5432"
   })
 }
 
@@ -118,8 +116,6 @@ test "the ties that are kept count toward a report's limit" {
     expect report(app, "app", "mail db:1!").status() == 204
   })
 }
-
-fn names_of(id: Str) -> Text { ann().get("/machines/{id}").json_at("names") }
 
 test "a machine that leaves out a tied name moves with its caller, and keeps its names after" {
   with_server(() => {

@@ -70,6 +70,9 @@ pub fn add_tied_pair() -> (TestClient, TestClient) {
   (add_machine("a.app", "db!"), add_machine("a.db"))
 }
 
+pub fn names_of(id: Str) -> Text { ann().get("/machines/{id}").json_at("names") }
+pub fn problem_of(id: Str) -> Text { ann().get("/machines/{id}").text_at("problem") }
+
 // A scene starts on the Monday before this day, just after 09:00.
 pub const saturday: Str = "2027-03-06"
 pub const sunday: Str = "2027-03-07"
@@ -143,8 +146,11 @@ pub fn approve_wave(date: Str) {
 
 pub fn told(agent: TestClient) -> Text { agent.get("/agent/instruction").text_at("action") }
 
-pub fn send_result(agent: TestClient, instruction: Str, ok: Bool) -> Reply {
-  body = json.object().put("instruction", instruction).put("ok", ok).put("problem", "no route")
+pub fn instruction_id(agent: TestClient) -> Text { agent.get("/agent/instruction").text_at("id") }
+
+// A `problem` that's none is sent as null.
+pub fn send_result(agent: TestClient, id: Str, ok: Bool, problem: Str? = "no route") -> Reply {
+  body = json.object().put("instruction", id).put("ok", ok).put("problem", problem)
   agent.post("/agent/result", body.finish())
 }
 
@@ -161,7 +167,7 @@ pub fn confirm_all(agents: [TestClient], action: Str) {
 
 // Has the agent say that its step failed.
 pub fn fail_step(agent: TestClient) {
-  expect send_result(agent, agent.get("/agent/instruction").text_at("id"), false).status() == 204
+  expect send_result(agent, instruction_id(agent), false).status() == 204
 }
 
 fn time_until(when: Str) -> Duration {
