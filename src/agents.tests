@@ -1,7 +1,8 @@
 import server/scenarios { day, move_clock }
 import ./scene {
-  add_machine, add_tied_pair, ann, approve, bo, confirm, confirm_all, enroll, instruction_id, offer,
-  plan, problem_of, refusal, report, saturday, send_result, start_switch, told, with_server,
+  add_machine, add_tied_pair, ann, approve, approve_wave, bo, confirm, confirm_all, enroll,
+  instruction_id, next_saturday, offer, open_weekend, plan, problem_of, refusal, report, saturday,
+  send_result, start_switch, told, with_server,
 }
 
 with scenarios
@@ -33,7 +34,7 @@ test "an agent is told to prepare only while both companies approve its wave" {
 test "an agent can take back that it's ready, and its problem is shown" {
   with_server(() => {
     db = add_machine("a.db")
-    scene.approve_wave(saturday)
+    approve_wave(saturday)
     confirm(db, "prepare")
     expect told(db) == "wait"
 
@@ -43,10 +44,24 @@ test "an agent can take back that it's ready, and its problem is shown" {
   })
 }
 
+test "a machine's problem goes once it's ready, whatever that answer's own problem says" {
+  with_server(() => {
+    open_weekend(saturday)
+    web = add_machine("a.web")
+    approve_wave(next_saturday)
+    expect told(web) == "prepare"
+    expect send_result(web, instruction_id(web), false, "disk full").status() == 204
+    expect ann().get("/machines").text_at("machines.0.problem") == "disk full"
+
+    expect send_result(web, instruction_id(web), true, "slow disk").status() == 204
+    expect not ann().get("/machines").contains("problem") and told(web) == "wait"
+  })
+}
+
 test "a rename makes the name's claimants and callers prepare again" {
   with_server(() => {
     (db, web, mail) = (add_machine("b.db"), add_machine("b.web", "db"), add_machine("b.mail"))
-    scene.approve_wave(saturday)
+    approve_wave(saturday)
     outdated = instruction_id(db)
     confirm_all([db, web, mail], "prepare")
 
@@ -63,7 +78,7 @@ test "a rename makes the name's claimants and callers prepare again" {
 test "an agent prepares again even if its setup is changed back" {
   with_server(() => {
     (db, web) = (add_machine("b.db"), add_machine("b.web", "db"))
-    scene.approve_wave(saturday)
+    approve_wave(saturday)
     confirm_all([db, web], "prepare")
 
     _ = bo().put("/renames/db", `{"to":"db-b"}`)
@@ -71,7 +86,7 @@ test "an agent prepares again even if its setup is changed back" {
     _ = bo().delete("/renames/db")
     expect refusal(send_result(db, begun, each(true, false))) == "409 stale_instruction"
 
-    scene.open_weekend(saturday)
+    open_weekend(saturday)
     expect [db, web].map(told) == ["prepare", "prepare"]
   })
 }
@@ -81,7 +96,7 @@ test "an agent prepares again even if its own report restores its setup" {
     _ = add_machine("b.db")
     web = add_machine("b.web", "db")
     _ = bo().put("/renames/db", `{"to":"db-b"}`)
-    scene.approve_wave(saturday)
+    approve_wave(saturday)
     confirm(web, "prepare")
     expect bo().put("/renames/db", `{"to":"db-b"}`).status() == 204 and told(web) == "wait"
 
@@ -99,8 +114,8 @@ test "an agent prepares again even if its own report restores its setup" {
 test "an agent's report or result that's sent twice without a key counts once" {
   with_server(() => {
     (db, app) = (add_machine("a.db"), add_machine("a.app", "db! mail"))
-    scene.approve_wave(saturday)
-    scene.open_weekend(saturday)
+    approve_wave(saturday)
+    open_weekend(saturday)
     shown = ["/waves/{saturday}", "/machines/a.app", "/machines/a.db", "/bridges"]
     failing = each(0..=4)  // The step that fails, if any.
     for step in 0..4 {
@@ -164,9 +179,9 @@ test "an answer counts at every step whatever its problem, of which as much is k
   }
 
   with_server(() => {
-    scene.open_weekend(saturday)
+    open_weekend(saturday)
     (app, db) = add_tied_pair()
-    scene.approve_wave(saturday)
+    approve_wave(saturday)
     for earlier in Step.all[..Int(step)] {
       confirm_all([app, db], earlier.name)
       scenarios.wait(5s)

@@ -1,7 +1,7 @@
 import server/scenarios { TestClient, kill, start }
 import ./scene {
-  add_machine, ann, approve_wave, bo, confirm, finish_switch, mark, marked, move_all, next_saturday,
-  refusal, report, saturday, start_switch, unmark, with_server,
+  add_machine, ann, approve_wave, bo, confirm, fail_step, finish_switch, mark, marked, move_all,
+  next_saturday, open_weekend, refusal, report, saturday, start_switch, told, unmark, with_server,
 }
 
 with scenarios
@@ -85,8 +85,26 @@ test "a wave's bridges are known before it's approved" {
     expect listed(second, "during") == ["db:443 a.app"] and listed(second, "after").is_empty()
 
     scene.move_to("2027-03-09T09:00:00Z")
-    expect scene.refusal(ann().get(first)) == "409 wave_closed"
+    expect refusal(ann().get(first)) == "409 wave_closed"
     expect listed(second, "after") == ["db:443 a.app"]
+  })
+}
+
+test "a forecast counts on a group that's under way, but not on one that's going back or is back" {
+  with_server(() => {
+    open_weekend(saturday)
+    web = add_machine("a.web", "db")
+    _ = add_machine("a.db")
+    start_switch(saturday, [web])
+    confirm(web, "switch")
+    path = "/waves/{saturday}/bridges"
+    expect listed() == ["db:443 a.web"] and listed(path, "after").is_empty()
+
+    expect told(web) == "verify"
+    fail_step(web)
+    expect listed() == ["db:443 a.web"] and listed(path, "after") == ["db:443 a.web"]
+    confirm(web, "go_back")
+    expect listed().is_empty() and listed(path, "after") == ["db:443 a.web"]
   })
 }
 

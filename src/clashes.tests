@@ -1,7 +1,7 @@
 import server/scenarios { wait }
 import ./scene {
-  add_machine, ann, bo, confirm, move_all, refusal, report, saturday, start_switch, told,
-  with_server,
+  add_machine, ann, bo, confirm, move_all, open_weekend, refusal, report, saturday, start_switch,
+  told, with_server,
 }
 
 with scenarios
@@ -151,5 +151,23 @@ test "a new name clashes with a later call of it on either company's network" {
     expect (if owner == "a" { ann() } else { bo() }).put("/renames/sql", `{"to":"x"}`).status()
       == 204
     expect clashing_names().is_empty()
+  })
+}
+
+test "a rename outlasts its name's last claimant, and applies to the next one" {
+  with_server(() => {
+    open_weekend(saturday)
+    _ = add_machine("a.db")
+    _ = ann().put("/renames/db", `{"to":"sql"}`)
+    _ = ann().delete("/machines/a.db")
+    _ = add_machine("b.sql")
+    expect ann().get("/renames").json_at("renames") == `[{"company":"a","name":"db","to":"sql"}]`
+    expect clashing_names().is_empty()
+
+    db2 = add_machine("a.db2", names: "db")
+    expect db2.get("/agent/instruction").json_at("names") == `["sql"]`
+    expect ann().get("/clashes").json_at("clashes")
+      == `[{"name":"sql","claims":[{"company":"a","name":"db","machines":["a.db2"]},`
+        + `{"company":"b","name":"sql","machines":["b.sql"]}]}]`
   })
 }

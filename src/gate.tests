@@ -1,6 +1,7 @@
 import server/scenarios { move_clock }
 import ./scene {
-  add_machine, add_tied_pair, ann, approve_wave, bo, confirm, report, saturday, with_server,
+  add_machine, add_tied_pair, ann, approve_wave, bo, confirm, open_weekend, report, saturday, told,
+  with_server,
 }
 
 with scenarios
@@ -94,5 +95,25 @@ test "a group is held by a later tie to or from an outsider, or to an unknown ma
     _ = report(first, first_says.0, first_says.1)
     _ = report(second, second_says.0, second_says.1)
     expect hold("loose_ties") == db_of_a
+  })
+}
+
+test "loose ties are listed with the group's own first, and each goes as soon as it's mended" {
+  with_server(() => {
+    open_weekend(saturday)
+    app = add_machine("a.app")
+    approve_wave(saturday)
+    _ = report(app, "app", "san!")
+    _ = add_machine("b.bi", "a/app!")
+    expect hold("loose_ties") == `[{"company":"a","name":"san"},{"company":"a","name":"app"}]`
+
+    _ = bo().delete("/machines/b.bi")
+    expect hold("loose_ties") == `[{"company":"a","name":"san"}]`
+    _ = report(app, "app san", "san!")
+    expect hold("loose_ties") == "[]"
+
+    confirm(app, "prepare")
+    scenarios.wait(5s)
+    expect told(app) == "switch"
   })
 }

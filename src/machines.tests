@@ -1,6 +1,9 @@
 import tasks
 import server/scenarios { TestClient, anonymous, count_writes_containing, kill, start }
-import ./scene { add_machine, ann, bo, enroll, names_of, refusal, report, with_key, with_server }
+import ./scene {
+  add_machine, ann, bo, enroll, names_of, open_weekend, refusal, report, saturday, with_key,
+  with_server,
+}
 
 with scenarios
 
@@ -150,5 +153,20 @@ test "if a rebuilt machine's first reports race, it keeps their keys, and others
     for agent in [first, second, keyed(neighbor, 1)] {
       expect refusal(report(agent, "other", "")) == "409 key_reused"
     }
+  })
+}
+
+test "an enrollment isn't repeated, and a machine's idempotency keys outlast its bearer key" {
+  with_server(() => {
+    open_weekend(saturday)
+    admin = ann().with_header("idempotency-key", "enroll-1")
+    web = with_key("a.web", admin.post("/machines", `{"label":"web"}`).text_at("key"))
+    expect refusal(admin.post("/machines", `{"label":"web"}`)) == "409 already_done"
+    expect report(keyed(web, 1), "web", "").status() == 204
+
+    renewed = with_key("a.web", ann().post("/machines/a.web/key", "").text_at("key"))
+    expect refusal(report(keyed(renewed, 1), "www", "")) == "409 key_reused"
+    expect report(keyed(renewed, 1), "web", "").status() == 204
+    expect names_of("a.web") == `["web"]`
   })
 }

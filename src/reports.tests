@@ -1,8 +1,8 @@
 import tasks
 import server/scenarios { kill, start }
 import ./scene {
-  add_machine, ann, bo, confirm_all, enroll, groups, move_all, names_of, refusal, report, saturday,
-  with_server,
+  add_machine, ann, bo, confirm_all, enroll, groups, move_all, names_of, open_weekend, refusal,
+  report, saturday, with_server,
 }
 
 with scenarios
@@ -119,7 +119,7 @@ test "the ties that are kept count toward a report's limit" {
 
 test "a machine that leaves out a tied name moves with its caller, and keeps its names after" {
   with_server(() => {
-    scene.open_weekend(saturday)
+    open_weekend(saturday)
     (db, web) = (add_machine("a.db", names: "db sql"), add_machine("a.web", "sql!"))
     expect report(db, "db", "").status() == 204
     if each(false, true) {
@@ -180,9 +180,23 @@ test "the names that are kept count toward a report's limit, and leave its machi
     scene.approve_wave(saturday)
     confirm_all([db, web], "prepare")
     expect report(db, others, "").status() == 204
-    scene.open_weekend(saturday)
+    open_weekend(saturday)
     expect scene.told(db) == "switch"
     expect refusal(report(db, "{others} extra", "")) == "409 names_fixed"
+  })
+}
+
+test "too many connections are refused ahead of a fixed name, and neither refusal stores anything" {
+  with_server(() => {
+    open_weekend(saturday)
+    web = add_machine("a.web", List.filled_by(5_000, at => "nas:{at + 1}").join(" "))
+    move_all(saturday, [web])
+    before = ann().get("/machines/a.web").body
+
+    expect refusal(report(web, "web www", "ldap")) == "409 too_many_entries"
+    expect refusal(report(web, "web www", "")) == "409 names_fixed"
+    expect report(web, "web", "").status() == 204
+    expect ann().get("/machines/a.web").body == before
   })
 }
 

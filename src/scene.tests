@@ -139,7 +139,7 @@ pub fn booked(date: Str) -> List<Text> { machines_in(ann().get("/waves/{date}"),
 
 // Plans every machine that's waiting into one wave, which both companies approve.
 pub fn approve_wave(date: Str) {
-  offer(date, 100)
+  offer(date, 50)
   _ = plan()
   approve_both(date)
 }

@@ -1,5 +1,5 @@
 import server/scenarios { day, kill, move_clock, start }
-import ./scene { admin, ann, bo, refusal, saturday, with_server }
+import ./scene { admin, ann, bo, next_saturday, open_weekend, refusal, saturday, with_server }
 
 with scenarios
 
@@ -29,6 +29,39 @@ test "the weekend is the one in the settings" {
     expect ann().put(path, `{"capacity":3}`).status() == 400
     offered = ann().put("/waves/2027-03-05", `{"capacity":3}`)
     expect offered.text_at("starts").starts_with("2027-03-04T21:00:00")
+  })
+}
+
+test "a wave keeps its times when the time zone changes, until it's removed" {
+  with_server(() => {
+    open_weekend(saturday)
+    scene.offer(next_saturday, 5)
+    kill()
+    start(["TIME_ZONE=Asia/Tokyo"])
+    resized = ann().put("/waves/{next_saturday}", `{"capacity":6}`)
+    expect resized.int_at("capacity") == 6
+    expect resized.text_at("starts") == "2027-03-13T00:00:00.000Z"
+
+    expect ann().delete("/waves/{next_saturday}").status() == 204
+    offered = ann().put("/waves/{next_saturday}", `{"capacity":6}`)
+    expect offered.text_at("starts") == "2027-03-12T15:00:00.000Z"
+  })
+}
+
+fn saturday_in(weeks: Int) -> Text {
+  "{(Date.parse(saturday) else panic("a date")).plus_days(7 * weeks) else panic("soon")}"
+}
+
+test "there may be 1,000 waves, which can still be resized or removed" {
+  with_server(() => {
+    open_weekend(saturday)
+    for weeks in 0..1_000 { scene.offer(saturday_in(weeks), 1) }
+    one_more = "/waves/{saturday_in(1_000)}"
+    expect refusal(ann().put(one_more, `{"capacity":1}`)) == "409 too_many_waves"
+    expect ann().put("/waves/{next_saturday}", `{"capacity":2}`).status() == 200
+
+    expect ann().delete("/waves/{next_saturday}").status() == 204
+    expect ann().put(one_more, `{"capacity":1}`).status() == 200
   })
 }
 
