@@ -105,7 +105,7 @@ Repeat only the latest write, before polling again. An older report would replac
 
 The numbers are those of the rules in NOTES.md. The proofs hold for any stored data, take the store's word for its tables and indexes, and say nothing of a call that panics, which saves nothing. They go by what the agents have reported, so none covers a tie that's first reported after a group is done. Nor does any protect a name that isn't claimed, called or marked: another host may take it.
 
-**Proved for every route and job** (`keeps_rule` in src/state.stet), and checked on every change too:
+**Proved for every route and job** (`keeps_rule` in src/rules.stet), and checked on every change too:
 - A group starts only if all of these hold:
   - Every machine that it's tied to is in it, and it has no tie to a name that nobody claims (1).
   - Every member is recorded as ready for its present *setup*, which is the `names` and `renames` in its instruction (2).
@@ -133,7 +133,7 @@ The numbers are those of the rules in NOTES.md. The proofs hold for any stored d
 - *Choices* (src/windows.stet). A set's *choices* are just those waves, of the ones that a plan may fill, whose weekends all of its windows allow (10).
 - *Packing* (src/packing.stet). Each set is put in at most one wave, which is one of its choices, and no wave gets more machines than it has room for (6, 10). A set is left out only if none of its choices would hold it even without the sets that have more choices. Finding the sets, their windows, the waves to fill and their room, and booking each set's groups as it was packed, is only tested.
 
-**Checked on every change, but not proved** (`guard_rule` in src/state.stet). A change that fails one of these saves nothing:
+**Checked on every change, but not proved** (`guard_rule` in src/rules.stet). A change that fails one of these saves nothing:
 - A group takes each step only after all its members took the last, and a machine that has left stays in its move until it has gone back or is retired.
 - A machine whose setup is changed by a rename or a report is no longer ready (2).
 - An agent can't end a tie by leaving it out of a report, though it can by reporting it as bridgeable (1).

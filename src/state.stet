@@ -1,4 +1,6 @@
-// The stored data, and the rules that every change to it has to follow.
+// The stored data, and the questions that are asked of it. Its rules are in rules.stet.
+part rules
+
 import error
 import json { Json }
 import time { Date }
@@ -161,23 +163,6 @@ pub fn Wave.set_approval(edit self, company: Company, approval: Approval?) {
 
 pub type Phase = booked | switching | verifying | moved | going_back
 pub Phase is Json
-
-table may_follow(was: Phase, now: Phase) -> Bool {
-  :booked                            | :switching  => true
-  :switching                         | :verifying  => true
-  :verifying                         | :moved      => true
-  :switching or :verifying or :moved | :going_back => true
-  _                                  | _           => false
-}
-
-// Whether the change takes a group off its old network, or has its members told to switch.
-table is_start(was: Phase?, now: Phase?) -> Bool {
-  _               | none or :booked => false
-  none or :booked | _               => true
-  :switching      | :switching      => false
-  _               | :switching      => true
-  _               | _               => false
-}
 
 // The phase whose work a member has done.
 pub table confirmed_phase(progress: Progress) -> Phase? {
@@ -354,257 +339,4 @@ pub fn State.is_used(self, host: HostKey) -> Bool {
   claim result == terms.is_used(self, host)
 
   @is_claimed(host) or @reports.count_by(it => it.calls, host) > 0 or @marks.has(host)
-}
-
-// The machines to which a change gives a different setup.
-fn new_setups(before: State, after: State) -> Set<Text> {
-  var found = Set<Text>()
-  _ = after.renames.all_changes(before.renames, (host, _, _) => {
-    found.extend(after.users(host))
-    true
-  })
-
-  _ = after.reports.all_changes(before.reports, (id, was, now) => {
-    earlier = was.map(report => instructions.setup_of(before, report))
-    if earlier != now.map(report => instructions.setup_of(after, report)) { found.add(id) }
-    true
-  })
-
-  found
-}
-
-pub State is saved_state.Stored {
-  fn rules(before: State, after: State, edit tx: Tx) {
-    State { machines, reports, renames, waves, moves, windows, applications, marks } = after
-    by = access.company_of_admin(tx.user_id)
-
-    only_own_machines = machines.all_changes(before.machines, (_, was, now) => {
-      was?.key_hash == now?.key_hash and was?.company == now?.company
-        or (was?.company else by) == by and (now?.company else by) == by
-    })
-
-    tx.guard_rule("only its company enrolls, rekeys or retires a machine", only_own_machines)
-
-    only_own_windows = windows.all_changes(before.windows, (id, _, _) => {
-      by is not none and before.machines.get(id)?.company == by
-    })
-
-    tx.guard_rule("only its company changes a machine's window", only_own_windows)
-
-    only_own_applications = applications.all_changes(before.applications, (id, _, now) => {
-      by is not none and before.machines.get(id)?.company == by and (now?.company else by) == by
-    })
-
-    tx.guard_rule("only its company changes a machine's application", only_own_applications)
-
-    leaves_nothing = machines.all_changes(before.machines, (id, _, now) => {
-      now is not none or not (windows.has(id) or applications.has(id))
-    })
-
-    tx.guard_rule("a retired machine leaves no window or application", leaves_nothing)
-
-    outdated = new_setups(before, after)
-    prepares_again = outdated.all(id => machines.get(id)?.progress is not some(:ready(_)))
-    tx.guard_rule("a machine whose setup changes is no longer ready", prepares_again)
-
-    only_own_progress = machines.all_changes(before.machines, (id, was, now) => {
-      machine = now else return true
-      if was is some(earlier) and earlier.move == machine.move {
-        has_lapsed =
-          outdated.has(id) and earlier.progress is :ready(_) and machine.progress is :idle
-        machine.progress == earlier.progress or id == tx.user_id or has_lapsed
-      } else {
-        machine.progress is :idle
-      }
-    })
-
-    tx.guard_rule("only its agent answers for a machine, and for one move", only_own_progress)
-
-    only_own_reports = reports.all_changes(before.reports, (id, was, _) => {
-      id == tx.user_id or (was is not none and was?.company == by)
-    })
-
-    tx.guard_rule("only its agent or its company changes a report", only_own_reports)
-
-    ties_stay = by is not none or reports.all_changes(before.reports, (_, was, now) => {
-      listed = Set.of((now?.connections else []).map(it => (it.to, it.port)))
-      (was?.connections else []).all(it => it.bridgeable or listed.has((it.to, it.port)))
-    })
-
-    tx.guard_rule("an agent doesn't end a tie by leaving it out", ties_stay)
-
-    claimants_stay = reports.all_changes(before.reports, (_, was, now) => {
-      earlier = was else return true
-      now is none
-        or earlier.hosts.all(host => after.is_claimed(host.key()) or not after.has_tie(host.key()))
-    })
-
-    keeps_claimants =
-      tx.keeps_rule("a report never takes the last claimant from a tie", claimants_stay)
-    proved require keeps_claimants
-
-    only_own_claims = reports.all_changes(before.reports, (id, _, now) => {
-      report = now else return true
-      machines.get(id)?.company == report.company
-        and report.hosts.all(host => host.company == report.company)
-    })
-
-    tx.guard_rule("a machine claims names only on its company's network", only_own_claims)
-
-    only_own_names =
-      renames.all_changes(before.renames, ((company, _), _, _) => by?.name == company)
-    tx.guard_rule("a company renames only its own names", only_own_names)
-
-    only_own_marks = marks.all_changes(before.marks, ((company, _), _, _) => by?.name == company)
-    tx.guard_rule("only a name's company marks it, or removes its mark", only_own_marks)
-
-    // Bookings, approvals, readiness and instructions all come from the other tables.
-    only_marks = marks.all_changes(before.marks, (_, _, _) => false)
-      or (machines.all_changes(before.machines, (_, _, _) => false)
-        and reports.all_changes(before.reports, (_, _, _) => false)
-        and renames.all_changes(before.renames, (_, _, _) => false)
-        and waves.all_changes(before.waves, (_, _, _) => false)
-        and moves.all_changes(before.moves, (_, _, _) => false)
-        and windows.all_changes(before.windows, (_, _, _) => false)
-        and applications.all_changes(before.applications, (_, _, _) => false))
-
-    marks_alone = tx.keeps_rule("a change to a mark changes nothing else", only_marks)
-    proved require marks_alone
-
-    only_own_approvals = waves.all_changes(before.waves, (_, was, now) => {
-      // An approval lapses when the wave is revised or removed.
-      is_revised = now?.revision != was?.revision
-      by is not none
-        and (by == :a
-          or now?.approval_a == was?.approval_a
-          or (is_revised and now?.approval_a is none))
-        and (by == :b
-          or now?.approval_b == was?.approval_b
-          or (is_revised and now?.approval_b is none))
-    })
-
-    tx.guard_rule(
-      "only administrators change a wave, and each approves for one company",
-      only_own_approvals,
-    )
-
-    // So whoever is in a group that has started went through the gate with it, and whoever is in an
-    // approved wave was there when it was approved.
-    joins_unapproved = machines.all_new_values(
-      before.machines,
-      machine => machine.move,
-      booking => {
-        id = booking else return true
-        move = moves.get(id) else return false
-        wave = waves.get(move.wave)
-        not move.has_started() and wave?.approval_a is none and wave?.approval_b is none
-      },
-    )
-
-    joins_in_time = tx.keeps_rule(
-      "a machine joins only a group that's unapproved and hasn't started",
-      joins_unapproved,
-    )
-    proved require joins_in_time
-
-    joins_revised = machines.all_new_values(
-      before.machines,
-      machine => machine.move,
-      booking => {
-        id = booking else return true
-        move = moves.get(id) else return false
-        waves.get(move.wave) is some(wave)
-          and wave.revision != before.waves.get(move.wave)?.revision
-      },
-    )
-
-    tx.guard_rule("a wave that gains a machine gets a new revision", joins_revised)
-
-    joins_in_window = machines.all_changes(before.machines, (id, was, now) => {
-      booking = now?.move else return true
-      was?.move == booking or (moves.get(booking) is some(move) and after.is_allowed(id, move.wave))
-    })
-
-    tx.guard_rule("a machine is booked only on a weekend that its window allows", joins_in_window)
-
-    keeps_its_wave = moves.all_changes(before.moves, (id, was, now) => {
-      move = now else return after.member_count(id) == 0
-      waves.has(move.wave) and (was is none or was?.wave == move.wave)
-    })
-
-    tx.guard_rule("a move stays in its wave for as long as it has members", keeps_its_wave)
-
-    // By the last two rules, a wave's row changes whenever the wave gains a machine.
-    has_room = waves.all_changes(before.waves, (date, _, now) => {
-      after.load(date) <= (now?.capacity else 0)
-    })
-
-    tx.guard_rule("a wave has room for its machines", has_room)
-
-    in_order = moves.all_changes(before.moves, (id, was, now) => match (was?.phase, now?.phase) {
-      (some(from), some(to)) => from == to
-        or (may_follow(from, to) and (to is :going_back or after.is_step_confirmed(id, from)))
-      (none, phase) => phase == :booked
-      (some(_), none) => true
-    })
-
-    tx.guard_rule("a group takes each step only once all its members took the last", in_order)
-
-    // The gate reads all of a group's reports, and other writers wait for it.
-    waits_its_turn = moves.all_changes(before.moves, (_, was, now) => {
-      (now?.check_at else return true) >= (was?.check_at else return true)
-    })
-
-    tx.guard_rule("a group's next look is never brought forward", waits_its_turn)
-
-    passed_gate = moves.all_changes(before.moves, (id, was, now) => {
-      not is_start(was?.phase, now?.phase) or gate.holds(after, id, tx.now).is_clear()
-    })
-
-    starts_by_gate = tx.keeps_rule("a group starts only when nothing holds it", passed_gate)
-    proved require starts_by_gate
-
-    finished_together = moves.all_changes(before.moves, (id, was, now) => {
-      now?.phase != :moved or was?.phase == :moved or gate.may_finish(after, id)
-    })
-
-    ends_together =
-      tx.keeps_rule("a group is done only if no tie leaves its wave", finished_together)
-    proved require ends_together
-
-    // The last member to go back is released in the change that its agent makes.
-    comes_back = machines.all_changes(before.machines, (id, was, now) => {
-      move = was?.move else return true
-      now is none or now?.move == move or match before.move(move).phase {
-        :booked => true
-        :going_back => was?.progress == :went_back or id == tx.user_id
-        :switching | :verifying | :moved => false
-      }
-    })
-
-    tx.guard_rule("a machine that has left is in its move until it has gone back", comes_back)
-
-    names_stay = reports.all_changes(before.reports, (id, was, now) => {
-      now is none or was?.hosts == now?.hosts or not after.has_left(id)
-    })
-
-    renames_stay =
-      renames.all_changes(before.renames, (host, _, _) => not after.is_name_fixed(host))
-    keeps_names =
-      tx.keeps_rule("a machine that has left keeps its names", names_stay and renames_stay)
-    proved require keeps_names
-
-    // The gate can't hold a machine that has left, so no rename may put its names in doubt.
-    names_differ =
-      renames.all_changes(before.renames, (host, _, _) => not clashes.is_ambiguous(after, host))
-    stays_settled =
-      tx.keeps_rule("renames keep the combined network's names distinct", names_differ)
-    proved require stays_settled
-  }
-
-  // An agent's key may be replaced while one of its requests is waiting to save.
-  fn check_caller(self, user: saved_state.AppUser, _now: Moment) {
-    hash = user.key_hash else return
-    if @machines.find(it => it.key, hash) is none { fail error.new(401, code: "key_revoked") }
-  }
 }
