@@ -9,12 +9,12 @@ import server/http { Created, Reply, Request, Response }
 import server/saved_state { Tx }
 import server/verbs { Verbs }
 import ./access { Admin, Agent }
-import ./gate
 import ./moves
 import ./names { Company, HostKey, Label, Name }
 import ./reports { SentConnection }
 import ./state { database, Machine, State, Window }
 import ./terms
+import ./ties
 
 const max_machines_per_company = 5_000
 const key_batches_per_change = 25  // about 10,000 rows
@@ -151,7 +151,7 @@ fn remove(edit state: State, edit tx: Tx, id: Str) {
     }
   }
 
-  moves.send_back_torn(edit state, edit tx, gate.stranded_by(state, hosts))
+  moves.send_back_torn(edit state, edit tx, ties.stranded_by(state, hosts))
 }
 
 // Call this before an agent's write. Idempotency keys are stored by id, which a retired machine may

@@ -10,6 +10,7 @@ import ./gate
 import ./recall
 import ./state { confirmed_phase, database, Move, Phase, Problem, State }
 import ./terms { is_member, is_out }
+import ./ties
 
 pub fn add_routes(edit router: http.Router<Text>) {
   router.write("POST /moves/:id/go-back", order_back)
@@ -134,7 +135,7 @@ pub fn advance(edit state: State, edit tx: Tx, id: Str) {
     :booked => move.check_at = move.check_at else tx.now
     :switching => move.phase = :verifying
     :verifying => {
-      if not gate.may_finish(state, id) { return send_back_torn(edit state, edit tx, [id]) }
+      if not ties.may_finish(state, id) { return send_back_torn(edit state, edit tx, [id]) }
       move.phase = :moved
       move.check_at = none
     }

@@ -6,13 +6,13 @@ import server/saved_state { Tx }
 import server/verbs { Verbs }
 import ./access { Admin, Agent }
 import ./bridges
-import ./gate
 import ./instructions
 import ./machines
 import ./moves
 import ./names { Company, Host, HostKey, Name }
 import ./state { database, Connection, Port, Report, State }
 import ./terms
+import ./ties
 
 const max_names = 100
 const max_connections = 5_000
@@ -134,23 +134,10 @@ fn lasting_names(state: State, id: Str, sent: Set<Host>, connections: [Connectio
   left_out = state.report(id).hosts.filter(host => not sent.has(host))
   if state.has_left(id) { return left_out }
   left_out.filter(host => {
-    not is_claimed_by_other(state, id, host.key())
-      and (has_tie_from_other(state, id, host.key())
+    not ties.has_claimant_outside(state, :machine(id), host.key())
+      and (ties.has_tied_caller_outside(state, :machine(id), host.key())
         or connections.any(it => not it.bridgeable and it.to == host))
   })
-}
-
-// A name may have thousands of machines, so this and the next stop at the first other one.
-fn is_claimed_by_other(state: State, id: Str, host: HostKey) -> Bool {
-  claim result == any other: Text { other != id and terms.claims(state, other, host) }
-
-  state.reports.all_with_key(it => it.claims, host).any(row => row.key() != id)
-}
-
-fn has_tie_from_other(state: State, id: Str, host: HostKey) -> Bool {
-  claim result == any other: Text { other != id and terms.is_tied_to(state, other, host) }
-
-  state.reports.all_with_key(it => it.ties, host).any(row => row.key() != id)
 }
 
 fn save(edit state: State, edit tx: Tx, id: Str, report: Report) {
@@ -192,7 +179,7 @@ fn save(edit state: State, edit tx: Tx, id: Str, report: Report) {
     fail error.conflict(code: "too_many_entries")
   }
 
-  moves.send_back_torn(edit state, edit tx, gate.torn_by(state, id))
+  moves.send_back_torn(edit state, edit tx, ties.torn_by(state, id))
 }
 
 // Drops a connection that's no longer made, even if it's a tie or depends on a bridge.

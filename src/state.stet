@@ -13,6 +13,7 @@ import ./gate
 import ./instructions
 import ./names { Company, Host, HostKey, Label, Name }
 import ./terms
+import ./ties
 
 // The last step of its move that a machine's agent has confirmed. `ready` has the fingerprint of
 // the setup that it prepared.
@@ -215,6 +216,12 @@ pub fn State.members(self, move: Str) -> List<Text> {
   claim every id: Text { result.has(id) == terms.is_member(self, id, move) }
 
   @machines.all_with_key(it => it.move, move).keys()
+}
+
+pub fn State.member_reports(self, move: Str) -> List<Report> {
+  claim terms.are_reports_of(self, move, result)
+
+  @members(move).map(id => @report(id))
 }
 
 pub fn State.member_count(self, move: Str) -> Int { @machines.count_by(it => it.move, move) }

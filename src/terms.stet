@@ -2,10 +2,24 @@
 import time { Date }
 import ./calendar { Weekend }
 import ./names { HostKey }
-import ./state { Connection, Phase, State, Window }
+import ./state { Connection, Phase, Report, State, Window }
 
 pub spec fn is_member(state: State, machine: Str, move: Str) -> Bool {
   state.machines.row(machine) is some(row) and row.move == move
+}
+
+// `reports` has the report of each member, and no others.
+pub spec fn are_reports_of(state: State, move: Str, reports: [Report]) -> Bool {
+  (every id: Text {
+    if is_member(state, id, move) {
+      state.reports.row(id) is some(report) and reports.has(report)
+    }
+  })
+    and every report in reports {
+      any id: Text {
+        is_member(state, id, move) and state.reports.row(id) == report
+      }
+    }
 }
 
 // Every member has said that it has done this phase's work.
