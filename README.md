@@ -122,11 +122,11 @@ The numbers are those of the rules in NOTES.md. The proofs hold for any stored d
 
 **Proved of the function that decides it.** That the routes and jobs call these functions when they should, with the right machine, name and time, and send their answers, is only tested.
 - *Reports* (src/reports.stet). An accepted report is stored with every name and connection that was sent. An earlier tie ends if the report sends that connection as bridgeable only, and otherwise stays (1). An earlier name that's left out stays just if the machine has left, or the name has a tie and no other claimant (14).
-- *Late ties* (src/reports.stet, src/machines.stet, src/gate.stet). Call a tie *stray* if it joins a group to a name that nobody claims, or to a machine that isn't switching, verifying or done in its wave. If a report gives a stray tie to a group that's switching or verifying, and that had none, the group goes back (1). So does one that's tied to a name whose last claimant is retired. The groups that are picked for this all have a stray tie. That nothing else can give a group one is only tested.
+- *Late ties* (src/reports.stet, src/machines.stet, src/gate.stet). Call a tie *torn* if it joins a group to a name that nobody claims, or to a machine that isn't switching, verifying or done in its wave. If a report gives a torn tie to a group that's switching or verifying, and that had none, the group goes back (1). So does one that's tied to a name whose last claimant is retired. The groups that are picked for this all have a torn tie. That nothing else can give a group one is only tested.
 - *Instructions* (src/instructions.stet). An agent is told to prepare just when it isn't ready, its group hasn't started, both companies have approved its wave, and it isn't too late to start. Once it's ready, it has an instruction by which to take that back until its group starts (2). It's told to switch, verify or go back just when its group is at that step and it hasn't confirmed it, though never to switch or verify after the weekend. It's told `done` just when its group is. So `switch` goes only to a machine whose group met the conditions for starting. Its setup has its names on the combined network, and every rename of a name that it claims or calls.
 - *Answers* (src/agents.stet). An answer is accepted just when it quotes the present instruction's `id`. One to `prepare` makes the machine ready only if it says `ok`, and a failure to switch or verify sends the group back. It's only tested that each step has a different `id`, so that a late answer can't count for the next step, and that other answers are recorded as they were given, such as a failure to go back.
 - *Starting* (src/gate.stet, src/moves.stet). When the service checks a waiting group, the group starts if it meets all of the conditions above. If it's ready but held, its next check is set for within a minute or for the start of its weekend, unless it's too late.
-- *Moving on* (src/moves.stet). Once all of a group's members are ready, it's due to be checked at once, unless a check is already set. Once all have switched, it verifies. Once all have verified, it's done, or goes back if it has a stray tie.
+- *Moving on* (src/moves.stet). Once all of a group's members are ready, it's due to be checked at once, unless a check is already set. Once all have switched, it verifies. Once all have verified, it's done, or goes back if it has a torn tie.
 - *Going back* (src/moves.stet, src/recall.stet). Sending a group back also sends back every group that has left and is tied to it, and so on down the chain (1, 8). Each machine that follows it back gets a `problem` that names a machine of the first group, though a reason of its own may then replace that. That no other group goes back is only tested.
 - *Bridges* (src/bridges.stet, src/reports.stet). The present list has every reported, bridgeable connection whose ends are apart, and no others (5). Ends are apart unless they're both at home, both moved and verified, or in one move, and a name that nobody claims is at home, or moved and verified if it's marked. An agent's next report keeps such a connection. An administrator can still end one, as NOTES.md says. A bridge's `combined_name` is only tested.
 - *Marks* (src/marks.stet). Adding or removing a mark doesn't change which connections depend on a bridge now, except those to that name while nobody claims it (13). Adding one takes a bridge only from callers that are done (5). Which names may be marked, and that adding or removing a mark leaves each instruction and the other names' forecasts as they were, is only tested.

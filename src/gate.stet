@@ -15,7 +15,7 @@ pub data Holds is Json {
   outside_window: List<Text>,
   not_ready: List<Text>,
   clashes: List<Host>,
-  loose_ties: List<Host>,  // Each is a connection that can't be bridged, and leaves the group.
+  loose_ties: List<Host>,  // the names by which it's tied to an outsider, or to nobody
 }
 
 pub fn Holds.is_clear(self) -> Bool {
@@ -29,7 +29,7 @@ pub fn Holds.is_clear(self) -> Bool {
 
 // All that rules 1 to 4 and 9 of NOTES.md ask of a group before it starts.
 pub spec fn may_start(state: State, move_id: Str, now: Moment) -> Bool {
-  terms.is_whole(state, move_id)
+  not terms.has_loose_tie(state, move_id)
     and (every id: Text {
       if is_member(state, id, move_id) { is_ready(state, id) }
     })
@@ -56,7 +56,7 @@ pub fn holds(state: State, move_id: Str, now: Moment) -> Holds {
   }
 
   // Each kind of hold is shown just when it applies.
-  claim result.loose_ties.is_empty() == terms.is_whole(state, move_id)
+  claim result.loose_ties.is_empty() == not terms.has_loose_tie(state, move_id)
   claim result.clashes.is_empty() == terms.is_settled(state, move_id)
   claim result.needs_approval == not terms.is_approved(state, move_id)
   claim result.outside_weekend == not terms.is_time_to_start(state, move_id, now)
@@ -77,7 +77,7 @@ pub fn holds(state: State, move_id: Str, now: Moment) -> Holds {
     outside_window: outside_window(state, move_id),
     not_ready: members.filter(id => not is_ready(state, id)),
     clashes: clashing_hosts(state, reports),
-    loose_ties: ties.loose_ties(state, :group(Set.of(members)), reports),
+    loose_ties: ties.loose(state, members, reports),
   }
 }
 

@@ -151,7 +151,7 @@ fn remove(edit state: State, edit tx: Tx, id: Str) {
     }
   }
 
-  moves.send_back_torn(edit state, edit tx, ties.stranded_by(state, hosts))
+  moves.send_back_torn(edit state, edit tx, ties.torn_at_names(state, hosts))
 }
 
 // Call this before an agent's write. Idempotency keys are stored by id, which a retired machine may

@@ -146,16 +146,14 @@ fn World.leaving(self) -> List<Who> {
   Who.all.filter(who => @of(who).stage is :switching | :verifying)
 }
 
-// Whether a group that has started may carry on: each machine at the other end of one of its ties
-// is switching, verifying or done in the same wave.
-fn World.is_accompanied(self, who: Who) -> Bool {
+// Whether a group that has started must go back: one of its ties is to a name that nobody claims,
+// or to a machine that isn't switching, verifying or done in the same wave.
+fn World.has_torn_tie(self, who: Who) -> Bool {
   gone = Who.all.filter(other => @of(other).stage is :switching | :verifying | :combined)
-  @keeps_ties_among(@group_of(who), gone.filter(other => @of(other).week == @of(who).week))
+  not @keeps_ties_among(@group_of(who), gone.filter(other => @of(other).week == @of(who).week))
 }
 
-fn World.send_back_torn(edit self) {
-  @send_back(@leaving().filter(who => not @is_accompanied(who)))
-}
+fn World.send_back_torn(edit self) { @send_back(@leaving().filter(who => @has_torn_tie(who))) }
 
 // The machines that claim or call this company's "db".
 fn World.db_users(self, side: Side) -> List<Who> {
@@ -586,11 +584,11 @@ fn World.observe(edit self) {
 fn World.check_ties(self, told: [Told]) {
   for who in Who.all {
     action = told[Int(who)].action
-    if action == "switch" or action == "verify" { expect @is_accompanied(who) }
+    if action == "switch" or action == "verify" { expect not @has_torn_tie(who) }
     if action == @of(who).last_told or (action != "switch" and action != "done") { continue }
     expect @of(who).calls.all(call => not call.is_tie or not @reached(call.to).is_empty())
     if action == "done" {
-      expect @is_accompanied(who)
+      expect not @has_torn_tie(who)
     } else {
       for other in @tied_with(who) {
         expect told[Int(other)].action == action and @of(other).last_told != action

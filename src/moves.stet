@@ -122,11 +122,11 @@ pub fn advance(edit state: State, edit tx: Tx, id: Str) {
   claim if is_confirmed and was == :switching { state.moves.row(id)?.phase == :verifying }
   claim if is_confirmed and was == :verifying {
     state.moves.row(id)?.phase
-      == if terms.is_accompanied(old state, id) { :moved } else { :going_back }
+      == if terms.has_torn_tie(old state, id) { :going_back } else { :moved }
   }
 
   claim if was != :moved and state.moves.row(id)?.phase == :moved {
-    terms.is_accompanied(state, id)
+    not terms.has_torn_tie(state, id)
   }
 
   var move = state.move(id)
@@ -135,7 +135,7 @@ pub fn advance(edit state: State, edit tx: Tx, id: Str) {
     :booked => move.check_at = move.check_at else tx.now
     :switching => move.phase = :verifying
     :verifying => {
-      if not ties.may_finish(state, id) { return send_back_torn(edit state, edit tx, [id]) }
+      if ties.has_torn(state, id) { return send_back_torn(edit state, edit tx, [id]) }
       move.phase = :moved
       move.check_at = none
     }
@@ -211,7 +211,7 @@ fn blame_late(edit state: State, id: Str, phase: Phase) {
   blame(edit state, late, "It was still {phase.name} when the weekend ended.")
 }
 
-// Sends back groups that are tied to a machine that doesn't go with them, and says why.
+// Sends back groups that have a torn tie, and says why.
 pub fn send_back_torn(edit state: State, edit tx: Tx, torn: [Text]) {
   claim every id in torn { not is_out(state, id) }
   claim has_left_none_behind(old state, state)

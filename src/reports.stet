@@ -159,11 +159,11 @@ fn save(edit state: State, edit tx: Tx, id: Str, report: Report) {
 
   claim if succeeds { state.reports.row(id) == report }
 
-  // No group carries on leaving once a tie is known to lead out of its wave.
+  // No group carries on leaving once it's known to have a torn tie.
   claim if succeeds {
     every move: Text {
-      if terms.is_accompanied(old state, move) and terms.is_leaving(state, move) {
-        terms.is_accompanied(state, move)
+      if not terms.has_torn_tie(old state, move) and terms.is_leaving(state, move) {
+        not terms.has_torn_tie(state, move)
       }
     }
   }
@@ -179,7 +179,20 @@ fn save(edit state: State, edit tx: Tx, id: Str, report: Report) {
     fail error.conflict(code: "too_many_entries")
   }
 
-  moves.send_back_torn(edit state, edit tx, ties.torn_by(state, id))
+  // Any tie that the report has torn has this machine at one end, so only those need looking at.
+  prove every caller: Text, host: HostKey {
+    if terms.is_tied_to(state, caller, host) and terms.is_claimed(old state, host) {
+      terms.is_claimed(state, host)
+    }
+  }
+
+  prove every move: Text {
+    if terms.has_torn_tie(state, move) and not terms.has_torn_tie(old state, move) {
+      ties.is_torn_at_machine(state, id, move)
+    }
+  }
+
+  moves.send_back_torn(edit state, edit tx, ties.torn_at_machine(state, id))
 }
 
 // Drops a connection that's no longer made, even if it's a tie or depends on a bridge.

@@ -159,7 +159,7 @@ fn Change.claimants_stay(self) -> Bool {
 
 fn Change.finished_together(self) -> Bool {
   @after.moves.all_changes(@before.moves, (id, was, now) => {
-    now?.phase != :moved or was?.phase == :moved or ties.may_finish(@after, id)
+    now?.phase != :moved or was?.phase == :moved or not ties.has_torn(@after, id)
   })
 }
 

@@ -77,19 +77,22 @@ pub spec fn is_used(state: State, host: HostKey) -> Bool {
 
 pub spec fn is_marked(state: State, host: HostKey) -> Bool { state.marks.row(host) is not none }
 
-// Every tie that has one end in the move has all of its ends there. A name that nobody claims is a
-// machine that stays behind, so no member is tied to one.
-pub spec fn is_whole(state: State, move: Str) -> Bool {
-  (every caller: Text, callee: Text, host: HostKey {
-    if is_tied_to(state, caller, host) and claims(state, callee, host) {
-      is_member(state, caller, move) == is_member(state, callee, move)
-    }
-  })
-    and every caller: Text, host: HostKey {
-      if is_member(state, caller, move) and is_tied_to(state, caller, host) {
-        is_claimed(state, host)
-      }
-    }
+// A name that nobody claims is a machine that stays behind, so a tie to it is both loose and torn.
+spec fn has_unclaimed_tie(state: State, move: Str) -> Bool {
+  any caller: Text, host: HostKey {
+    is_member(state, caller, move)
+      and is_tied_to(state, caller, host)
+      and not is_claimed(state, host)
+  }
+}
+
+// A loose tie holds a group at home. It has one end in the move, and another outside it.
+pub spec fn has_loose_tie(state: State, move: Str) -> Bool {
+  has_unclaimed_tie(state, move) or any caller: Text, callee: Text, host: HostKey {
+    is_tied_to(state, caller, host)
+      and claims(state, callee, host)
+      and is_member(state, caller, move) != is_member(state, callee, move)
+  }
 }
 
 // The machine is switching, verifying or done in this wave.
@@ -105,21 +108,15 @@ pub spec fn goes_with(state: State, machine: Str, move: Str) -> Bool {
     or (state.moves.row(move) is some(row) and is_out_in(state, machine, row.wave))
 }
 
-// Every machine that a member is tied to goes with the move, and no member is tied to a name that
-// nobody claims. A group that has started needs only this to carry on.
-pub spec fn is_accompanied(state: State, move: Str) -> Bool {
-  (every caller: Text, callee: Text, host: HostKey {
-    if is_tied_to(state, caller, host)
-        and claims(state, callee, host)
-        and (is_member(state, caller, move) or is_member(state, callee, move)) {
-      goes_with(state, caller, move) and goes_with(state, callee, move)
-    }
-  })
-    and every caller: Text, host: HostKey {
-      if is_member(state, caller, move) and is_tied_to(state, caller, host) {
-        is_claimed(state, host)
-      }
-    }
+// A torn tie sends back a group that's leaving. It has one end in the move, and another that
+// doesn't go with it.
+pub spec fn has_torn_tie(state: State, move: Str) -> Bool {
+  has_unclaimed_tie(state, move) or any caller: Text, callee: Text, host: HostKey {
+    is_tied_to(state, caller, host)
+      and claims(state, callee, host)
+      and (is_member(state, caller, move) or is_member(state, callee, move))
+      and not (goes_with(state, caller, move) and goes_with(state, callee, move))
+  }
 }
 
 pub spec fn final_name(state: State, host: HostKey) -> Text {

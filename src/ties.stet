@@ -1,8 +1,25 @@
-// Finds the ties that lead out of a group.
+// Finds the ties that lead out of a group. There are two kinds, which terms.stet defines:
+// - A loose tie leads to any machine outside the group, and holds it at home.
+// - A torn tie leads to one that isn't switching, verifying or done in the group's wave either. It
+//   sends back a group that's leaving.
 import time { Date }
 import ./names { Host, HostKey }
 import ./state { Report, State }
 import ./terms { are_reports_of, claims, goes_with, is_member, is_tied_to }
+
+// The names by which a group has a loose tie. `reports` are those of its members.
+pub fn loose(state: State, members: [Text], reports: [Report]) -> List<Host> {
+  leading_out(state, :group(Set.of(members)), reports)
+}
+
+// This looks at all of a group's ties, so it's for when the group is about to be declared done.
+// `torn_at_machine` and `torn_at_names` look only at those that one change could have torn.
+pub fn has_torn(state: State, move_id: Str) -> Bool {
+  claim result == terms.has_torn_tie(state, move_id)
+
+  circle = Circle.group_and_wave(Set.of(state.members(move_id)), state.move(move_id).wave)
+  not leading_out(state, circle, state.member_reports(move_id)).is_empty()
+}
 
 // Some machines, which a tie may stay inside or lead out of.
 pub type Circle =
@@ -51,18 +68,19 @@ spec fn keeps_callers(state: State, circle: Circle, reports: [Report]) -> Bool {
   }
 }
 
-pub fn loose_ties(state: State, circle: Circle, reports: [Report]) -> List<Host> {
+// The names by which the reports' machines are tied to any outside the circle.
+fn leading_out(state: State, circle: Circle, reports: [Report]) -> List<Host> {
   claim every move: Text {
     if are_reports_of(state, move, reports)
         and every id: Text { circle.includes(state, id) == is_member(state, id, move) } {
-      result.is_empty() == terms.is_whole(state, move)
+      result.is_empty() == not terms.has_loose_tie(state, move)
     }
   }
 
   claim every move: Text {
     if are_reports_of(state, move, reports)
         and every id: Text { circle.includes(state, id) == goes_with(state, id, move) } {
-      result.is_empty() == terms.is_accompanied(state, move)
+      result.is_empty() == not terms.has_torn_tie(state, move)
     }
   }
 
@@ -131,51 +149,43 @@ pub fn has_tied_caller_outside(state: State, circle: Circle, host: HostKey) -> B
   state.reports.all_with_key(it => it.ties, host).any(row => not circle.has(state, row.key()))
 }
 
-// A group's ties are all looked at once more before it's declared done.
-pub fn may_finish(state: State, move_id: Str) -> Bool {
-  claim result == terms.is_accompanied(state, move_id)
-
-  circle = Circle.group_and_wave(Set.of(state.members(move_id)), state.move(move_id).wave)
-  loose_ties(state, circle, state.member_reports(move_id)).is_empty()
-}
-
-// The groups that are leaving, and that one of this machine's ties doesn't let carry on.
-pub fn torn_by(state: State, id: Str) -> List<Text> {
+// The groups that are leaving, and have a torn tie with this machine at either end.
+pub fn torn_at_machine(state: State, id: Str) -> List<Text> {
   claim every move: Text {
-    result.has(move) == (terms.is_leaving(state, move) and tears(state, id, move))
+    result.has(move) == (terms.is_leaving(state, move) and is_torn_at_machine(state, id, move))
   }
 
-  claim every move in result { not terms.is_accompanied(state, move) }
+  claim every move in result { terms.has_torn_tie(state, move) }
 
   // A machine may be tied to thousands, and most reports come when there's no need to look.
   if not state.is_any_leaving() { return [] }
-  all_torn_by(state, id).keys().filter(move => state.is_leaving(move))
+  all_torn_at_machine(state, id).keys().filter(move => state.is_leaving(move))
 }
 
 // One of the machine's ties has an end in this move, and an end that doesn't go with it.
-pub spec fn tears(state: State, id: Str, move: Str) -> Bool {
+pub spec fn is_torn_at_machine(state: State, id: Str, move: Str) -> Bool {
   (any other: Text {
-    terms.are_tied(state, id, other) and parts(state, move, id, other)
+    terms.are_tied(state, id, other) and is_torn_between(state, move, id, other)
   })
     or (is_member(state, id, move) and any host: HostKey {
       is_tied_to(state, id, host) and not terms.is_claimed(state, host)
     })
 }
 
-spec fn parts(state: State, move: Str, one: Str, other: Str) -> Bool {
+spec fn is_torn_between(state: State, move: Str, one: Str, other: Str) -> Bool {
   (is_member(state, one, move) and not goes_with(state, other, move))
     or (is_member(state, other, move) and not goes_with(state, one, move))
 }
 
-fn all_torn_by(state: State, id: Str) -> Set<Text> {
-  claim every move: Text { result.has(move) == tears(state, id, move) }
+fn all_torn_at_machine(state: State, id: Str) -> Set<Text> {
+  claim every move: Text { result.has(move) == is_torn_at_machine(state, id, move) }
 
   own = state.machine(id).move
   var torn = Set<Text>()
   others = tied_machines(state, id).keys()
   for at, other in others {
     invariant every move: Text {
-      torn.has(move) == any it in others[..at] { parts(state, move, id, it) }
+      torn.has(move) == any it in others[..at] { is_torn_between(state, move, id, it) }
     }
 
     theirs = state.machine(other).move
@@ -229,32 +239,33 @@ fn tied_machines(state: State, id: Str) -> Set<Text> {
   found
 }
 
-// The groups that are leaving, and are tied to one of these names although nobody claims it.
-pub fn stranded_by(state: State, hosts: [Host]) -> List<Text> {
+// The groups that are leaving, and have a torn tie because nobody claims one of these names.
+pub fn torn_at_names(state: State, hosts: [Host]) -> List<Text> {
   claim every move: Text {
     result.has(move)
-      == (terms.is_leaving(state, move) and any host in hosts { strands(state, host.key(), move) })
+      == (terms.is_leaving(state, move)
+        and any host in hosts { is_torn_at_name(state, host.key(), move) })
   }
 
   var found = Set<Text>()
   for at, host in hosts {
     invariant every move: Text {
-      found.has(move) == any it in hosts[..at] { strands(state, it.key(), move) }
+      found.has(move) == any it in hosts[..at] { is_torn_at_name(state, it.key(), move) }
     }
 
-    found.extend(moves_stranded_by(state, host.key()))
+    found.extend(all_torn_at_name(state, host.key()))
   }
 
   found.keys().filter(move => state.is_leaving(move))
 }
 
-pub spec fn strands(state: State, host: HostKey, move: Str) -> Bool {
+pub spec fn is_torn_at_name(state: State, host: HostKey, move: Str) -> Bool {
   not terms.is_claimed(state, host)
     and any id: Text { is_tied_to(state, id, host) and is_member(state, id, move) }
 }
 
-fn moves_stranded_by(state: State, host: HostKey) -> List<Text> {
-  claim every move: Text { result.has(move) == strands(state, host, move) }
+fn all_torn_at_name(state: State, host: HostKey) -> List<Text> {
+  claim every move: Text { result.has(move) == is_torn_at_name(state, host, move) }
 
   if state.is_claimed(host) { return [] }
   state.tied_callers(host).filter_map(id => state.machine(id).move)
