@@ -1,4 +1,5 @@
-// Fills the waves with the groups as they now are.
+// Fills the waves with the groups as they now are. `is_left_alone` says which bookings a plan
+// mustn't touch. Every other machine is free, and may be booked in any open wave, or in none.
 import error
 import graph
 import json { Json }
@@ -11,7 +12,7 @@ import ./groups
 import ./moves
 import ./names { Host }
 import ./packing
-import ./state { database, Application, Report, State, Window }
+import ./state { database, Application, Report, State, Wave, Window }
 import ./terms
 import ./windows
 
@@ -34,18 +35,82 @@ fn replan(admin: Admin, request: Request, asked: Asked) -> Response {
   })
 }
 
+// One machine's place in one move.
+data Booking { machine: Text, move: Text }
+
+// A group that has started stays as it is. So does one that both companies have approved, unless
+// its weekend was missed or it's unfit.
+fn is_left_alone(
+  state: State,
+  booking: Booking,
+  wave: Wave,
+  unfit: Set<Booking>,
+  now: Moment,
+) -> Bool {
+  state.move(booking.move).has_started()
+    or (wave.is_approved() and not wave.weekend.is_closed(now) and not unfit.has(booking))
+}
+
+// A group's bookings are unfit unless all of it is in one move, on a weekend that's allowed for
+// it. Each group is judged by itself, since a move has several if a tie has ended.
+//
+// These are bookings and not just machines, because a draft is saved later than it's made. If
+// another plan books a machine anew in between, and that wave is approved, the new booking isn't
+// among them. So it's left alone, and the draft no longer fits.
+fn unfit_bookings(state: State, found: [Group]) -> Set<Booking> {
+  machines = machines_of(found.filter(group => not is_fit(state, group)))
+  Set.of(machines.filter_map(id => Booking { machine: id, move: try state.machine(id).move }))
+}
+
+fn is_fit(state: State, group: Group) -> Bool {
+  move = state.machine(group.machines[0]).move else return false
+  date = state.move(move).wave
+  group.machines.all(id => state.machine(id).move == move and state.is_allowed(id, date))
+}
+
 // All that a plan goes by, apart from the reports.
 data Frame {
-  kept: Set<Text>,            // the machines that are left alone
-  dates: List<Date>,          // of the waves that are open
-  rooms: List<Size>,          // what the kept machines leave of each
-  bookings: Map<Text, Size>,  // by machine, its wave's position among those
+  left_alone: Set<Text>,       // the machines that aren't free
+  dates: List<Date>,           // of the waves that are open
+  rooms: List<Size>,           // how many free machines each can take
+  booked_in: Map<Text, Size>,  // by machine, its wave's position among those
   applications: Map<Text, Application>,
   windows: Map<Text, Window>,
 }
 
+fn frame_of(state: State, unfit: Set<Booking>, now: Moment) -> Frame {
+  var frame = Frame {
+    left_alone: Set(),
+    dates: [],
+    rooms: [],
+    booked_in: Map(),
+    applications: state.applications.all().to_map(),
+    windows: state.windows.all().to_map(),
+  }
+
+  for (date, wave) in state.waves.all().to_list() {
+    bookings = state.moves_in(date).flat_map(move => {
+      state.members(move).map(machine => Booking { machine, move })
+    })
+
+    left_alone: List<Text> = bookings.filter_map(booking => {
+      if is_left_alone(state, booking, wave, unfit, now) { booking.machine } else { none }
+    })
+
+    if not wave.is_approved() and not wave.weekend.is_closed(now) {
+      for booking in bookings { frame.booked_in[booking.machine] = frame.dates.size }
+      frame.dates.push(date)
+      frame.rooms.push(wave.capacity - left_alone.size)
+    }
+
+    frame.left_alone.extend(left_alone)
+  }
+
+  frame
+}
+
 pub type Draft {
-  unfit: Map<Text, Text>,
+  unfit: Set<Booking>,  // by the reports as they were when it was made
   frame: Frame,
   wanted: Map<List<Text>, Date>,  // the wave for each group that's placed
   left_out: List<LeftOut>,
@@ -57,7 +122,7 @@ fn Draft.still_fits(self, state: State, now: Moment) -> Bool {
 }
 
 pub fn Draft.carry_out(self, edit state: State, edit tx: Tx) -> Outcome {
-  changed_waves = rebook(edit state, edit tx, @frame.kept, copy @wanted)
+  changed_waves = rebook(edit state, edit tx, @frame.left_alone, copy @wanted)
   Outcome { changed_waves, left_out: @left_out }
 }
 
@@ -67,33 +132,11 @@ pub fn draft_plan(state: State, now: Moment, is_fresh: Bool) -> Draft {
   found = current_groups(state)
   unfit = unfit_bookings(state, found)
   frame = frame_of(state, unfit, now)
-
-  var free = List<Group>(), left_out = List<LeftOut>()
-  for group in take found {
-    loose = group.machines.filter(id => not frame.kept.has(id))
-    if loose.size == group.machines.size {
-      free.push(group)
-    } else if not loose.is_empty() {
-      left_out.push(LeftOut { machines: loose, reason: :tied_to_moved_machine })
-    }
-  }
-
+  (free, tied_to_moved) = sort_out(frame, found)
   sets = sets_of(frame, free)
   needs = sets.map(set => needs_of(frame, set, is_fresh))
-  var wanted = Map<List<Text>, Date>()
-  for at, chosen in packing.fill(needs, frame.rooms) {
-    for set in chosen {
-      for group in sets[set] { wanted[group.machines] = frame.dates[at] }
-    }
-  }
-
-  for at, set in sets {
-    if wanted.has(set[0].machines) { continue }
-    has_no_weekend = not frame.dates.is_empty() and needs[at].choice_count() == 0
-    reason: Reason = if has_no_weekend { :no_weekend } else { :no_room }
-    left_out.push(LeftOut { machines: machines_of(set).sorted(), reason })
-  }
-
+  wanted = pack(frame, sets, needs)
+  left_out = tied_to_moved + unplaced(frame, sets, needs, wanted)
   Draft { unfit, frame, wanted, left_out }
 }
 
@@ -110,6 +153,22 @@ fn current_groups(state: State) -> List<Group> {
   }
 
   found
+}
+
+// Returns the groups that are wholly free, and an entry for each that's only partly so. Its free
+// machines are tied to one that has left, so no wave can take them.
+fn sort_out(frame: Frame, take found: List<Group>) -> (List<Group>, List<LeftOut>) {
+  var free_groups = List<Group>(), left_out = List<LeftOut>()
+  for group in take found {
+    free = group.machines.filter(id => not frame.left_alone.has(id))
+    if free.size == group.machines.size {
+      free_groups.push(group)
+    } else if not free.is_empty() {
+      left_out.push(LeftOut { machines: free, reason: :tied_to_moved_machine })
+    }
+  }
+
+  (free_groups, left_out)
 }
 
 // Groups that share an application, directly or through each other, are one set.
@@ -131,11 +190,11 @@ fn machines_of(set: [Group]) -> List<Text> { set.flat_map(group => group.machine
 fn needs_of(frame: Frame, set: [Group], is_fresh: Bool) -> packing.GroupSet {
   machines = machines_of(set)
   is_choice = windows.allowed_by_all(machines.filter_map(id => frame.windows.get(id)), frame.dates)
-  booked = frame.bookings.get(machines[0])
+  booked = frame.booked_in.get(machines[0])
   may_stay = not is_fresh
     and booked is some(wave)
     and is_choice[wave]
-    and machines.all(id => frame.bookings.get(id) == wave)
+    and machines.all(id => frame.booked_in.get(id) == wave)
   packing.GroupSet {
     size: machines.size,
     links: Set.of(set.flat_map(group => group.links)).keys(),
@@ -144,49 +203,34 @@ fn needs_of(frame: Frame, set: [Group], is_fresh: Bool) -> packing.GroupSet {
   }
 }
 
-// By machine, the move that it can't go with, because its group isn't all in it, or the weekend
-// isn't allowed for that group. A move has several groups if a tie has ended since it was booked.
-fn unfit_bookings(state: State, found: [Group]) -> Map<Text, Text> {
-  machines = machines_of(found.filter(group => not is_fit(state, group)))
-  Map.of_pairs(machines.filter_map(id => (copy id, try state.machine(id).move)))
-}
-
-fn is_fit(state: State, group: Group) -> Bool {
-  move = state.machine(group.machines[0]).move else return false
-  date = state.move(move).wave
-  group.machines.all(id => state.machine(id).move == move and state.is_allowed(id, date))
-}
-
-// A group that has started stays as it is. So does one that both companies have approved, unless
-// it's unfit or its weekend was missed.
-fn frame_of(state: State, unfit: Map<Text, Text>, now: Moment) -> Frame {
-  var frame = Frame {
-    kept: Set(),
-    dates: [],
-    rooms: [],
-    bookings: Map(),
-    applications: state.applications.all().to_map(),
-    windows: state.windows.all().to_map(),
-  }
-
-  for (date, wave) in state.waves.all().to_list() {
-    is_closed = wave.weekend.is_closed(now)
-    booked = state.moves_in(date).flat_map(id => state.members(id))
-    kept = booked.filter(id => {
-      state.has_left(id)
-        or (wave.is_approved() and not is_closed and unfit.get(id) != state.machine(id).move)
-    })
-
-    if not wave.is_approved() and not is_closed {
-      for id in booked { frame.bookings[id] = frame.dates.size }
-      frame.dates.push(date)
-      frame.rooms.push(wave.capacity - kept.size)
+// Returns the wave for each group whose set finds room.
+fn pack(frame: Frame, sets: [List<Group>], needs: [packing.GroupSet]) -> Map<List<Text>, Date> {
+  var wanted = Map<List<Text>, Date>()
+  for at, chosen in packing.fill(needs, frame.rooms) {
+    for set in chosen {
+      for group in sets[set] { wanted[group.machines] = frame.dates[at] }
     }
-
-    frame.kept.extend(kept)
   }
 
-  frame
+  wanted
+}
+
+// The sets that got no wave, each with the reason.
+fn unplaced(
+  frame: Frame,
+  sets: [List<Group>],
+  needs: [packing.GroupSet],
+  wanted: Map<List<Text>, Date>,
+) -> List<LeftOut> {
+  var left_out = List<LeftOut>()
+  for at, set in sets {
+    if wanted.has(set[0].machines) { continue }
+    has_no_weekend = not frame.dates.is_empty() and needs[at].choice_count() == 0
+    reason: Reason = if has_no_weekend { :no_weekend } else { :no_room }
+    left_out.push(LeftOut { machines: machines_of(set).sorted(), reason })
+  }
+
+  left_out
 }
 
 // Each machine whose move has changed still awaits both approvals.
@@ -196,12 +240,12 @@ spec fn has_only_drafted(before: State, after: State) -> Bool {
   }
 }
 
-// Books the machines that aren't kept as they're wanted, and returns the waves that changed. A
-// move that comes out the same is left alone, so that planning again doesn't undo an approval.
+// Books the free machines as they're wanted, and returns the waves that changed. A move that comes
+// out the same isn't booked again, so that planning again doesn't undo an approval.
 fn rebook(
   edit state: State,
   edit tx: Tx,
-  kept: Set<Text>,
+  left_alone: Set<Text>,
   take wanted: Map<List<Text>, Date>,
 ) -> List<Date> {
   // A plan never starts a group, or moves one on.
@@ -215,13 +259,13 @@ fn rebook(
   var changed = Set<Date>()
   for (id, move) in state.moves.all().to_list() {
     members = state.members(id)
-    loose = members.filter(member => not kept.has(member))
-    if loose.is_empty() { continue }
+    free = members.filter(member => not left_alone.has(member))
+    if free.is_empty() { continue }
     if wanted.get(members) == move.wave {
       _ = wanted.swap_remove(members)
     } else {
       // allow(slow-guard): its `require` only looks up one row
-      moves.take_out(edit state, edit tx, id, loose)
+      moves.take_out(edit state, edit tx, id, free)
       changed.add(move.wave)
     }
   }

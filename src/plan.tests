@@ -1,7 +1,7 @@
 import tasks
 import server/scenarios { day, move_clock }
 import ./calendar
-import ./state { Approval, Machine, Move, Wave }
+import ./state { Approval, Machine, Move }
 import ./scene {
   add_machine, add_machines, add_tied_pair, ann, approve, bo, booked, confirm_all, enroll, move_all,
   next_saturday, offer, plan, put_application, refusal, report, saturday, set_window, sunday,
