@@ -6,9 +6,11 @@ import settings
 import server/auth
 import server/config
 import server/http { SignedIn }
+import server/saved_state
 import server/verbs
+import ./idempotency
 import ./names { Company }
-import ./state { database }
+import ./state { database, State }
 
 pub type AdminTokens { a: config.Tokens, b: config.Tokens }
 
@@ -53,7 +55,8 @@ pub Admin is verbs.Caller<Text> {
   }
 }
 
-pub check Agent { pub readonly caller: SignedIn<Text> }
+// Its `caller` is private, so a handler can only write for it through `Agent.write`.
+pub check Agent { caller: SignedIn<Text> }
 
 pub Agent is verbs.Caller<Text> {
   checks = ["agent"]
@@ -62,4 +65,16 @@ pub Agent is verbs.Caller<Text> {
     if company_of_admin(by.id) is not none { fail error.forbidden("This is for agents.") }
     Agent { caller: by }
   }
+}
+
+pub fn Agent.machine_id(self) -> Str { @caller.id }
+
+// This is `database.write`, for a machine that may have been given a retired one's id.
+pub inline fn Agent.write(
+  self,
+  request: http.Request,
+  change: saved_state.Edit<State, http.Response>,
+) -> http.Response {
+  idempotency.drop_inherited_keys(@caller)
+  database.write(request, @caller, change)
 }

@@ -6,7 +6,6 @@ import server/saved_state { Tx }
 import server/verbs { Verbs }
 import ./access { Agent }
 import ./instructions { Instruction }
-import ./machines
 import ./moves
 import ./state { database, max_problem_size, State }
 import ./terms
@@ -19,16 +18,15 @@ pub fn add_routes(edit router: http.Router<Text>) {
 fn instruct(agent: Agent, request: Request) -> Instruction {
   now = Clock.now()
   database.read(request, state => {
-    if not state.machines.has(agent.caller.id) { fail error.new(401, code: "key_revoked") }
-    instructions.for_machine(state, agent.caller.id, now)
+    if not state.machines.has(agent.machine_id()) { fail error.new(401, code: "key_revoked") }
+    instructions.for_machine(state, agent.machine_id(), now)
   })
 }
 
 data Outcome is Json { instruction: Text, ok: Bool, problem: Text? }
 
 fn receive_result(agent: Agent, request: Request, outcome: Outcome) -> Response {
-  machines.drop_inherited_keys(agent)
-  database.write(request, agent.caller, (state, tx) => {
+  agent.write(request, (state, tx) => {
     record(edit state, edit tx, outcome)
     http.empty(204)
   })

@@ -8,7 +8,7 @@ import server/auth
 import server/http { Created, Reply, Request, Response }
 import server/saved_state { Tx }
 import server/verbs { Verbs }
-import ./access { Admin, Agent }
+import ./access { Admin }
 import ./moves
 import ./names { Company, HostKey, Label, Name }
 import ./reports { SentConnection }
@@ -17,7 +17,6 @@ import ./terms
 import ./ties
 
 const max_machines_per_company = 5_000
-const key_batches_per_change = 25  // about 10,000 rows
 
 pub fn add_routes(edit router: http.Router<Text>) {
   router.write("POST /machines", add)
@@ -152,23 +151,4 @@ fn remove(edit state: State, edit tx: Tx, id: Str) {
   }
 
   moves.send_back_torn(edit state, edit tx, ties.torn_at_names(state, hosts))
-}
-
-// Call this before an agent's write. Idempotency keys are stored by id, which a retired machine may
-// have had. A machine saves nothing before its first report, so until then no key is its own.
-pub fn drop_inherited_keys(agent: Agent) {
-  var may_have_more = not database.state().reports.has(agent.caller.id)
-
-  // There may be 100,000, which is too many for one change.
-  while may_have_more {
-    may_have_more = database.change(agent.caller, (state, tx) => {
-      id = tx.user_id
-      if state.reports.has(id) { return false }
-      for _ in 0..key_batches_per_change {
-        if not tx.remove_idempotency_keys(id) { return false }
-      }
-
-      true
-    })
-  }
 }

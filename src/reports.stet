@@ -51,8 +51,7 @@ spec fn SentReport.lists(self, company: Company, connection: Connection) -> Bool
 }
 
 fn receive(agent: Agent, request: Request, sent: SentReport) -> Response {
-  machines.drop_inherited_keys(agent)
-  database.write(request, agent.caller, (state, tx) => {
+  agent.write(request, (state, tx) => {
     report = next_report(state, tx.user_id, sent)
     if state.reports.get(tx.user_id) != report { save(edit state, edit tx, tx.user_id, report) }
     http.empty(204)

@@ -5,7 +5,7 @@ part of state
 pub State is saved_state.Stored {
   // The numbers are those of NOTES.md. For the ones that aren't here, see `bridges.needed` and
   // `reports.next_report` (5), `moves.send_back` (8), `plan.draft_plan` (11, and the sets of 10)
-  // and `machines.drop_inherited_keys` (15).
+  // and `access.Agent.write` (15).
   fn rules(before: State, after: State, edit tx: Tx) {
     change = Change { before, after, user_id: tx.user_id, by: access.company_of_admin(tx.user_id) }
     outdated = change.new_setups()
