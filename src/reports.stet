@@ -167,16 +167,8 @@ fn save(edit state: State, edit tx: Tx, id: Str, report: Report) {
     }
   }
 
-  if report.connections.size > max_connections { fail error.conflict(code: "too_many_entries") }
-  if state.has_left(id) and state.report(id).hosts != report.hosts {
-    fail error.conflict(code: "names_fixed")
-  }
-
-  if report.hosts.size > max_names { fail error.conflict(code: "too_many_entries") }
+  check_acceptable(state, id, report)
   set_report(edit state, id, report)
-  if state.reports.sum_by(it => it.entries, report.company.name) > max_entries_per_company {
-    fail error.conflict(code: "too_many_entries")
-  }
 
   // Any tie that the report has torn has this machine at one end, so only those need looking at.
   prove every caller: Text, host: HostKey {
@@ -192,6 +184,29 @@ fn save(edit state: State, edit tx: Tx, id: Str, report: Report) {
   }
 
   moves.send_back_torn(edit state, edit tx, ties.torn_at_machine(state, id))
+}
+
+// `report` includes what's kept from the last one, since that counts toward the limits.
+fn check_acceptable(state: State, id: Str, report: Report) {
+  changes_fixed_names = state.has_left(id) and state.report(id).hosts != report.hosts
+  has_too_many_connections = report.connections.size > max_connections
+
+  // The order matters, since an agent is told only one reason. Too many connections outrank fixed
+  // names, which outrank the other two limits.
+  if changes_fixed_names and not has_too_many_connections {
+    fail error.conflict(code: "names_fixed")
+  }
+
+  is_over_limit = has_too_many_connections
+    or report.hosts.size > max_names
+    or company_entries_with(state, id, report) > max_entries_per_company
+  if is_over_limit { fail error.conflict(code: "too_many_entries") }
+}
+
+// How many names and connections the company would have, with this report in place of the last.
+fn company_entries_with(state: State, id: Str, report: Report) -> Int {
+  replaced = state.reports.read(id, last => last.entry_count()) else 0
+  state.reports.sum_by(it => it.entries, report.company.name) - replaced + report.entry_count()
 }
 
 // Drops a connection that's no longer made, even if it's a tie or depends on a bridge.

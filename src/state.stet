@@ -90,6 +90,9 @@ pub data Connection { to: Host, port: Port, bridgeable: Bool }
 
 pub data Report { company: Company, hosts: List<Host>, connections: List<Connection> }
 
+// What it adds to its company's total in the index `entries`.
+pub fn Report.entry_count(self) -> Int { @hosts.size + @connections.size }
+
 // The names that the machine claims or calls. Some may come twice.
 pub fn Report.named_hosts(self) -> List<Host> { @hosts + @connections.map(it => it.to) }
 
