@@ -20,7 +20,8 @@ pub fn add_routes(edit router: http.Router<Text>) {
 pub fn combined_name(state: State, host: HostKey) -> Text {
   claim result == terms.final_name(state, host)
 
-  if state.renames.get(host) is some(name) { name.spelling } else { host.1 }
+  (_, old_name) = host
+  if state.renames.get(host) is some(name) { name.spelling } else { old_name }
 }
 
 // The hosts other than `host` that will be called `name` on the combined network, and that are in
@@ -73,13 +74,15 @@ fn list(_: Admin, request: Request) -> Clashes {
     var hosts = Set<Host>()
     for row in state.reports.all() { hosts.extend(row.value().hosts) }
 
-    // Every clash has a side that's claimed, and those that are only called are among its rivals.
+    // Every clash has a side that's claimed. Those that are only called or marked are among its
+    // rivals.
     claimed = hosts.map(host => host.key()).filter(host => has_clash(state, host))
     sides = Set.of(claimed + claimed.flat_map(it => rivals(state, it, combined_name(state, it))))
 
     var by_name = Map<Text, List<Claim>>()
     for host in sides.keys().sorted_by(((company, _)) => company) {
-      side = Claim { company: host.0, name: host.1, machines: state.claimants(host) }
+      (company, name) = host
+      side = Claim { company, name, machines: state.claimants(host) }
       by_name.get_or_insert(combined_name(state, host), []).push(side)
     }
 

@@ -41,6 +41,7 @@ pub Name is FromText {
 // A name on one company's old network. Several of that company's machines may share it.
 pub data Host is Json { company: Company, name: Name }
 
+// A host as the tables and indexes know it: its company, and then its name.
 pub type HostKey = (Text, Text)
 
 pub fn Host.key(self) -> HostKey { (@company.name, @name.spelling) }

@@ -120,7 +120,8 @@ pub spec fn has_torn_tie(state: State, move: Str) -> Bool {
 }
 
 pub spec fn final_name(state: State, host: HostKey) -> Text {
-  if state.renames.row(host) is some(name) { name.spelling } else { host.1 }
+  (_, old_name) = host
+  if state.renames.row(host) is some(name) { name.spelling } else { old_name }
 }
 
 // The host has been renamed to this, or it's one company's host of this name and hasn't been.
