@@ -5,7 +5,7 @@ set -e
 largest="$(cd "$(dirname "$0")/../test" && pwd)/largest.py"
 work=$(mktemp -d)
 trap 'rm -rf "$work"' EXIT
-for shape in "tied long" "loose" "loose long" "late" "late long" "marked long" "rebuilt long"; do
+for shape in "tied long" "apart" "apart long" "late" "late long" "marked long" "rebuilt long"; do
   echo "$shape"
   mkdir "$work/$shape"
   (cd "$work/$shape" && "$largest" $shape)

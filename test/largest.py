@@ -1,18 +1,14 @@
 #!/usr/bin/env python3
 """Takes the largest estate that the limits allow through every route of the built program.
 
-    largest.py [tied|loose|late|marked|rebuilt] [long]
+    largest.py [tied|apart|late|marked|rebuilt] [long]
 
-In "tied" the 10,000 machines are one group, and in "loose" each is its own. In "late" each is its
-own too, but they're all tied together once they've switched. In "marked" every connection is
-to a name of its own, which is moved by hand. In "rebuilt" a machine uses all the idempotency keys
-that it may, and is enrolled again. "long" pads every name to 253 bytes, and every label to 100.
+Each shape of estate is a function at the end of this file, and the default is "tied". "long" pads
+every name to 253 bytes, and every label to 100.
 """
 import datetime, http.client, json, os, subprocess, sys, threading, time
 from concurrent.futures import ThreadPoolExecutor
 
-LATE = "late" in sys.argv
-TIED = "loose" not in sys.argv and not LATE
 PADDING = 253 if "long" in sys.argv else 0
 PER_COMPANY, ENTRIES_EACH = 5_000, 50
 MACHINES = [(company, number) for company in "ab" for number in range(PER_COMPANY)]
@@ -52,25 +48,32 @@ def for_all(title, work, items):
         return timed(title, lambda: list(pool.map(work, items)))
 
 
-def start():
-    settings = {
-        "COMPANY_A_ADMINS": f"ann:{TOKENS['a']}",
-        "COMPANY_B_ADMINS": f"bo:{TOKENS['b']}",
-        "WEEKEND_STARTS": "monday tuesday wednesday thursday friday saturday sunday".split()[TODAY.weekday()],
-    }
-    log = open("server.log", "a")
-    server = subprocess.Popen([os.environ["PROGRAM"]], env=os.environ | settings, stdout=log, stderr=log)
-    for _ in range(600):
-        try:
-            link = http.client.HTTPConnection("127.0.0.1", int(os.environ["PORT"]))
-            link.request("GET", "/healthz")
-            if link.getresponse().status == 200:
-                return server
-        except OSError:
-            pass
-        time.sleep(0.1)
-    server.kill()
-    sys.exit("the server didn't start")
+class Server:
+    """The built program, with a weekend that begins today."""
+
+    def start(self):
+        settings = {
+            "COMPANY_A_ADMINS": f"ann:{TOKENS['a']}",
+            "COMPANY_B_ADMINS": f"bo:{TOKENS['b']}",
+            "WEEKEND_STARTS": "monday tuesday wednesday thursday friday saturday sunday".split()[TODAY.weekday()],
+        }
+        log = open("server.log", "a")
+        self.process = subprocess.Popen([os.environ["PROGRAM"]], env=os.environ | settings, stdout=log, stderr=log)
+        for _ in range(600):
+            try:
+                link = http.client.HTTPConnection("127.0.0.1", int(os.environ["PORT"]))
+                link.request("GET", "/healthz")
+                if link.getresponse().status == 200:
+                    return
+            except OSError:
+                pass
+            time.sleep(0.1)
+        self.kill()
+        sys.exit("the server didn't start")
+
+    def kill(self):
+        self.process.kill()
+        self.process.wait()
 
 
 def name(company, number):
@@ -85,7 +88,7 @@ def id_of(company, number):
     return f"{company}.{label(number)}"
 
 
-def report(company, number, tied=TIED):
+def full_report(company, number, tied):
     other = "b" if company == "a" else "a"
     connections = [
         {"to": name(company, number + 1 + 97 * step), "port": 443 + number % 50, "bridgeable": not tied or step % 2 == 1}
@@ -93,6 +96,18 @@ def report(company, number, tied=TIED):
     ]
     connections.append({"to": name(other, number), "company": other, "port": 22, "bridgeable": not tied})
     return {"names": [name(company, number), "shared"], "connections": connections}
+
+
+def tied_report(company, number):
+    return full_report(company, number, tied=True)
+
+
+def bridgeable_report(company, number):
+    return full_report(company, number, tied=False)
+
+
+def quiet_report(company, number):
+    return {"names": [name(company, number), "shared"], "connections": []}
 
 
 def send_reports(title, keys, make):
@@ -107,6 +122,10 @@ def confirm(key, action):
     call(key, "POST", "/agent/result", {"instruction": instruction["id"], "ok": True})
 
 
+def confirm_all(keys, action):
+    for_all(action, lambda key: confirm(key, action), keys)
+
+
 def enroll(machine):
     return call(TOKENS[machine[0]], "POST", "/machines", {"label": label(machine[1])})["key"]
 
@@ -119,9 +138,31 @@ def hosts_in(path, field):
     return [(entry["company"], entry["name"]) for entry in admin("GET", path)[field]]
 
 
-def try_limits(keys):
+def bridges():
+    return admin("GET", "/bridges")["bridges"]
+
+
+def group_count():
+    return len(admin("GET", "/groups")["groups"])
+
+
+def booked_today():
+    return admin("GET", WAVE)["machine_count"]
+
+
+# The steps that the shapes share. What a step expects holds for every shape.
+
+
+def enroll_all():
+    keys = for_all("enrolling", enroll, MACHINES)
     refused = call(TOKENS["a"], "POST", "/machines", {"label": "extra"}, [409])
     assert refused["error"] == "too_many_machines"
+    assert len(admin("GET", "/machines?limit=1000")["machines"]) == 1_000
+    return keys
+
+
+# This uses the first two machines, and leaves them with no connections.
+def try_largest_report(keys):
     longest = [f"{n}-".ljust(253, "x") for n in range(5_000)]
     largest = {
         "names": longest[:100],
@@ -138,7 +179,7 @@ def try_limits(keys):
         assert len(admin("GET", f"/machines/{id_of('a', 0)}")["names"]) == kept
 
     # Its ties are kept, and leave no room for others until they're reported as bridgeable.
-    assert call(keys[0], "PUT", "/agent/report", report(*MACHINES[0]), [409])["error"] == "too_many_entries"
+    assert call(keys[0], "PUT", "/agent/report", tied_report(*MACHINES[0]), [409])["error"] == "too_many_entries"
     for connection in largest["connections"]:
         connection["bridgeable"] = True
     timed("ending its ties", lambda: call(keys[0], "PUT", "/agent/report", largest))
@@ -149,15 +190,31 @@ def try_limits(keys):
     assert hosts_in("/moved-names", "moved_names") == hosts == hosts_in("/bridges", "bridges")
     send_marks("DELETE", hosts)
 
-    call(keys[0], "PUT", "/agent/report", report(*MACHINES[0]))
-    send_reports("reports", keys, report)
-    one_more = report("a", 0)
+    send_reports("clearing up", keys[:2], quiet_report)
+
+
+# Every machine sends a full report, which takes both companies to their limit.
+def fill_companies(keys, make):
+    send_reports("reports", keys, make)
+    one_more = make(*MACHINES[0])
     one_more["names"].append("extra")
     assert call(keys[0], "PUT", "/agent/report", one_more, [409])["error"] == "too_many_entries"
 
 
+def settle_clash():
+    assert [clash["name"] for clash in admin("GET", "/clashes")["clashes"]] == ["shared"]
+    admin("PUT", "/renames/shared", {"to": "shared-b"}, "b")
+
+
 def weekend(week):
     return str(TODAY + datetime.timedelta(weeks=week))
+
+
+# Offers the 999 weekends after today's for 10 machines each, and returns how many sets are left out.
+def plan_small_waves():
+    for week in range(1, 1_000):
+        call(TOKENS["a"], "PUT", f"/waves/{weekend(week)}", {"capacity": 10})
+    return len(admin("POST", "/plan")["left_out"])
 
 
 def send_windows(title, make):
@@ -167,18 +224,19 @@ def send_windows(title, make):
     for_all(title, send, range(len(MACHINES)))
 
 
-# Every machine is booked, and then gets a window that allows today. They have 900 different
-# numbers of choices, and compete for the earliest waves.
-def try_windows():
+# Every machine gets a window that allows today. They have 900 different numbers of choices, and
+# compete for the earliest waves. Returns how many machines a plan leaves out, and then a fresh one.
+def plan_with_windows():
     def window(at):
         avoid = [weekend(1 + (at + 7 * step) % 999) for step in range(100)]
         return {"not_before": str(TODAY), "not_after": weekend(1_000 - at % 900), "avoid": avoid}
 
     send_windows("windows", window)
     windows = {id_of(*machine): window(at) for at, machine in enumerate(MACHINES)}
+    left_out = []
     for path in ["/plan", "/plan?fresh=true"]:
         unseen = {id for entry in admin("POST", path)["left_out"] for id in entry["machines"]}
-        assert len(unseen) == len(MACHINES) if TIED else len(unseen) < 1_000
+        left_out.append(len(unseen))
         for date in map(weekend, range(1, 1_000)):
             booked = [id for move in call(TOKENS["a"], "GET", f"/waves/{date}")["moves"] for id in move["machines"]]
             assert len(booked) <= 10
@@ -186,10 +244,11 @@ def try_windows():
             unseen.update(booked)
         assert len(unseen) == len(MACHINES)
         assert admin("POST", "/plan")["changed_waves"] == []
+    return left_out
 
 
 # Company a has the largest application, and company b has the most.
-def try_applications():
+def plan_with_applications():
     everything = sorted(id_of("a", number) for number in range(PER_COMPANY))
     for _ in range(2):
         admin("PUT", "/applications/all", {"machines": everything})
@@ -200,6 +259,35 @@ def try_applications():
     assert any(entry["machines"][:PER_COMPANY] == everything for entry in admin("POST", "/plan")["left_out"])
 
 
+# Offers today's wave, which a plan fills with every machine. Returns the bridges needed during it.
+def plan_for_today():
+    admin("PUT", WAVE, {"capacity": len(MACHINES)})
+    assert admin("POST", "/plan")["changed_waves"] == [str(TODAY)]
+    assert admin("POST", "/plan?fresh=true")["left_out"] == []
+    assert len(admin("GET", "/waves")["waves"]) == 1_000
+    assert booked_today() == len(MACHINES)
+    forecast = admin("GET", f"{WAVE}/bridges")
+    assert forecast["after"] == []
+    return forecast["during"]
+
+
+def approve_and_switch(keys):
+    revision = admin("GET", WAVE)["revision"]
+    for company in "ab":
+        admin("PUT", f"{WAVE}/approval", {"revision": revision}, company)
+    confirm_all(keys, "prepare")
+    confirm_all(keys, "switch")
+
+
+def verify(keys):
+    confirm_all(keys, "verify")
+    assert bridges() == []
+
+
+def send_back_first_group():
+    admin("POST", f"/moves/{admin('GET', WAVE)['moves'][0]['id']}/go-back")
+
+
 def send_largest_result(key):
     result = {"instruction": call(key, "GET", "/agent/instruction")["id"], "ok": False, "problem": ""}
     room = 65_536 - len(json.dumps(result))
@@ -207,47 +295,99 @@ def send_largest_result(key):
     assert admin("GET", f"/machines/{id_of('a', 0)}")["problem"] == "x" * 1_000
 
 
-def migrate(keys):
-    if LATE:
-        send_reports("quiet reports", keys, lambda *machine: report(*machine) | {"connections": []})
-    assert len(admin("GET", "/machines?limit=1000")["machines"]) == 1_000
-    assert len(admin("GET", "/groups")["groups"]) == (1 if TIED else len(keys))
-    assert [clash["name"] for clash in admin("GET", "/clashes")["clashes"]] == ["shared"]
-    admin("PUT", "/renames/shared", {"to": "shared-b"}, "b")
+def restart(server):
+    server.kill()
+    timed("a restart", server.start)
+    del local.link
 
-    for week in range(1, 1_000):
-        call(TOKENS["a"], "PUT", f"/waves/{weekend(week)}", {"capacity": 10})
-    assert len(admin("POST", "/plan")["left_out"]) == (1 if TIED else 10)
-    try_windows()
-    try_applications()
-    admin("PUT", WAVE, {"capacity": len(keys)})
-    assert admin("POST", "/plan")["changed_waves"] == [str(TODAY)]
-    assert admin("POST", "/plan?fresh=true")["left_out"] == []
-    assert len(admin("GET", "/waves")["waves"]) == 1_000
-    wave = admin("GET", WAVE)
-    assert wave["machine_count"] == len(keys)
-    forecast = admin("GET", f"{WAVE}/bridges")
-    assert (forecast["during"] == []) == (TIED or LATE) and forecast["after"] == []
 
-    for company in "ab":
-        admin("PUT", f"{WAVE}/approval", {"revision": wave["revision"]}, company)
-    for action in ["prepare", "switch"]:
-        for_all(action, lambda key: confirm(key, action), keys)
-    assert admin("GET", "/bridges")["bridges"] == forecast["during"]
-    if LATE:
-        send_reports("late ties", keys, lambda *machine: report(*machine, tied=True))
-    for_all("verify", lambda key: confirm(key, "verify"), keys)
-    assert admin("GET", "/bridges")["bridges"] == []
+def remove_largest_application():
+    admin("DELETE", "/applications/all")
+    assert len(admin("GET", "/applications")["applications"]) == PER_COMPANY
 
-    move = wave["moves"][0]
-    admin("POST", f"/moves/{move['id']}/go-back")
+
+# The shapes. Each is given the server, and the bearer keys of machines that haven't reported yet.
+
+
+def tied(server, keys):
+    """The 10,000 machines are one group, which fits only today's wave and needs no bridges."""
+    try_largest_report(keys)
+    fill_companies(keys, tied_report)
+    assert group_count() == 1
+    settle_clash()
+
+    assert plan_small_waves() == 1
+    assert plan_with_windows() == [len(keys), len(keys)]
+    plan_with_applications()
+    assert plan_for_today() == []
+
+    approve_and_switch(keys)
+    assert bridges() == []
+    verify(keys)
+
+    send_back_first_group()
     send_largest_result(keys[0])
-    for_all("go back", lambda key: confirm(key, "go_back"), keys if TIED or LATE else keys[:1])
-    if LATE:
-        assert id_of("a", 0) in admin("GET", f"/machines/{id_of('b', 4999)}")["problem"]
+    confirm_all(keys, "go_back")
+    restart(server)
+    assert booked_today() == 0
+    remove_largest_application()
 
 
-def migrate_by_hand(keys):
+def apart(server, keys):
+    """Each machine is a group, which needs bridges to the others and goes back by itself."""
+    try_largest_report(keys)
+    fill_companies(keys, bridgeable_report)
+    assert group_count() == len(keys)
+    settle_clash()
+
+    assert plan_small_waves() == 10
+    assert max(plan_with_windows()) < 1_000
+    plan_with_applications()
+    forecast = plan_for_today()
+    assert forecast != []
+
+    approve_and_switch(keys)
+    assert bridges() == forecast
+    verify(keys)
+
+    send_back_first_group()
+    send_largest_result(keys[0])
+    confirm_all(keys[:1], "go_back")
+    restart(server)
+    assert booked_today() == len(keys) - 1
+    remove_largest_application()
+
+
+def late(server, keys):
+    """Each machine is a group, but they're all tied once they've switched, so all go back together."""
+    try_largest_report(keys)
+    fill_companies(keys, bridgeable_report)
+    send_reports("quiet reports", keys, quiet_report)
+    assert group_count() == len(keys)
+    settle_clash()
+
+    assert plan_small_waves() == 10
+    assert max(plan_with_windows()) < 1_000
+    plan_with_applications()
+    assert plan_for_today() == []
+
+    approve_and_switch(keys)
+    assert bridges() == []
+    send_reports("late ties", keys, tied_report)
+    verify(keys)
+
+    send_back_first_group()
+    send_largest_result(keys[0])
+    confirm_all(keys, "go_back")
+    assert id_of("a", 0) in admin("GET", f"/machines/{id_of('b', 4999)}")["problem"]
+    restart(server)
+    assert booked_today() == 0
+    remove_largest_application()
+
+
+def marked(_server, keys):
+    """Every connection is to a name of its own, which is moved by hand."""
+
     def appliances(company, number):
         return [f"nas-{number}-{at}".ljust(PADDING, "x") for at in range(ENTRIES_EACH - 1)]
 
@@ -264,20 +404,19 @@ def migrate_by_hand(keys):
     admin("POST", "/plan")
     forecast = admin("GET", f"{WAVE}/bridges")
     assert len(forecast["during"]) == len(hosts) and forecast["after"] == []
-    for company in "ab":
-        admin("PUT", f"{WAVE}/approval", {"revision": admin("GET", WAVE)["revision"]}, company)
-    for action in ["prepare", "switch", "verify"]:
-        for_all(action, lambda key: confirm(key, action), keys)
-    assert hosts_in("/bridges", "bridges") == []
+    approve_and_switch(keys)
+    verify(keys)
     send_marks("DELETE", hosts[:1])
     assert hosts_in("/bridges", "bridges") == hosts[:1]
 
 
-def rebuild(key):
+def rebuilt(_server, keys):
+    """A machine uses all the idempotency keys that it may, and is then enrolled again."""
+
     def send(key, number):
         call(key, "PUT", "/agent/report", {"names": ["web"], "connections": []}, once=f"report-{number}")
 
-    for_all("reports with keys", lambda number: send(key, number), range(100_000))
+    for_all("reports with keys", lambda number: send(keys[0], number), range(100_000))
     admin("DELETE", f"/machines/{id_of(*MACHINES[0])}")
     key = enroll(MACHINES[0])
     timed("the new machine's report", lambda: send(key, 0))
@@ -286,24 +425,15 @@ def rebuild(key):
     for_all("the same keys", lambda n: call(key, "PUT", "/agent/report", other, once=f"report-{n}"), range(1, 100_000))
 
 
-server = start()
-try:
-    keys = for_all("enrolling", enroll, MACHINES)
-    if "marked" in sys.argv:
-        migrate_by_hand(keys)
-        sys.exit()
-    if "rebuilt" in sys.argv:
-        rebuild(keys[0])
-        sys.exit()
-    try_limits(keys)
-    migrate(keys)
-    server.kill()
-    server.wait()
-    server = timed("a restart", start)
-    del local.link
-    assert admin("GET", WAVE)["machine_count"] == (0 if TIED or LATE else len(keys) - 1)
-    admin("DELETE", "/applications/all")
-    assert len(admin("GET", "/applications")["applications"]) == PER_COMPANY
-finally:
-    server.kill()
-    server.wait()
+def main():
+    shapes = {shape.__name__: shape for shape in [tied, apart, late, marked, rebuilt]}
+    shape = shapes[next((word for word in sys.argv[1:] if word != "long"), "tied")]
+    server = Server()
+    server.start()
+    try:
+        shape(server, enroll_all())
+    finally:
+        server.kill()
+
+
+main()
