@@ -177,11 +177,11 @@ The proofs take the store's word for its tables and indexes, and say nothing of 
 
 ### The three rules of SPEC.md
 
-**Tied machines always move in the same wave** (1, 8, 14). A tie is *loose* if it leads out of a group, and *torn* if its other end isn't switching, verifying or done in the group's wave either. A tie to a name that nobody claims is both.
+**Tied machines always move in the same wave** (1, 8). A tie is *loose* if it leads out of a group, and *torn* if its other end isn't switching, verifying or done in the group's wave either. A tie to a name that nobody claims is both.
 - It's proved for every route and job that no group starts with a loose tie, or is declared done with a torn one, and that no report takes the last claimant from a tie.
 - It's proved of the deciding functions that a tie outlasts a report that leaves it out. A group that's switching or verifying goes back if a report gives it its first torn tie, or if its tie's last claimant is retired. Every group that has left and is tied to one that goes back follows it.
 
-**No group switches until every member is ready and its clashes are settled** (2, 3, 16).
+**No group switches until every member is ready and its clashes are settled** (2, 3).
 - It's proved for every route and job that a group starts only if each member is recorded as ready for its present setup, no name that it claims or calls clashes, and none that it claims would be another host's marked name. Once it has started, no machine joins it, and its members keep their names until they're back or retired.
 - It's proved of the deciding function that an answer makes a machine ready only if it says `ok` to the present instruction.
 - It's checked on every change that a new setup ends a machine's readiness, and that a group takes each step only after all its members took the last. It's also checked that no rename, or undoing of one, gives two hosts in use the same name once a machine that claims or calls either has left.
@@ -191,17 +191,17 @@ The proofs take the store's word for its tables and indexes, and say nothing of 
 
 ### The other rules
 
-- It's proved for every route and job that a group starts only with both approvals, in its weekend with over two hours left, and if every member's window allows it (4, 9). No machine joins a wave that still has an approval (4), and a change to a mark changes nothing else that's stored (13).
+- It's proved for every route and job that a group starts only with both approvals, in its weekend with over two hours left, and if every member's window allows it (4, 9). No machine joins a wave that still has an approval (4), and a change to a mark changes nothing else that's stored (12).
 - It's proved of the deciding functions that an accepted report is stored with all that was sent, that an agent is told to prepare only in an approved wave (4), and that it's told a later step only once its group is at that step. A group that may start does so when it's next checked. A set's choices are the open waves that its windows allow. Packing puts it in at most one of those, and overfills none (6, 10).
-- It's checked on every change that a wave has room for its machines (6), that a machine is booked only on a weekend that its window allows (10), and that no agent or company speaks for another (7, 12).
+- It's checked on every change that a wave has room for its machines (6), that a machine is booked only on a weekend that its window allows (10), and that no agent or company speaks for another (7).
 
 ### What's only tested
 
-- Only tests show that the routes and jobs call the deciding functions when they should, with the right machine, name and time, and send their answers. The same goes for a successful write taking effect for its own machine (15).
+- Only tests show that the routes and jobs call the deciding functions when they should, with the right machine, name and time, and send their answers. The same goes for a successful write taking effect for its own machine (13).
 - For ties, only tests show that nothing but a report or a retirement tears one, and that a group which goes back takes no unrelated group with it.
 - For answers, only tests show that each step has its own instruction `id`, that each setup has its own fingerprint, by which readiness is recorded, and that other answers and their problems are recorded as given.
 - The rest of planning is only tested. That includes finding the groups, the sets, their windows and the waves' room, never splitting a set (10), changing nothing when a plan is repeated (11), and which bookings and approvals are left alone.
-- For marks, only tests show which names may be marked, and that a mark changes no instruction or other name's forecast (13).
+- For marks, only tests show which names may be marked, and that a mark changes no instruction or other name's forecast (12).
 - The forecasts, a bridge's `combined_name`, the lists of clashes and groups, the spelling of names, a weekend's dates and sign-in are only tested too.
 
 The tests judge generated migrations and plans by models of the rules, try disk faults and races, and run 10,000 machines through the built program.

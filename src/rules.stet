@@ -5,12 +5,12 @@ part of state
 pub State is saved_state.Stored {
   // The numbers are those of NOTES.md. For the ones that aren't here, see `bridges.needed` and
   // `reports.next_report` (5), `moves.send_back` (8), `plan.draft_plan` (11, and the sets of 10)
-  // and `access.Agent.write` (15).
+  // and `access.Agent.write` (13).
   fn rules(before: State, after: State, edit tx: Tx) {
     change = Change { before, after, user_id: tx.user_id, by: access.company_of_admin(tx.user_id) }
     outdated = change.new_setups()
 
-    // Rules 1 to 4, 9 and 16: no machine leaves its old network except through the gate.
+    // Rules 1 to 4 and 9: no machine leaves its old network except through the gate.
     starts_by_gate =
       tx.keeps_rule("a group starts only when nothing holds it", change.passed_gate(tx.now))
     proved require starts_by_gate
@@ -20,7 +20,7 @@ pub State is saved_state.Stored {
     )
     proved require joins_in_time
 
-    // Rules 1 and 14: a tie keeps both of its ends, and they finish in one wave.
+    // Rule 1: a tie keeps both of its ends, and they finish in one wave.
     tx.guard_rule("an agent doesn't end a tie by leaving it out", change.ties_stay())
     keeps_claimants =
       tx.keeps_rule("a report never takes the last claimant from a tie", change.claimants_stay())
@@ -65,7 +65,7 @@ pub State is saved_state.Stored {
     tx.guard_rule("only its agent or its company changes a report", change.own_reports())
     tx.guard_rule("a machine claims names only on its company's network", change.own_claims())
 
-    // Rules 7 and 12: an administrator speaks only for their company.
+    // Rule 7: an administrator speaks only for their company.
     tx.guard_rule("only its company enrolls, rekeys or retires a machine", change.own_machines())
     tx.guard_rule("only its company changes a machine's window", change.own_windows())
     tx.guard_rule("only its company changes a machine's application", change.own_applications())
@@ -76,7 +76,7 @@ pub State is saved_state.Stored {
       change.own_approvals(),
     )
 
-    // Rule 13: bookings, approvals, readiness and instructions all come from the other tables.
+    // Rule 12: bookings, approvals, readiness and instructions all come from the other tables.
     marks_alone = tx.keeps_rule("a change to a mark changes nothing else", change.marks_alone())
     proved require marks_alone
 
